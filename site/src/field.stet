@@ -1,0 +1,105 @@
+// The magnetic field that a wire makes at the surface of the liquid.
+//
+// Each piece's share is rounded to whole microteslas before it's added. Sums of whole numbers don't
+// depend on their order, so reversing the current negates the field exactly.
+import ./dish { Point }
+
+// How far the wire lies below the surface.
+const depth = 90.0
+
+// The current is such that a long straight strand makes this many microteslas directly above it.
+const above_one_strand = 10_000.0
+
+// No straight piece comes near this. It tells the prover that sums of shares stay in range.
+const largest_share = 20_000
+
+// A field in microteslas, where z points up out of the dish.
+pub data Field { x: Int = 0, y: Int = 0, z: Int = 0 }
+
+// A field's strength in tenths of a millitesla. The page shows this very number, and judges by it.
+pub type Strength = Int where it >= 0
+
+pub type Current = forward | backward
+
+pub fn Current.flipped(self) -> Current {
+  if self == :forward { :backward } else { :forward }
+}
+
+// The Biot-Savart law, in its closed form for a straight piece of wire.
+fn biot_savart(from: Point, to: Point, spot: Point) -> Field {
+  claim is_share(result)
+
+  (ax, ay) = (F64(from.x - spot.x), F64(from.y - spot.y))
+  (bx, by) = (F64(to.x - spot.x), F64(to.y - spot.y))
+  a = (ax * ax + ay * ay + depth * depth).sqrt()
+  b = (bx * bx + by * by + depth * depth).sqrt()
+  dot = ax * bx + ay * by + depth * depth
+  scale = above_one_strand * depth / 2.0 * (a + b) / (a * b * (a * b + dot))
+  Field {
+    x: whole(scale * depth * (by - ay)),
+    y: whole(scale * depth * (ax - bx)),
+    z: whole(scale * (ax * by - ay * bx)),
+  }
+}
+
+fn whole(microteslas: F64) -> Int {
+  microteslas.round().to_int_clamped(-largest_share, largest_share)
+}
+
+spec fn is_share(field: Field) -> Bool {
+  every part in [field.x, field.y, field.z] { -largest_share <= part <= largest_share }
+}
+
+spec fn are_opposite(a: Field, b: Field) -> Bool { a.x == -b.x and a.y == -b.y and a.z == -b.z }
+
+// One piece's share of the field. It's always worked out from the same end of the piece, so that
+// it's rounded alike whichever way the current runs.
+fn share(from: Point, to: Point, spot: Point) -> Field {
+  if from == to { return Field {} }
+  if from.x < to.x or (from.x == to.x and from.y < to.y) { return biot_savart(from, to, spot) }
+  opposite = biot_savart(to, from, spot)
+  Field { x: -opposite.x, y: -opposite.y, z: -opposite.z }
+}
+
+// Two strands that lie together and run in opposite directions cancel everywhere.
+pub proof fn opposite_strands_cancel(a: Point, b: Point, spot: Point) {
+  claim are_opposite(share(a, b, spot), share(b, a, spot))
+}
+
+// A straight stretch of wire.
+pub data Piece { from: Point, to: Point }
+
+fn Piece.field_at(self, current: Current, spot: Point) -> Field {
+  match current {
+    :forward => share(@from, @to, spot)
+    :backward => share(@to, @from, spot)
+  }
+}
+
+pub fn field_at(pieces: [Piece], current: Current, spot: Point) -> Field {
+  // The field is summed from every piece of the wire.
+  claim result.x == pieces.sum(piece => piece.field_at(current, spot).x)
+  claim result.y == pieces.sum(piece => piece.field_at(current, spot).y)
+  claim result.z == pieces.sum(piece => piece.field_at(current, spot).z)
+
+  var x = 0, y = 0, z = 0
+  for piece in pieces {
+    part = piece.field_at(current, spot)
+    x += part.x
+    y += part.y
+    z += part.z
+  }
+
+  Field { x, y, z }
+}
+
+pub fn strength_at(pieces: [Piece], current: Current, spot: Point) -> Strength {
+  Field { x, y, z } = field_at(pieces, current, spot)
+  (x * x + y * y + z * z).isqrt() / 100
+}
+
+// Reversing the current turns the field round, and leaves its strength as it was.
+pub proof fn reversal_keeps_strength(pieces: [Piece], spot: Point) {
+  claim are_opposite(field_at(pieces, :forward, spot), field_at(pieces, :backward, spot))
+  claim strength_at(pieces, :forward, spot) == strength_at(pieces, :backward, spot)
+}
