@@ -13,6 +13,12 @@ pub data Point { x: Coordinate, y: Coordinate }
 
 pub fn Point.new(x: Coordinate, y: Coordinate) -> Point { Point { x, y } }
 
+pub const middle = Point(0, 0)
+
+// The battery's two terminals, at the near edge of the dish. The wire is laid from the first.
+pub const first_terminal = Point(-160, 980)
+pub const second_terminal = Point(160, 980)
+
 pub fn Point.nearest(x: F64, y: F64) -> Point {
   Point(x.round().to_int_clamped(-reach, reach), y.round().to_int_clamped(-reach, reach))
 }
@@ -21,6 +27,37 @@ pub fn Point.is_within(self, distance: Int, other: Point) -> Bool {
   squared_distance(self, other) <= distance * distance
 }
 
+// This is rounded up, so that a wire is never longer than it's charged for.
+pub fn Point.distance_to(self, other: Point) -> Int {
+  claim result >= 0 and result * result >= squared_distance(self, other)
+  claim result == 0 or (result - 1) * (result - 1) < squared_distance(self, other)
+
+  squared = squared_distance(self, other)
+  root = squared.isqrt()
+  if root * root == squared { root } else { root + 1 }
+}
+
+// The point that's `share` of the way to `other`.
+pub fn Point.toward(self, other: Point, share: F64) -> Point {
+  Point.nearest(F64(@x) + F64(other.x - @x) * share, F64(@y) + F64(other.y - @y) * share)
+}
+
+pub fn Point.moved(self, right: F64, down: F64) -> Point {
+  Point.nearest(F64(@x) + right, F64(@y) + down)
+}
+
+pub fn Point.is_in_dish(self) -> Bool { @is_within(radius, middle) }
+
+// Brings a point that's outside the dish to just inside its rim.
+pub fn Point.kept_in_dish(self) -> Point {
+  if @is_in_dish() { return self }
+  middle.toward(self, F64(radius - 1) / F64(@distance_to(middle)))
+}
+
 fn squared_distance(a: Point, b: Point) -> Int {
   (a.x - b.x) * (a.x - b.x) + (a.y - b.y) * (a.y - b.y)
+}
+
+test "any point can be brought into the dish" (point: Point) {
+  expect point.kept_in_dish().is_in_dish()
 }

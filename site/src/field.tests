@@ -1,6 +1,5 @@
 import math { tau }
-
-const middle = Point(0, 0)
+import ./dish { middle }
 
 fn strand(y: Int) -> Piece { Piece { from: Point(-4000, y), to: Point(4000, y) } }
 

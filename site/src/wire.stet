@@ -1,0 +1,99 @@
+// The player's wire, and the ways that it can be laid and taken up.
+import ./dish { Point, first_terminal, second_terminal }
+import ./field { Piece }
+
+// How much wire a spool holds. It's at least enough to join the terminals.
+pub type Allowance = Int where it >= second_terminal.x - first_terminal.x
+
+pub type Wire { pub readonly pieces: List<Piece>, pub readonly allowance: Allowance }
+  // It's one unbroken wire, which starts at the first terminal and stays under the dish.
+  claim @pieces.is_empty() or @pieces[0].from == first_terminal
+  claim every i in 1..@pieces.size { @pieces[i].from == @pieces[i - 1].to }
+  claim every piece in @pieces { piece.to.is_in_dish() }
+  // It fits its spool, and enough is always left to reach the second terminal.
+  claim length_of(@pieces) + tip_of(@pieces).distance_to(second_terminal) <= @allowance
+
+fn length_of(pieces: [Piece]) -> Int { pieces.sum(piece => piece.from.distance_to(piece.to)) }
+
+fn tip_of(pieces: [Piece]) -> Point { pieces.last()?.to else first_terminal }
+
+pub fn Wire.new(allowance: Allowance) -> Wire { Wire { pieces: [], allowance } }
+
+// The wire from the first terminal through these points, or none if it can't be laid.
+pub fn Wire.through(points: [Point], allowance: Allowance) -> Wire? {
+  var wire = Wire(allowance)
+  for point in points {
+    if not wire.extend(point) { return none }
+  }
+
+  wire
+}
+
+// The points that `through` would lay this wire from.
+pub fn Wire.points(self) -> List<Point> { @pieces.map(piece => piece.to) }
+
+pub fn Wire.length(self) -> Int {
+  claim result <= @allowance
+
+  length_of(@pieces)
+}
+
+pub fn Wire.tip(self) -> Point { tip_of(@pieces) }
+
+pub fn Wire.is_connected(self) -> Bool { @tip() == second_terminal }
+
+// What would be left on the spool if the wire went straight to the second terminal now.
+pub fn Wire.slack(self) -> Int { @allowance - @length() - @tip().distance_to(second_terminal) }
+
+fn Wire.can_reach(self, point: Point) -> Bool {
+  needed = @tip().distance_to(point) + point.distance_to(second_terminal)
+  point.is_in_dish() and @length() + needed <= @allowance
+}
+
+fn Wire.extend(edit self, point: Point) -> Bool {
+  claim if result { @tip() == point } else { identical(self, old self) }
+
+  if point == @tip() { return true }
+  if not @can_reach(point) { return false }
+  @pieces.push(Piece { from: @tip(), to: point })
+  true
+}
+
+// Lays a straight piece toward the target, as far as the dish and the spool allow.
+pub fn Wire.lay_toward(edit self, target: Point) {
+  goal = target.kept_in_dish()
+  if @extend(goal) { return }
+
+  // A spool that's nearly out isn't frittered away in pieces of under a millimeter.
+  tip = @tip()
+  steps = tip.distance_to(goal) / 10
+  for step in reverse 1..steps {
+    if @extend(tip.toward(goal, F64(step) / F64(steps))) { return }
+  }
+}
+
+// Runs the wire straight to the second terminal, which can never fail.
+pub fn Wire.connect(edit self) {
+  claim @is_connected()
+
+  _ = @extend(second_terminal)
+}
+
+// Takes up about this much from the tip.
+pub fn Wire.reel_in(edit self, amount: Int) {
+  var kept = @points(), owed = amount
+  for piece in reverse @pieces {
+    length = piece.from.distance_to(piece.to)
+    _ = kept.pop()
+    if length >= owed {
+      // Each piece is rounded up, so the start of a wire never needs more than the whole did.
+      self = Wire.through(kept, @allowance) else panic("part of a wire outgrew its spool")
+      @lay_toward(piece.to.toward(piece.from, F64(owed) / F64(length)))
+      return
+    }
+
+    owed -= length
+  }
+
+  self = Wire(@allowance)
+}

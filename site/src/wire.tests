@@ -1,0 +1,49 @@
+fn laid(allowance: Allowance, targets: [Point]) -> Wire {
+  var wire = Wire(allowance)
+  for target in targets { wire.lay_toward(target) }
+  wire
+}
+
+test "a wire is as long as its pieces, and connecting it twice adds nothing" {
+  var wire = laid(3000, [Point(-160, 0), Point(160, 0)])
+  expect wire.length() == 980 + 320 and not wire.is_connected()
+  wire.connect()
+  wire.connect()
+  expect wire.length() == 980 + 320 + 980 and wire.pieces.size == 3
+  expect wire.slack() == 720
+}
+
+test "laying stops where just enough is left to get home" {
+  // 240 out and 400 back is a 3-4-5 triangle on the terminals.
+  wire = laid(640, [Point(-160, 0)])
+  expect wire.tip() == Point(-160, 740) and wire.slack() == 0
+}
+
+test "a target outside the dish leads to the rim" {
+  expect laid(9000, [Point(3000, 0)]).tip() == Point(999, 0)
+}
+
+test "a route that's too long, or leaves the dish, is refused" {
+  expect Wire.through([Point(-160, 740)], 640) is not none
+  expect Wire.through([Point(-160, 740)], 639) is none
+  expect Wire.through([Point(1001, 0)], 9000) is none
+}
+
+test "reeling in goes back round corners, and stops at the terminal" {
+  var wire = laid(3000, [Point(-160, 0), Point(160, 0)])
+  wire.reel_in(200)
+  expect wire.tip() == Point(-40, 0)
+  wire.reel_in(200)
+  expect wire.tip() == Point(-160, 80)
+  wire.reel_in(5000)
+  expect wire == Wire(3000)
+}
+
+test "any wire can be reeled in, and gets shorter" (spare: u16, targets: List<Point>) {
+  var wire = laid(320 + Int(spare) / 8, targets)
+  while not wire.pieces.is_empty() {
+    before = wire.length()
+    wire.reel_in(200)
+    expect wire.length() < before
+  }
+}
