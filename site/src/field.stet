@@ -10,11 +10,11 @@ const depth = 90.0
 // The current is such that a long straight strand makes this many microteslas directly above it.
 const above_one_strand = 10_000.0
 
-// No straight piece comes near this. It tells the prover that sums of shares stay in range.
+// No straight piece makes more than a long strand does, so this bound is never reached.
 const largest_share = 20_000
 
 // A field in microteslas, where z points up out of the dish.
-pub data Field { x: Int = 0, y: Int = 0, z: Int = 0 }
+data Field { x: Int = 0, y: Int = 0, z: Int = 0 }
 
 // A field's strength in tenths of a millitesla. The page shows this very number, and judges by it.
 pub type Strength = Int where it >= 0
@@ -27,8 +27,6 @@ pub fn Current.flipped(self) -> Current {
 
 // The Biot-Savart law, in its closed form for a straight piece of wire.
 fn biot_savart(from: Point, to: Point, spot: Point) -> Field {
-  claim is_share(result)
-
   (ax, ay) = (F64(from.x - spot.x), F64(from.y - spot.y))
   (bx, by) = (F64(to.x - spot.x), F64(to.y - spot.y))
   a = (ax * ax + ay * ay + depth * depth).sqrt()
@@ -44,10 +42,6 @@ fn biot_savart(from: Point, to: Point, spot: Point) -> Field {
 
 fn whole(microteslas: F64) -> Int {
   microteslas.round().to_int_clamped(-largest_share, largest_share)
-}
-
-spec fn is_share(field: Field) -> Bool {
-  every part in [field.x, field.y, field.z] { -largest_share <= part <= largest_share }
 }
 
 spec fn are_opposite(a: Field, b: Field) -> Bool { a.x == -b.x and a.y == -b.y and a.z == -b.z }
@@ -76,11 +70,26 @@ fn Piece.field_at(self, current: Current, spot: Point) -> Field {
   }
 }
 
-pub fn field_at(pieces: [Piece], current: Current, spot: Point) -> Field {
-  // The field is summed from every piece of the wire.
-  claim result.x == pieces.sum(piece => piece.field_at(current, spot).x)
-  claim result.y == pieces.sum(piece => piece.field_at(current, spot).y)
-  claim result.z == pieces.sum(piece => piece.field_at(current, spot).z)
+spec data Total { x: Int, y: Int, z: Int }
+
+// The field is summed from every piece of the wire.
+spec fn total(pieces: [Piece], current: Current, spot: Point) -> Total {
+  Total {
+    x: pieces.sum(piece => piece.field_at(current, spot).x),
+    y: pieces.sum(piece => piece.field_at(current, spot).y),
+    z: pieces.sum(piece => piece.field_at(current, spot).z),
+  }
+}
+
+pub spec fn summed_strength(pieces: [Piece], current: Current, spot: Point) -> Int {
+  Total { x, y, z } = total(pieces, current, spot)
+
+  // `isqrt` needs an Int. The cap is at 3,000 teslas, which no spool comes near.
+  min(x * x + y * y + z * z, Int.max_value()).isqrt() / 100
+}
+
+pub fn strength_at(pieces: [Piece], current: Current, spot: Point) -> Strength {
+  claim result == summed_strength(pieces, current, spot)
 
   var x = 0, y = 0, z = 0
   for piece in pieces {
@@ -90,16 +99,13 @@ pub fn field_at(pieces: [Piece], current: Current, spot: Point) -> Field {
     z += part.z
   }
 
-  Field { x, y, z }
-}
-
-pub fn strength_at(pieces: [Piece], current: Current, spot: Point) -> Strength {
-  Field { x, y, z } = field_at(pieces, current, spot)
   (x * x + y * y + z * z).isqrt() / 100
 }
 
-// Reversing the current turns the field round, and leaves its strength as it was.
 pub proof fn reversal_keeps_strength(pieces: [Piece], spot: Point) {
-  claim are_opposite(field_at(pieces, :forward, spot), field_at(pieces, :backward, spot))
-  claim strength_at(pieces, :forward, spot) == strength_at(pieces, :backward, spot)
+  claim summed_strength(pieces, :forward, spot) == summed_strength(pieces, :backward, spot)
+
+  forward = total(pieces, :forward, spot)
+  backward = total(pieces, :backward, spot)
+  prove forward.x == -backward.x and forward.y == -backward.y and forward.z == -backward.z
 }

@@ -59,7 +59,7 @@ fn spread(place: (i8, i8)) -> Point { Point(Int(place.0) * 8, Int(place.1) * 8) 
 
 test "a piece's field matches a slow integration" (from: (i8, i8), to: (i8, i8), spot: (i8, i8)) {
   piece = Piece { from: spread(from), to: spread(to) }
-  field = field_at([piece], :forward, spread(spot))
+  field = piece.field_at(:forward, spread(spot))
   (x, y, z) = integrate(piece, spread(spot))
   expect (F64(field.x) - x).abs() < 1.0
   expect (F64(field.y) - y).abs() < 1.0
