@@ -1,0 +1,31 @@
+import random
+import ./dish
+
+fn wins(level: Level, wire: Wire) -> Bool { level.puzzle().judge(wire, :forward).is_win() }
+
+expect Level.open_dish.solution().is_connected()
+
+test "every puzzle can be won with a star" {
+  level = puzzles[each(0..puzzles.size)]
+  wire = level.solution()
+  expect wire.is_connected() and wins(level, wire)
+  expect wire.length() <= level.star_cm * centimeter
+}
+
+test "a solution still wins when it's traced up to a millimeter astray" {
+  level = puzzles[each(0..puzzles.size)]
+  var shake = random.new(each(0..5)), wire = Wire(level.allowance())
+  for point in level.solution().points() {
+    wire.lay_toward(point.moved(20.0 * shake.float() - 10.0, 20.0 * shake.float() - 10.0))
+  }
+
+  wire.connect()
+  expect wins(level, wire)
+}
+
+test "no puzzle is won just by running the wire from bead to bead" {
+  level = puzzles[each(0..puzzles.size)]
+  wire = Wire.through(level.puzzle().beads + [dish.second_terminal], level.allowance())
+    else panic("the wire fits")
+  expect not wins(level, wire)
+}
