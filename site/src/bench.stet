@@ -1,0 +1,108 @@
+// The apparatus as the player works it: the wire, the switch, the battery and the hand.
+import extra/undo
+import ./dish { Point, second_terminal }
+import ./field { Current }
+import ./wire { Wire }
+
+// A wire that's let go this near the second terminal is connected to it.
+pub const snap_distance = 90
+
+// A hand has to move this far to lay another piece, so that its tremors cost no wire.
+const shortest_piece = 22
+
+// A press this far beyond the liquid still counts, so that the terminals are easy to hit.
+const rim_margin = 120
+
+// A gesture keeps the wire as it found it, to make one step of history or to put it back.
+type Gesture { before: Wire }
+
+pub type Bench {
+  pub readonly wire: Wire,
+  pub readonly current: Current = :forward,
+  pub readonly is_on: Bool = false,
+  gesture: Gesture? = none,
+  history: undo.History<Wire>,
+}
+  // Current only flows in a wire that joins the two terminals.
+  claim if @is_on { @wire.is_connected() }
+
+pub fn Bench.new(take wire: Wire) -> Bench {
+  Bench { wire, history: undo.History<Wire>.new(max_steps: 200) }
+}
+
+pub fn Bench.is_held(self) -> Bool { @gesture is not none }
+
+pub fn Bench.can_undo(self) -> Bool { @history.can_undo() }
+
+pub fn Bench.can_redo(self) -> Bool { @history.can_redo() }
+
+// Breaking the circuit also switches it off.
+fn Bench.set_wire(edit self, take wire: Wire) {
+  @is_on = @is_on and wire.is_connected()
+  @wire = wire
+}
+
+pub fn Bench.press(edit self, point: Point) {
+  if @is_held() or not point.is_within(dish.radius + rim_margin, dish.middle) { return }
+  if @wire.is_connected() { return }
+  @gesture = Gesture { before: @wire }
+  @drag(point)
+}
+
+pub fn Bench.drag(edit self, point: Point) {
+  if not @is_held() or point.kept_in_dish().is_within(shortest_piece, @wire.tip()) { return }
+  var wire = @wire
+  wire.lay_toward(point)
+  @set_wire(wire)
+}
+
+pub fn Bench.release(edit self, point: Point) {
+  if @is_held() and point.kept_in_dish().is_within(snap_distance, second_terminal) {
+    @wire.connect()
+  }
+
+  @let_go()
+}
+
+// Puts the wire back as it was, for a gesture that's interrupted.
+pub fn Bench.cancel(edit self) {
+  gesture = @gesture.take() else return
+  @set_wire(gesture.before)
+}
+
+fn Bench.let_go(edit self) {
+  gesture = @gesture.take() else return
+  if gesture.before != @wire { @history.record(gesture.before) }
+}
+
+// Changes the wire as one step of history, which ends any gesture first.
+pub fn Bench.rewire(edit self, change: fn(edit Wire)) {
+  @let_go()
+  var wire = @wire
+  @history.change(edit wire, change)
+  @set_wire(wire)
+}
+
+pub fn Bench.undo(edit self) {
+  @let_go()
+  var wire = @wire
+  if @history.undo(edit wire) { @set_wire(wire) }
+}
+
+pub fn Bench.redo(edit self) {
+  @let_go()
+  var wire = @wire
+  if @history.redo(edit wire) { @set_wire(wire) }
+}
+
+pub fn Bench.flip_switch(edit self) {
+  claim @is_on == (not old @is_on and @wire.is_connected())
+
+  @is_on = not @is_on and @wire.is_connected()
+}
+
+pub fn Bench.reverse_current(edit self) {
+  claim @current != old @current and @wire == old @wire and @is_on == old @is_on
+
+  @current = @current.flipped()
+}

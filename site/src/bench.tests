@@ -1,0 +1,61 @@
+fn Bench.stroke(edit self, points: [Point]) {
+  @press(points[0])
+  for point in points { @drag(point) }
+  @release(points[points.size - 1])
+}
+
+fn wired() -> Bench {
+  var bench = Bench(Wire(4000))
+  bench.stroke([Point(-160, 0), Point(160, 0), Point(170, 950)])
+  bench
+}
+
+test "the switch only works once the wire is let go at the second terminal" {
+  var bench = Bench(Wire(4000))
+  bench.stroke([Point(170, 950), Point(0, 0)])
+  bench.flip_switch()
+  expect not bench.is_on
+  bench.stroke([Point(170, 950)])
+  bench.flip_switch()
+  expect bench.is_on
+}
+
+test "a stroke is one step, and undoing it switches off" {
+  var bench = wired()
+  bench.flip_switch()
+  bench.undo()
+  expect bench.wire.length() == 0 and not bench.is_on and not bench.can_undo()
+  bench.redo()
+  expect bench.wire == wired().wire and not bench.is_on
+}
+
+test "an interrupted stroke leaves no wire and no history" {
+  var bench = Bench(Wire(4000))
+  bench.press(Point(0, 0))
+  bench.cancel()
+  bench.drag(Point(300, 0))
+  bench.release(second_terminal)
+  expect bench.wire.length() == 0 and not bench.can_undo()
+}
+
+test "a press far from the dish, or on the tip, lays nothing" {
+  var bench = Bench(Wire(4000))
+  bench.stroke([Point(1100, -1100)])
+  bench.stroke([Point(-150, 975)])
+  expect bench.wire.length() == 0 and not bench.can_undo()
+}
+
+test "undo in the middle of a stroke takes back just that stroke, and ends it" {
+  var bench = Bench(Wire(4000))
+  bench.stroke([Point(-160, 0)])
+  bench.press(Point(300, 0))
+  bench.undo()
+  bench.drag(Point(500, 0))
+  expect bench.wire.points() == [Point(-160, 0)]
+}
+
+test "a wire that has run short still connects" {
+  var bench = Bench(Wire(640))
+  bench.stroke([Point(-160, 0), Point(900, 0), second_terminal])
+  expect bench.wire.is_connected() and bench.wire.length() == 640
+}
