@@ -1,0 +1,45 @@
+// The wire, which is shown through the liquid.
+import browser
+import ./shapes { Pen, circle, fill, flat_circle, stroke }
+import /site/src/bench { snap_distance }
+import /site/src/camera { project }
+import /site/src/dish { Point, first_terminal, second_terminal }
+import /site/src/wire { Wire }
+
+// With less slack than this, the player is shown the straight way home.
+pub const low_slack = 150
+
+fn follow(pen: Pen, start: Point, points: [Point]) {
+  pen.begin_path()
+  for point in [start] + points {
+    (x, y) = project(point)
+    pen.line_to(x, y)
+  }
+}
+
+pub fn paint_wire(pen: Pen, wire: Wire) {
+  follow(pen, first_terminal, wire.points())
+  stroke(pen, "rgb(0 0 0 / 0.4)", 20.0)
+  stroke(pen, "#c9692f", 12.0)
+  stroke(pen, "#ffc79a", 4.0)
+}
+
+// Marks where an unfinished wire goes on from, and where it has to end.
+pub fn paint_loose_end(pen: Pen, wire: Wire) {
+  if wire.is_connected() { return }
+  if wire.slack() < low_slack {
+    follow(pen, wire.tip(), [second_terminal])
+    stroke(pen, "#ffc79a", 6.0, dashes: [14.0, 22.0])
+  }
+
+  (x, y) = project(wire.tip())
+  flat_circle(pen, x, y, 62.0)
+  stroke(pen, "#ffb070", 6.0)
+  if wire.pieces.is_empty() { return }
+  circle(pen, x, y, 15.0)
+  fill(pen, "#ffe3c8")
+
+  (goal_x, goal_y) = project(second_terminal)
+  flat_circle(pen, goal_x, goal_y, F64(snap_distance))
+  stroke(pen, "#f08a3c", 6.0, dashes: [14.0, 18.0])
+}
