@@ -12,17 +12,21 @@
 }
 
 body {
+  min-height: 100svh;
   color: var(--ink);
   background: radial-gradient(circle at 30% 25%, #f8f2e6, #e7dcc8) fixed;
 }
 
 .page {
+  background: none;
   max-width: 110rem;
   margin: 0 auto;
   padding: 0 2rem;
 }
 
 .page > header {
+  position: relative;
+  z-index: 1;
   display: flex;
   flex-wrap: wrap;
   align-items: center;
@@ -39,22 +43,24 @@ main {
 }
 
 main > hgroup { grid-area: title; margin-top: 0.75rem }
-main > hgroup h2 { margin: 0; font-size: 2rem; line-height: 1.15 }
+main > hgroup h2 { margin: 0; font-family: var(--font-heading); font-size: 2rem; line-height: 1.15 }
 main > hgroup p { margin: 0.3rem 0 0; color: var(--faint-ink) }
 
-/* The stage has the camera's proportions, and is as large as the window allows. */
+/* The stage has the camera's proportions, and is as large as the window allows. Its top is only
+   headroom for the tallest spikes, so that tucks under the header. */
 .stage {
   grid-area: stage;
   place-self: start center;
   position: relative;
-  width: min(100%, max(24rem, (100svh - 4.5rem) * 2200 / 1880));
+  width: min(100%, max(24rem, (100svh - 1.5rem) * 2200 / 2000));
+  margin-top: -3rem;
   user-select: none;
 }
 
 canvas {
   display: block;
   width: 100%;
-  aspect-ratio: 2200 / 1880;
+  aspect-ratio: 2200 / 2000;
   touch-action: none;
   cursor: crosshair;
 }
@@ -86,5 +92,5 @@ canvas {
   h1 { font-size: 1.15rem }
   main { grid-template: "title" "stage" "panel" / minmax(0, 1fr); gap: 0.5rem }
   main > hgroup h2 { font-size: 1.5rem }
-  .stage { width: min(100% + 2rem, 95svh * 2200 / 1880); margin: 0 -1rem }
+  .stage { width: min(100% + 2rem, 95svh * 2200 / 2000); margin: -1.25rem -1rem 0 }
 }

@@ -1,5 +1,7 @@
 import test_tabs { wait }
-import ./helpers { canvas, color_at, drag_through, open_game, pixel_of, wire_used }
+import ./helpers {
+  canvas, color_at, drag_through, open_game, pixel_of, brightness_across, square_coil, wire_used,
+}
 
 with test_tabs
 
@@ -39,4 +41,27 @@ test "a second finger is ignored, and an interrupted touch lays nothing" {
   expect wire_used(tab) == "9.8 of 50 cm"
   tab.cancel_touch()
   expect wire_used(tab) == "0.0 of 50 cm"
+}
+
+test "spikes rise when it's on, are the same when it's reversed, and sink when it's off" {
+  tab = open_game()
+  drag_through(tab, square_coil)
+  wait(1s)
+
+  // This line is behind the coil, so only the tops of tall spikes reach it.
+  calm = brightness_across(tab, -330)
+  tab.click("Switch on")
+  wait(2s)
+  bristling = brightness_across(tab, -330)
+  expect calm.all(light => light > 20) and bristling.any(light => light < 10)
+
+  expect color_at(tab, -188, 980).r > 200 and color_at(tab, 188, 980).r < 100
+  tab.click("Reverse")
+  wait(2s)
+  expect color_at(tab, -188, 980).r < 100 and color_at(tab, 188, 980).r > 200
+  expect brightness_across(tab, -330) == bristling
+
+  tab.click("Switch off")
+  wait(2s)
+  expect brightness_across(tab, -330) == calm
 }

@@ -3,9 +3,9 @@
 import ./dish { Point }
 
 pub const left = -1100.0
-pub const top = -860.0
+pub const top = -980.0
 pub const width = 2200.0
-pub const height = 1880.0
+pub const height = 2000.0
 
 // How much the slanting view shortens distances across the dish, and heights above it.
 pub const tilt = 0.72

@@ -14,13 +14,18 @@ pub view Spool() {
   </div>
 }
 
+// This is one button throughout, so that it keeps the focus as its job changes.
 pub view Switch() {
+  live is_connected = game.laid.is_connected()
+
   <button
     class="switch"
-    disabled={game.laid.pieces.is_empty() or game.laid.is_connected()}
-    on.click={game.connect()}
+    class.on={game.is_on}
+    disabled={game.laid.pieces.is_empty()}
+    on.click={if @is_connected { game.flip_switch() } else { game.connect() }}
   >
-    <Icon name={icons.plug}/>"Connect the wire"
+    <Icon name={if @is_connected { icons.power } else { icons.plug }}/>
+    if game.is_on { "Switch off" } else if @is_connected { "Switch on" } else { "Connect the wire" }
   </button>
 }
 
@@ -39,6 +44,9 @@ pub view Tools() {
     </button>
     <button class="ghost" disabled={@is_bare} on.click={game.clear()}>
       <Icon name={icons.eraser}/>"Clear"
+    </button>
+    <button class="ghost" on.click={game.reverse_current()}>
+      <Icon name={icons.arrow_left_right}/>"Reverse"
     </button>
   </div>
 }

@@ -2,6 +2,8 @@
 import ./bench { Bench }
 import ./dish { Point }
 import ./levels { Level }
+import ./liquid
+import ./scene { Scene }
 import ./wire { Wire }
 
 const reel_step = 2 * dish.centimeter
@@ -10,6 +12,11 @@ pub var level = Level.first_loop
 pub var apparatus = Bench(Wire(Level.first_loop.allowance()))
 
 pub live laid = @apparatus.wire
+pub live current = @apparatus.current
+pub live is_on = @apparatus.is_on
+
+live spikes = liquid.spikes(@laid, @current)
+pub live shown = Scene { wire: @laid, current: @current, is_on: @is_on, spikes: @spikes }
 
 pub fn press(point: Point) { @apparatus.press(point) }
 
@@ -28,3 +35,7 @@ pub fn connect() { @apparatus.rewire(it => it.connect()) }
 pub fn reel_in() { @apparatus.rewire(it => it.reel_in(reel_step)) }
 
 pub fn clear() { @apparatus.rewire(it => it = Wire(it.allowance)) }
+
+pub fn flip_switch() { @apparatus.flip_switch() }
+
+pub fn reverse_current() { @apparatus.reverse_current() }

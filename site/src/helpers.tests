@@ -12,7 +12,7 @@ pub fn open_game() -> BrowserTab {
 // The camera's numbers are written out again here, so that a slip in either shows.
 pub fn pixel_of(tab: BrowserTab, x: Int, y: Int) -> (F64, F64) {
   scale = tab.bounding_box(canvas).width / 2200.0
-  ((F64(x) + 1100.0) * scale, (F64(y) * 0.72 + 860.0) * scale)
+  ((F64(x) + 1100.0) * scale, (F64(y) * 0.72 + 980.0) * scale)
 }
 
 pub fn move_to(tab: BrowserTab, x: Int, y: Int) {
@@ -35,3 +35,16 @@ pub fn color_at(tab: BrowserTab, x: Int, y: Int) -> TestColor {
 }
 
 pub fn wire_used(tab: BrowserTab) -> Text { tab.texts(css(".spool b")).join("") }
+
+// A square coil around the first puzzle's bead, from terminal to terminal, which is 33.6 cm.
+pub const square_coil: List<(Int, Int)> = [
+  (-160, 980), (-100, 900), (-100, -180), (100, -180), (100, 20), (-100, 20), (-100, -180),
+  (100, -180), (100, 900), (160, 980),
+]
+
+// How bright the picture is along a line across the dish, from x = -300 to 300.
+pub fn brightness_across(tab: BrowserTab, y: Int) -> List<Int> {
+  var found = List<Int>()
+  for x in -300..=300 by 30 { found.push(color_at(tab, x, y).g) }
+  found
+}

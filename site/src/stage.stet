@@ -3,9 +3,11 @@ import browser
 import ./camera
 import ./dish { Point }
 import ./game
-import ./paint/copper
+import ./motion { Motion }
+import ./paint/picture
 import ./paint/shapes { Pen }
-import ./paint/tabletop
+import ./paint/spikes { Stamps }
+import ./scene { Scene }
 
 pub view Stage() {
   // Only one pointer works the wire at a time, so a second finger can't drag it astray.
@@ -28,17 +30,31 @@ pub view Stage() {
 
 fn point_of(event: PointerEvent) -> Point { camera.point_under(event.x, event.y, event.width) }
 
+// The picture is only painted when it has changed, so a dish at rest costs next to nothing.
 fn animate(canvas: HTMLCanvasElement) {
   pen = canvas.get_context("2d") else return
+  var stamps = Stamps(spikes.density_for(fit(canvas, pen)))
+  var moving = Motion {}
+  var painted: (Scene, F64)? = none
+  var last_frame = await Window.next_frame()
   loop {
-    _ = await Window.next_frame()
-    fit(canvas, pen)
-    paint(pen)
+    now = await Window.next_frame()
+    seconds = (now - last_frame) / 1000.0
+    last_frame = now
+
+    scale = fit(canvas, pen)
+    if spikes.density_for(scale) != stamps.density { stamps = Stamps(spikes.density_for(scale)) }
+    has_moved = moving.advance(game.shown, seconds)
+    if has_moved or painted != some((game.shown, scale)) {
+      picture.paint(pen, stamps, game.shown, moving)
+      painted = (game.shown, scale)
+    }
   }
 }
 
 // Gives the canvas a pixel for each of the screen's, and has the pen work in the picture's units.
-fn fit(canvas: HTMLCanvasElement, pen: Pen) {
+// Returns how many pixels there are to a unit.
+fn fit(canvas: HTMLCanvasElement, pen: Pen) -> F64 {
   width = (F64(canvas.client_width) * window.device_pixel_ratio).round().to_int_clamped(1, 2400)
   scale = F64(width) / camera.width
   height = (camera.height * scale).round().to_int_clamped(1, 2400)
@@ -50,12 +66,5 @@ fn fit(canvas: HTMLCanvasElement, pen: Pen) {
   pen.set_transform(scale, 0, 0, scale, -camera.left * scale, -camera.top * scale)
   pen.line_cap = :round
   pen.line_join = :round
-}
-
-fn paint(pen: Pen) {
-  pen.clear_rect(camera.left, camera.top, camera.width, camera.height)
-  tabletop.paint_dish(pen)
-  copper.paint_wire(pen, game.laid)
-  tabletop.paint_battery(pen, game.apparatus.current)
-  copper.paint_loose_end(pen, game.laid)
+  scale
 }

@@ -13,7 +13,7 @@ pub fn paint_dish(pen: Pen) {
   // Faint discs pile up into a soft shadow.
   for layer in 0..12 {
     flat_circle(pen, 14.0, 92.0, rim_radius + 24.0 - 7.0 * F64(layer))
-    fill(pen, "rgb(70 48 24 / 0.035)")
+    fill(pen, "rgb(64 40 16 / 0.04)")
   }
 
   flat_circle(pen, 0.0, 58.0, rim_radius - 6.0)
@@ -31,7 +31,7 @@ pub fn paint_dish(pen: Pen) {
 fn paint_pool(pen: Pen) {
   flat_circle(pen, 0.0, 0.0, pool_radius)
   sheen = pen.create_radial_gradient(-380, -640, 0, -200, -360, 1400)
-  fill_blend(pen, sheen, ["#566170", "#343c48", "#1e232b", "#12151a", "#090a0d"])
+  fill_blend(pen, sheen, ["#566170", "#48525f", "#333b46", "#232932", "#161a20", "#0b0d10"])
   stroke(pen, "#1c1208", 7.0)
 
   meniscus = pool_radius - 14.0
