@@ -77,15 +77,51 @@ canvas {
   font-size: 1.1rem;
 }
 
+.switch.on { background: linear-gradient(#c4622a, #96400f); box-shadow: 0 0 1.5rem #f08a3c80 }
+.switch:hover:enabled { filter: brightness(1.2) }
+
 .tools { display: grid; grid-auto-flow: column; grid-auto-columns: 1fr }
 .tools button { flex-direction: column; gap: 0.2rem; height: auto; padding: 0.45rem 0; font-size: 0.75rem }
 .tools svg { width: 1.2rem; height: 1.2rem }
 
-.spool p { display: flex; justify-content: space-between; margin-bottom: 0.3rem }
+.spool p, .gauge p { display: flex; justify-content: space-between; margin-bottom: 0.3rem }
 .panel b { font-variant-numeric: tabular-nums }
 
 .bar { position: relative; height: 0.5rem; border-radius: 1rem; background: var(--line) }
 .bar .fill { height: 100%; border-radius: inherit; background: var(--tone, var(--copper)) }
+
+.notch { position: absolute; top: -0.25rem; width: 2px; height: 1rem; background: var(--ink) }
+
+.gauge { --tone: #8b8172 }
+.gauge.bead.passed { --tone: #e19a0a }
+.gauge.boat { --tone: #2f8483 }
+.gauge.boat.passed { --tone: #c8321f }
+.gauge small { display: block; margin: 0.25rem 0 0 33.3%; color: var(--faint-ink); text-align: center }
+
+.coach { display: grid; gap: 0.6rem; padding: 0.8rem 1rem; border-radius: var(--radius); background: #fffaf0b0 }
+.coach.won { background: #ffd970; box-shadow: 0 0 2rem #ffc23a90 }
+.coach.won [role=status] { font-weight: 700 }
+
+.tags { position: absolute; inset: 0; pointer-events: none; container-type: inline-size }
+
+.tag {
+  position: absolute;
+  translate: -50% 2.6cqw;
+  padding: 0 0.5em;
+  border-radius: 1em;
+  background: #000a;
+  font-size: max(0.62rem, 1.5cqw);
+  font-weight: 700;
+  font-variant-numeric: tabular-nums;
+  line-height: 1.45;
+  white-space: nowrap;
+}
+
+.tag.bead { color: #ffd37a }
+.tag.bead.passed { color: #2a1a00; background: #ffc93f }
+.tag.boat { color: #a9e4e2 }
+.tag.boat.passed { color: #fff; background: #c8321f }
+.tag.sign { translate: -50% calc(-100% - 3.6cqw); padding: 0.15em 0.7em; color: #2a1204; background: #ffc79a }
 
 @media (max-width: 56rem) {
   .page { padding: 0 1rem }

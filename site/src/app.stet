@@ -2,6 +2,8 @@
 import ./controls { Spool, Switch, Tools }
 import ./game
 import ./levels
+import ./coach
+import ./readings { Gauges, Tags }
 import ./stage { Stage }
 
 view Page() {
@@ -12,11 +14,15 @@ view Page() {
         <h2>{game.level.title}</h2>
         <p>{levels.advice(game.level)}</p>
       </hgroup>
-      <div class="stage"><Stage/></div>
+      <div class="stage"><Stage/><Tags/></div>
       <div class="panel">
         <Switch/>
         <Tools/>
+        <Gauges/>
         <Spool/>
+        <div class="coach" class.won={game.shown.is_won()}>
+          <p role="status">{coach.message(game.shown)}</p>
+        </div>
       </div>
     </main>
   </div>

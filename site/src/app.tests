@@ -48,20 +48,21 @@ test "spikes rise when it's on, are the same when it's reversed, and sink when i
   drag_through(tab, square_coil)
   wait(1s)
 
-  // This line is behind the coil, so only the tops of tall spikes reach it.
-  calm = brightness_across(tab, -330)
+  // This line crosses both strands, clear of the glow of the bead, and ends on calm liquid.
+  calm = brightness_across(tab, 100)
   tab.click("Switch on")
   wait(2s)
-  bristling = brightness_across(tab, -330)
+  bristling = brightness_across(tab, 100)
   expect calm.all(light => light > 20) and bristling.any(light => light < 10)
+  expect bristling.first() == calm.first() and bristling.last() == calm.last()
 
   expect color_at(tab, -188, 980).r > 200 and color_at(tab, 188, 980).r < 100
   tab.click("Reverse")
   wait(2s)
   expect color_at(tab, -188, 980).r < 100 and color_at(tab, 188, 980).r > 200
-  expect brightness_across(tab, -330) == bristling
+  expect brightness_across(tab, 100) == bristling
 
   tab.click("Switch off")
   wait(2s)
-  expect brightness_across(tab, -330) == calm
+  expect brightness_across(tab, 100) == calm
 }

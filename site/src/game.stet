@@ -16,7 +16,15 @@ pub live current = @apparatus.current
 pub live is_on = @apparatus.is_on
 
 live spikes = liquid.spikes(@laid, @current)
-pub live shown = Scene { wire: @laid, current: @current, is_on: @is_on, spikes: @spikes }
+pub live outcome = @level.puzzle().judge(@laid, @current)
+
+pub live shown = Scene {
+  wire: @laid,
+  current: @current,
+  is_on: @is_on,
+  spikes: @spikes,
+  outcome: @outcome,
+}
 
 pub fn press(point: Point) { @apparatus.press(point) }
 

@@ -9,6 +9,8 @@ fn height_of(size: F64) -> F64 { tallest * size }
 // The liquid heaps up under large spikes, and raises their feet by this much.
 pub fn swell_of(size: F64) -> F64 { 150.0 * size * size }
 
+pub fn summit_of(size: F64) -> F64 { swell_of(size) + height_of(size) }
+
 fn radius_of(size: F64) -> F64 { 20.0 + 36.0 * size.sqrt() }
 
 // Four bytes for each pixel, which are red, green, blue and opacity.

@@ -48,3 +48,5 @@ pub fn brightness_across(tab: BrowserTab, y: Int) -> List<Int> {
   for x in -300..=300 by 30 { found.push(color_at(tab, x, y).g) }
   found
 }
+
+pub fn status(tab: BrowserTab) -> Text { tab.texts(css(".coach [role=status]")).join("") }

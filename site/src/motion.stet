@@ -1,24 +1,33 @@
 // How far things have moved toward where the rules put them. Nothing is judged by this.
-import ./liquid { sites }
 import ./scene { Scene }
 import ./spring { Spring }
 
-pub data Motion { spikes: List<Spring> = List.filled(sites.size, Spring()) }
+pub data Motion { spikes: List<Spring> = [], beads: List<Spring> = [], boats: List<Spring> = [] }
 
 // A spike appears at a size that can be seen, and grows ever more slowly toward 1.
-fn size_of(excess: Int) -> F64 {
+pub fn size_of(excess: Int) -> F64 {
   if excess <= 0 { 0.0 } else { 1.0 - 0.91 * (F64(-excess) / 135.0).exp() }
 }
 
 // Returns whether anything moved.
 pub fn Motion.advance(edit self, goal: Scene, seconds: F64) -> Bool {
-  var has_moved = false
-  for i, edit spike in @spikes {
-    target = if goal.is_on { size_of(goal.spikes[i]) } else { 0.0 }
+  power = if goal.is_on { 1.0 } else { 0.0 }
+  sizes = goal.spikes.map(excess => power * size_of(excess))
+  lifts = goal.outcome.beads.map(bead => if bead.is_lifted { power } else { 0.0 })
+  heels = goal.outcome.boats.map(boat => if boat.is_tipped { power } else { 0.0 })
+  spikes_moved = chase_all(edit @spikes, sizes, seconds)
+  beads_moved = chase_all(edit @beads, lifts, seconds)
+  boats_moved = chase_all(edit @boats, heels, seconds)
+  spikes_moved or beads_moved or boats_moved
+}
 
+fn chase_all(edit springs: List<Spring>, targets: [F64], seconds: F64) -> Bool {
+  if springs.size != targets.size { springs = List.filled(targets.size, Spring()) }
+  var has_moved = false
+  for i, edit spring in springs {
     // Neighbors differ in stiffness, so the liquid bristles and doesn't rise as one slab.
     stiffness = 70.0 + F64(i * 37 % 80)
-    if spike.chase(target, seconds, stiffness: stiffness) { has_moved = true }
+    if spring.chase(targets[i], seconds, stiffness: stiffness) { has_moved = true }
   }
 
   has_moved

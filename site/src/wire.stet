@@ -43,7 +43,9 @@ pub fn Wire.tip(self) -> Point { tip_of(@pieces) }
 pub fn Wire.is_connected(self) -> Bool { @tip() == second_terminal }
 
 // What would be left on the spool if the wire went straight to the second terminal now.
-pub fn Wire.slack(self) -> Int { @allowance - @length() - @tip().distance_to(second_terminal) }
+fn Wire.slack(self) -> Int { @allowance - @length() - @tip().distance_to(second_terminal) }
+
+pub fn Wire.is_running_out(self) -> Bool { @slack() < dish.centimeter }
 
 fn Wire.can_reach(self, point: Point) -> Bool {
   needed = @tip().distance_to(point) + point.distance_to(second_terminal)

@@ -6,9 +6,6 @@ import /site/src/camera { project }
 import /site/src/dish { Point, first_terminal, second_terminal }
 import /site/src/wire { Wire }
 
-// With less slack than this, the player is shown the straight way home.
-pub const low_slack = 150
-
 fn follow(pen: Pen, start: Point, points: [Point]) {
   pen.begin_path()
   for point in [start] + points {
@@ -27,7 +24,7 @@ pub fn paint_wire(pen: Pen, wire: Wire) {
 // Marks where an unfinished wire goes on from, and where it has to end.
 pub fn paint_loose_end(pen: Pen, wire: Wire) {
   if wire.is_connected() { return }
-  if wire.slack() < low_slack {
+  if wire.is_running_out() {
     follow(pen, wire.tip(), [second_terminal])
     stroke(pen, "#ffc79a", 6.0, dashes: [14.0, 22.0])
   }

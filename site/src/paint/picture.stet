@@ -1,12 +1,14 @@
 // Puts the whole picture together, from back to front.
 import browser
 import ./copper
+import ./floaters
 import ./shapes { Pen }
 import ./spikes { Stamps }
 import ./tabletop
 import /site/src/camera
 import /site/src/liquid { sites }
 import /site/src/motion { Motion }
+import /site/src/puzzle { Outcome }
 import /site/src/scene { Scene }
 
 pub fn paint(pen: Pen, stamps: Stamps, shown: Scene, moving: Motion) {
@@ -14,7 +16,24 @@ pub fn paint(pen: Pen, stamps: Stamps, shown: Scene, moving: Motion) {
   tabletop.paint_dish(pen)
   if not shown.is_on { spikes.paint_forecast(pen, shown.spikes) }
   copper.paint_wire(pen, shown.wire)
-  for i, site in sites { stamps.paint_spike(pen, site, moving.spikes[i].value) }
+  for bead in shown.outcome.beads { floaters.paint_mark(pen, bead) }
+  for boat in shown.outcome.boats { floaters.paint_berth(pen, boat) }
+  paint_surface(pen, stamps, shown.outcome, moving)
   tabletop.paint_battery(pen, shown.current)
   copper.paint_loose_end(pen, shown.wire)
+}
+
+// An upright boat is on the flat, so spikes may stand in front of it. A tipped one lies on top of
+// them, and a bead is never hidden.
+fn paint_surface(pen: Pen, stamps: Stamps, outcome: Outcome, moving: Motion) {
+  for i, heel in moving.boats {
+    if heel.value < 0.2 { floaters.paint_boat(pen, outcome.boats[i], heel.value) }
+  }
+
+  for i, size in moving.spikes { stamps.paint_spike(pen, sites[i], size.value) }
+  for i, heel in moving.boats {
+    if heel.value >= 0.2 { floaters.paint_boat(pen, outcome.boats[i], heel.value) }
+  }
+
+  for i, lift in moving.beads { floaters.paint_bead(pen, outcome.beads[i], lift.value) }
 }

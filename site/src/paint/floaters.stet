@@ -1,0 +1,77 @@
+// The beads and the paper boats.
+import browser
+import ./shapes { Pen, circle, fill, fill_blend, flat_circle, stroke }
+import /site/src/camera { project }
+import /site/src/gloss
+import /site/src/motion
+import /site/src/puzzle { Bead, Boat, berth }
+import /site/src/liquid { calm_limit }
+
+const bead_radius = 36.0
+
+// The faces of a folded boat from back to front, each with its shade of paper and its corners.
+const folds: List<(Text, List<(Int, Int)>)> = [
+  ("#aaa394", [(-76, -34), (0, -44), (76, -34), (0, -6)]),
+  ("#fffdf6", [(0, -92), (-38, -22), (0, -10)]),
+  ("#d9d3c4", [(0, -92), (38, -22), (0, -10)]),
+  ("#f6f1e4", [(-76, -34), (0, -16), (-42, 14)]),
+  ("#c4bdac", [(76, -34), (0, -16), (42, 14)]),
+  ("#e7e1d2", [(-42, 14), (0, -16), (42, 14), (0, 19)]),
+]
+
+fn spike_tops(strength: Int) -> F64 { gloss.summit_of(motion.size_of(strength - calm_limit)) }
+
+// The ring that marks a bead's spot.
+pub fn paint_mark(pen: Pen, bead: Bead) {
+  (x, y) = project(bead.spot)
+  flat_circle(pen, x, y, 62.0)
+  stroke(pen, "rgb(255 200 80 / 0.7)", 4.0)
+}
+
+// The ring inside which a boat needs calm. It's red if the wire would tip the boat.
+pub fn paint_berth(pen: Pen, boat: Boat) {
+  (x, y) = project(boat.spot)
+  flat_circle(pen, x, y, F64(berth))
+  fill(pen, if boat.is_tipped { "rgb(255 90 70 / 0.35)" } else { "rgb(150 220 220 / 0.1)" })
+  stroke(pen, if boat.is_tipped { "#ff7a66" } else { "rgb(150 220 220 / 0.6)" }, 4.0)
+}
+
+// `lift` runs from 0, in the pool, to 1, on top of the spikes.
+pub fn paint_bead(pen: Pen, bead: Bead, lift: F64) {
+  (x, y) = project(bead.spot, altitude: 14.0 + lift * (spike_tops(bead.strength) + 14.0))
+  if lift > 0.0 {
+    circle(pen, x, y, 150.0)
+    halo = pen.create_radial_gradient(x, y, bead_radius, x, y, 150)
+    fill_blend(pen, halo, [
+      "rgb(255 200 80 / {0.6 * lift})",
+      "rgb(255 170 50 / {0.15 * lift})",
+      "rgb(255 170 50 / 0)",
+    ])
+  }
+
+  circle(pen, x, y, bead_radius + 6.0 * lift)
+  shine = pen.create_radial_gradient(x - 13.0, y - 15.0, 3, x - 4.0, y - 4.0, 1.3 * bead_radius)
+  if lift > 0.5 {
+    fill_blend(pen, shine, ["#fff", "#ffe27a", "#ffb81f", "#d97a06"])
+  } else {
+    fill_blend(pen, shine, ["#fff3d0", "#dd9f2e", "#a8640f", "#4d2a05"])
+  }
+}
+
+// `heel` runs from 0, upright, to 1, thrown on its side by the spikes.
+pub fn paint_boat(pen: Pen, boat: Boat, heel: F64) {
+  (x, y) = project(boat.spot, altitude: heel * (0.6 * spike_tops(boat.strength) + 60.0))
+  pen.save()
+  pen.translate(x, y)
+  pen.rotate(if boat.spot.x < 0 { -1.9 * heel } else { 1.9 * heel })
+  for (shade, corners) in folds {
+    pen.begin_path()
+    for (across, down) in corners { pen.line_to(across, down) }
+    pen.close_path()
+    fill(pen, shade)
+    stroke(pen, shade, 1.5)
+    fill(pen, "rgb(230 70 50 / {0.4 * heel})")
+  }
+
+  pen.restore()
+}

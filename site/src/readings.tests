@@ -1,0 +1,65 @@
+// The readings here were worked out apart from the page, by integrating along each wire.
+import test_tabs { BrowserTab, css, wait }
+import ./helpers { color_at, drag_through, open_game, square_coil, status }
+
+with test_tabs
+
+fn is_gold(tab: BrowserTab, x: Int, y: Int) -> Bool {
+  color = color_at(tab, x, y)
+  color.r > 180 and color.r > color.b + 80 and color.g > 120
+}
+
+test "a coil lifts the bead and wins, but only while the current is on" {
+  tab = open_game()
+  expect tab.is_visible("Start here") and tab.is_disabled("Connect the wire")
+  drag_through(tab, square_coil)
+  expect tab.texts(css(".tag")) == ["Bead: 22.8", "Boat: 0.3"]
+  expect tab.texts(css(".gauge"))
+    == ["Weakest bead 22.8 mT lifts above 15.0 mT", "Roughest boat 0.3 mT tips above 6.0 mT"]
+  expect status(tab).starts_with("Connected.")
+  wait(1s)
+  expect is_gold(tab, 0, -92) and not is_gold(tab, 0, -365)
+
+  tab.click("Switch on")
+  expect status(tab).starts_with("Solved!")
+  wait(2s)
+  expect is_gold(tab, 0, -365) and not is_gold(tab, 0, -92)
+
+  tab.click("Reverse")
+  expect tab.texts(css(".tag")) == ["Bead: 22.8", "Boat: 0.3"]
+    and status(tab).starts_with("Solved!")
+}
+
+test "a wire that misses the bead leaves it down" {
+  tab = open_game()
+  drag_through(tab, [(600, -340), (700, 300), (160, 980)])
+  tab.click("Switch on")
+  expect tab.texts(css(".tag")) == ["Bead: 0.8", "Boat: 5.4"] and tab.count(css(".passed")) == 0
+  expect status(tab).starts_with("1 bead is still down.")
+  wait(2s)
+  expect is_gold(tab, 0, -92)
+}
+
+test "a tipped boat spoils a lifted bead, and is drawn on its side" {
+  tab = open_game()
+  drag_through(tab, [
+    (-100, -180), (100, -180), (100, 20), (-100, 20), (-100, -180), (600, -340), (160, 980),
+  ])
+  expect tab.texts(css(".tag.passed")) == ["Bead: 20.9", "Boat: 8.2"]
+  wait(1s)
+
+  // This is the white side of the sail.
+  expect color_at(tab, 590, -400).g > 245
+  tab.click("Switch on")
+  expect status(tab).starts_with("1 boat has tipped.")
+  wait(2s)
+  expect color_at(tab, 590, -400).g < 200
+}
+
+test "a wire that runs short says so, and still connects" {
+  tab = open_game()
+  drag_through(tab, [(-160, -900), (-160, 900), (-160, -900)])
+  expect status(tab) == "There's little more wire than it takes to get home."
+  tab.click("Connect the wire")
+  expect tab.is_enabled("Switch on")
+}
