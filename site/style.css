@@ -102,6 +102,16 @@ canvas {
 .coach.won { background: #ffd970; box-shadow: 0 0 2rem #ffc23a90 }
 .coach.won [role=status] { font-weight: 700 }
 
+.sparks { position: absolute; inset: 0; width: 100%; height: 100%; pointer-events: none; will-change: transform }
+.sparks polyline { fill: none; stroke-linecap: round; stroke-linejoin: round }
+.sparks .thread { stroke: #ff9a4d; stroke-width: 6; opacity: 0.14; transition: opacity 0.3s }
+canvas:is(:hover, :active) + .sparks .thread { opacity: 0.6 }
+.sparks .moving { stroke: #ffb56b; stroke-width: 8; stroke-dasharray: 10 150; animation: flow 0.9s linear infinite }
+.sparks.backward .moving { animation-direction: reverse }
+
+@keyframes flow { to { stroke-dashoffset: -160 } }
+@media (prefers-reduced-motion: reduce) { .sparks .moving { animation: none } }
+
 .tags { position: absolute; inset: 0; pointer-events: none; container-type: inline-size }
 
 .tag {

@@ -4,6 +4,7 @@ import ./game
 import ./levels
 import ./coach
 import ./readings { Gauges, Tags }
+import ./sparks { Sparks }
 import ./stage { Stage }
 
 view Page() {
@@ -14,7 +15,9 @@ view Page() {
         <h2>{game.level.title}</h2>
         <p>{levels.advice(game.level)}</p>
       </hgroup>
-      <div class="stage"><Stage/><Tags/></div>
+      <div class="stage">
+        <Stage/> if game.is_on { <Sparks/> } <Tags/>
+      </div>
       <div class="panel">
         <Switch/>
         <Tools/>

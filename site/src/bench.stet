@@ -2,6 +2,7 @@
 import extra/undo
 import ./dish { Point, second_terminal }
 import ./field { Current }
+import ./grip { Grip }
 import ./wire { Wire }
 
 // A wire that's let go this near the second terminal is connected to it.
@@ -14,7 +15,8 @@ const shortest_piece = 22
 const rim_margin = 120
 
 // A gesture keeps the wire as it found it, to make one step of history or to put it back.
-type Gesture { before: Wire }
+// One that has a grip is reshaping a finished wire, and any other is laying more.
+type Gesture { before: Wire, grip: Grip? = none }
 
 pub type Bench {
   pub readonly wire: Wire,
@@ -44,13 +46,25 @@ fn Bench.set_wire(edit self, take wire: Wire) {
 
 pub fn Bench.press(edit self, point: Point) {
   if @is_held() or not point.is_within(dish.radius + rim_margin, dish.middle) { return }
-  if @wire.is_connected() { return }
-  @gesture = Gesture { before: @wire }
-  @drag(point)
+  if not @wire.is_connected() {
+    @gesture = Gesture { before: @wire }
+    @lay_toward(point)
+  } else if Grip.on(@wire, point) is some(held) {
+    @gesture = Gesture { before: @wire, grip: held }
+  }
 }
 
 pub fn Bench.drag(edit self, point: Point) {
-  if not @is_held() or point.kept_in_dish().is_within(shortest_piece, @wire.tip()) { return }
+  gesture = @gesture else return
+  if gesture.grip is some(held) {
+    @set_wire(held.pulled_to(point) else gesture.before)
+  } else {
+    @lay_toward(point)
+  }
+}
+
+fn Bench.lay_toward(edit self, point: Point) {
+  if point.kept_in_dish().is_within(shortest_piece, @wire.tip()) { return }
   var wire = @wire
   wire.lay_toward(point)
   @set_wire(wire)

@@ -59,3 +59,10 @@ test "a wire that has run short still connects" {
   bench.stroke([Point(-160, 0), Point(900, 0), second_terminal])
   expect bench.wire.is_connected() and bench.wire.length() == 640
 }
+
+test "a click on a finished wire, or a drag that misses it, changes nothing" {
+  var bench = wired()
+  bench.stroke([Point(-160, 490)])
+  bench.stroke([Point(-600, 0), Point(-700, 0)])
+  expect bench.wire == wired().wire
+}

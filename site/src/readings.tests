@@ -1,6 +1,6 @@
 // The readings here were worked out apart from the page, by integrating along each wire.
 import test_tabs { BrowserTab, css, wait }
-import ./helpers { color_at, drag_through, open_game, square_coil, status }
+import ./helpers { color_at, drag_through, open_game, move_to, square_coil, status }
 
 with test_tabs
 
@@ -62,4 +62,17 @@ test "a wire that runs short says so, and still connects" {
   expect status(tab) == "There's little more wire than it takes to get home."
   tab.click("Connect the wire")
   expect tab.is_enabled("Switch on")
+}
+
+test "pulling a live wire under the boat tips it at once, and Undo rights it" {
+  tab = open_game()
+  drag_through(tab, square_coil)
+  tab.click("Switch on")
+  move_to(tab, 100, 20)
+  tab.pointer_down()
+  move_to(tab, 850, -480)
+  expect tab.count(css(".tag.boat.passed")) == 1 and tab.count(css(".sparks.forward")) == 1
+  tab.pointer_up()
+  tab.click("Undo")
+  expect status(tab).starts_with("Solved!")
 }

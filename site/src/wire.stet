@@ -21,6 +21,8 @@ pub fn Wire.new(allowance: Allowance) -> Wire { Wire { pieces: [], allowance } }
 
 // The wire from the first terminal through these points, or none if it can't be laid.
 pub fn Wire.through(points: [Point], allowance: Allowance) -> Wire? {
+  claim if result is some(laid) { laid.allowance == allowance }
+
   var wire = Wire(allowance)
   for point in points {
     if not wire.extend(point) { return none }
