@@ -36,6 +36,27 @@ body {
 
 h1 { margin: 0 auto 0 0; font-size: 1.45rem; font-style: italic }
 
+.page nav { display: flex; gap: 0.4rem }
+
+nav button {
+  position: relative;
+  display: grid;
+  place-items: center;
+  width: 2.1rem;
+  min-width: 0;
+  min-height: 0;
+  aspect-ratio: 1;
+  border: 1px solid #b9ab93;
+  border-radius: 50%;
+  font-size: 0.85rem;
+  font-weight: 700;
+}
+
+nav button:hover { background: #fffaf0 }
+nav button:is(.solved, .starred) { border-color: #cf9620; background: radial-gradient(circle at 35% 30%, #fff0b3, #f5b524) }
+nav button[aria-current=true] { border-color: var(--ink); box-shadow: 0 0 0 2px var(--ink) }
+nav button.starred::after { content: "★"; position: absolute; inset: -0.55rem -0.3rem auto auto; color: var(--copper) }
+
 main {
   display: grid;
   grid-template: "stage title" auto "stage panel" 1fr / minmax(0, 1fr) 21rem;
@@ -98,6 +119,12 @@ canvas {
 .gauge.boat.passed { --tone: #c8321f }
 .gauge small { display: block; margin: 0.25rem 0 0 33.3%; color: var(--faint-ink); text-align: center }
 
+.spool .records { margin: 0.35rem 0 0; color: var(--faint-ink) }
+
+.invitation { display: grid; gap: 0.6rem; padding: 1rem; border-radius: var(--radius); background: #ffd970 }
+.invitation h3 { margin: 0; font-family: var(--font-heading); font-size: 1.4rem }
+.panel .primary { min-height: 2.75rem; border-radius: 2rem; font-size: 1rem }
+
 .coach { display: grid; gap: 0.6rem; padding: 0.8rem 1rem; border-radius: var(--radius); background: #fffaf0b0 }
 .coach.won { background: #ffd970; box-shadow: 0 0 2rem #ffc23a90 }
 .coach.won [role=status] { font-weight: 700 }
@@ -135,7 +162,10 @@ canvas:is(:hover, :active) + .sparks .thread { opacity: 0.6 }
 
 @media (max-width: 56rem) {
   .page { padding: 0 1rem }
-  h1 { font-size: 1.15rem }
+  h1 { padding: 0.6rem 0; font-size: 1.15rem }
+  .page nav { order: 1; justify-content: space-between; gap: 0.25rem; width: 100% }
+  .coach, .invitation { order: -1 }
+  .switch, .tools { order: -2 }
   main { grid-template: "title" "stage" "panel" / minmax(0, 1fr); gap: 0.5rem }
   main > hgroup h2 { font-size: 1.5rem }
   .stage { width: min(100% + 2rem, 95svh * 2200 / 2000); margin: -1.25rem -1rem 0 }

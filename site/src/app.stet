@@ -1,32 +1,38 @@
 // A puzzle in which a wire under a dish of magnetic liquid raises spikes.
+import widgets/tooltips
+import ./chooser { Chooser, Coach, Invitation }
 import ./controls { Spool, Switch, Tools }
 import ./game
 import ./levels
-import ./coach
 import ./readings { Gauges, Tags }
 import ./sparks { Sparks }
 import ./stage { Stage }
 
 view Page() {
   <div class="page light">
-    <header><h1>"Raise the Black Spikes"</h1></header>
+    <header>
+      <h1>"Raise the Black Spikes"</h1>
+      <Chooser/>
+    </header>
     <main>
       <hgroup>
         <h2>{game.level.title}</h2>
         <p>{levels.advice(game.level)}</p>
       </hgroup>
       <div class="stage">
-        <Stage/> if game.is_on { <Sparks/> } <Tags/>
+        <Stage/>
+        if game.is_on { <Sparks/> }
+        <Tags/>
       </div>
       <div class="panel">
         <Switch/>
         <Tools/>
         <Gauges/>
         <Spool/>
-        <div class="coach" class.won={game.shown.is_won()}>
-          <p role="status">{coach.message(game.shown)}</p>
-        </div>
+        <Coach/>
+        if game.level == :open_dish { <Invitation/> }
       </div>
     </main>
+    <tooltips.Tooltips/>
   </div>
 }

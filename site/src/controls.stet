@@ -5,12 +5,27 @@ import ./units { centimeters }
 
 pub view Spool() {
   live used = game.laid.length()
+  live is_puzzle = game.level != :open_dish
 
   <div class="spool">
     <p><span>"Wire used"</span><b>"{centimeters(@used)} of {game.level.spool_cm} cm"</b></p>
     <div class="bar">
       <div class="fill" style.width="{100.0 * F64(@used) / F64(game.laid.allowance)}%"></div>
+      if @is_puzzle {
+        <div
+          class="notch"
+          style.left="{100.0 * F64(game.level.star_cm) / F64(game.level.spool_cm)}%"
+        ></div>
+      }
     </div>
+    if @is_puzzle {
+      <p class="records">
+        <small>"★ for {game.level.star_cm} cm or less"</small>
+        if game.kept.best(game.level) is some(best) {
+          <small>"Best: {centimeters(best)} cm"</small>
+        }
+      </p>
+    }
   </div>
 }
 

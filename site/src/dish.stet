@@ -1,4 +1,5 @@
 // The dish, and places in it. Lengths are whole tenths of a millimeter.
+import json { Json }
 
 pub const centimeter = 100
 pub const radius = 10 * centimeter
@@ -10,6 +11,7 @@ pub type Coordinate = Int where -reach <= it <= reach
 
 // The middle of the dish is (0, 0). x runs to the right, and y runs toward the player.
 pub data Point { x: Coordinate, y: Coordinate }
+Point is Json
 
 pub fn Point.new(x: Coordinate, y: Coordinate) -> Point { Point { x, y } }
 

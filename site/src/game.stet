@@ -1,15 +1,20 @@
 // What the page knows, and all the ways that it changes.
+import storage
 import ./bench { Bench }
 import ./dish { Point }
 import ./levels { Level }
 import ./liquid
 import ./scene { Scene }
 import ./wire { Wire }
+import ./progress { Progress }
 
 const reel_step = 2 * dish.centimeter
 
-pub var level = Level.first_loop
-pub var apparatus = Bench(Wire(Level.first_loop.allowance()))
+live saved = storage.slot("progress", Progress {})
+pub live kept = @saved.value
+
+pub var level = @saved.value.level
+pub var apparatus = set_up(@saved.value, @saved.value.level)
 
 pub live laid = @apparatus.wire
 pub live current = @apparatus.current
@@ -26,24 +31,50 @@ pub live shown = Scene {
   outcome: @outcome,
 }
 
+// The open dish has no verdict to spoil, so it starts out switched on.
+fn set_up(from: Progress, chosen: Level) -> Bench {
+  var fresh = Bench(from.wire_for(chosen))
+  if chosen == :open_dish { fresh.flip_switch() }
+  fresh
+}
+
+pub fn open(chosen: Level) {
+  if chosen == @level { return }
+  @level = chosen
+  @apparatus = set_up(@kept, chosen)
+  @saved.change(it => it.level = chosen)
+}
+
+// Every finished change goes through here, so that it's saved along with any win that it makes.
+fn work(change: fn(edit Bench)) {
+  var changed = @apparatus
+  change(edit changed)
+  @apparatus = changed
+  if @apparatus.is_held() { return }
+  (played, finished, is_won) = (@level, @laid, @shown.is_won())
+  @saved.change(it => it.record(played, finished, is_won))
+}
+
 pub fn press(point: Point) { @apparatus.press(point) }
 
 pub fn drag(point: Point) { @apparatus.drag(point) }
 
-pub fn release(point: Point) { @apparatus.release(point) }
+pub fn release(point: Point) { work(it => it.release(point)) }
 
-pub fn cancel() { @apparatus.cancel() }
+pub fn cancel() { work(it => it.cancel()) }
 
-pub fn undo() { @apparatus.undo() }
+pub fn undo() { work(it => it.undo()) }
 
-pub fn redo() { @apparatus.redo() }
+pub fn redo() { work(it => it.redo()) }
 
-pub fn connect() { @apparatus.rewire(it => it.connect()) }
+pub fn flip_switch() { work(it => it.flip_switch()) }
 
-pub fn reel_in() { @apparatus.rewire(it => it.reel_in(reel_step)) }
+pub fn reverse_current() { work(it => it.reverse_current()) }
 
-pub fn clear() { @apparatus.rewire(it => it = Wire(it.allowance)) }
+fn rewire(change: fn(edit Wire)) { work(it => it.rewire(change)) }
 
-pub fn flip_switch() { @apparatus.flip_switch() }
+pub fn connect() { rewire(it => it.connect()) }
 
-pub fn reverse_current() { @apparatus.reverse_current() }
+pub fn reel_in() { rewire(it => it.reel_in(reel_step)) }
+
+pub fn clear() { rewire(it => it = Wire(it.allowance)) }

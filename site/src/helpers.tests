@@ -1,10 +1,16 @@
 // Steps that the page tests share. Places are in the dish's units.
-import test_tabs { BrowserTab, TestColor, css, open_tab }
+import json
+import test_tabs { BrowserTab, TestColor, css, open_blank_tab }
+import ./progress { Progress }
 
 pub const canvas = css("canvas")
 
-pub fn open_game() -> BrowserTab {
-  tab = open_tab("/")
+pub fn open_game() -> BrowserTab { open_saved(Progress { level: :first_loop }) }
+
+pub fn open_saved(kept: Progress) -> BrowserTab {
+  tab = open_blank_tab()
+  tab.store(:local, "progress", json.encode(kept))
+  tab.visit("/")
   tab.set_frame_rate(5)
   tab
 }

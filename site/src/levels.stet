@@ -1,4 +1,5 @@
 // The dishes that there are to play.
+import json { Json }
 import ./dish { Point, centimeter }
 import ./puzzle { Puzzle }
 import ./route { Leg }
@@ -19,10 +20,10 @@ pub table Level  | title: Str       | spool_cm: Int | star_cm: Int | threshold: 
   regatta        | "Regatta"        | 120           | 100          | 180
 }
 
+Level is Json
+
 // The open dish comes before the puzzles, which are numbered from 1.
 pub const puzzles: List<Level> = Level.all.filter(level => level != :open_dish)
-
-pub fn Level.next(self) -> Level? { Level.all.get(Int(self) + 1) }
 
 pub fn Level.allowance(self) -> Allowance { @spool_cm * centimeter }
 

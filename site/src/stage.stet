@@ -13,6 +13,10 @@ pub view Stage() {
   // Only one pointer works the wire at a time, so a second finger can't drag it astray.
   var holder: Int? = none
 
+  fn is_holding(pointer: PointerEvent) -> Bool {
+    game.apparatus.is_held() and @holder == pointer.id
+  }
+
   <canvas
     role="img"
     aria-label="A dish of magnetic liquid"
@@ -22,9 +26,9 @@ pub view Stage() {
       @holder = event.id
       game.press(point_of(event))
     }
-    on.pointermove={if @holder == event.id { game.drag(point_of(event)) }}
-    on.pointerup={if @holder == event.id { game.release(point_of(event)) }}
-    on.pointercancel={if @holder == event.id { game.cancel() }}
+    on.pointermove={if is_holding(event) { game.drag(point_of(event)) }}
+    on.pointerup={if is_holding(event) { game.release(point_of(event)) }}
+    on.pointercancel={if is_holding(event) { game.cancel() }}
   ></canvas>
 }
 

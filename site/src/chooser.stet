@@ -1,0 +1,59 @@
+// The row of levels, and the way on from one to the next.
+import icons { Icon }
+import ./coach
+import ./game
+import ./levels { Level, puzzles }
+
+pub view Chooser() {
+  <nav aria-label="Dishes">
+    <button
+      class="plain"
+      aria-label={Level.open_dish.title}
+      data-tip={Level.open_dish.title}
+      aria-current={game.level == :open_dish}
+      on.click={game.open(:open_dish)}
+    >
+      <Icon name={icons.infinity}/>
+    </button>
+    for level in puzzles {
+      standing = game.kept.standing(level)
+      <button
+        class="plain {standing.name}"
+        aria-label="{Int(level)}. {level.title}, {standing.label}"
+        data-tip={level.title}
+        aria-current={game.level == level}
+        on.click={game.open(level)}
+      >
+        "{Int(level)}"
+      </button>
+    }
+  </nav>
+}
+
+pub view Coach() {
+  <div class="coach" class.won={game.shown.is_won()}>
+    <p role="status">{coach.message(game.shown)}</p>
+    if game.shown.is_won() { <Onward/> }
+  </div>
+}
+
+pub view Invitation() {
+  <div class="invitation">
+    <h3>"Now aim them"</h3>
+    <p>
+      "Lay one looping wire so that spikes rise under every gold bead, and nowhere near the paper boats."
+    </p>
+    <Onward/>
+  </div>
+}
+
+view Onward() {
+  if game.kept.next_unsolved(game.level) is some(next) {
+    <button class="primary" on.click={game.open(next)}>
+      "Play {next.title}"<Icon name={icons.arrow_right}/>
+    </button>
+  } else {
+    stars = puzzles.count(level => game.kept.standing(level) == :starred)
+    <p>"You've solved all {puzzles.size} puzzles, and earned {stars.with_noun("star")}."</p>
+  }
+}

@@ -1,0 +1,55 @@
+// What's kept between visits.
+import json { Json }
+import ./dish { Point, centimeter }
+import ./levels { Level }
+import ./wire { Wire }
+
+// Both maps are keyed by a level's name. `bests` has the shortest wire that has won each one.
+pub data Progress {
+  level: Level = :open_dish,
+  wires: Map<Text, List<Point>> = Map(),
+  bests: Map<Text, Size> = Map(),
+}
+
+Progress is Json
+
+pub table Standing | label: Str {
+  unsolved         | "not solved"
+  solved           | "solved"
+  starred          | "solved with a star"
+}
+
+pub fn Progress.best(self, level: Level) -> Int? { Int(try @bests.get(level.name)) }
+
+pub fn Progress.standing(self, level: Level) -> Standing {
+  best = @best(level) else return :unsolved
+  if best <= level.star_cm * centimeter { :starred } else { :solved }
+}
+
+// The first unsolved puzzle after this level, or failing that, before it.
+pub fn Progress.next_unsolved(self, after: Level) -> Level? {
+  unsolved = levels.puzzles.filter(level => @best(level) is none and level != after)
+  unsolved.min_by(level => (Int(level) < Int(after), Int(level)))
+}
+
+// A saved wire is laid again point by point, so one that breaks the rules is dropped.
+pub fn Progress.wire_for(self, level: Level) -> Wire {
+  bare = Wire(level.allowance())
+  if @wires.get(level.name) is some(points) {
+    return Wire.through(points, level.allowance()) else bare
+  }
+
+  if level == :open_dish { level.solution() } else { bare }
+}
+
+pub fn Progress.record(edit self, level: Level, wire: Wire, is_won: Bool) {
+  // Only a win sets a best length, and nothing takes one away or makes it worse.
+  claim if not is_won { identical(@bests, old @bests) }
+  claim every name, best in old @bests { @bests.get(name) is some(now) and now <= best }
+
+  @level = level
+  @wires[level.name] = wire.points()
+  if is_won {
+    @bests[level.name] = min(wire.length(), @best(level) else wire.length())
+  }
+}

@@ -1,0 +1,33 @@
+import ./dish
+
+// A wire that's this long from terminal to terminal.
+fn hairpin(length: Int) -> Wire {
+  y = 980 - (length - 320) / 2
+  Wire.through([Point(-160, y), Point(160, y), dish.second_terminal], 5000) else panic("it fits")
+}
+
+test "the star takes a win within its length, and is kept" {
+  var kept = Progress {}
+  kept.record(:first_loop, hairpin(2000), false)
+  expect kept.standing(:first_loop) == :unsolved
+  kept.record(:first_loop, hairpin(3302), true)
+  expect kept.standing(:first_loop) == :solved
+  kept.record(:first_loop, hairpin(3300), true)
+  kept.record(:first_loop, hairpin(4000), true)
+  expect kept.standing(:first_loop) == :starred and kept.standing(:two_peaks) == :unsolved
+  expect kept.wire_for(:first_loop) == hairpin(4000)
+}
+
+test "a saved wire that's too long for its spool is dropped" {
+  var kept = Progress {}
+  kept.wires["first_loop"] = [Point(0, -900), Point(0, 900), Point(0, -900)]
+  expect kept.wire_for(:first_loop).length() == 0
+}
+
+test "the way on skips what's solved, and comes back round to what isn't" {
+  var kept = Progress {}
+  kept.record(:first_loop, hairpin(4000), true)
+  expect kept.next_unsolved(:open_dish) == :two_peaks
+  expect kept.next_unsolved(:two_peaks) == :narrows
+  expect kept.next_unsolved(:regatta) == :two_peaks
+}
