@@ -129,6 +129,9 @@ canvas {
 .coach.won { background: #ffd970; box-shadow: 0 0 2rem #ffc23a90 }
 .coach.won [role=status] { font-weight: 700 }
 
+dialog.help { width: 50rem; max-width: calc(100vw - 2rem) }
+.help h2 { font-family: var(--font-heading); font-size: 1.6rem; outline: none }
+
 .sparks { position: absolute; inset: 0; width: 100%; height: 100%; pointer-events: none; will-change: transform }
 .sparks polyline { fill: none; stroke-linecap: round; stroke-linejoin: round }
 .sparks .thread { stroke: #ff9a4d; stroke-width: 6; opacity: 0.14; transition: opacity 0.3s }

@@ -3,16 +3,19 @@ import widgets/tooltips
 import ./chooser { Chooser, Coach, Invitation }
 import ./controls { Spool, Switch, Tools }
 import ./game
+import ./help { Help }
+import ./keys
 import ./levels
 import ./readings { Gauges, Tags }
 import ./sparks { Sparks }
 import ./stage { Stage }
 
 view Page() {
-  <div class="page light">
+  <div class="page light" on.keydown={keys.press(event)}>
     <header>
       <h1>"Raise the Black Spikes"</h1>
       <Chooser/>
+      <Help/>
     </header>
     <main>
       <hgroup>

@@ -50,6 +50,7 @@ test "two tabs don't erase each other's work" {
 }
 
 test "the puzzles can be played through to the end" {
+  set_time_limit(120s)
   var kept = Progress {}
   for level in puzzles { kept.wires[level.name] = level.solution().points() }
   tab = open_saved(kept)

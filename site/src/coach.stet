@@ -4,6 +4,10 @@ import ./scene { Scene }
 import ./wire { Wire }
 
 pub fn message(shown: Scene) -> Text {
+  if shown.hint is not none and shown.wire.pieces.is_empty() {
+    return "Follow the arrows, and go around each coil until the field is strong enough."
+  }
+
   if not shown.wire.is_connected() { return while_laying(shown.wire) }
   if not shown.is_on {
     return "Connected. Switch on, or drag the wire to reshape it."

@@ -37,7 +37,7 @@ pub view Switch() {
     class="switch"
     class.on={game.is_on}
     disabled={game.laid.pieces.is_empty()}
-    on.click={if @is_connected { game.flip_switch() } else { game.connect() }}
+    on.click={game.connect_or_switch()}
   >
     <Icon name={if @is_connected { icons.power } else { icons.plug }}/>
     if game.is_on { "Switch off" } else if @is_connected { "Switch on" } else { "Connect the wire" }
@@ -62,6 +62,9 @@ pub view Tools() {
     </button>
     <button class="ghost" on.click={game.reverse_current()}>
       <Icon name={icons.arrow_left_right}/>"Reverse"
+    </button>
+    <button class="ghost" aria-pressed={game.shows_hint} on.click={game.toggle_hint()}>
+      <Icon name={icons.lightbulb}/>"Hint"
     </button>
   </div>
 }

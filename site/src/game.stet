@@ -15,6 +15,7 @@ pub live kept = @saved.value
 
 pub var level = @saved.value.level
 pub var apparatus = set_up(@saved.value, @saved.value.level)
+pub var shows_hint = false
 
 pub live laid = @apparatus.wire
 pub live current = @apparatus.current
@@ -23,12 +24,15 @@ pub live is_on = @apparatus.is_on
 live spikes = liquid.spikes(@laid, @current)
 pub live outcome = @level.puzzle().judge(@laid, @current)
 
+live hint = if @shows_hint { some(@level.solution()) } else { none }
+
 pub live shown = Scene {
   wire: @laid,
   current: @current,
   is_on: @is_on,
   spikes: @spikes,
   outcome: @outcome,
+  hint: @hint,
 }
 
 // The open dish has no verdict to spoil, so it starts out switched on.
@@ -41,6 +45,7 @@ fn set_up(from: Progress, chosen: Level) -> Bench {
 pub fn open(chosen: Level) {
   if chosen == @level { return }
   @level = chosen
+  @shows_hint = false
   @apparatus = set_up(@kept, chosen)
   @saved.change(it => it.level = chosen)
 }
@@ -67,14 +72,22 @@ pub fn undo() { work(it => it.undo()) }
 
 pub fn redo() { work(it => it.redo()) }
 
-pub fn flip_switch() { work(it => it.flip_switch()) }
-
 pub fn reverse_current() { work(it => it.reverse_current()) }
 
 fn rewire(change: fn(edit Wire)) { work(it => it.rewire(change)) }
 
-pub fn connect() { rewire(it => it.connect()) }
+pub fn connect_or_switch() {
+  if @laid.is_connected() {
+    work(it => it.flip_switch())
+  } else if not @laid.pieces.is_empty() {
+    rewire(it => it.connect())
+  }
+}
+
+pub fn lay_by(right: F64, down: F64) { rewire(it => it.lay_toward(it.tip().moved(right, down))) }
 
 pub fn reel_in() { rewire(it => it.reel_in(reel_step)) }
 
 pub fn clear() { rewire(it => it = Wire(it.allowance)) }
+
+pub fn toggle_hint() { @shows_hint = not @shows_hint }

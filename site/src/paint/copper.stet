@@ -6,6 +6,8 @@ import /site/src/camera { project }
 import /site/src/dish { Point, first_terminal, second_terminal }
 import /site/src/wire { Wire }
 
+const arrow_spacing = 225
+
 fn follow(pen: Pen, start: Point, points: [Point]) {
   pen.begin_path()
   for point in [start] + points {
@@ -19,6 +21,29 @@ pub fn paint_wire(pen: Pen, wire: Wire) {
   stroke(pen, "rgb(0 0 0 / 0.4)", 20.0)
   stroke(pen, "#c9692f", 12.0)
   stroke(pen, "#ffc79a", 4.0)
+}
+
+// A route to trace. Arrows show which way it runs, since that decides what cancels.
+pub fn paint_hint(pen: Pen, route: Wire) {
+  follow(pen, first_terminal, route.points())
+  stroke(pen, "rgb(255 255 255 / 0.16)", 26.0)
+
+  var since_arrow = 0
+  for piece in route.pieces {
+    since_arrow += piece.from.distance_to(piece.to)
+    if since_arrow < arrow_spacing { continue }
+    since_arrow = 0
+    paint_arrow(pen, piece.from, piece.to)
+  }
+}
+
+fn paint_arrow(pen: Pen, from: Point, to: Point) {
+  head = from.toward(to, 0.5)
+  back = F64(from.y - to.y).atan2(F64(from.x - to.x))
+  left = head.moved(26.0 * (back - 0.6).cos(), 26.0 * (back - 0.6).sin())
+  right = head.moved(26.0 * (back + 0.6).cos(), 26.0 * (back + 0.6).sin())
+  follow(pen, left, [head, right])
+  stroke(pen, "rgb(255 255 255 / 0.85)", 6.0)
 }
 
 // Marks where an unfinished wire goes on from, and where it has to end.

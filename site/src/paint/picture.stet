@@ -15,6 +15,7 @@ pub fn paint(pen: Pen, stamps: Stamps, shown: Scene, moving: Motion) {
   pen.clear_rect(camera.left, camera.top, camera.width, camera.height)
   tabletop.paint_dish(pen)
   if not shown.is_on { spikes.paint_forecast(pen, shown.spikes) }
+  if shown.hint is some(route) { copper.paint_hint(pen, route) }
   copper.paint_wire(pen, shown.wire)
   for bead in shown.outcome.beads { floaters.paint_mark(pen, bead) }
   for boat in shown.outcome.boats { floaters.paint_berth(pen, boat) }

@@ -1,0 +1,43 @@
+// The keyboard, with which the whole game can be played.
+import widgets/shortcuts { Command }
+import ./game
+
+const arrow_step = 50.0
+
+pub type Action = lay(right: F64, down: F64) | reel_in | switch | reverse | undo | redo | hint
+
+const arrows: List<Command<Action>> = [
+  Command { id: :lay(0.0, -arrow_step), label: "Lay wire up", keys: "up" },
+  Command { id: :lay(0.0, arrow_step), label: "Lay wire down", keys: "down" },
+  Command { id: :lay(-arrow_step, 0.0), label: "Lay wire left", keys: "left" },
+  Command { id: :lay(arrow_step, 0.0), label: "Lay wire right", keys: "right" },
+]
+
+const others: List<Command<Action>> = [
+  Command { id: :reel_in, label: "Reel in 2 cm", keys: "backspace" },
+  Command { id: :switch, label: "Connect, or switch on or off", keys: "s" },
+  Command { id: :reverse, label: "Reverse the current", keys: "r" },
+  Command { id: :hint, label: "Show a route to trace", keys: "h" },
+  Command { id: :undo, label: "Undo", keys: "mod+z" },
+  Command { id: :redo, label: "Redo", keys: "mod+shift+z" },
+]
+
+pub const commands = arrows + others
+
+var listener = shortcuts.Listener()
+
+pub fn press(key: KeyEvent) {
+  // Once the wire is finished, the arrows go back to scrolling the page.
+  available = if game.laid.is_connected() { others } else { commands }
+  chosen = @listener.press(key, available) else return
+  match chosen {
+    :lay(right, down) => game.lay_by(right, down)
+    :reel_in => game.reel_in()
+    :undo => game.undo()
+    :redo => game.redo()
+    :switch | :reverse | :hint if key.repeat => return
+    :switch => game.connect_or_switch()
+    :reverse => game.reverse_current()
+    :hint => game.toggle_hint()
+  }
+}

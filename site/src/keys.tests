@@ -1,0 +1,59 @@
+import test_tabs { wait }
+import ./helpers { color_at, move_to, open_game, status, wire_used }
+
+with test_tabs
+
+test "the first puzzle can be won with the keyboard alone" {
+  set_time_limit(120s)
+  tab = open_game()
+  runs: List<(Text, Int)> = [
+    ("right", 1), ("up", 23), ("right", 4), ("down", 4), ("left", 4), ("up", 4), ("right", 4),
+  ]
+  for (key, count) in runs {
+    for _ in 0..count { tab.press(key) }
+  }
+
+  expect wire_used(tab) == "22.0 of 50 cm"
+  tab.press("s")
+  tab.key_down("s")
+  tab.key_repeat("s")
+  tab.key_up("s")
+  tab.press("up")
+  expect status(tab).starts_with("Solved!")
+
+  tab.press("backspace")
+  expect tab.is_visible("Connect the wire") and tab.is_visible("End here")
+  tab.press("ctrl+z")
+  expect tab.is_visible("Switch on")
+}
+
+test "connecting by a key ends a drag that's under way" {
+  tab = open_game()
+  move_to(tab, -160, 740)
+  tab.pointer_down()
+  tab.press("s")
+  move_to(tab, 500, 0)
+  tab.pointer_up()
+  expect wire_used(tab) == "6.4 of 50 cm"
+}
+
+test "the hint draws a route, lays no wire, and goes with its level" {
+  tab = open_game()
+  wait(1s)
+  plain = color_at(tab, 0, -190).g
+  tab.click("Hint")
+  wait(1s)
+  expect color_at(tab, 0, -190).g > plain + 15 and wire_used(tab) == "0.0 of 50 cm"
+  tab.click("2. Two Peaks, not solved")
+  expect tab.attribute("Hint", "aria-pressed") == "false"
+}
+
+test "keys leave the wire alone while the rules are open" {
+  tab = open_game()
+  tab.click("How to play")
+  expect tab.is_visible("Lift every bead. Tip no boats.")
+  tab.press("up")
+  tab.click("Back to the dish")
+  tab.press("up")
+  expect wire_used(tab) == "0.5 of 50 cm"
+}
