@@ -14,7 +14,7 @@
 body {
   min-height: 100svh;
   color: var(--ink);
-  background: radial-gradient(circle at 30% 25%, #f8f2e6, #e7dcc8) fixed;
+  background: radial-gradient(circle at 30% 25%, #f8f2e6, #e7dcc8);
 }
 
 .page {
@@ -103,6 +103,8 @@ canvas {
 
 .tools { display: grid; grid-auto-flow: column; grid-auto-columns: 1fr }
 .tools button { flex-direction: column; gap: 0.2rem; height: auto; padding: 0.45rem 0; font-size: 0.75rem }
+.tools [aria-pressed=true] { background: #ffd970 }
+.page .ghost:hover:enabled:not([aria-pressed=true]) { background: #fffaf0 }
 .tools svg { width: 1.2rem; height: 1.2rem }
 
 .spool p, .gauge p { display: flex; justify-content: space-between; margin-bottom: 0.3rem }
@@ -149,7 +151,7 @@ canvas:is(:hover, :active) + .sparks .thread { opacity: 0.6 }
   translate: -50% 2.6cqw;
   padding: 0 0.5em;
   border-radius: 1em;
-  background: #000a;
+  background: #000c;
   font-size: max(0.62rem, 1.5cqw);
   font-weight: 700;
   font-variant-numeric: tabular-nums;
@@ -157,7 +159,8 @@ canvas:is(:hover, :active) + .sparks .thread { opacity: 0.6 }
   white-space: nowrap;
 }
 
-.tag.bead { color: #ffd37a }
+.tag .needed { font-weight: 400 }
+.tag.bead { translate: -50% 4.4cqw; color: #ffd37a }
 .tag.bead.passed { color: #2a1a00; background: #ffc93f }
 .tag.boat { color: #a9e4e2 }
 .tag.boat.passed { color: #fff; background: #c8321f }
@@ -166,7 +169,8 @@ canvas:is(:hover, :active) + .sparks .thread { opacity: 0.6 }
 @media (max-width: 56rem) {
   .page { padding: 0 1rem }
   h1 { padding: 0.6rem 0; font-size: 1.15rem }
-  .page nav { order: 1; justify-content: space-between; gap: 0.25rem; width: 100% }
+  .page nav { order: 1; justify-content: space-between; gap: 0.2rem; width: 100%; min-width: 0 }
+  nav button { flex: 0 1 2.4rem; width: 0 }
   .coach, .invitation { order: -1 }
   .switch, .tools { order: -2 }
   main { grid-template: "title" "stage" "panel" / minmax(0, 1fr); gap: 0.5rem }

@@ -1,4 +1,4 @@
-import test_tabs { wait }
+import test_tabs { css, wait }
 import ./helpers {
   canvas, color_at, drag_through, open_game, pixel_of, brightness_across, square_coil, wire_used,
 }
@@ -65,4 +65,19 @@ test "spikes rise when it's on, are the same when it's reversed, and sink when i
   tab.click("Switch off")
   wait(2s)
   expect brightness_across(tab, 100) == calm
+}
+
+test "the page fits a phone, a tablet and a laptop" {
+  tab = open_game()
+  for width in [320, 390, 820, 900, 1280] {
+    tab.resize(width, 800)
+    expect not tab.overflows_horizontally(css("html"))
+  }
+}
+
+test "nothing breaks under random use" {
+  set_time_limit(120s)
+  tab = open_game()
+  tab.run_random_steps(40)
+  expect tab.count(canvas) == 1
 }

@@ -31,7 +31,7 @@ test "the gauges show the weakest bead and the roughest boat" {
   drag_through(tab, [(-470, -150), (0, -230), (160, 980)])
   tab.click("Switch on")
   expect tab.texts(css(".tag"))
-    == ["Bead: 6.5", "Bead: 0.5", "Boat: 1.1", "Boat: 10.0", "Boat: 0.5"]
+    == ["Bead: 6.5 / 16.0", "Bead: 0.5 / 16.0", "Boat: 1.1", "Boat: 10.0", "Boat: 0.5"]
   expect tab.texts(css(".gauge b")) == ["0.5 mT", "10.0 mT"]
   expect tab.is_visible("lifts above 16.0 mT")
   expect status(tab).starts_with("2 beads are still down, and 1 boat has tipped.")

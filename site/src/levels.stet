@@ -46,7 +46,7 @@ pub table advice(level: Level) -> Str {
   :blockade       => "There's no way around. Two opposed strands can slip right under a keel."
   :lagoon         => "Wire that surrounds a boat is a loop too. Keep the middle of the dish still."
   :close_quarters => "A small, neat coil keeps its field to itself."
-  :figure_eight   => "Wind one coil each way, and their fields fight along the line between them."
+  :figure_eight   => "Two heavy beads, with boats between them. Try winding one coil each way."
   :regatta        => "Four beads, six boats, and everything that you've learned."
 }
 

@@ -1,8 +1,14 @@
 // How far things have moved toward where the rules put them. Nothing is judged by this.
+import ./dish { Point }
 import ./scene { Scene }
 import ./spring { Spring }
 
-pub data Motion { spikes: List<Spring> = [], beads: List<Spring> = [], boats: List<Spring> = [] }
+pub data Motion {
+  spikes: List<Spring> = [],
+  beads: List<Spring> = [],
+  boats: List<Spring> = [],
+  bead_spots: List<Point> = [],
+}
 
 // A spike appears at a size that can be seen, and grows ever more slowly toward 1.
 pub fn size_of(excess: Int) -> F64 {
@@ -11,6 +17,10 @@ pub fn size_of(excess: Int) -> F64 {
 
 // Returns whether anything moved.
 pub fn Motion.advance(edit self, goal: Scene, seconds: F64) -> Bool {
+  // A new level's beads and boats start at rest, while the last one's spikes sink.
+  bead_spots = goal.outcome.beads.map(bead => bead.spot)
+  if bead_spots != @bead_spots { self = Motion { spikes: @spikes, bead_spots } }
+
   power = if goal.is_on { 1.0 } else { 0.0 }
   sizes = goal.spikes.map(excess => power * size_of(excess))
   lifts = goal.outcome.beads.map(bead => if bead.is_lifted { power } else { 0.0 })

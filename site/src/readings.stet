@@ -11,6 +11,9 @@ pub view Tags() {
     for i, bead in game.outcome.beads key i {
       <Tag spot={bead.spot} class="tag bead" class.passed={bead.is_lifted}>
         <span class="sr-only">"Bead: "</span>"{milliteslas(bead.strength)}"
+        if not bead.is_lifted {
+          <span class="needed">" / {milliteslas(game.level.threshold)}"</span>
+        }
       </Tag>
     }
     for i, boat in game.outcome.boats key i {

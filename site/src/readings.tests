@@ -34,7 +34,8 @@ test "a wire that misses the bead leaves it down" {
   tab = open_game()
   drag_through(tab, [(600, -340), (700, 300), (160, 980)])
   tab.click("Switch on")
-  expect tab.texts(css(".tag")) == ["Bead: 0.8", "Boat: 5.4"] and tab.count(css(".passed")) == 0
+  expect tab.texts(css(".tag")) == ["Bead: 0.8 / 15.0", "Boat: 5.4"]
+    and tab.count(css(".passed")) == 0
   expect status(tab).starts_with("1 bead is still down.")
   wait(2s)
   expect is_gold(tab, 0, -92)

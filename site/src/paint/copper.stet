@@ -6,7 +6,7 @@ import /site/src/camera { project }
 import /site/src/dish { Point, first_terminal, second_terminal }
 import /site/src/wire { Wire }
 
-const arrow_spacing = 225
+const arrow_spacing = 110
 
 fn follow(pen: Pen, start: Point, points: [Point]) {
   pen.begin_path()
@@ -28,11 +28,11 @@ pub fn paint_hint(pen: Pen, route: Wire) {
   follow(pen, first_terminal, route.points())
   stroke(pen, "rgb(255 255 255 / 0.16)", 26.0)
 
-  var since_arrow = 0
+  var marked = List<Point>()
   for piece in route.pieces {
-    since_arrow += piece.from.distance_to(piece.to)
-    if since_arrow < arrow_spacing { continue }
-    since_arrow = 0
+    halfway = piece.from.toward(piece.to, 0.5)
+    if marked.any(other => other.is_within(arrow_spacing, halfway)) { continue }
+    marked.push(halfway)
     paint_arrow(pen, piece.from, piece.to)
   }
 }

@@ -11,12 +11,13 @@ const bead_radius = 36.0
 
 // The faces of a folded boat from back to front, each with its shade of paper and its corners.
 const folds: List<(Text, List<(Int, Int)>)> = [
-  ("#aaa394", [(-76, -34), (0, -44), (76, -34), (0, -6)]),
-  ("#fffdf6", [(0, -92), (-38, -22), (0, -10)]),
-  ("#d9d3c4", [(0, -92), (38, -22), (0, -10)]),
-  ("#f6f1e4", [(-76, -34), (0, -16), (-42, 14)]),
-  ("#c4bdac", [(76, -34), (0, -16), (42, 14)]),
-  ("#e7e1d2", [(-42, 14), (0, -16), (42, 14), (0, 19)]),
+  ("#8f887a", [(-84, -40), (84, -40), (0, -14)]),
+  ("#fffdf6", [(0, -88), (-46, -28), (0, -20)]),
+  ("#d9d3c4", [(0, -88), (46, -28), (0, -20)]),
+  ("#efe9da", [(-84, -40), (0, -24), (-48, 14)]),
+  ("#b9b2a1", [(84, -40), (0, -24), (48, 14)]),
+  ("#ddd6c5", [(-48, 14), (0, -24), (48, 14)]),
+  ("#3f9a98", [(-56, 2), (56, 2), (48, 14), (-48, 14)]),
 ]
 
 fn spike_tops(strength: Int) -> F64 { gloss.summit_of(motion.size_of(strength - calm_limit)) }
