@@ -1,5 +1,7 @@
 // A puzzle in which a wire under a dish of magnetic liquid raises spikes.
+import site
 import widgets/tooltips
+
 import ./chooser { Chooser, Coach, Invitation }
 import ./controls { Spool, Switch, Tools }
 import ./game
@@ -9,6 +11,9 @@ import ./levels
 import ./readings { Gauges, Tags }
 import ./sparks { Sparks }
 import ./stage { Stage }
+
+// Summing the field at every site is the heavy work of a drag, so it runs as Wasm.
+const config = site.Config { wasm: ["site/src/liquid"] }
 
 view Page() {
   <div class="page light" on.keydown={keys.press(event)}>

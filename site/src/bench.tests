@@ -24,7 +24,7 @@ test "a stroke is one step, and undoing it switches off" {
   var bench = wired()
   bench.flip_switch()
   bench.undo()
-  expect bench.wire.length() == 0 and not bench.is_on and not bench.can_undo()
+  expect bench.wire.length == 0 and not bench.is_on and not bench.can_undo()
   bench.redo()
   expect bench.wire == wired().wire and not bench.is_on
 }
@@ -35,14 +35,14 @@ test "an interrupted stroke leaves no wire and no history" {
   bench.cancel()
   bench.drag(Point(300, 0))
   bench.release(second_terminal)
-  expect bench.wire.length() == 0 and not bench.can_undo()
+  expect bench.wire.length == 0 and not bench.can_undo()
 }
 
 test "a press far from the dish, or on the tip, lays nothing" {
   var bench = Bench(Wire(4000))
   bench.stroke([Point(1100, -1100)])
   bench.stroke([Point(-150, 975)])
-  expect bench.wire.length() == 0 and not bench.can_undo()
+  expect bench.wire.length == 0 and not bench.can_undo()
 }
 
 test "undo in the middle of a stroke takes back just that stroke, and ends it" {
@@ -57,7 +57,7 @@ test "undo in the middle of a stroke takes back just that stroke, and ends it" {
 test "a wire that has run short still connects" {
   var bench = Bench(Wire(640))
   bench.stroke([Point(-160, 0), Point(900, 0), second_terminal])
-  expect bench.wire.is_connected() and bench.wire.length() == 640
+  expect bench.wire.is_connected() and bench.wire.length == 640
 }
 
 test "a click on a finished wire, or a drag that misses it, changes nothing" {

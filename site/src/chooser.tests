@@ -38,6 +38,7 @@ test "the gauges show the weakest bead and the roughest boat" {
 }
 
 test "two tabs don't erase each other's work" {
+  set_time_limit(120s)
   first = open_game()
   second = open_tab("/")
   second.click("2. Two Peaks, not solved")

@@ -4,7 +4,7 @@ import ./game
 import ./units { centimeters }
 
 pub view Spool() {
-  live used = game.laid.length()
+  live used = game.laid.length
   live is_puzzle = game.level != :open_dish
 
   <div class="spool">

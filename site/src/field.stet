@@ -1,19 +1,22 @@
 // The magnetic field that a wire makes at the surface of the liquid.
 //
-// Each piece's share is rounded to whole microteslas before it's added. Sums of whole numbers don't
+// Each piece's share is cut to a whole number before it's added. Sums of whole numbers don't
 // depend on their order, so reversing the current negates the field exactly.
 import ./dish { Point }
 
 // How far the wire lies below the surface.
 const depth = 90.0
 
-// The current is such that a long straight strand makes this many microteslas directly above it.
-const above_one_strand = 10_000.0
+// Fields are counted in units so fine that cutting a thousand shares loses under 0.01 mT.
+const millitesla = 100_000
+
+// The current is such that a long straight strand makes this field directly above it.
+const above_one_strand = F64(10 * millitesla)
 
 // No straight piece makes more than a long strand does, so this bound is never reached.
-const largest_share = 20_000
+const largest_share = 20 * millitesla
 
-// A field in microteslas, where z points up out of the dish.
+// z points up out of the dish.
 data Field { x: Int = 0, y: Int = 0, z: Int = 0 }
 
 // A field's strength in tenths of a millitesla. The page shows this very number, and judges by it.
@@ -40,9 +43,7 @@ fn biot_savart(from: Point, to: Point, spot: Point) -> Field {
   }
 }
 
-fn whole(microteslas: F64) -> Int {
-  microteslas.round().to_int_clamped(-largest_share, largest_share)
-}
+fn whole(exact: F64) -> Int { exact.to_int_clamped(-largest_share, largest_share) }
 
 spec fn are_opposite(a: Field, b: Field) -> Bool { a.x == -b.x and a.y == -b.y and a.z == -b.z }
 
@@ -84,8 +85,8 @@ spec fn total(pieces: [Piece], current: Current, spot: Point) -> Total {
 pub spec fn summed_strength(pieces: [Piece], current: Current, spot: Point) -> Int {
   Total { x, y, z } = total(pieces, current, spot)
 
-  // `isqrt` needs an Int. The cap is at 3,000 teslas, which no spool comes near.
-  min(x * x + y * y + z * z, Int.max_value()).isqrt() / 100
+  // `isqrt` needs an Int. The cap is at 30 teslas, which no spool comes near.
+  min(x * x + y * y + z * z, Int.max_value()).isqrt() / (millitesla / 10)
 }
 
 pub fn strength_at(pieces: [Piece], current: Current, spot: Point) -> Strength {
@@ -99,7 +100,7 @@ pub fn strength_at(pieces: [Piece], current: Current, spot: Point) -> Strength {
     z += part.z
   }
 
-  (x * x + y * y + z * z).isqrt() / 100
+  (x * x + y * y + z * z).isqrt() / (millitesla / 10)
 }
 
 pub proof fn reversal_keeps_strength(pieces: [Piece], spot: Point) {

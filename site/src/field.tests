@@ -46,7 +46,7 @@ fn integrate(piece: Piece, spot: Point) -> (F64, F64, F64) {
   for sliver in 0..1000 {
     rx = F64(spot.x - piece.from.x) - dx * (F64(sliver) + 0.5)
     ry = F64(spot.y - piece.from.y) - dy * (F64(sliver) + 0.5)
-    weight = 450_000.0 / (rx * rx + ry * ry + 8100.0).pow(1.5)
+    weight = 450.0 / (rx * rx + ry * ry + 8100.0).pow(1.5)
     x += weight * dy * 90.0
     y -= weight * dx * 90.0
     z += weight * (dx * ry - dy * rx)
@@ -61,7 +61,7 @@ test "a piece's field matches a slow integration" (from: (i8, i8), to: (i8, i8),
   piece = Piece { from: spread(from), to: spread(to) }
   field = piece.field_at(:forward, spread(spot))
   (x, y, z) = integrate(piece, spread(spot))
-  expect (F64(field.x) - x).abs() < 1.0
-  expect (F64(field.y) - y).abs() < 1.0
-  expect (F64(field.z) - z).abs() < 1.0
+  expect (F64(field.x) / F64(millitesla)).is_near(x, 0.001)
+  expect (F64(field.y) / F64(millitesla)).is_near(y, 0.001)
+  expect (F64(field.z) / F64(millitesla)).is_near(z, 0.001)
 }

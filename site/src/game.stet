@@ -21,7 +21,7 @@ pub live laid = @apparatus.wire
 pub live current = @apparatus.current
 pub live is_on = @apparatus.is_on
 
-live spikes = liquid.spikes(@laid, @current)
+live spikes = liquid.spikes(@laid.pieces, @current)
 pub live outcome = @level.puzzle().judge(@laid, @current)
 
 live hint = if @shows_hint { some(@level.solution()) } else { none }

@@ -23,7 +23,7 @@ pub fn Grip.on(wire: Wire, hand: Point) -> Grip? {
   knots = knots_of(wire)
   nearest = try knots.min_by(knot => knot.point.distance_to(hand))
   if not nearest.point.is_within(grab_distance, hand) { return none }
-  Grip { hand, held: nearest.along, knots, length: wire.length(), allowance: wire.allowance }
+  Grip { hand, held: nearest.along, knots, length: wire.length, allowance: wire.allowance }
 }
 
 fn knots_of(wire: Wire) -> List<Knot> {

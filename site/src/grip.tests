@@ -11,7 +11,7 @@ test "a pull moves the spot that's held, and leaves the other strand alone" {
 
 test "a pull stops where the spool runs out" {
   wire = pulled(2380, Point(-900, 490)) else panic("the wire moves")
-  expect 2365 < wire.length() <= 2380
+  expect 2365 < wire.length <= 2380
 }
 
 test "a hand that hasn't moved, or a taut wire, bends nothing" {

@@ -9,7 +9,7 @@ test "every puzzle can be won with a star" {
   level = puzzles[each(0..puzzles.size)]
   wire = level.solution()
   expect wire.is_connected() and wins(level, wire)
-  expect wire.length() <= level.star_cm * centimeter
+  expect wire.length <= level.star_cm * centimeter
 }
 
 test "a solution still wins when it's traced up to a millimeter astray" {

@@ -1,6 +1,6 @@
 // The magnetic liquid, which bristles wherever the field is strong enough.
 import ./dish { Point }
-import ./field { Current, Strength, strength_at, summed_strength }
+import ./field { Current, Piece, Strength, strength_at, summed_strength }
 import ./wire { Wire }
 
 // The liquid stays flat up to this strength.
@@ -27,35 +27,35 @@ fn honeycomb() -> List<Point> {
 }
 
 // How far the field at a site is past the calm limit, which sets the size of its spike.
-fn spike_at(wire: Wire, current: Current, site: Point) -> Int {
-  max(strength_at(wire.pieces, current, site) - calm_limit, 0)
+fn spike_at(pieces: [Piece], current: Current, site: Point) -> Int {
+  max(strength_at(pieces, current, site) - calm_limit, 0)
 }
 
 // The size of the spike at each of the sites, which is 0 where the liquid is calm.
-pub fn spikes(wire: Wire, current: Current) -> List<Int> {
+export fn spikes(pieces: [Piece], current: Current) -> List<Int> {
   claim result.size == sites.size
   claim every i in 0..sites.size {
-    result[i] == max(summed_strength(wire.pieces, current, sites[i]) - calm_limit, 0)
+    result[i] == max(summed_strength(pieces, current, sites[i]) - calm_limit, 0)
   }
 
-  sites.map(site => spike_at(wire, current, site))
+  sites.map(site => spike_at(pieces, current, site))
 }
 
-pub proof fn reversal_keeps_spikes(wire: Wire) {
-  claim spikes(wire, :forward) == spikes(wire, :backward)
+pub proof fn reversal_keeps_spikes(pieces: [Piece]) {
+  claim spikes(pieces, :forward) == spikes(pieces, :backward)
 
   prove every site in sites {
-    summed_strength(wire.pieces, :forward, site) == summed_strength(wire.pieces, :backward, site)
+    summed_strength(pieces, :forward, site) == summed_strength(pieces, :backward, site)
   } by {
-    field.reversal_keeps_strength(wire.pieces, site)
+    field.reversal_keeps_strength(pieces, site)
   }
 }
 
 test "a ridge of spikes follows one strand, and sinks when the wire doubles back" {
   out = Wire.through([Point(-160, -900)], 9000) else panic("the wire fits")
-  expect spike_at(out, :forward, Point(-160, 0)) == 39
-  expect spike_at(out, :forward, Point(0, 0)) == 0
+  expect spike_at(out.pieces, :forward, Point(-160, 0)) == 39
+  expect spike_at(out.pieces, :forward, Point(0, 0)) == 0
 
   back = Wire.through([Point(-160, -900), dish.first_terminal], 9000) else panic("the wire fits")
-  expect spikes(back, :forward).all(spike => spike == 0)
+  expect spikes(back.pieces, :forward).all(spike => spike == 0)
 }

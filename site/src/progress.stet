@@ -50,6 +50,6 @@ pub fn Progress.record(edit self, level: Level, wire: Wire, is_won: Bool) {
   @level = level
   @wires[level.name] = wire.points()
   if is_won {
-    @bests[level.name] = min(wire.length(), @best(level) else wire.length())
+    @bests[level.name] = min(wire.length, @best(level) else wire.length)
   }
 }

@@ -21,7 +21,7 @@ test "the star takes a win within its length, and is kept" {
 test "a saved wire that's too long for its spool is dropped" {
   var kept = Progress {}
   kept.wires["first_loop"] = [Point(0, -900), Point(0, 900), Point(0, -900)]
-  expect kept.wire_for(:first_loop).length() == 0
+  expect kept.wire_for(:first_loop).length == 0
 }
 
 test "the way on skips what's solved, and comes back round to what isn't" {

@@ -5,19 +5,22 @@ import ./field { Piece }
 // How much wire a spool holds. It's at least enough to join the terminals.
 pub type Allowance = Int where it >= second_terminal.x - first_terminal.x
 
-pub type Wire { pub readonly pieces: List<Piece>, pub readonly allowance: Allowance }
+pub type Wire {
+  pub readonly pieces: List<Piece>,
+  pub readonly length: Size,
+  pub readonly allowance: Allowance,
+}
   // It's one unbroken wire, which starts at the first terminal and stays under the dish.
   claim @pieces.is_empty() or @pieces[0].from == first_terminal
   claim every i in 1..@pieces.size { @pieces[i].from == @pieces[i - 1].to }
   claim every piece in @pieces { piece.to.is_in_dish() }
   // It fits its spool, and enough is always left to reach the second terminal.
-  claim length_of(@pieces) + tip_of(@pieces).distance_to(second_terminal) <= @allowance
-
-fn length_of(pieces: [Piece]) -> Int { pieces.sum(piece => piece.from.distance_to(piece.to)) }
+  claim @length == @pieces.sum(piece => piece.from.distance_to(piece.to))
+  claim @length + tip_of(@pieces).distance_to(second_terminal) <= @allowance
 
 fn tip_of(pieces: [Piece]) -> Point { pieces.last()?.to else first_terminal }
 
-pub fn Wire.new(allowance: Allowance) -> Wire { Wire { pieces: [], allowance } }
+pub fn Wire.new(allowance: Allowance) -> Wire { Wire { pieces: [], length: 0, allowance } }
 
 // The wire from the first terminal through these points, or none if it can't be laid.
 pub fn Wire.through(points: [Point], allowance: Allowance) -> Wire? {
@@ -34,24 +37,18 @@ pub fn Wire.through(points: [Point], allowance: Allowance) -> Wire? {
 // The points that `through` would lay this wire from.
 pub fn Wire.points(self) -> List<Point> { @pieces.map(piece => piece.to) }
 
-pub fn Wire.length(self) -> Int {
-  claim result <= @allowance
-
-  length_of(@pieces)
-}
-
 pub fn Wire.tip(self) -> Point { tip_of(@pieces) }
 
 pub fn Wire.is_connected(self) -> Bool { @tip() == second_terminal }
 
 // What would be left on the spool if the wire went straight to the second terminal now.
-fn Wire.slack(self) -> Int { @allowance - @length() - @tip().distance_to(second_terminal) }
+fn Wire.slack(self) -> Int { @allowance - @length - @tip().distance_to(second_terminal) }
 
 pub fn Wire.is_running_out(self) -> Bool { @slack() < dish.centimeter }
 
 fn Wire.can_reach(self, point: Point) -> Bool {
   needed = @tip().distance_to(point) + point.distance_to(second_terminal)
-  point.is_in_dish() and @length() + needed <= @allowance
+  point.is_in_dish() and @length + needed <= @allowance
 }
 
 fn Wire.extend(edit self, point: Point) -> Bool {
@@ -59,7 +56,9 @@ fn Wire.extend(edit self, point: Point) -> Bool {
 
   if point == @tip() { return true }
   if not @can_reach(point) { return false }
-  @pieces.push(Piece { from: @tip(), to: point })
+  from = @tip()
+  @pieces.push(Piece { from, to: point })
+  @length += from.distance_to(point)
   true
 }
 

@@ -6,10 +6,10 @@ fn laid(allowance: Allowance, targets: [Point]) -> Wire {
 
 test "a wire is as long as its pieces, and connecting it twice adds nothing" {
   var wire = laid(3000, [Point(-160, 0), Point(160, 0)])
-  expect wire.length() == 980 + 320 and not wire.is_connected()
+  expect wire.length == 980 + 320 and not wire.is_connected()
   wire.connect()
   wire.connect()
-  expect wire.length() == 980 + 320 + 980 and wire.pieces.size == 3
+  expect wire.length == 980 + 320 + 980 and wire.pieces.size == 3
   expect wire.slack() == 720
 }
 
@@ -42,8 +42,8 @@ test "reeling in goes back round corners, and stops at the terminal" {
 test "any wire can be reeled in, and gets shorter" (spare: u16, targets: List<Point>) {
   var wire = laid(320 + Int(spare) / 8, targets)
   while not wire.pieces.is_empty() {
-    before = wire.length()
+    before = wire.length
     wire.reel_in(200)
-    expect wire.length() < before
+    expect wire.length < before
   }
 }
