@@ -59,6 +59,14 @@ pub fn Puzzle.judge(self, wire: Wire, current: Current) -> Outcome {
   spec tips_none = every spot in @boats { is_calm_around(wire, current, spot) }
   claim result.is_win() == (@beads.size > 0 and lifts_all and tips_none)
 
+  // Each bead is reported with the field at its own spot, and lifts only past the threshold.
+  claim result.beads.size == @beads.size and result.boats.size == @boats.size
+  claim every i in 0..@beads.size {
+    result.beads[i].strength == summed_strength(wire.pieces, current, @beads[i])
+  }
+
+  claim every bead in result.beads { bead.is_lifted == (bead.strength > @threshold) }
+
   Outcome {
     beads: @beads.map(spot => judge_bead(wire, current, spot, @threshold)),
     boats: @boats.map(spot => judge_boat(wire, current, spot)),
@@ -75,3 +83,15 @@ pub fn Outcome.is_win(self) -> Bool {
 pub fn Outcome.lifted_count(self) -> Int { @beads.count(bead => bead.is_lifted) }
 
 pub fn Outcome.tipped_count(self) -> Int { @boats.count(boat => boat.is_tipped) }
+
+// Nobody wins with a spike standing inside a boat's ring.
+pub proof fn a_win_has_no_spike_by_a_boat(
+  puzzle: Puzzle,
+  wire: Wire,
+  current: Current,
+  boat: Point,
+  site: Int,
+) {
+  require puzzle.boats.has(boat) and 0 <= site < sites.size and sites[site].is_within(berth, boat)
+  claim if puzzle.judge(wire, current).is_win() { liquid.spikes(wire.pieces, current)[site] == 0 }
+}
