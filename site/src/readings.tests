@@ -77,3 +77,14 @@ test "pulling a live wire under the boat tips it at once, and Undo rights it" {
   tab.click("Undo")
   expect status(tab).starts_with("Solved!")
 }
+
+test "with reduced motion, a bead is at the top at once" {
+  tab = open_game()
+  tab.set_reduced_motion(true)
+  tab.set_frame_rate(60)
+  drag_through(tab, square_coil)
+  wait(500ms)
+  tab.click("Switch on")
+  wait(40ms)
+  expect is_gold(tab, 0, -365)
+}

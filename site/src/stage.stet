@@ -43,7 +43,10 @@ fn animate(canvas: HTMLCanvasElement) {
   var last_frame = await Window.next_frame()
   loop {
     now = await Window.next_frame()
-    seconds = (now - last_frame) / 1000.0
+
+    // For someone who asks for less motion, each frame is long enough for everything to settle.
+    is_still = Window.matches_media("(prefers-reduced-motion: reduce)")
+    seconds = if is_still { 1.0 } else { (now - last_frame) / 1000.0 }
     last_frame = now
 
     scale = fit(canvas, pen)
