@@ -1,6 +1,8 @@
 // The readings here were worked out apart from the page, by integrating along each wire.
 import test_tabs { BrowserTab, css, wait }
-import ./helpers { color_at, drag_through, open_game, move_to, square_coil, status }
+import ./helpers {
+  color_at, drag_through, open_game, canvas, pixel_of, move_to, square_coil, status,
+}
 
 with test_tabs
 
@@ -26,6 +28,7 @@ test "a coil lifts the bead and wins, but only while the current is on" {
   expect is_gold(tab, 0, -365) and not is_gold(tab, 0, -92)
 
   tab.click("Reverse")
+  expect tab.count(css(".sparks.backward")) == 1
   expect tab.texts(css(".tag")) == ["Bead: 22.8", "Boat: 0.3"]
     and status(tab).starts_with("Solved!")
 }
@@ -87,4 +90,25 @@ test "with reduced motion, a bead is at the top at once" {
   tab.click("Switch on")
   wait(40ms)
   expect is_gold(tab, 0, -365)
+}
+
+// How far along a bar its fill ends and its notch stands.
+fn expect_bar(tab: BrowserTab, selector: Str, fill: F64, notch: F64) {
+  bar = tab.bounding_box(css("{selector} .bar"))
+  expect (tab.bounding_box(css("{selector} .fill")).width / bar.width).is_near(fill, 0.005)
+  expect ((tab.bounding_box(css("{selector} .notch")).x - bar.x) / bar.width).is_near(notch, 0.005)
+}
+
+test "the bars are to scale, and a tag hangs just under its boat" {
+  tab = open_game()
+  drag_through(tab, [(600, -340), (700, 300), (160, 980)])
+  expect_bar(tab, ".gauge.bead", 0.8 / 22.5, 15.0 / 22.5)
+  expect_bar(tab, ".gauge.boat", 5.4 / 9.0, 6.0 / 9.0)
+  expect_bar(tab, ".spool", 30.41 / 50.0, 33.0 / 50.0)
+
+  (x, y) = pixel_of(tab, 600, -340)
+  picture = tab.bounding_box(canvas)
+  tag = tab.bounding_box(css(".tag.boat"))
+  expect (tag.x + tag.width / 2.0).is_near(picture.x + x, 1.0)
+  expect 15.0 < tag.y - picture.y - y < 30.0
 }

@@ -1,0 +1,24 @@
+import ./dish { middle }
+import ./puzzle { Bead, Boat, Outcome }
+import ./wire { Wire }
+
+test "only what the rules lift or tip is moved, and only while the current is on" {
+  is_on = each(false, true)
+  outcome = Outcome {
+    beads: [
+      Bead { spot: middle, strength: 150, is_lifted: false },
+      Bead { spot: middle, strength: 151, is_lifted: true },
+    ],
+    boats: [
+      Boat { spot: middle, strength: 60, is_tipped: false },
+      Boat { spot: middle, strength: 61, is_tipped: true },
+    ],
+  }
+
+  goal = Scene { wire: Wire(320), current: :forward, is_on, spikes: [0, 1], outcome, hint: none }
+  var moving = Motion {}
+  expect moving.advance(goal, 1.0) == is_on
+  for springs in [moving.spikes, moving.beads, moving.boats] {
+    expect springs[0].value == 0.0 and (springs[1].value > 0.05) == is_on
+  }
+}
