@@ -16,7 +16,7 @@ pub data Boat { spot: Point, strength: Strength, is_tipped: Bool }
 pub data Outcome { beads: List<Bead>, boats: List<Boat> }
 
 fn judge_bead(wire: Wire, current: Current, spot: Point, threshold: Strength) -> Bead {
-  claim result.strength == summed_strength(wire.pieces, current, spot)
+  claim result.spot == spot and result.strength == summed_strength(wire.pieces, current, spot)
   claim result.is_lifted == (result.strength > threshold)
 
   strength = strength_at(wire.pieces, current, spot)
@@ -25,15 +25,13 @@ fn judge_bead(wire: Wire, current: Current, spot: Point, threshold: Strength) ->
 
 // A boat feels the strongest field at its own spot, or at any site in its berth.
 fn judge_boat(wire: Wire, current: Current, spot: Point) -> Boat {
+  claim result.spot == spot and is_strongest_among(sites, wire, current, spot, result.strength)
   claim result.is_tipped == not is_calm_around(wire, current, spot)
   claim result.is_tipped == (result.strength > calm_limit)
 
   var strength = strength_at(wire.pieces, current, spot)
   for at, site in sites {
-    invariant (strength <= calm_limit)
-      == (is_calm_at(wire, current, spot) and every seen in sites[..at] {
-        if seen.is_within(berth, spot) { is_calm_at(wire, current, seen) }
-      })
+    invariant is_strongest_among(sites[..at], wire, current, spot, strength)
 
     if site.is_within(berth, spot) {
       strength = max(strength, strength_at(wire.pieces, current, site))
@@ -41,6 +39,25 @@ fn judge_boat(wire: Wire, current: Current, spot: Point) -> Boat {
   }
 
   Boat { spot, strength, is_tipped: strength > calm_limit }
+}
+
+// The reading is the field at the spot or at one of these places in its berth, and the field isn't
+// stronger at any of them.
+spec fn is_strongest_among(
+  places: [Point],
+  wire: Wire,
+  current: Current,
+  spot: Point,
+  reading: Int,
+) -> Bool {
+  own = summed_strength(wire.pieces, current, spot)
+  is_reached = reading == own or any place in places {
+    place.is_within(berth, spot) and reading == summed_strength(wire.pieces, current, place)
+  }
+
+  is_reached and reading >= own and every place in places {
+    if place.is_within(berth, spot) { reading >= summed_strength(wire.pieces, current, place) }
+  }
 }
 
 spec fn is_calm_at(wire: Wire, current: Current, spot: Point) -> Bool {
@@ -59,13 +76,27 @@ pub fn Puzzle.judge(self, wire: Wire, current: Current) -> Outcome {
   spec tips_none = every spot in @boats { is_calm_around(wire, current, spot) }
   claim result.is_win() == (@beads.size > 0 and lifts_all and tips_none)
 
-  // Each bead is reported with the field at its own spot, and lifts only past the threshold.
+  // The beads and boats are the puzzle's own, in its order.
   claim result.beads.size == @beads.size and result.boats.size == @boats.size
+  claim every i in 0..@beads.size { result.beads[i].spot == @beads[i] }
+  claim every i in 0..@boats.size { result.boats[i].spot == @boats[i] }
+
+  // Each bead is reported with the field at its own spot, and lifts only past the threshold.
   claim every i in 0..@beads.size {
     result.beads[i].strength == summed_strength(wire.pieces, current, @beads[i])
   }
 
   claim every bead in result.beads { bead.is_lifted == (bead.strength > @threshold) }
+
+  // Each boat is reported with the strongest field in its own ring, and tips unless that's calm.
+  claim every boat in result.boats {
+    is_strongest_among(sites, wire, current, boat.spot, boat.strength)
+  }
+
+  claim every boat in result.boats { boat.is_tipped == (boat.strength > calm_limit) }
+  claim every boat in result.boats {
+    boat.is_tipped == not is_calm_around(wire, current, boat.spot)
+  }
 
   Outcome {
     beads: @beads.map(spot => judge_bead(wire, current, spot, @threshold)),
@@ -94,4 +125,30 @@ pub proof fn a_win_has_no_spike_by_a_boat(
 ) {
   require puzzle.boats.has(boat) and 0 <= site < sites.size and sites[site].is_within(berth, boat)
   claim if puzzle.judge(wire, current).is_win() { liquid.spikes(wire.pieces, current)[site] == 0 }
+}
+
+// No boat is left upright with a spike standing inside its ring, whether or not the wire wins.
+pub proof fn a_spike_tips_the_boat_beside_it(
+  puzzle: Puzzle,
+  wire: Wire,
+  current: Current,
+  site: Int,
+) {
+  require 0 <= site < sites.size
+  claim every boat in puzzle.judge(wire, current).boats {
+    if sites[site].is_within(berth, boat.spot) and liquid.spikes(wire.pieces, current)[site] > 0 {
+      boat.is_tipped
+    }
+  }
+}
+
+// Reversing the current changes no reading, no bead and no boat, and so no verdict.
+pub proof fn reversal_keeps_outcome(puzzle: Puzzle, wire: Wire) {
+  claim puzzle.judge(wire, :forward) == puzzle.judge(wire, :backward)
+
+  prove every spot: Point {
+    summed_strength(wire.pieces, :forward, spot) == summed_strength(wire.pieces, :backward, spot)
+  } by {
+    field.reversal_keeps_strength(wire.pieces, spot)
+  }
 }

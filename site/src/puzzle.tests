@@ -24,6 +24,14 @@ test "one tipped boat loses" {
   expect outcome.lifted_count() == 1 and outcome.tipped_count() == 1 and not outcome.is_win()
 }
 
+test "only the boat by the wire tips, and it reads the strongest field in its ring" {
+  // By integration, the strand makes 5.92 mT at this spot, and up to 7.58 mT in the ring.
+  beside = Point(-40, 0)
+  boats = outcome_of([], [far_off, beside], 90).boats
+  expect boats[0].spot == far_off and not boats[0].is_tipped
+  expect boats[1] == Boat { spot: beside, strength: 75, is_tipped: true }
+}
+
 test "a boat on calm liquid is still tipped by a spike at its side" {
   expect outcome_of([], [Point(0, 0)], 90).tipped_count() == 1
   expect outcome_of([], [Point(56, 0)], 90).tipped_count() == 0
