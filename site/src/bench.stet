@@ -23,13 +23,19 @@ pub type Bench {
   pub readonly current: Current = :forward,
   pub readonly is_on: Bool = false,
   gesture: Gesture? = none,
-  history: undo.History<Wire>,
+  // A step keeps just the wire's points, so that no step can bring another spool with it.
+  history: undo.History<List<Point>>,
 }
   // Current only flows in a wire that joins the two terminals.
   claim if @is_on { @wire.is_connected() }
+  // Whatever a gesture leaves on the bench comes from the same spool.
+  claim if @gesture is some(gesture) { gesture.before.allowance == @wire.allowance }
+  claim if @gesture?.grip is some(grip) { grip.allowance == @wire.allowance }
 
 pub fn Bench.new(take wire: Wire) -> Bench {
-  Bench { wire, history: undo.History<Wire>.new(max_steps: 200) }
+  claim result.wire == wire and not result.is_on
+
+  Bench { wire, history: undo.History<List<Point>>.new(max_steps: 200) }
 }
 
 pub fn Bench.is_held(self) -> Bool { @gesture is not none }
@@ -40,11 +46,15 @@ pub fn Bench.can_redo(self) -> Bool { @history.can_redo() }
 
 // Breaking the circuit also switches it off.
 fn Bench.set_wire(edit self, take wire: Wire) {
+  proved require wire.allowance == @wire.allowance
+
   @is_on = @is_on and wire.is_connected()
   @wire = wire
 }
 
 pub fn Bench.press(edit self, point: Point) {
+  claim @wire.allowance == old @wire.allowance
+
   if @is_held() or not point.is_within(dish.radius + rim_margin, dish.middle) { return }
   if not @wire.is_connected() {
     @gesture = Gesture { before: @wire }
@@ -55,6 +65,8 @@ pub fn Bench.press(edit self, point: Point) {
 }
 
 pub fn Bench.drag(edit self, point: Point) {
+  claim @wire.allowance == old @wire.allowance
+
   gesture = @gesture else return
   if gesture.grip is some(held) {
     @set_wire(held.pulled_to(point) else gesture.before)
@@ -71,6 +83,8 @@ fn Bench.lay_toward(edit self, point: Point) {
 }
 
 pub fn Bench.release(edit self, point: Point) {
+  claim @wire.allowance == old @wire.allowance
+
   if @is_held() and point.kept_in_dish().is_within(snap_distance, second_terminal) {
     @wire.connect()
   }
@@ -80,37 +94,51 @@ pub fn Bench.release(edit self, point: Point) {
 
 // Puts the wire back as it was, for a gesture that's interrupted.
 pub fn Bench.cancel(edit self) {
+  claim @wire.allowance == old @wire.allowance
+
   gesture = @gesture.take() else return
   @set_wire(gesture.before)
 }
 
 fn Bench.let_go(edit self) {
   gesture = @gesture.take() else return
-  if gesture.before != @wire { @history.record(gesture.before) }
+  if gesture.before != @wire { @history.record(gesture.before.points()) }
 }
 
 // Changes the wire as one step of history, which ends any gesture first.
 pub fn Bench.rewire(edit self, change: fn(edit Wire)) {
+  claim @wire.allowance == old @wire.allowance
+
   @let_go()
   var wire = @wire
-  @history.change(edit wire, change)
+  change(edit wire)
+  if wire != @wire { @history.record(@wire.points()) }
   @set_wire(wire)
 }
 
 pub fn Bench.undo(edit self) {
+  claim @wire.allowance == old @wire.allowance
+
   @let_go()
-  var wire = @wire
-  if @history.undo(edit wire) { @set_wire(wire) }
+  var points = @wire.points()
+  if @history.undo(edit points) { @lay_again(points) }
 }
 
 pub fn Bench.redo(edit self) {
+  claim @wire.allowance == old @wire.allowance
+
   @let_go()
-  var wire = @wire
-  if @history.redo(edit wire) { @set_wire(wire) }
+  var points = @wire.points()
+  if @history.redo(edit points) { @lay_again(points) }
+}
+
+fn Bench.lay_again(edit self, points: [Point]) {
+  @set_wire(Wire.through(points, @wire.allowance) else panic("an earlier wire outgrew its spool"))
 }
 
 pub fn Bench.flip_switch(edit self) {
   claim @is_on == (not old @is_on and @wire.is_connected())
+  claim @wire == old @wire and @current == old @current
 
   @is_on = not @is_on and @wire.is_connected()
 }

@@ -66,3 +66,48 @@ test "a click on a finished wire, or a drag that misses it, changes nothing" {
   bench.stroke([Point(-600, 0), Point(-700, 0)])
   expect bench.wire == wired().wire
 }
+
+type Place = (i8, i8)
+
+type Move =
+  | stroke(Place, Place)
+  | interrupted(Place, Place)
+  | connect
+  | reel_in
+  | clear
+  | undo
+  | redo
+
+fn spread(place: Place) -> Point { Point(Int(place.0) * 8, Int(place.1) * 8) }
+
+test "undo and redo agree with a plain list of the wires so far" (moves: List<Move>) {
+  var bench = wired(), wires: List<Wire> = [Wire(4000), wired().wire], at = 1
+  for move in moves {
+    match move {
+      :stroke(from, to) => bench.stroke([spread(from), spread(to)])
+      :interrupted(from, to) => {
+        bench.press(spread(from))
+        bench.drag(spread(to))
+        bench.cancel()
+      }
+      :connect => bench.rewire(it => it.connect())
+      :reel_in => bench.rewire(it => it.reel_in(200))
+      :clear => bench.rewire(it => it = Wire(it.allowance))
+      :undo => bench.undo()
+      :redo => bench.redo()
+    }
+
+    if move is :undo {
+      at = max(at - 1, 0)
+    } else if move is :redo {
+      at = min(at + 1, wires.size - 1)
+    } else if move is not :interrupted(_, _) and bench.wire != wires[at] {
+      at += 1
+      wires.truncate(at)
+      wires.push(bench.wire)
+    }
+
+    expect bench.wire == wires[at]
+    expect bench.can_undo() == (at > 0) and bench.can_redo() == (at < wires.size - 1)
+  }
+}

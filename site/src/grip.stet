@@ -16,10 +16,18 @@ const closest_knots = 10
 // `along` is how far along the wire a knot is.
 data Knot { point: Point, along: Int }
 
-pub type Grip { hand: Point, held: Int, knots: List<Knot>, length: Int, allowance: Allowance }
+pub type Grip {
+  hand: Point,
+  held: Int,
+  knots: List<Knot>,
+  length: Int,
+  pub readonly allowance: Allowance,
+}
 
 // Takes hold of the nearest spot of the wire, if there's one in reach.
 pub fn Grip.on(wire: Wire, hand: Point) -> Grip? {
+  claim if result is some(grip) { grip.allowance == wire.allowance }
+
   knots = knots_of(wire)
   nearest = try knots.min_by(knot => knot.point.distance_to(hand))
   if not nearest.point.is_within(grab_distance, hand) { return none }

@@ -34,6 +34,8 @@ pub fn Progress.next_unsolved(self, after: Level) -> Level? {
 
 // A saved wire is laid again point by point, so one that breaks the rules is dropped.
 pub fn Progress.wire_for(self, level: Level) -> Wire {
+  claim result.allowance == level.allowance()
+
   bare = Wire(level.allowance())
   if @wires.get(level.name) is some(points) {
     return Wire.through(points, level.allowance()) else bare

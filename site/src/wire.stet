@@ -14,13 +14,18 @@ pub type Wire {
   claim @pieces.is_empty() or @pieces[0].from == first_terminal
   claim every i in 1..@pieces.size { @pieces[i].from == @pieces[i - 1].to }
   claim every piece in @pieces { piece.to.is_in_dish() }
+  claim every piece in @pieces { piece.from != piece.to }
   // It fits its spool, and enough is always left to reach the second terminal.
   claim @length == @pieces.sum(piece => piece.from.distance_to(piece.to))
   claim @length + tip_of(@pieces).distance_to(second_terminal) <= @allowance
 
 fn tip_of(pieces: [Piece]) -> Point { pieces.last()?.to else first_terminal }
 
-pub fn Wire.new(allowance: Allowance) -> Wire { Wire { pieces: [], length: 0, allowance } }
+pub fn Wire.new(allowance: Allowance) -> Wire {
+  claim result.pieces.is_empty() and result.allowance == allowance
+
+  Wire { pieces: [], length: 0, allowance }
+}
 
 // The wire from the first terminal through these points, or none if it can't be laid.
 pub fn Wire.through(points: [Point], allowance: Allowance) -> Wire? {
@@ -51,8 +56,16 @@ fn Wire.can_reach(self, point: Point) -> Bool {
   point.is_in_dish() and @length + needed <= @allowance
 }
 
+// The same spool, and the same wire with at most one more piece.
+spec fn continues(after: Wire, before: Wire) -> Bool {
+  after.allowance == before.allowance
+    and (after.pieces == before.pieces
+      or after.pieces == before.pieces + [Piece { from: before.tip(), to: after.tip() }])
+}
+
 fn Wire.extend(edit self, point: Point) -> Bool {
   claim if result { @tip() == point } else { identical(self, old self) }
+  claim continues(self, old self)
 
   if point == @tip() { return true }
   if not @can_reach(point) { return false }
@@ -64,6 +77,12 @@ fn Wire.extend(edit self, point: Point) -> Bool {
 
 // Lays a straight piece toward the target, as far as the dish and the spool allow.
 pub fn Wire.lay_toward(edit self, target: Point) {
+  claim continues(self, old self)
+
+  // A target that's in the dish is reached, if that leaves enough wire to get home.
+  spec needed = (old self).tip().distance_to(target) + target.distance_to(second_terminal)
+  claim if target.is_in_dish() and old @length + needed <= @allowance { @tip() == target }
+
   goal = target.kept_in_dish()
   if @extend(goal) { return }
 
@@ -77,13 +96,15 @@ pub fn Wire.lay_toward(edit self, target: Point) {
 
 // Runs the wire straight to the second terminal, which can never fail.
 pub fn Wire.connect(edit self) {
-  claim @is_connected()
+  claim @is_connected() and continues(self, old self)
 
   _ = @extend(second_terminal)
 }
 
 // Takes up about this much from the tip.
 pub fn Wire.reel_in(edit self, amount: Int) {
+  claim @allowance == old @allowance
+
   var kept = @points(), owed = amount
   for piece in reverse @pieces {
     length = piece.from.distance_to(piece.to)
