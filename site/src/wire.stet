@@ -18,6 +18,12 @@ pub type Wire {
   // It fits its spool, and enough is always left to reach the second terminal.
   claim @length == @pieces.sum(piece => piece.from.distance_to(piece.to))
   claim @length + tip_of(@pieces).distance_to(second_terminal) <= @allowance
+  // That was so at every corner too, which is why it can be laid again from its points.
+  claim every i in 0..@pieces.size {
+    @pieces[..=i].sum(piece => piece.from.distance_to(piece.to))
+        + @pieces[i].to.distance_to(second_terminal)
+      <= @allowance
+  }
 
 fn tip_of(pieces: [Piece]) -> Point { pieces.last()?.to else first_terminal }
 
@@ -30,17 +36,44 @@ pub fn Wire.new(allowance: Allowance) -> Wire {
 // The wire from the first terminal through these points, or none if it can't be laid.
 pub fn Wire.through(points: [Point], allowance: Allowance) -> Wire? {
   claim if result is some(laid) { laid.allowance == allowance }
+  claim if result is some(laid) and has_no_repeats(points) { laid.is_laid_from(points, allowance) }
+
+  // The points of any wire from such a spool give that very wire back.
+  claim every original: Wire {
+    if original.is_laid_from(points, allowance) { result == original }
+  }
 
   var wire = Wire(allowance)
-  for point in points {
+  for at, point in points {
+    invariant wire.allowance == allowance
+    invariant if has_no_repeats(points) { wire.is_laid_from(points[..at], allowance) }
+    invariant every original: Wire {
+      if original.is_laid_from(points, allowance) { wire.pieces == original.pieces[..at] }
+    }
+
     if not wire.extend(point) { return none }
   }
 
   wire
 }
 
+// No point is where the wire's tip already is.
+spec fn has_no_repeats(points: [Point]) -> Bool {
+  points.first() != first_terminal and every i in 1..points.size { points[i] != points[i - 1] }
+}
+
+spec fn Wire.is_laid_from(self, points: [Point], allowance: Int) -> Bool {
+  @allowance == allowance
+    and @pieces.size == points.size
+    and every i in 0..points.size { @pieces[i].to == points[i] }
+}
+
 // The points that `through` would lay this wire from.
-pub fn Wire.points(self) -> List<Point> { @pieces.map(piece => piece.to) }
+pub fn Wire.points(self) -> List<Point> {
+  claim @is_laid_from(result, @allowance)
+
+  @pieces.map(piece => piece.to)
+}
 
 pub fn Wire.tip(self) -> Point { tip_of(@pieces) }
 
@@ -105,11 +138,19 @@ pub fn Wire.connect(edit self) {
 pub fn Wire.reel_in(edit self, amount: Int) {
   claim @allowance == old @allowance
 
+  // What's left is the start of the old wire, though its last piece may have been cut.
+  claim @pieces.size <= old @pieces.size
+  claim every i in 0..@pieces.size - 1 { @pieces[i] == (old @pieces)[i] }
+
   var kept = @points(), owed = amount
-  for piece in reverse @pieces {
+  for at, piece in reverse @pieces {
+    invariant kept.size == at and every i in 0..kept.size { kept[i] == @pieces[i].to }
+
     length = piece.from.distance_to(piece.to)
     _ = kept.pop()
     if length >= owed {
+      prove has_no_repeats(kept)
+
       // Each piece is rounded up, so the start of a wire never needs more than the whole did.
       self = Wire.through(kept, @allowance) else panic("part of a wire outgrew its spool")
       @lay_toward(piece.to.toward(piece.from, F64(owed) / F64(length)))
