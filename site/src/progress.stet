@@ -22,6 +22,10 @@ pub table Standing | label: Str {
 pub fn Progress.best(self, level: Level) -> Int? { Int(try @bests.get(level.name)) }
 
 pub fn Progress.standing(self, level: Level) -> Standing {
+  claim (result == :unsolved) == not @bests.has(level.name)
+  claim (result == :starred)
+    == (@bests.get(level.name) is some(length) and length <= level.star_cm * centimeter)
+
   best = @best(level) else return :unsolved
   if best <= level.star_cm * centimeter { :starred } else { :solved }
 }
@@ -32,9 +36,16 @@ pub fn Progress.next_unsolved(self, after: Level) -> Level? {
   unsolved.min_by(level => (Int(level) < Int(after), Int(level)))
 }
 
+pub spec fn Progress.has_saved(self, level: Level, wire: Wire) -> Bool {
+  @wires.get(level.name) is some(points) and wire.is_laid_from(points, level.allowance())
+}
+
 // A saved wire is laid again point by point, so one that breaks the rules is dropped.
 pub fn Progress.wire_for(self, level: Level) -> Wire {
   claim result.allowance == level.allowance()
+  claim every wire: Wire {
+    if @has_saved(level, wire) { result == wire }
+  }
 
   bare = Wire(level.allowance())
   if @wires.get(level.name) is some(points) {
@@ -48,6 +59,29 @@ pub fn Progress.record(edit self, level: Level, wire: Wire, is_won: Bool) {
   // Only a win sets a best length, and nothing takes one away or makes it worse.
   claim if not is_won { identical(@bests, old @bests) }
   claim every name, best in old @bests { @bests.get(name) is some(now) and now <= best }
+
+  // A win is always recorded, at just its wire's length, unless an earlier one was shorter.
+  spec shortest = if (old @bests).get(level.name) is some(earlier) and earlier < wire.length {
+    earlier
+  } else {
+    wire.length
+  }
+
+  claim if is_won {
+    @bests.get(level.name) == shortest and @best(level) == shortest
+  }
+
+  // The next visit opens this level, with this very wire.
+  claim @level == level
+  claim if wire.allowance == level.allowance() { @has_saved(level, wire) }
+
+  // No other level's wire or best length changes.
+  claim every other: Level {
+    if other != level {
+      @bests.get(other.name) == (old @bests).get(other.name)
+        and @wires.get(other.name) == (old @wires).get(other.name)
+    }
+  }
 
   @level = level
   @wires[level.name] = wire.points()

@@ -31,3 +31,13 @@ test "the way on skips what's solved, and comes back round to what isn't" {
   expect kept.next_unsolved(:two_peaks) == :narrows
   expect kept.next_unsolved(:regatta) == :two_peaks
 }
+
+test "a saved wire that leaves the dish is dropped" {
+  var kept = Progress {}
+  kept.wires["first_loop"] = [Point(0, 0), Point(1001, 0)]
+  expect kept.wire_for(:first_loop) == Wire(5000)
+}
+
+test "progress reads back from its saved text" (kept: Progress) {
+  expect json.decode<Progress>(json.encode(kept)) == kept
+}

@@ -62,7 +62,7 @@ spec fn has_no_repeats(points: [Point]) -> Bool {
   points.first() != first_terminal and every i in 1..points.size { points[i] != points[i - 1] }
 }
 
-spec fn Wire.is_laid_from(self, points: [Point], allowance: Int) -> Bool {
+pub spec fn Wire.is_laid_from(self, points: [Point], allowance: Int) -> Bool {
   @allowance == allowance
     and @pieces.size == points.size
     and every i in 0..points.size { @pieces[i].to == points[i] }
