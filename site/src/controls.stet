@@ -48,10 +48,10 @@ pub view Tools() {
   live is_bare = game.laid.pieces.is_empty()
 
   <div class="tools">
-    <button class="ghost" disabled={not game.apparatus.can_undo()} on.click={game.undo()}>
+    <button class="ghost" disabled={not game.can_undo} on.click={game.undo()}>
       <Icon name={icons.undo_2}/>"Undo"
     </button>
-    <button class="ghost" disabled={not game.apparatus.can_redo()} on.click={game.redo()}>
+    <button class="ghost" disabled={not game.can_redo} on.click={game.redo()}>
       <Icon name={icons.redo_2}/>"Redo"
     </button>
     <button class="ghost" disabled={@is_bare} on.click={game.reel_in()}>

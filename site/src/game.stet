@@ -4,6 +4,7 @@ import ./bench { Bench }
 import ./dish { Point }
 import ./levels { Level }
 import ./liquid
+import ./play { Play }
 import ./scene { Scene }
 import ./wire { Wire }
 import ./progress { Progress }
@@ -13,13 +14,16 @@ const reel_step = 2 * dish.centimeter
 live saved = storage.slot("progress", Progress {})
 pub live kept = @saved.value
 
-pub var level = @saved.value.level
-pub var apparatus = set_up(@saved.value, @saved.value.level)
+var playing = Play(@saved.value, @saved.value.level)
 pub var shows_hint = false
 
-pub live laid = @apparatus.wire
-pub live current = @apparatus.current
-pub live is_on = @apparatus.is_on
+pub live level = @playing.level
+pub live laid = @playing.bench.wire
+pub live current = @playing.bench.current
+pub live is_on = @playing.bench.is_on
+pub live is_held = @playing.bench.is_held()
+pub live can_undo = @playing.bench.can_undo()
+pub live can_redo = @playing.bench.can_redo()
 
 live spikes = liquid.spikes(@laid.pieces, @current)
 pub live outcome = @level.puzzle().judge(@laid, @current)
@@ -35,34 +39,26 @@ pub live shown = Scene {
   hint: @hint,
 }
 
-// The open dish has no verdict to spoil, so it starts out switched on.
-fn set_up(from: Progress, chosen: Level) -> Bench {
-  var fresh = Bench(from.wire_for(chosen))
-  if chosen == :open_dish { fresh.flip_switch() }
-  fresh
-}
-
 pub fn open(chosen: Level) {
   if chosen == @level { return }
-  @level = chosen
   @shows_hint = false
-  @apparatus = set_up(@kept, chosen)
+  @playing = Play(@kept, chosen)
   @saved.change(it => it.level = chosen)
 }
 
 // Every finished change goes through here, so that it's saved along with any win that it makes.
 fn work(change: fn(edit Bench)) {
-  var changed = @apparatus
-  change(edit changed)
-  @apparatus = changed
-  if @apparatus.is_held() { return }
+  var changed = @playing
+  changed.work(change)
+  @playing = changed
+  if @is_held { return }
   (played, finished, is_won) = (@level, @laid, @shown.is_won())
   @saved.change(it => it.record(played, finished, is_won))
 }
 
-pub fn press(point: Point) { @apparatus.press(point) }
+pub fn press(point: Point) { @playing.work(it => it.press(point)) }
 
-pub fn drag(point: Point) { @apparatus.drag(point) }
+pub fn drag(point: Point) { @playing.work(it => it.drag(point)) }
 
 pub fn release(point: Point) { work(it => it.release(point)) }
 

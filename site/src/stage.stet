@@ -13,16 +13,14 @@ pub view Stage() {
   // Only one pointer works the wire at a time, so a second finger can't drag it astray.
   var holder: Int? = none
 
-  fn is_holding(pointer: PointerEvent) -> Bool {
-    game.apparatus.is_held() and @holder == pointer.id
-  }
+  fn is_holding(pointer: PointerEvent) -> Bool { game.is_held and @holder == pointer.id }
 
   <canvas
     role="img"
     aria-label="A dish of magnetic liquid"
     on.mount={await animate(element)}
     on.pointerdown={
-      if event.button != 0 or game.apparatus.is_held() { return }
+      if event.button != 0 or game.is_held { return }
       @holder = event.id
       game.press(point_of(event))
     }
