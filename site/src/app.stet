@@ -8,12 +8,17 @@ import ./game
 import ./help { Help }
 import ./keys
 import ./levels
+import ./play { Play }
+import ./progress { Progress }
 import ./readings { Gauges, Tags }
 import ./sparks { Sparks }
 import ./stage { Stage }
 
 // Summing the field at every site is the heavy work of a drag, so it runs as Wasm.
 const config = site.Config { wasm: ["site/src/liquid"] }
+
+// No handler can record a win that hasn't been judged.
+claim never uses Progress.record except [Play.save_to]
 
 view Page() {
   <div class="page light" on.keydown={keys.press(event)}>

@@ -1,4 +1,4 @@
-import test_tabs { css, open_tab }
+import test_tabs { css, open_blank_tab, open_tab }
 import ./helpers { drag_through, open_game, open_saved, square_coil, status, wire_used }
 import ./progress { Progress }
 
@@ -26,8 +26,21 @@ test "a win and its wire outlast a reload and a change of level" {
   expect tab.texts(css(".spool small")) == ["★ for 33 cm or less", "Best: 33.6 cm"]
 }
 
+test "progress that the first version saved is still read" {
+  tab = open_blank_tab()
+  wires = `{"narrows":[{"x":-160,"y":0}]}`
+  tab.store(
+    :local,
+    "progress",
+    `{"level":"narrows","bests":{"narrows":4201},"wires":` + wires + "}",
+  )
+  tab.visit("/")
+  expect wire_used(tab) == "9.8 of 55 cm"
+  expect tab.is_visible("3. The Narrows, solved") and tab.is_visible("Best: 42.1 cm")
+}
+
 test "the gauges show the weakest bead and the roughest boat" {
-  tab = open_saved(Progress { level: :two_peaks })
+  tab = open_saved(Progress(level: :two_peaks))
   drag_through(tab, [(-470, -150), (0, -230), (160, 980)])
   tab.click("Switch on")
   expect tab.texts(css(".tag"))
@@ -52,7 +65,7 @@ test "two tabs don't erase each other's work" {
 
 test "the puzzles can be played through to the end" {
   set_time_limit(120s)
-  var kept = Progress {}
+  var kept = Progress()
   for level in puzzles { kept.wires[level.name] = level.solution().points() }
   tab = open_saved(kept)
   for level in puzzles {

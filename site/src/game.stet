@@ -11,7 +11,7 @@ import ./progress { Progress }
 
 const reel_step = 2 * dish.centimeter
 
-live saved = storage.slot("progress", Progress {})
+live saved = storage.slot("progress", Progress())
 pub live kept = @saved.value
 
 var playing = Play(@saved.value, @saved.value.level)
@@ -52,8 +52,8 @@ fn work(change: fn(edit Bench)) {
   changed.work(change)
   @playing = changed
   if @is_held { return }
-  (played, finished, is_won) = (@level, @laid, @shown.is_won())
-  @saved.change(it => it.record(played, finished, is_won))
+  finished = @playing
+  @saved.change(it => finished.save_to(edit it))
 }
 
 pub fn press(point: Point) { @playing.work(it => it.press(point)) }

@@ -5,7 +5,7 @@ import ./progress { Progress }
 
 pub const canvas = css("canvas")
 
-pub fn open_game() -> BrowserTab { open_saved(Progress { level: :first_loop }) }
+pub fn open_game() -> BrowserTab { open_saved(Progress(level: :first_loop)) }
 
 pub fn open_saved(kept: Progress) -> BrowserTab {
   tab = open_blank_tab()

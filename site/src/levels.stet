@@ -28,6 +28,9 @@ pub const puzzles: List<Level> = Level.all.filter(level => level != :open_dish)
 pub fn Level.allowance(self) -> Allowance { @spool_cm * centimeter }
 
 pub fn Level.puzzle(self) -> Puzzle {
+  // The threshold that's judged by is the one that the page displays.
+  claim result.threshold == @threshold
+
   Puzzle { beads: spots(beads(self)), boats: spots(boats(self)), threshold: @threshold }
 }
 

@@ -28,6 +28,30 @@ pub fn Play.work(edit self, change: fn(edit Bench)) {
   change(edit @bench)
 }
 
+pub fn Play.is_won(self) -> Bool {
+  claim result == (@bench.is_on and @level.puzzle().is_won_by(@bench.wire, @bench.current))
+
+  @bench.is_on and @level.puzzle().judge(@bench.wire, @bench.current).is_win()
+}
+
+// Saves the wire, along with any win that it makes.
+pub fn Play.save_to(self, edit kept: Progress) {
+  // A win counts exactly when the current is on, and the wire wins this level's own puzzle.
+  spec counts = @bench.is_on and @level.puzzle().is_won_by(@bench.wire, @bench.current)
+  claim if not counts { identical(kept.bests, old kept.bests) }
+  claim if counts {
+    kept.best(@level) == min(@bench.wire.length, (old kept).best(@level) else @bench.wire.length)
+  }
+
+  claim every other: Level {
+    other == @level or kept.best(other) == (old kept).best(other)
+  }
+
+  claim kept.level == @level and kept.has_saved(@level, @bench.wire)
+
+  kept.record(@level, @bench.wire, @is_won())
+}
+
 // Nobody has more wire under the dish than the level says that its spool holds.
 pub proof fn no_wire_outruns_its_spool(play: Play) {
   claim play.bench.wire.pieces.sum(piece => piece.from.distance_to(piece.to))

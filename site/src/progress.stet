@@ -5,13 +5,20 @@ import ./levels { Level }
 import ./wire { Wire }
 
 // Both maps are keyed by a level's name. `bests` has the shortest wire that has won each one.
-pub data Progress {
-  level: Level = :open_dish,
-  wires: Map<Text, List<Point>> = Map(),
-  bests: Map<Text, Size> = Map(),
+// Only `record` can write that.
+pub type Progress {
+  pub level: Level = :open_dish,
+  pub wires: Map<Text, List<Point>> = Map(),
+  pub readonly bests: Map<Text, Size> = Map(),
 }
 
-Progress is Json
+pub Progress is Json
+
+pub fn Progress.new(level: Level = :open_dish) -> Progress {
+  claim result.bests.is_empty()
+
+  Progress { level }
+}
 
 pub table Standing | label: Str {
   unsolved         | "not solved"

@@ -70,11 +70,15 @@ spec fn is_calm_around(wire: Wire, current: Current, spot: Point) -> Bool {
   }
 }
 
+// Winning takes every bead, and no spike near any boat.
+pub spec fn Puzzle.is_won_by(self, wire: Wire, current: Current) -> Bool {
+  lifts_all = every spot in @beads { summed_strength(wire.pieces, current, spot) > @threshold }
+  tips_none = every spot in @boats { is_calm_around(wire, current, spot) }
+  @beads.size > 0 and lifts_all and tips_none
+}
+
 pub fn Puzzle.judge(self, wire: Wire, current: Current) -> Outcome {
-  // Winning takes every bead, and no spike near any boat.
-  spec lifts_all = every spot in @beads { summed_strength(wire.pieces, current, spot) > @threshold }
-  spec tips_none = every spot in @boats { is_calm_around(wire, current, spot) }
-  claim result.is_win() == (@beads.size > 0 and lifts_all and tips_none)
+  claim result.is_win() == @is_won_by(wire, current)
 
   // The beads and boats are the puzzle's own, in its order.
   claim result.beads.size == @beads.size and result.boats.size == @boats.size
