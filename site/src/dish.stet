@@ -26,13 +26,15 @@ pub fn Point.nearest(x: F64, y: F64) -> Point {
 }
 
 pub fn Point.is_within(self, distance: Int, other: Point) -> Bool {
+  claim result == (pythagoras(self, other) <= distance * distance)
+
   squared_distance(self, other) <= distance * distance
 }
 
 // This is rounded up, so that a wire is never longer than it's charged for.
 pub fn Point.distance_to(self, other: Point) -> Int {
-  claim result >= 0 and result * result >= squared_distance(self, other)
-  claim result == 0 or (result - 1) * (result - 1) < squared_distance(self, other)
+  claim result >= 0 and result * result >= pythagoras(self, other)
+  claim result == 0 or (result - 1) * (result - 1) < pythagoras(self, other)
 
   squared = squared_distance(self, other)
   root = squared.isqrt()
@@ -48,12 +50,22 @@ pub fn Point.moved(self, right: F64, down: F64) -> Point {
   Point.nearest(F64(@x) + right, F64(@y) + down)
 }
 
-pub fn Point.is_in_dish(self) -> Bool { @is_within(radius, middle) }
+pub fn Point.is_in_dish(self) -> Bool {
+  claim result == (@x * @x + @y * @y <= radius * radius)
+
+  @is_within(radius, middle)
+}
 
 // Brings a point that's outside the dish to just inside its rim.
 pub fn Point.kept_in_dish(self) -> Point {
   if @is_in_dish() { return self }
   middle.toward(self, F64(radius - 1) / F64(@distance_to(middle)))
+}
+
+// The claims have their own measure, so that a slip in the code's can't hide in both.
+spec fn pythagoras(from: Point, to: Point) -> Int {
+  (across, down) = (to.x - from.x, to.y - from.y)
+  across * across + down * down
 }
 
 fn squared_distance(a: Point, b: Point) -> Int {

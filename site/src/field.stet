@@ -103,10 +103,15 @@ pub fn strength_at(pieces: [Piece], current: Current, spot: Point) -> Strength {
   (x * x + y * y + z * z).isqrt() / (millitesla / 10)
 }
 
+// Reversing the current really does turn the field round.
+pub proof fn reversal_negates_field(pieces: [Piece], spot: Point) {
+  spec forward = total(pieces, :forward, spot)
+  spec backward = total(pieces, :backward, spot)
+  claim forward.x == -backward.x and forward.y == -backward.y and forward.z == -backward.z
+}
+
 pub proof fn reversal_keeps_strength(pieces: [Piece], spot: Point) {
   claim summed_strength(pieces, :forward, spot) == summed_strength(pieces, :backward, spot)
 
-  forward = total(pieces, :forward, spot)
-  backward = total(pieces, :backward, spot)
-  prove forward.x == -backward.x and forward.y == -backward.y and forward.z == -backward.z
+  reversal_negates_field(pieces, spot)
 }

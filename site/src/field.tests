@@ -65,3 +65,30 @@ test "a piece's field matches a slow integration" (from: (i8, i8), to: (i8, i8),
   expect (F64(field.y) / F64(millitesla)).is_near(y, 0.001)
   expect (F64(field.z) / F64(millitesla)).is_near(z, 0.001)
 }
+
+test "a whole wire's reading matches a slow integration" (corners: List<(i8, i8)>, spot: (i8, i8)) {
+  var pieces = List<Piece>(), x = 0.0, y = 0.0, z = 0.0
+  for corner in corners {
+    piece = Piece { from: pieces.last()?.to else middle, to: spread(corner) }
+    part = integrate(piece, spread(spot))
+    x += part.0
+    y += part.1
+    z += part.2
+    pieces.push(piece)
+  }
+
+  // A reading is cut, and not rounded, to a tenth of a millitesla.
+  exact = 10.0 * (x * x + y * y + z * z).sqrt()
+  expect -0.05 < exact - F64(strength_at(pieces, :forward, spread(spot))) < 1.05
+}
+
+// Each share is cut to a whole number, which loses under 0.01 mT in a thousand pieces.
+test "even the shortest pieces that there are add their share" {
+  slivers = List.filled_by(1800, i => Piece { from: Point(i - 900, 0), to: Point(i - 899, 0) })
+  spot = Point(0, each(0, 120, 700))
+  in_one = Piece { from: Point(-900, 0), to: Point(900, 0) }.field_at(:forward, spot)
+  shares = slivers.map(sliver => sliver.field_at(:forward, spot))
+  for loss in [in_one.y - shares.sum(part => part.y), in_one.z - shares.sum(part => part.z)] {
+    expect F64(loss.abs()) / F64(millitesla) < 0.018
+  }
+}

@@ -1,6 +1,7 @@
 // The dishes that there are to play.
 import json { Json }
 import ./dish { Point, centimeter }
+import ./liquid { calm_limit }
 import ./puzzle { Puzzle }
 import ./route { Leg }
 import ./wire { Allowance, Wire }
@@ -21,6 +22,9 @@ pub table Level  | title: Str       | spool_cm: Int | star_cm: Int | threshold: 
 }
 
 Level is Json
+
+// No bead can lift on calm liquid.
+claim every level: Level { level == :open_dish or level.threshold >= calm_limit }
 
 // The open dish comes before the puzzles, which are numbered from 1.
 pub const puzzles: List<Level> = Level.all.filter(level => level != :open_dish)

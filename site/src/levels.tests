@@ -5,6 +5,12 @@ fn wins(level: Level, wire: Wire) -> Bool { level.puzzle().judge(wire, :forward)
 
 expect Level.open_dish.solution().is_connected()
 
+// A puzzle that lost a bead or a boat could still be won, so the tests below wouldn't notice.
+test "each puzzle has all of its beads and boats" {
+  expect puzzles.map(level => level.puzzle().beads.size) == [1, 2, 1, 1, 4, 1, 3, 1, 2, 4]
+  expect puzzles.map(level => level.puzzle().boats.size) == [1, 3, 6, 3, 2, 6, 3, 3, 3, 6]
+}
+
 test "every puzzle can be won with a star" {
   level = puzzles[each(0..puzzles.size)]
   wire = level.solution()

@@ -37,6 +37,12 @@ test "a boat on calm liquid is still tipped by a spike at its side" {
   expect outcome_of([], [Point(56, 0)], 90).tipped_count() == 0
 }
 
+test "a boat's ring reaches exactly 0.7 cm" {
+  // The nearest spike to these boats is the one at (-56, 0).
+  expect outcome_of([], [Point(14, 0)], 90).tipped_count() == 1
+  expect outcome_of([], [Point(15, 0)], 90).tipped_count() == 0
+}
+
 expect not outcome_of([], [], 90).is_win()
 
 fn is_tipped_by_wire_beneath(spot: Point) -> Bool {
