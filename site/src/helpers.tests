@@ -1,6 +1,8 @@
 // Steps that the page tests share. Places are in the dish's units.
 import json
 import test_tabs { BrowserTab, TestColor, css, open_blank_tab }
+import ./dish { Point }
+import ./levels { Level }
 import ./progress { Progress }
 
 pub const canvas = css("canvas")
@@ -13,6 +15,12 @@ pub fn open_saved(kept: Progress) -> BrowserTab {
   tab.visit("/")
   tab.set_frame_rate(5)
   tab
+}
+
+pub fn open_wired(level: Level, places: [(Int, Int)]) -> BrowserTab {
+  var kept = Progress(level: level)
+  kept.wires[level.name] = places.map(((x, y)) => Point(x, y))
+  open_saved(kept)
 }
 
 // The camera's numbers are written out again here, so that a slip in either shows.
@@ -47,6 +55,15 @@ pub const square_coil: List<(Int, Int)> = [
   (-160, 980), (-100, 900), (-100, -180), (100, -180), (100, 20), (-100, 20), (-100, -180),
   (100, -180), (100, 900), (160, 980),
 ]
+
+// In Two Peaks, this lifts only the left bead and tips only the left boat, so a mix-up shows.
+pub const lopsided: List<(Int, Int)> = [
+  (-700, 500), (-570, -250), (-370, -250), (-370, -50), (-570, -50), (-570, -250), (-370, -250),
+  (-300, 500), (160, 980),
+]
+
+pub const two_peaks_beads: List<(Int, Int)> = [(-470, -150), (470, -150)]
+pub const two_peaks_boats: List<(Int, Int)> = [(-700, 500), (0, -230), (700, 500)]
 
 // How bright the picture is along a line across the dish, from x = -300 to 300.
 pub fn brightness_across(tab: BrowserTab, y: Int) -> List<Int> {

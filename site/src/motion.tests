@@ -22,3 +22,20 @@ test "only what the rules lift or tip is moved, and only while the current is on
     expect springs[0].value == 0.0 and (springs[1].value > 0.05) == is_on
   }
 }
+
+test "a stronger field makes a taller spike" {
+  for excess in 0..1000 { expect size_of(excess) < size_of(excess + 1) < 1.0 }
+}
+
+fn with_bead(spot: Point, is_on: Bool) -> Scene {
+  outcome = Outcome { beads: [Bead { spot, strength: 151, is_lifted: true }], boats: [] }
+  Scene { wire: Wire(320), current: :forward, is_on, spikes: [], outcome, hint: none }
+}
+
+test "a new level's bead isn't shown lifted just because the last one's was" {
+  var moving = Motion {}
+  _ = moving.advance(with_bead(middle, true), 1.0)
+  expect moving.beads[0].value == 1.0
+  _ = moving.advance(with_bead(Point(100, 0), false), 0.01)
+  expect moving.beads[0].value == 0.0
+}

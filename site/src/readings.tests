@@ -1,7 +1,8 @@
 // The readings here were worked out apart from the page, by integrating along each wire.
 import test_tabs { BrowserTab, css, wait }
 import ./helpers {
-  color_at, drag_through, open_game, canvas, pixel_of, move_to, square_coil, status,
+  color_at, drag_through, open_game, canvas, pixel_of, move_to, square_coil, status, open_wired,
+  lopsided, two_peaks_beads, two_peaks_boats,
 }
 
 with test_tabs
@@ -111,4 +112,63 @@ test "the bars are to scale, and a tag hangs just under its boat" {
   tag = tab.bounding_box(css(".tag.boat"))
   expect (tag.x + tag.width / 2.0).is_near(picture.x + x, 1.0)
   expect 15.0 < tag.y - picture.y - y < 30.0
+}
+
+test "each bead and boat has its own tag, and only those past their limits light up" {
+  tab = open_wired(:two_peaks, lopsided)
+  expect tab.texts(css(".tag"))
+    == ["Bead: 22.5", "Bead: 0.2 / 16.0", "Boat: 10.1", "Boat: 1.1", "Boat: 0.3"]
+  expect tab.texts(css(".tag.passed")) == ["Bead: 22.5", "Boat: 10.1"]
+  expect tab.texts(css(".gauge.passed b")) == ["10.1 mT"]
+
+  picture = tab.bounding_box(canvas)
+  tags = tab.bounding_boxes(css(".tag"))
+  for i, spot in two_peaks_beads + two_peaks_boats {
+    (x, y) = pixel_of(tab, spot.0, spot.1)
+    expect (tags[i].x + tags[i].width / 2.0).is_near(picture.x + x, 1.0)
+    expect 15.0 < tags[i].y - picture.y - y < 45.0
+  }
+}
+
+// A square coil whose left side is at `left`, and then a corner that points at the first boat.
+fn switch_on_coil(left: Int, corner: Int) -> BrowserTab {
+  right = left + 200
+  tab = open_wired(:first_loop, [
+    (left, -180),
+    (right, -180),
+    (right, 20),
+    (left, 20),
+    (left, -180),
+    (corner, -340),
+    (160, 980),
+  ])
+  tab.click("Switch on")
+  tab
+}
+
+test "a bead and a boat that read exactly their displayed limits haven't passed them" {
+  tab = switch_on_coil(-198, 552)
+  expect tab.texts(css(".tag")) == ["Bead: 15.0 / 15.0", "Boat: 6.0"]
+  expect tab.count(css(".passed")) == 0 and status(tab).starts_with("1 bead is still down.")
+}
+
+test "a bead and a boat that read just over their displayed limits have passed them" {
+  tab = switch_on_coil(-196, 554)
+  expect tab.texts(css(".tag.passed")) == ["Bead: 15.3", "Boat: 6.1"]
+  expect tab.count(css(".gauge.passed")) == 2 and status(tab).starts_with("1 boat has tipped.")
+}
+
+test "the sparks and the signs of a win show only while the current is on" {
+  tab = open_wired(:first_loop, square_coil)
+  signs = css(".sparks, .coach.won, .coach button")
+  expect tab.count(signs) == 0
+  tab.click("Switch on")
+  expect tab.count(signs) == 3
+  tab.click("Switch off")
+  expect tab.count(signs) == 0
+}
+
+test "the sparks follow the wire from terminal to terminal" {
+  tab = open_wired(:open_dish, [(-300, -500), (160, 980)])
+  expect tab.attribute(css(".sparks .moving"), "points") == "-160,706 -300,-360 160,706"
 }
