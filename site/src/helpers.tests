@@ -48,6 +48,11 @@ pub fn color_at(tab: BrowserTab, x: Int, y: Int) -> TestColor {
   tab.color_at(canvas, across, down)
 }
 
+pub fn is_gold(tab: BrowserTab, x: Int, y: Int) -> Bool {
+  color = color_at(tab, x, y)
+  color.r > 180 and color.r > color.b + 80 and color.g > 120
+}
+
 pub fn wire_used(tab: BrowserTab) -> Text { tab.texts(css(".spool b")).join("") }
 
 // A square coil around the first puzzle's bead, from terminal to terminal, which is 33.6 cm.

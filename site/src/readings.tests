@@ -1,16 +1,11 @@
 // The readings here were worked out apart from the page, by integrating along each wire.
 import test_tabs { BrowserTab, css, wait }
 import ./helpers {
-  color_at, drag_through, open_game, canvas, pixel_of, move_to, square_coil, status, open_wired,
+  color_at, is_gold, drag_through, open_game, canvas, pixel_of, move_to, square_coil, status, open_wired,
   lopsided, two_peaks_beads, two_peaks_boats,
 }
 
 with test_tabs
-
-fn is_gold(tab: BrowserTab, x: Int, y: Int) -> Bool {
-  color = color_at(tab, x, y)
-  color.r > 180 and color.r > color.b + 80 and color.g > 120
-}
 
 test "a coil lifts the bead and wins, but only while the current is on" {
   tab = open_game()

@@ -1,0 +1,118 @@
+// These read the canvas's own pixels. Where the spikes belong was worked out apart from the page,
+// by integrating along each wire.
+import test_tabs { BrowserTab, TestColor, wait }
+import /site/src/helpers {
+  color_at, is_gold, lopsided, open_game, open_wired, two_peaks_beads, two_peaks_boats,
+}
+
+with test_tabs
+
+// This looks for the white side of each sail.
+fn upright_boats(tab: BrowserTab) -> List<Bool> {
+  two_peaks_boats.map(((x, y)) => color_at(tab, x - 10, y - 60).g > 245)
+}
+
+// On its side, a boat is pink, and one end of its hull hangs down almost to the liquid.
+fn fallen_boats(tab: BrowserTab) -> List<Bool> {
+  two_peaks_boats.map(
+    ((x, y)) => is_pink(color_at(tab, x - 8, y - 40)) and is_pink(color_at(tab, x - 25, y - 150))
+  )
+}
+
+fn is_pink(color: TestColor) -> Bool { color.r > 180 and color.r > color.g + 40 and color.b > 100 }
+
+fn beads_raised_by(tab: BrowserTab, height: Int) -> List<Bool> {
+  two_peaks_beads.map(((x, y)) => is_gold(tab, x, y - height))
+}
+
+test "just the bead that's lifted rises, and just the boat that's tipped falls over" {
+  set_time_limit(120s)
+  tab = open_wired(:two_peaks, lopsided)
+  wait(1s)
+  expect beads_raised_by(tab, 12) == [true, true] and beads_raised_by(tab, 280) == [false, false]
+  expect upright_boats(tab) == [true, true, true] and fallen_boats(tab) == [false, false, false]
+
+  tab.click("Switch on")
+  wait(2s)
+  expect beads_raised_by(tab, 12) == [false, true] and beads_raised_by(tab, 280) == [true, false]
+  expect upright_boats(tab) == [false, true, true] and fallen_boats(tab) == [true, false, false]
+}
+
+type Tint = warm | teal | plain
+
+fn tint_at(tab: BrowserTab, x: Int, y: Int) -> Tint {
+  color = color_at(tab, x, y)
+  if color.r > color.b + 30 { :warm } else if color.g > color.r + 20 { :teal } else { :plain }
+}
+
+test "rings mark the beads' spots, and just the berths that the boats are judged by" {
+  tab = open_wired(:two_peaks, lopsided)
+  wait(1s)
+  expect two_peaks_beads.all(((x, y)) => tint_at(tab, x, y + 62) == :warm)
+  expect two_peaks_boats.map(((x, y)) => tint_at(tab, x, y + 70)) == [:warm, :teal, :teal]
+  expect two_peaks_boats.all(((x, y)) => tint_at(tab, x, y + 82) == :plain)
+}
+
+// The sites on a row across the middle of the dish.
+const row: List<Int> = List.filled_by(17, i => 56 * (i - 8))
+
+fn row_colors(tab: BrowserTab) -> List<TestColor> { row.map(x => color_at(tab, x, 0)) }
+
+fn sites_that_differ(these: [TestColor], those: [TestColor]) -> List<Int> {
+  var found = List<Int>()
+  for i, x in row {
+    if these[i] != those[i] { found.push(x) }
+  }
+
+  found
+}
+
+test "dots and spikes are drawn on just the sites that are past the calm limit" {
+  set_time_limit(120s)
+  tab = open_wired(:open_dish, [(-300, -500), (160, 980)])
+  wait(2s)
+  spiked = row_colors(tab)
+  tab.click("Switch off")
+  wait(2s)
+  dotted = row_colors(tab)
+  tab.click("Clear")
+  wait(1s)
+  bare = row_colors(tab)
+
+  // The first and the last of these are only 0.2 mT past it.
+  bristling: List<Int> = [-280, -224, -168, -112]
+  expect sites_that_differ(dotted, bare) == bristling
+  expect sites_that_differ(spiked, bare) == bristling
+  expect sites_that_differ(spiked, dotted) == bristling
+}
+
+test "reversing turns the battery round, in a picture that's painted afresh" {
+  tab = open_game()
+  wait(1s)
+  expect tint_at(tab, -135, 1280) == :warm and tint_at(tab, 135, 1280) == :plain
+
+  // The dish's shadow is translucent, so it would darken if pictures piled up.
+  shadow = color_at(tab, 600, 1000)
+  expect 0 < shadow.a < 128
+  tab.click("Reverse")
+  wait(1s)
+  expect tint_at(tab, -135, 1280) == :plain and tint_at(tab, 135, 1280) == :warm
+  expect color_at(tab, 600, 1000) == shadow
+}
+
+test "the hint's arrows point the way that the wire is laid" {
+  tab = open_game()
+  tab.click("Hint")
+  wait(1s)
+
+  // The first arrow's head is at (-134, 440), and its barbs trail toward the player.
+  expect color_at(tab, -123, 457).g > 150 and color_at(tab, -122, 424).g < 100
+}
+
+test "the picture is still there when the window shrinks to a phone's" {
+  tab = open_wired(:two_peaks, lopsided)
+  wait(1s)
+  tab.resize(390, 800, pixel_ratio: 3.0)
+  wait(1s)
+  expect upright_boats(tab) == [true, true, true] and beads_raised_by(tab, 12) == [true, true]
+}
