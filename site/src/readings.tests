@@ -1,8 +1,8 @@
 // The readings here were worked out apart from the page, by integrating along each wire.
 import test_tabs { BrowserTab, css, wait }
 import ./helpers {
-  color_at, is_gold, drag_through, open_game, canvas, pixel_of, move_to, square_coil, status, open_wired,
-  lopsided, two_peaks_beads, two_peaks_boats,
+  color_at, is_gold, drag_through, open_game, canvas, pixel_of, move_to, square_coil, status,
+  open_wired, lopsided, two_peaks_beads, two_peaks_boats,
 }
 
 with test_tabs
@@ -151,6 +151,21 @@ test "a bead and a boat that read just over their displayed limits have passed t
   tab = switch_on_coil(-196, 554)
   expect tab.texts(css(".tag.passed")) == ["Bead: 15.3", "Boat: 6.1"]
   expect tab.count(css(".gauge.passed")) == 2 and status(tab).starts_with("1 boat has tipped.")
+}
+
+test "a win that's made by pulling a live wire is saved once it's let go" {
+  is_interrupted = each(false, true)
+  tab = switch_on_coil(-198, 552)
+  (x, y) = pixel_of(tab, 2, -80)
+  tab.finger_down(canvas, x, y)
+  tab.finger_move(canvas, x + 30.0, y)
+  tab.press("r")
+  expect status(tab).starts_with("Solved!") and tab.is_visible("1. First Loop, not solved")
+
+  if is_interrupted { tab.cancel_touch() } else { tab.finger_up() }
+  expect tab.is_visible(
+    if is_interrupted { "1. First Loop, not solved" } else { "1. First Loop, solved" }
+  )
 }
 
 test "the sparks and the signs of a win show only while the current is on" {
