@@ -31,6 +31,7 @@ fn judge_boat(wire: Wire, current: Current, spot: Point) -> Boat {
 
   var strength = strength_at(wire.pieces, current, spot)
   for at, site in sites {
+    // So far, the reading is right for the sites that have been seen.
     invariant is_strongest_among(sites[..at], wire, current, spot, strength)
 
     if site.is_within(berth, spot) {
