@@ -25,6 +25,8 @@ It's written in Stet, whose pages are experimental. It has only been tried in Ch
   illustration, not a simulation of fluid.
 - "Near a boat" is inside its ring, which reaches 0.7 cm from its middle.
 - While the current is off, the readings and dots are a forecast, and nothing lifts, tips or wins.
+- If two tabs play one level, the wire that's kept is the last one to be worked on. A best length
+  that's found in storage is believed, since the wire that made it isn't kept.
 
 ## The rules, and how they're checked
 
@@ -34,29 +36,48 @@ These are proved, for calls that return:
 |-|-|
 | The field at a spot is the sum of a share from every piece of the wire. | field.stet |
 | A piece's share is exactly canceled by the same piece laid the other way. | field.stet |
-| Reversing the current leaves every strength and every spike exactly as it was. | field.stet, liquid.stet |
+| Reversing the current turns the field round, and leaves every spike, every reading, every bead and every boat exactly as it was. | field.stet, liquid.stet, puzzle.stet |
 | A site has a spike exactly when its field is above the calm limit. | liquid.stet |
-| A bead lifts exactly when the field at its spot is above the threshold. | puzzle.stet |
-| A boat tips exactly when its own spot, or a site in its ring, is above the calm limit. | puzzle.stet |
-| A wire wins exactly when there are beads, it lifts them all, and it tips no boat. No win has a spike standing in a boat's ring. | puzzle.stet |
+| The beads and boats that are judged are the puzzle's own, each at its own spot. | puzzle.stet |
+| A bead reads the field at its spot, and lifts exactly when that's above its level's threshold. No puzzle's threshold is below the calm limit. | puzzle.stet, levels.stet |
+| A boat reads the strongest field at its spot or at a site in its ring, and tips exactly when that's above the calm limit. No boat stays upright with a spike in its ring. | puzzle.stet |
+| A wire wins exactly when there are beads, it lifts them all, and it tips no boat. | puzzle.stet |
 | The wire is unbroken, starts at the left terminal, stays under the dish and fits its spool. It can always be connected to the right terminal. | wire.stet |
+| Laying only adds to the wire's tip, and reaches a target in the dish if that leaves enough to get home. Reeling in keeps the start of the wire, up to the last piece that it leaves. | wire.stet |
+| The spool is always the level's own, through laying, pulling, reeling in, clearing, undo, redo and loading. | play.stet, bench.stet |
 | The current is only on while the wire is connected. | bench.stet |
-| Recording a wire never loses a best length, or makes one worse. | progress.stet |
+| A save records a win exactly when the current is on and the wire wins that level's puzzle. Nothing else records one. | play.stet, app.stet |
+| A win makes the level's best length that of its wire, unless the best was already shorter. No save loses a best length, makes one worse, or changes another level's wire or best. | progress.stet |
+| A level has a star exactly when its best length is within the star's. | progress.stet |
+| Loading a level gives back the very wire that was recorded for it. | progress.stet, wire.stet |
 
-These are only tested:
+The proofs stop at these, which are only tested:
 
 - That a piece's share is the true physics, so that loops concentrate and nearby opposed strands
   cancel. It's compared with a slow integration, and with the textbook's strand and ring.
+- The data that the claims take as given: that the sites leave no gap, the calm limit, the size of
+  a ring, and each level's beads and boats.
 - That every puzzle can be won with a star, and that none is won by a plain run from bead to bead.
-- All that the page shows: that the threshold and readings on the screen are the ones that were
-  judged, that the picture follows them, and that a win only counts while the current is on.
-- Drawing, pulling, reeling in, undo, the keys, interrupted touches, saving and two tabs.
+- That game.stet saves after each finished change, and not in the middle of a drag.
+- The trip through the browser's storage, and two tabs on different levels.
+- All that the page shows: that the threshold, readings and verdict on the screen are the ones that
+  were judged, and that the picture follows them.
+- Where a drag or a pull takes the wire, how much is reeled in, which wire undo brings back, the
+  keys and interrupted touches.
+
+Nothing is proved never to panic. Undo, redo, reeling in, the hint and the opening flower each lay
+a wire from its points, and check on every call that it fits.
+
+`slow/plant_mistakes.py` plants 42 mistakes in the drawing, one at a time, and checks that a test
+catches each. It takes about four minutes, so the gate doesn't run it. The tests only sample the
+canvas, and don't check the spikes' gloss, the marks on a loose end, or the style sheet's colors
+and animations.
 
 ## The code
 
-The files in the table, with dish, grip, route and levels, are the rules, and have no vars or views.
-game.stet has the state. stage.stet runs the canvas, paint/ draws on it, and gloss.stet renders the
-spikes that it stamps.
+The files in the table, apart from app.stet, are the rules, along with dish, grip and route. They
+have no vars or views. game.stet has the state. stage.stet runs the canvas, paint/ draws on it, and
+gloss.stet renders the spikes that it stamps.
 
 The page uses Stet's look, icons, dialog, tooltips, shortcuts and undo. It leaves out tabs for the
 row of levels, since tabs take the arrow keys, which lay wire here. It leaves out gestures, since a
