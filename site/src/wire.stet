@@ -54,11 +54,6 @@ pub fn Wire.through(points: [Point], allowance: Allowance) -> Wire? {
     if not wire.extend(point) { return none }
   }
 
-  // Without this step, the proof takes a long search.
-  prove every original: Wire {
-    if original.is_laid_from(points, allowance) { wire.pieces == original.pieces }
-  }
-
   wire
 }
 
