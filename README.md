@@ -25,8 +25,9 @@ It's written in Stet, whose pages are experimental. It has only been tried in Ch
   illustration, not a simulation of fluid.
 - "Near a boat" is inside its ring, which reaches 0.7 cm from its middle.
 - While the current is off, the readings and dots are a forecast, and nothing lifts, tips or wins.
-- If two tabs play one level, the wire that's kept is the last one to be worked on. A best length
-  that's found in storage is believed, since the wire that made it isn't kept.
+- Two tabs on one level share its wire. A change in one switches the other off, and is a step that
+  either can undo.
+- A best length that's found in storage is believed, since the wire that made it isn't kept.
 
 ## The rules, and how they're checked
 
@@ -59,7 +60,7 @@ The proofs stop at these, which are only tested:
   a ring, and each level's beads and boats.
 - That every puzzle can be won with a star, and that none is won by a plain run from bead to bead.
 - That game.stet saves after each finished change, and not in the middle of a drag.
-- The trip through the browser's storage, and two tabs on different levels.
+- The trip through the browser's storage, and what two tabs do to each other.
 - All that the page shows: that the threshold, readings and verdict on the screen are the ones that
   were judged, and that the picture follows them.
 - Where a drag or a pull takes the wire, how much is reeled in, which wire undo brings back, the

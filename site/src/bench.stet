@@ -116,6 +116,26 @@ pub fn Bench.rewire(edit self, change: fn(edit Wire)) {
   @set_wire(wire)
 }
 
+// The wire as it was before any gesture that's under way.
+pub fn Bench.settled_wire(self) -> Wire { @gesture?.before else @wire }
+
+// Takes on a wire that was made elsewhere, as a step that can be undone. This switches off, so that
+// nothing is shown as won until the player switches on, which saves the win.
+pub fn Bench.adopt(edit self, wire: Wire) {
+  proved require wire.allowance == @wire.allowance
+  claim if wire == old @settled_wire() {
+    identical(self, old self)
+  } else {
+    @wire == wire and not @is_held() and not @is_on
+  }
+
+  if wire == @settled_wire() { return }
+  @let_go()
+  @history.record(@wire.points())
+  @is_on = false
+  @wire = wire
+}
+
 pub fn Bench.undo(edit self) {
   claim @wire.allowance == old @wire.allowance
 

@@ -11,7 +11,7 @@ import ./progress { Progress }
 
 const reel_step = 2 * dish.centimeter
 
-live saved = storage.slot("progress", Progress())
+live saved = storage.slot("progress", Progress(), on.outside_change: catch_up())
 pub live kept = @saved.value
 
 var playing = Play(@saved.value, @saved.value.level)
@@ -39,6 +39,8 @@ pub live shown = Scene {
   hint: @hint,
 }
 
+fn catch_up() { @playing.catch_up(@kept) }
+
 pub fn open(chosen: Level) {
   if chosen == @level { return }
   @shows_hint = false
@@ -48,6 +50,9 @@ pub fn open(chosen: Level) {
 
 // Every finished change goes through here, so that it's saved along with any win that it makes.
 fn work(change: fn(edit Bench)) {
+  // A tab that was frozen may not have heard of another's save.
+  @saved.read_again()
+
   var changed = @playing
   changed.work(change)
   @playing = changed

@@ -28,6 +28,16 @@ pub fn Play.work(edit self, change: fn(edit Bench)) {
   change(edit @bench)
 }
 
+// Takes on whatever wire another tab has saved for this level, or the next save would erase it.
+pub fn Play.catch_up(edit self, kept: Progress) {
+  claim @level == old @level
+  claim every wire: Wire {
+    if kept.has_saved(@level, wire) { @bench.settled_wire() == wire }
+  }
+
+  @bench.adopt(kept.wire_for(@level))
+}
+
 pub fn Play.is_won(self) -> Bool {
   claim result == (@bench.is_on and @level.puzzle().is_won_by(@bench.wire, @bench.current))
 

@@ -1,7 +1,8 @@
 // A wire that the player has made mustn't be lost.
 import random
 import test_tabs { BrowserTab, css, open_tab }
-import ./helpers { drag_through, open_game, square_coil, wire_used }
+import ./helpers { drag_through, move_to, open_game, open_wired, square_coil, wire_used }
+import ./levels { Level }
 
 with test_tabs
 
@@ -13,6 +14,51 @@ test "a tab that was left open doesn't erase the wire that another has laid sinc
   second.click("Reverse")
   first.reload()
   expect wire_used(first) == "33.6 of 50 cm"
+}
+
+test "another tab's change switches off, and can be undone" {
+  set_time_limit(120s)
+  first = open_wired(:first_loop, square_coil)
+  second = open_tab("/")
+  first.click("Switch on")
+  drag_through(second, [(100, 500), (300, 500)])
+  expect wire_used(first) != "33.6 of 50 cm" and first.is_visible("Switch on")
+  first.click("Undo")
+  expect wire_used(first) == "33.6 of 50 cm" and wire_used(second) == "33.6 of 50 cm"
+}
+
+test "a stroke goes on while another tab saves another level" {
+  tab = open_game()
+  move_to(tab, -160, 0)
+  tab.pointer_down()
+  tab.store(:local, "progress", `{"wires":{"narrows":[{"x":0,"y":0}]}}`)
+  move_to(tab, 160, 0)
+  tab.pointer_up()
+  expect wire_used(tab) == "13.0 of 50 cm"
+}
+
+test "a tab that slept through another's save doesn't erase it" {
+  set_time_limit(120s)
+  tab = open_wired(each(Level.first_loop, Level.two_peaks), [])
+  tab.store(:local, "progress", `{"wires":{"first_loop":[{"x":-160,"y":0}]}}`, is_heard: false)
+  tab.click("1. First Loop, not solved")
+  tab.click("Reverse")
+  tab.reload()
+  expect wire_used(tab) == "9.8 of 50 cm"
+}
+
+test "while storage is full, wires and wins last, and they're saved once there's room" {
+  set_time_limit(120s)
+  tab = open_game()
+  tab.set_storage_full(true)
+  drag_through(tab, square_coil)
+  tab.click("Switch on")
+  expect tab.is_visible("Your changes couldn't be saved on this device.")
+  tab.click("Play Two Peaks")
+  tab.set_storage_full(false)
+  tab.click("1. First Loop, solved")
+  tab.reload()
+  expect wire_used(tab) == "33.6 of 50 cm" and tab.is_visible("Best: 33.6 cm")
 }
 
 type Step = lay | connect | reel_in | undo | redo | reverse | change_level | reload
