@@ -96,3 +96,17 @@ test "each level has one wire, whatever two tabs do in whatever order" {
     for tab in tabs { expect latest.get(title(tab)) == wire_used(tab) }
   }
 }
+
+test "a win that's still in the hand counts when the player goes on to the next puzzle" {
+  set_time_limit(120s)
+  tab = open_wired(:first_loop, [
+    (-198, -180), (2, -180), (2, 20), (-198, 20), (-198, -180), (552, -340), (160, 980),
+  ])
+  tab.click("Switch on")
+  move_to(tab, 2, -80)
+  tab.pointer_down()
+  move_to(tab, 80, -80)
+  tab.press_in("Play Two Peaks", "enter")
+  tab.pointer_up()
+  expect tab.is_visible("1. First Loop, solved")
+}
