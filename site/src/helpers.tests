@@ -7,10 +7,10 @@ import ./progress { Progress }
 
 pub const canvas = css("canvas")
 
-pub fn open_game() -> BrowserTab { open_saved(Progress(level: :first_loop)) }
+pub fn open_game(browser: Str = "tab") -> BrowserTab { open_saved(Progress(level: :first_loop), browser: browser) }
 
-pub fn open_saved(kept: Progress) -> BrowserTab {
-  tab = open_blank_tab()
+pub fn open_saved(kept: Progress, browser: Str = "tab") -> BrowserTab {
+  tab = open_blank_tab(browser: browser)
   tab.store(:local, "progress", json.encode(kept))
   tab.visit("/")
   tab.set_frame_rate(5)

@@ -110,3 +110,28 @@ test "a win that's still in the hand counts when the player goes on to the next 
   tab.pointer_up()
   expect tab.is_visible("1. First Loop, solved")
 }
+
+test "a button that's pressed in a drag saves what it would have just after the drag" {
+  set_time_limit(240s)
+  (hasty, patient) = (open_game(), open_game(browser: "another"))
+  buttons = [
+    "Hint", "Reverse", "Reel in", "Undo", "2. Two Peaks, not solved", "Connect the wire",
+    "Switch on", "Switch off", "The Open Dish", "Clear", "Play First Loop",
+    "1. First Loop, not solved", "How to play",
+  ]
+  for i, button in buttons {
+    for tab in [hasty, patient] {
+      move_to(tab, 30 * i, 600)
+      tab.pointer_down()
+      move_to(tab, 30 * i, 500)
+    }
+
+    hasty.press_in(button, "enter")
+    hasty.pointer_up()
+    patient.pointer_up()
+    patient.press_in(button, "enter")
+    expect hasty.stored(:local, "progress") == patient.stored(:local, "progress")
+  }
+
+  expect hasty.stored(:local, "progress") is not none
+}
