@@ -100,7 +100,10 @@ pub fn Bench.cancel(edit self) {
   @set_wire(gesture.before)
 }
 
-fn Bench.let_go(edit self) {
+// Ends any gesture, and keeps what it has done.
+pub fn Bench.let_go(edit self) {
+  claim not @is_held() and @wire == old @wire and @is_on == old @is_on
+
   gesture = @gesture.take() else return
   if gesture.before != @wire { @history.record(gesture.before.points()) }
 }

@@ -43,6 +43,7 @@ fn catch_up() { @playing.catch_up(@kept) }
 
 pub fn open(chosen: Level) {
   if chosen == @level { return }
+  if @is_held { work(it => it.let_go()) }
   @shows_hint = false
   @playing = Play(@kept, chosen)
   @saved.change(it => it.level = chosen)
