@@ -22,3 +22,11 @@ test "a hand that hasn't moved, or a taut wire, bends nothing" {
 test "with wire to spare, any pull is followed, even out of the dish" (hand: Point) {
   expect (pulled(20_000, hand) is none) == hand.is_within(3, Point(-160, 490))
 }
+
+test "pushing a corner in shortens the wire, even if its spool has run out" {
+  corners = [Point(-700, -500), Point(600, -610), Point(-283, 121), dish.second_terminal]
+  wire = Wire.through(corners, each(9000, 5000)) else panic("the wire fits")
+  grip = Grip.on(wire, corners[0]) else panic("the hand is on the wire")
+  expect wire.length == 4995
+  expect grip.pulled_to(Point(-680, -480)) is some(eased) and eased.length < 4995
+}
