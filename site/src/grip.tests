@@ -30,3 +30,39 @@ test "pushing a corner in shortens the wire, even if its spool has run out" {
   expect wire.length == 4995
   expect grip.pulled_to(Point(-680, -480)) is some(eased) and eased.length < 4995
 }
+
+// A wire through any corners, which is held at one of them and pulled any way.
+data Pull { corners: List<(i8, i8)>, held: u8, right: i8, down: i8 }
+
+const endless = 1_000_000
+
+fn Pull.wire(self, allowance: Allowance) -> Wire {
+  points = @corners.map(((x, y)) => Point(Int(x) * 8, Int(y) * 8).kept_in_dish())
+  Wire.through(points + [dish.second_terminal], allowance) else panic("the wire fits")
+}
+
+fn Pull.grip(self, allowance: Allowance) -> Grip {
+  wire = @wire(allowance)
+  hand = wire.pieces[Int(@held) % wire.pieces.size].to
+  Grip.on(wire, hand) else panic("the hand is on the wire")
+}
+
+fn Pull.pulled(self, allowance: Allowance) -> Wire {
+  grip = @grip(allowance)
+  grip.pulled_to(grip.hand.moved(4.0 * F64(@right), 4.0 * F64(@down))) else @wire(allowance)
+}
+
+test "a pull leaves alone each piece that's over 5 cm along the wire from it" (pull: Pull) {
+  (held, after) = (pull.grip(endless).held, pull.pulled(endless))
+  var start = 0
+  for piece in pull.wire(endless).pieces {
+    end = start + piece.from.distance_to(piece.to)
+    if end < held - 500 or start > held + 500 { expect after.pieces.has(piece) }
+    start = end
+  }
+}
+
+test "a pull that only just fits the spool is followed all the way" (pull: Pull) {
+  free = pull.pulled(endless)
+  expect pull.pulled(max(free.length, pull.wire(endless).length)).pieces == free.pieces
+}
