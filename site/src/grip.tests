@@ -1,3 +1,5 @@
+import ./field { Piece }
+
 // A hairpin of 2,280, which is held halfway up its left side.
 fn pulled(allowance: Allowance, hand: Point) -> Wire? {
   hairpin = try Wire.through([Point(-160, 0), Point(160, 0), dish.second_terminal], allowance)
@@ -5,8 +7,9 @@ fn pulled(allowance: Allowance, hand: Point) -> Wire? {
 }
 
 test "a pull moves the spot that's held, and leaves the other strand alone" {
-  points = (pulled(4000, Point(-400, 490)) else panic("the wire moves")).points()
-  expect points.has(Point(-400, 490)) and points.has(Point(-160, 0)) and points.has(Point(160, 490))
+  wire = pulled(4000, Point(-400, 490)) else panic("the wire moves")
+  expect wire.points().has(Point(-400, 490)) and wire.points().has(Point(-160, 0))
+  expect wire.pieces.last() == Piece { from: Point(160, 0), to: dish.second_terminal }
 }
 
 test "a pull stops where the spool runs out" {
@@ -29,6 +32,12 @@ test "pushing a corner in shortens the wire, even if its spool has run out" {
   grip = Grip.on(wire, corners[0]) else panic("the hand is on the wire")
   expect wire.length == 4995
   expect grip.pulled_to(Point(-680, -480)) is some(eased) and eased.length < 4995
+}
+
+test "a tiny piece that's far from the hand is kept" {
+  wire = Wire.through([Point(0, 0), Point(8, 0), dish.second_terminal], 4000) else panic("it fits")
+  grip = Grip.on(wire, Point(140, 850)) else panic("the hand is on the wire")
+  expect grip.pulled_to(Point(200, 850)) is some(bent) and bent.pieces[..2] == wire.pieces[..2]
 }
 
 // A wire through any corners, which is held at one of them and pulled any way.
