@@ -27,6 +27,15 @@ test "the first puzzle can be won with the keyboard alone" {
   expect tab.is_visible("Switch on")
 }
 
+test "the keys can lay a piece on a slant" {
+  tab = open_game()
+  tab.press("up")
+  for _ in 0..12 { tab.press("shift+right") }
+
+  // That's the long side of a triangle of 5, 12 and 13.
+  expect wire_used(tab) == "1.3 of 50 cm"
+}
+
 test "connecting by a key ends a drag that's under way" {
   tab = open_game()
   move_to(tab, -160, 740)
