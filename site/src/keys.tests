@@ -1,5 +1,9 @@
+import json
+import random
 import test_tabs { wait }
-import ./helpers { color_at, move_to, open_game, status, wire_used }
+import ./dish { Point }
+import ./helpers { color_at, move_to, open_game, open_wired, status, wire_used }
+import ./progress { Progress }
 
 with test_tabs
 
@@ -34,6 +38,29 @@ test "the keys can lay a piece on a slant" {
 
   // That's the long side of a triangle of 5, 12 and 13.
   expect wire_used(tab) == "1.3 of 50 cm"
+}
+
+test "the keys can lay a wire through any points, to the millimeter" {
+  set_time_limit(240s)
+  tab = open_wired(:first_loop, [(0, 0)])
+  var dice = random.new(1), points: List<Point> = [Point(0, 0)], tip = Point(0, 0)
+  for _ in 0..8 {
+    (right, down) = (dice.below(13) - 6, dice.below(9) - 4)
+    tab.press("up")
+    for _ in 0..right.abs() {
+      tab.press(if right > 0 { "shift+right" } else { "shift+left" })
+    }
+
+    for _ in 0..down.abs() {
+      tab.press(if down > 0 { "shift+down" } else { "shift+up" })
+    }
+
+    tip = Point(tip.x + 10 * right, tip.y - 50 + 10 * down)
+    points.push(tip)
+  }
+
+  saved = tab.stored(:local, "progress") else panic("the wire is saved")
+  expect json.decode<Progress>(saved).wire_for(:first_loop).points() == points
 }
 
 test "connecting by a key ends a drag that's under way" {
