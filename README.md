@@ -6,7 +6,8 @@ nowhere near the paper boats. There are ten puzzles, and an open dish to play in
 Drag from the left terminal to the right one, and switch on. Loops concentrate the field, and
 strands that run in opposite directions cancel. Pull a finished wire to reshape it, even while it's
 live. A short enough wire earns a star, and your wires and best lengths are kept in the browser.
-"How to play" lists the keys, which do everything but the pulling.
+"How to play" lists the keys. The arrows lay wire, and with Shift they swing its last piece, so the
+keys can lay any shape to the millimeter. Only pulling needs a pointer.
 
     stet run --watch    # serves it at http://127.0.0.1:8080
     stet test           # needs Node 22.15 or later, and Chromium

@@ -88,6 +88,8 @@ pub fn connect_or_switch() {
 
 pub fn lay_by(right: F64, down: F64) { rewire(it => it.lay_toward(it.tip().moved(right, down))) }
 
+pub fn swing_by(right: F64, down: F64) { rewire(it => it.swing_to(it.tip().moved(right, down))) }
+
 pub fn reel_in() { rewire(it => it.reel_in(reel_step)) }
 
 pub fn clear() { rewire(it => it = Wire(it.allowance)) }

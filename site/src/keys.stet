@@ -3,14 +3,27 @@ import widgets/shortcuts { Command }
 import ./game
 
 const arrow_step = 50.0
+const swing_step = 10.0
 
-pub type Action = lay(right: F64, down: F64) | reel_in | switch | reverse | undo | redo | hint
+pub type Action =
+  | lay(right: F64, down: F64)
+  | swing(right: F64, down: F64)
+  | reel_in
+  | switch
+  | reverse
+  | undo
+  | redo
+  | hint
 
 const arrows: List<Command<Action>> = [
   Command { id: :lay(0.0, -arrow_step), label: "Lay wire up", keys: "up" },
   Command { id: :lay(0.0, arrow_step), label: "Lay wire down", keys: "down" },
   Command { id: :lay(-arrow_step, 0.0), label: "Lay wire left", keys: "left" },
   Command { id: :lay(arrow_step, 0.0), label: "Lay wire right", keys: "right" },
+  Command { id: :swing(0.0, -swing_step), label: "Swing the tip up", keys: "shift+up" },
+  Command { id: :swing(0.0, swing_step), label: "Swing the tip down", keys: "shift+down" },
+  Command { id: :swing(-swing_step, 0.0), label: "Swing the tip left", keys: "shift+left" },
+  Command { id: :swing(swing_step, 0.0), label: "Swing the tip right", keys: "shift+right" },
 ]
 
 const others: List<Command<Action>> = [
@@ -32,6 +45,7 @@ pub fn press(key: KeyEvent) {
   chosen = @listener.press(key, available) else return
   match chosen {
     :lay(right, down) => game.lay_by(right, down)
+    :swing(right, down) => game.swing_by(right, down)
     :reel_in => game.reel_in()
     :undo => game.undo()
     :redo => game.redo()

@@ -29,6 +29,20 @@ test "a solution still wins when it's traced up to a millimeter astray" {
   expect wins(level, wire)
 }
 
+test "every star can be earned on the keyboard's grid of a millimeter" {
+  level = puzzles[each(0..puzzles.size)]
+  var wire = Wire(level.allowance())
+  for point in level.solution().points() {
+    corner = Point((point.x + 5).floor_div(10) * 10, (point.y + 5).floor_div(10) * 10)
+    if corner.is_within(70, wire.tip()) { continue }
+    wire.lay_toward(wire.tip().moved(0.0, -50.0))
+    wire.swing_to(corner)
+  }
+
+  expect wire.is_connected() and wins(level, wire)
+  expect wire.length <= level.star_cm * centimeter
+}
+
 test "no puzzle is won just by running the wire from bead to bead" {
   level = puzzles[each(0..puzzles.size)]
   wire = Wire.through(level.puzzle().beads + [dish.second_terminal], level.allowance())

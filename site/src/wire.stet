@@ -127,6 +127,16 @@ pub fn Wire.lay_toward(edit self, target: Point) {
   }
 }
 
+// Moves the tip here, and the last piece follows it. If the spool won't allow that, nothing moves.
+pub fn Wire.swing_to(edit self, target: Point) {
+  claim @allowance == old @allowance
+
+  var points = @points()
+  _ = points.pop()
+  points.push(target.kept_in_dish())
+  if Wire.through(points, @allowance) is some(swung) { self = swung }
+}
+
 // Runs the wire straight to the second terminal, which can never fail.
 pub fn Wire.connect(edit self) {
   claim @is_connected() and continues(self, old self)

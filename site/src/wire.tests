@@ -29,6 +29,18 @@ test "a route that's too long, or leaves the dish, is refused" {
   expect Wire.through([Point(1001, 0)], 9000) is none
 }
 
+test "a swing moves just the tip, as far as the rim, and not past the spool" {
+  var wire = laid(4000, [Point(-160, 0), Point(160, 0)])
+  wire.swing_to(Point(3000, 0))
+  expect wire.points() == [Point(-160, 0), Point(999, 0)]
+
+  var taut = laid(640, [Point(-160, 740)])
+  taut.swing_to(Point(-160, 730))
+  expect taut.points() == [Point(-160, 740)]
+  taut.swing_to(first_terminal)
+  expect taut == Wire(640)
+}
+
 test "reeling in goes back round corners, and stops at the terminal" {
   var wire = laid(3000, [Point(-160, 0), Point(160, 0)])
   wire.reel_in(200)
