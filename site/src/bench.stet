@@ -120,7 +120,11 @@ pub fn Bench.rewire(edit self, change: fn(edit Wire)) {
 }
 
 // The wire as it was before any gesture that's under way.
-pub fn Bench.settled_wire(self) -> Wire { @gesture?.before else @wire }
+pub fn Bench.settled_wire(self) -> Wire {
+  claim @is_held() or result == @wire
+
+  @gesture?.before else @wire
+}
 
 // Takes on a wire that was made elsewhere, as a step that can be undone. This switches off, so that
 // nothing is shown as won until the player switches on, which saves the win.

@@ -75,9 +75,19 @@ pub fn Wire.points(self) -> List<Point> {
   @pieces.map(piece => piece.to)
 }
 
-pub fn Wire.tip(self) -> Point { tip_of(@pieces) }
+pub fn Wire.tip(self) -> Point {
+  claim result == if @pieces.is_empty() { first_terminal } else { @pieces[@pieces.size - 1].to }
 
-pub fn Wire.is_connected(self) -> Bool { @tip() == second_terminal }
+  tip_of(@pieces)
+}
+
+pub fn Wire.is_connected(self) -> Bool {
+  // The wire runs from one terminal to the other.
+  claim result
+    == (@pieces.first()?.from == first_terminal and @pieces.last()?.to == second_terminal)
+
+  @tip() == second_terminal
+}
 
 // What would be left on the spool if the wire went straight to the second terminal now.
 fn Wire.slack(self) -> Int { @allowance - @length - @tip().distance_to(second_terminal) }
