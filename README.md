@@ -16,6 +16,25 @@ keys can lay any shape to the millimeter. Only pulling needs a pointer.
 
 It's written in Stet, whose pages are experimental. It has only been tried in Chromium.
 
+## Questions for the owner
+
+1. **Should the wire that set a best length be kept?** Only each level's latest wire is, and Undo
+   ends at a reload or a change of level. So clearing a winning wire and leaving loses it, and a best
+   length in storage is believed unchecked. Keeping it takes a new saved field, and a button.
+2. **Should an interrupted stroke be kept?** A touch that the system cancels, or a reload in the
+   middle of a drag, drops the whole stroke. Keeping it would also keep a stray palm's.
+3. **Should a boat need calm in all of its ring?** It's judged at its middle, and wherever a spike
+   can stand. Between those the field can be over the limit: the hint for Close Quarters wins with
+   6.1 mT at a ring's edge. Judging all of it would tip more boats that have no spike in their ring.
+4. **Should a drag cost no more than clicks along the same line?** Each piece is rounded up to
+   0.1 mm, and a drag lays many. Dragging exactly along the hints wins all ten puzzles, but misses
+   six stars. A finer measure, or a centimeter more for each star, would change that.
+5. **Should the keys be able to pull?** They can lay any shape, but to change the middle of a wire
+   they have to reel it in, so they can't reshape it while it's live.
+6. **Should a save that's partly unreadable be salvaged?** One unknown name for the open level, as
+   after rolling back a new puzzle, starts the player afresh with no notice. The old text is set
+   aside as "progress.unread". A saved wire that no longer fits its spool is dropped.
+
 ## Where the brief was silent
 
 - The field is the whole Biot-Savart vector of the player's wire, 0.9 cm below the surface. The
@@ -28,7 +47,7 @@ It's written in Stet, whose pages are experimental. It has only been tried in Ch
 - While the current is off, the readings and dots are a forecast, and nothing lifts, tips or wins.
 - Two tabs on one level share its wire. A change in one switches the other off, and is a step that
   either can undo.
-- A best length that's found in storage is believed, since the wire that made it isn't kept.
+- Changing level in the middle of a drag finishes it, and counts any win that it has made.
 
 ## The rules, and how they're checked
 
@@ -46,12 +65,12 @@ These are proved, for calls that return:
 | A wire wins exactly when there are beads, it lifts them all, and it tips no boat. | puzzle.stet |
 | The wire is unbroken, starts at the left terminal, stays under the dish and fits its spool. It can always be connected to the right terminal. | wire.stet |
 | Laying only adds to the wire's tip, and reaches a target in the dish if that leaves enough to get home. Reeling in keeps the start of the wire, up to the last piece that it leaves. | wire.stet |
-| The spool is always the level's own, through laying, pulling, reeling in, clearing, undo, redo and loading. | play.stet, bench.stet |
-| The current is only on while the wire is connected. | bench.stet |
-| A save records a win exactly when the current is on and the wire wins that level's puzzle. Nothing else records one. | play.stet, app.stet |
-| A win makes the level's best length that of its wire, unless the best was already shorter. No save loses a best length, makes one worse, or changes another level's wire or best. | progress.stet |
+| The spool is always the level's own, through laying, swinging, pulling, reeling in, clearing, undo, redo and loading. | play.stet, bench.stet |
+| The current is only on while the wire runs from one terminal to the other. | bench.stet, wire.stet |
+| A save records a win exactly when the current is on and the wire wins that level's puzzle. Nothing else calls the function that records one. | play.stet, app.stet |
+| A win makes the level's best length that of its wire, unless the best was already shorter. Recording a wire never loses a best length, makes one worse, or changes another level's wire or best. | progress.stet |
 | A level has a star exactly when its best length is within the star's. | progress.stet |
-| Loading a level gives back the very wire that was recorded for it. | progress.stet, wire.stet |
+| Loading a level, or catching up with another tab, gives back the very wire that was recorded for it. | progress.stet, wire.stet, play.stet |
 
 The proofs stop at these, which are only tested:
 
@@ -60,12 +79,13 @@ The proofs stop at these, which are only tested:
 - The data that the claims take as given: that the sites leave no gap, the calm limit, the size of
   a ring, and each level's beads and boats.
 - That every puzzle can be won with a star, and that none is won by a plain run from bead to bead.
-- That game.stet saves after each finished change, and not in the middle of a drag.
+- That game.stet saves after each finished change, and not in the middle of a drag, and that it
+  makes no other write that would erase progress.
 - The trip through the browser's storage, and what two tabs do to each other.
 - All that the page shows: that the threshold, readings and verdict on the screen are the ones that
   were judged, and that the picture follows them.
-- Where a drag or a pull takes the wire, how much is reeled in, which wire undo brings back, the
-  keys and interrupted touches.
+- Where a drag, a swing or a pull takes the wire, how much is reeled in, which wire undo brings
+  back, the keys and interrupted touches.
 
 Nothing is proved never to panic. Undo, redo, reeling in, the hint and the opening flower each lay
 a wire from its points, and check on every call that it fits.
