@@ -7,7 +7,9 @@ import ./progress { Progress }
 
 pub const canvas = css("canvas")
 
-pub fn open_game(browser: Str = "tab") -> BrowserTab { open_saved(Progress(level: :first_loop), browser: browser) }
+pub fn open_game(browser: Str = "tab") -> BrowserTab {
+  open_saved(Progress(level: :first_loop), browser: browser)
+}
 
 pub fn open_saved(kept: Progress, browser: Str = "tab") -> BrowserTab {
   tab = open_blank_tab(browser: browser)
