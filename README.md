@@ -16,25 +16,6 @@ keys can lay any shape to the millimeter. Only pulling needs a pointer.
 
 It's written in Stet, whose pages are experimental. It has only been tried in Chromium.
 
-## Questions for the owner
-
-1. **Should the wire that set a best length be kept?** Only each level's latest wire is, and Undo
-   ends at a reload or a change of level. So clearing a winning wire and leaving loses it, and a best
-   length in storage is believed unchecked. Keeping it takes a new saved field, and a button.
-2. **Should an interrupted stroke be kept?** A touch that the system cancels, or a reload in the
-   middle of a drag, drops the whole stroke. Keeping it would also keep a stray palm's.
-3. **Should a boat need calm in all of its ring?** It's judged at its middle, and wherever a spike
-   can stand. Between those the field can be over the limit: the hint for Close Quarters wins with
-   6.1 mT at a ring's edge. Judging all of it would tip more boats that have no spike in their ring.
-4. **Should a drag cost no more than clicks along the same line?** Each piece is rounded up to
-   0.1 mm, and a drag lays many. Dragging exactly along the hints wins all ten puzzles, but misses
-   six stars. A finer measure, or a centimeter more for each star, would change that.
-5. **Should the keys be able to pull?** They can lay any shape, but to change the middle of a wire
-   they have to reel it in, so they can't reshape it while it's live.
-6. **Should a save that's partly unreadable be salvaged?** One unknown name for the open level, as
-   after rolling back a new puzzle, starts the player afresh with no notice. The old text is set
-   aside as "progress.unread". A saved wire that no longer fits its spool is dropped.
-
 ## Where the brief was silent
 
 - The field is the whole Biot-Savart vector of the player's wire, 0.9 cm below the surface. The
@@ -43,7 +24,9 @@ It's written in Stet, whose pages are experimental. It has only been tried in Ch
   A bead at exactly its threshold stays down.
 - The liquid bristles above 6.0 mT. Spikes stand on a fixed honeycomb, and their shape is an
   illustration, not a simulation of fluid.
-- "Near a boat" is inside its ring, which reaches 0.7 cm from its middle.
+- "Near a boat" is inside its ring, which reaches 0.7 cm from its middle. A boat is judged at its
+  middle, and wherever a spike can stand in its ring.
+- The keys lay wire, and needn't pull it.
 - While the current is off, the readings and dots are a forecast, and nothing lifts, tips or wins.
 - Two tabs on one level share its wire. A change in one switches the other off, and is a step that
   either can undo.
