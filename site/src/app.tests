@@ -16,6 +16,14 @@ test "a drag lays wire where the pointer goes, and the spool counts it" {
   expect wire_used(tab) == "22.8 of 50 cm" and color_at(tab, 160, 500).r > 190
 }
 
+test "a drag in many steps costs what one click along the same line does" {
+  set_time_limit(120s)
+  tab = open_game()
+  steps = List.filled_by(71, i => (-160 + i, 980 - 24 * i))
+  drag_through(tab, if each(false, true) { steps } else { [(-90, -700)] })
+  expect wire_used(tab) == "16.9 of 50 cm"
+}
+
 test "reeling in and clearing can be undone and redone" {
   tab = open_game()
   expect ["Undo", "Redo", "Reel in", "Clear"].all(tool => tab.is_disabled(tool))

@@ -1,4 +1,5 @@
-import ./dish { Point }
+import ./dish { Point, first_terminal, second_terminal }
+import ./levels { puzzles }
 
 fn with_wire(level: Level, points: List<Point>) -> Progress {
   var kept = Progress()
@@ -25,4 +26,31 @@ test "another level's solution doesn't count" {
   play.work(it => it.flip_switch())
   play.save_to(edit kept)
   expect play.bench.is_on and kept.bests.is_empty()
+}
+
+// Where a hand is as it follows the wire in steps of 2.5 mm, which take no notice of its corners.
+fn steps_along(wire: Wire) -> List<Point> {
+  var steps = List<Point>(), ahead = 0.0
+  for piece in wire.pieces {
+    length = F64(piece.to.x - piece.from.x).hypot(F64(piece.to.y - piece.from.y))
+    while ahead < length {
+      steps.push(piece.from.toward(piece.to, ahead / length))
+      ahead += 25.0
+    }
+
+    ahead -= length
+  }
+
+  steps
+}
+
+test "a drag along the hint earns each puzzle's star" {
+  level = puzzles[each(0..puzzles.size)]
+  var kept = Progress(), play = Play(kept, level)
+  play.work(it => it.press(first_terminal))
+  for step in steps_along(level.solution()) { play.work(it => it.drag(step)) }
+  play.work(it => it.release(second_terminal))
+  play.work(it => it.flip_switch())
+  play.save_to(edit kept)
+  expect kept.standing(level) == :starred
 }
