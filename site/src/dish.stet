@@ -4,6 +4,9 @@ import json { Json }
 pub const centimeter = 100
 pub const radius = 10 * centimeter
 
+// A grain is a far finer length. Finer still, its squares would outgrow the browser's fast numbers.
+pub const grains_per_unit = 40_000
+
 // A drag may stray well outside the dish, so points reach further than the liquid does.
 const reach = 4 * radius
 
@@ -66,6 +69,20 @@ pub fn Point.kept_in_dish(self) -> Point {
 spec fn pythagoras(from: Point, to: Point) -> Int {
   (across, down) = (to.x - from.x, to.y - from.y)
   across * across + down * down
+}
+
+// A true distance is seldom whole, so claims bracket it. It's at least this many grains,
+pub spec fn grains_at_least(from: Point, to: Point) -> Int {
+  (pythagoras(from, to) * grains_per_unit * grains_per_unit).isqrt()
+}
+
+// and at most this many.
+pub spec fn grains_at_most(from: Point, to: Point) -> Int {
+  claim result * result >= pythagoras(from, to) * grains_per_unit * grains_per_unit
+
+  least = grains_at_least(from, to)
+  is_exact = least * least == pythagoras(from, to) * grains_per_unit * grains_per_unit
+  if is_exact { least } else { least + 1 }
 }
 
 fn squared_distance(a: Point, b: Point) -> Int {

@@ -1,6 +1,6 @@
 // A level, together with the bench that it's being played on.
 import ./bench { Bench }
-import ./dish { centimeter }
+import ./dish { centimeter, grains_at_least, grains_at_most, grains_per_unit }
 import ./levels { Level }
 import ./progress { Progress }
 import ./wire { Wire }
@@ -66,4 +66,13 @@ pub fn Play.save_to(self, edit kept: Progress) {
 pub proof fn no_wire_outruns_its_spool(play: Play) {
   claim play.bench.wire.pieces.sum(piece => piece.from.distance_to(piece.to))
     <= play.level.spool_cm * centimeter
+}
+
+// A wire is charged its true length, never less and at most 0.2 mm more, however many pieces it
+// has.
+pub proof fn a_wire_is_charged_its_true_length(play: Play) {
+  spec pieces = play.bench.wire.pieces
+  spec charge = play.bench.wire.length * grains_per_unit
+  claim charge >= pieces.sum(piece => grains_at_most(piece.from, piece.to))
+  claim charge <= pieces.sum(piece => grains_at_least(piece.from, piece.to)) + 2 * grains_per_unit
 }

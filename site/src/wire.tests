@@ -59,3 +59,23 @@ test "any wire can be reeled in, and gets shorter" (spare: u16, targets: List<Po
     expect wire.length < before
   }
 }
+
+fn true_length(wire: Wire) -> F64 {
+  wire.pieces.sum(piece => F64(piece.to.x - piece.from.x).hypot(F64(piece.to.y - piece.from.y)))
+}
+
+test "any wire is charged its true length, and at most 0.2 mm more" (steps: List<(i8, i8)>) {
+  var wire = Wire(20_000)
+  for (right, down) in steps { wire.lay_toward(wire.tip().moved(F64(right), F64(down))) }
+  expect true_length(wire) <= F64(wire.length) <= true_length(wire) + 2.0
+}
+
+test "a whole spool of the tiniest slanting pieces is charged its true length" {
+  var wire = Wire(20_000)
+  for i in 0..13_900 {
+    wire.lay_toward(if i % 2 == 0 { Point(-159, 979) } else { first_terminal })
+  }
+
+  expect wire.pieces.size == 13_900
+  expect true_length(wire) <= F64(wire.length) <= true_length(wire) + 2.0
+}
