@@ -26,6 +26,8 @@ It's written in Stet, whose pages are experimental. It has only been tried in Ch
   illustration, not a simulation of fluid.
 - "Near a boat" is inside its ring, which reaches 0.7 cm from its middle. A boat is judged at its
   middle, and wherever a spike can stand in its ring.
+- A wire's whole length is rounded up to 0.1 mm, and that's what is charged. The gauge rounds it up
+  again, to a millimeter.
 - The keys lay wire, and needn't pull it.
 - While the current is off, the readings and dots are a forecast, and nothing lifts, tips or wins.
 - Two tabs on one level share its wire. A change in one switches the other off, and is a step that
@@ -47,6 +49,7 @@ These are proved, for calls that return:
 | A boat reads the strongest field at its spot or at a site in its ring, and tips exactly when that's above the calm limit. No boat stays upright with a spike in its ring. | puzzle.stet |
 | A wire wins exactly when there are beads, it lifts them all, and it tips no boat. | puzzle.stet |
 | The wire is unbroken, starts at the left terminal, stays under the dish and fits its spool. It can always be connected to the right terminal. | wire.stet |
+| A wire is charged its true length, never less and at most 0.2 mm more, however many pieces it has. | play.stet |
 | Laying only adds to the wire's tip, and reaches a target in the dish if that leaves enough to get home. Reeling in keeps the start of the wire, up to the last piece that it leaves. | wire.stet |
 | The spool is always the level's own, through laying, swinging, pulling, reeling in, clearing, undo, redo and loading. | play.stet, bench.stet |
 | The current is only on while the wire runs from one terminal to the other. | bench.stet, wire.stet |

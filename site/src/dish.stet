@@ -34,12 +34,22 @@ pub fn Point.is_within(self, distance: Int, other: Point) -> Bool {
   squared_distance(self, other) <= distance * distance
 }
 
-// This is rounded up, so that a wire is never longer than it's charged for.
+// This is rounded up.
 pub fn Point.distance_to(self, other: Point) -> Int {
   claim result >= 0 and result * result >= pythagoras(self, other)
   claim result == 0 or (result - 1) * (result - 1) < pythagoras(self, other)
 
-  squared = squared_distance(self, other)
+  root_rounded_up(squared_distance(self, other))
+}
+
+// Wire is measured by this, which is so fine that a spoolful of roundings comes to under one unit.
+pub fn Point.grains_to(self, other: Point) -> Int {
+  claim result == grains_at_most(self, other)
+
+  root_rounded_up(squared_distance(self, other) * grains_per_unit * grains_per_unit)
+}
+
+fn root_rounded_up(squared: Int) -> Int {
   root = squared.isqrt()
   if root * root == squared { root } else { root + 1 }
 }

@@ -14,7 +14,8 @@ const pull_reach = 380
 const knot_spacing = 40
 const closest_knots = 10
 
-// A knot is a corner of the wire, or a place to cut it. `along` is how far along the wire it is.
+// A knot is a corner of the wire, or a place to cut it. `along` is how far along the wire it is,
+// with each piece rounded up, so the last knot's may be well past the wire's own length.
 data Knot { point: Point, along: Int, is_corner: Bool }
 
 pub type Grip {
@@ -33,12 +34,13 @@ pub fn Grip.on(wire: Wire, hand: Point) -> Grip? {
   nearest = try knots.min_by(knot => knot.point.distance_to(hand))
   if not nearest.point.is_within(grab_distance, hand) { return none }
 
-  // Every cut costs wire, since each piece is rounded up. So the cuts stop just past the pull.
+  // A cut is rounded to a whole point, which kinks the wire. So the cuts stop just past the pull.
   knots.retain(knot => {
     knot.is_corner or (knot.along - nearest.along).abs() < pull_reach + 2 * knot_spacing
   })
 
-  Grip { hand, held: nearest.along, knots, length: wire.length, allowance: wire.allowance }
+  length = (try knots.last()).along
+  Grip { hand, held: nearest.along, knots, length, allowance: wire.allowance }
 }
 
 fn knots_of(wire: Wire) -> List<Knot> {

@@ -30,8 +30,8 @@ test "pushing a corner in shortens the wire, even if its spool has run out" {
   corners = [Point(-700, -500), Point(600, -610), Point(-283, 121), dish.second_terminal]
   wire = Wire.through(corners, each(9000, 5000)) else panic("the wire fits")
   grip = Grip.on(wire, corners[0]) else panic("the hand is on the wire")
-  expect wire.length == 4995
-  expect grip.pulled_to(Point(-680, -480)) is some(eased) and eased.length < 4995
+  expect wire.length == 4993
+  expect grip.pulled_to(Point(-680, -480)) is some(eased) and eased.length < 4993
 }
 
 test "a tiny piece that's far from the hand is kept" {
@@ -74,4 +74,11 @@ test "a pull leaves alone each piece that's over 5 cm along the wire from it" (p
 test "a pull that only just fits the spool is followed all the way" (pull: Pull) {
   free = pull.pulled(endless)
   expect pull.pulled(max(free.length, pull.wire(endless).length)).pieces == free.pieces
+}
+
+test "a wire of many slanting pieces can be pulled close to its end" {
+  zigzag = List.filled_by(600, i => Point(150 + i % 2, 300 + i))
+  wire = Wire.through(zigzag + [dish.second_terminal], 4000) else panic("the wire fits")
+  grip = Grip.on(wire, Point(150, 880)) else panic("the hand is on the wire")
+  expect grip.pulled_to(Point(250, 880)) is some(bent) and bent.points().any(point => point.x > 240)
 }

@@ -64,8 +64,8 @@ pub fn Play.save_to(self, edit kept: Progress) {
 
 // Nobody has more wire under the dish than the level says that its spool holds.
 pub proof fn no_wire_outruns_its_spool(play: Play) {
-  claim play.bench.wire.pieces.sum(piece => piece.from.distance_to(piece.to))
-    <= play.level.spool_cm * centimeter
+  claim play.bench.wire.pieces.sum(piece => grains_at_most(piece.from, piece.to))
+    <= play.level.spool_cm * centimeter * grains_per_unit
 }
 
 // A wire is charged its true length, never less and at most 0.2 mm more, however many pieces it
@@ -75,4 +75,11 @@ pub proof fn a_wire_is_charged_its_true_length(play: Play) {
   spec charge = play.bench.wire.length * grains_per_unit
   claim charge >= pieces.sum(piece => grains_at_most(piece.from, piece.to))
   claim charge <= pieces.sum(piece => grains_at_least(piece.from, piece.to)) + 2 * grains_per_unit
+
+  // Each piece's rounding is a grain at most, and a spool makes fewer pieces than a unit has
+  // grains.
+  prove every piece in pieces { grains_at_most(piece.from, piece.to) >= grains_per_unit }
+  prove pieces.size <= grains_per_unit
+  prove pieces.sum(piece => grains_at_most(piece.from, piece.to))
+    <= pieces.sum(piece => grains_at_least(piece.from, piece.to)) + pieces.size
 }

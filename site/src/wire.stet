@@ -1,5 +1,5 @@
 // The player's wire, and the ways that it can be laid and taken up.
-import ./dish { Point, first_terminal, second_terminal }
+import ./dish { Point, first_terminal, grains_per_unit, second_terminal }
 import ./field { Piece }
 
 // How much wire a spool holds. It's at least enough to join the terminals.
@@ -7,6 +7,7 @@ pub type Allowance = Int where it >= second_terminal.x - first_terminal.x
 
 pub type Wire {
   pub readonly pieces: List<Piece>,
+  grains: Size,
   pub readonly length: Size,
   pub readonly allowance: Allowance,
 }
@@ -15,14 +16,17 @@ pub type Wire {
   claim every i in 1..@pieces.size { @pieces[i].from == @pieces[i - 1].to }
   claim every piece in @pieces { piece.to.is_in_dish() }
   claim every piece in @pieces { piece.from != piece.to }
+  // Its pieces are measured finely, and only their total is rounded up to the length that's
+  // charged.
+  claim @grains == @pieces.sum(piece => piece.from.grains_to(piece.to))
+  claim @length == @grains.ceil_div(grains_per_unit)
   // It fits its spool, and enough is always left to reach the second terminal.
-  claim @length == @pieces.sum(piece => piece.from.distance_to(piece.to))
-  claim @length + tip_of(@pieces).distance_to(second_terminal) <= @allowance
+  claim @grains + tip_of(@pieces).grains_to(second_terminal) <= @allowance * grains_per_unit
   // That was so at every corner too, which is why it can be laid again from its points.
   claim every i in 0..@pieces.size {
-    @pieces[..=i].sum(piece => piece.from.distance_to(piece.to))
-        + @pieces[i].to.distance_to(second_terminal)
-      <= @allowance
+    @pieces[..=i].sum(piece => piece.from.grains_to(piece.to))
+        + @pieces[i].to.grains_to(second_terminal)
+      <= @allowance * grains_per_unit
   }
 
 fn tip_of(pieces: [Piece]) -> Point { pieces.last()?.to else first_terminal }
@@ -30,7 +34,7 @@ fn tip_of(pieces: [Piece]) -> Point { pieces.last()?.to else first_terminal }
 pub fn Wire.new(allowance: Allowance) -> Wire {
   claim result.pieces.is_empty() and result.allowance == allowance
 
-  Wire { pieces: [], length: 0, allowance }
+  Wire { pieces: [], grains: 0, length: 0, allowance }
 }
 
 // The wire from the first terminal through these points, or none if it can't be laid.
@@ -90,13 +94,15 @@ pub fn Wire.is_connected(self) -> Bool {
 }
 
 // What would be left on the spool if the wire went straight to the second terminal now.
-fn Wire.slack(self) -> Int { @allowance - @length - @tip().distance_to(second_terminal) }
+fn Wire.slack(self) -> Int {
+  @allowance - (@grains + @tip().grains_to(second_terminal)).ceil_div(grains_per_unit)
+}
 
 pub fn Wire.is_running_out(self) -> Bool { @slack() < dish.centimeter }
 
 fn Wire.can_reach(self, point: Point) -> Bool {
-  needed = @tip().distance_to(point) + point.distance_to(second_terminal)
-  point.is_in_dish() and @length + needed <= @allowance
+  needed = @tip().grains_to(point) + point.grains_to(second_terminal)
+  point.is_in_dish() and @grains + needed <= @allowance * grains_per_unit
 }
 
 // The same spool, and the same wire with at most one more piece.
@@ -114,7 +120,8 @@ fn Wire.extend(edit self, point: Point) -> Bool {
   if not @can_reach(point) { return false }
   from = @tip()
   @pieces.push(Piece { from, to: point })
-  @length += from.distance_to(point)
+  @grains += from.grains_to(point)
+  @length = @grains.ceil_div(grains_per_unit)
   true
 }
 
@@ -123,8 +130,9 @@ pub fn Wire.lay_toward(edit self, target: Point) {
   claim continues(self, old self)
 
   // A target that's in the dish is reached, if that leaves enough wire to get home.
-  spec needed = (old self).tip().distance_to(target) + target.distance_to(second_terminal)
-  claim if target.is_in_dish() and old @length + needed <= @allowance { @tip() == target }
+  spec needed = (old self).tip().grains_to(target) + target.grains_to(second_terminal)
+  spec fits = old @grains + needed <= (old @allowance) * grains_per_unit
+  claim if target.is_in_dish() and fits { @tip() == target }
 
   goal = target.kept_in_dish()
   if @extend(goal) { return }
@@ -162,16 +170,16 @@ pub fn Wire.reel_in(edit self, amount: Int) {
   claim @pieces.size <= old @pieces.size
   claim every i in 0..@pieces.size - 1 { @pieces[i] == (old @pieces)[i] }
 
-  var kept = @points(), owed = amount
+  var kept = @points(), owed = amount * grains_per_unit
   for at, piece in reverse @pieces {
     invariant kept.size == at and every i in 0..kept.size { kept[i] == @pieces[i].to }
 
-    length = piece.from.distance_to(piece.to)
+    length = piece.from.grains_to(piece.to)
     _ = kept.pop()
     if length >= owed {
       prove has_no_repeats(kept)
 
-      // Each piece is rounded up, so the start of a wire never needs more than the whole did.
+      // The wire had enough to get home from each of its corners, so its start fits.
       self = Wire.through(kept, @allowance) else panic("part of a wire outgrew its spool")
       @lay_toward(piece.to.toward(piece.from, F64(owed) / F64(length)))
       return

@@ -79,3 +79,23 @@ test "a whole spool of the tiniest slanting pieces is charged its true length" {
   expect wire.pieces.size == 13_900
   expect true_length(wire) <= F64(wire.length) <= true_length(wire) + 2.0
 }
+
+test "reeling in takes up as much of a drag's many pieces as of one" {
+  var wire = laid(5000, List.filled_by(70, i => Point(-159 + i, 956 - 24 * i)))
+  expect wire.length == 1682
+  wire.reel_in(200)
+  expect wire.length == 1482
+}
+
+// Older saves have wires that were measured this way, and none of them may be dropped.
+test "a wire still fits a spool that it filled with each piece rounded up" (targets: List<Point>) {
+  points = targets.map(target => target.kept_in_dish())
+  var tip = first_terminal, charged = 0, needed = 320
+  for point in points {
+    charged += tip.distance_to(point)
+    needed = max(needed, charged + point.distance_to(second_terminal))
+    tip = point
+  }
+
+  expect Wire.through(points, needed) is not none
+}
