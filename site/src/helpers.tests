@@ -12,8 +12,12 @@ pub fn open_game(browser: Str = "tab") -> BrowserTab {
 }
 
 pub fn open_saved(kept: Progress, browser: Str = "tab") -> BrowserTab {
+  open_text(json.encode(kept), browser: browser)
+}
+
+pub fn open_text(saved: Str, browser: Str = "tab") -> BrowserTab {
   tab = open_blank_tab(browser: browser)
-  tab.store(:local, "progress", json.encode(kept))
+  tab.store(:local, "progress", saved)
   tab.visit("/")
   tab.set_frame_rate(5)
   tab
@@ -61,6 +65,12 @@ pub fn wire_used(tab: BrowserTab) -> Text { tab.texts(css(".spool b")).join("") 
 pub const square_coil: List<(Int, Int)> = [
   (-160, 980), (-100, 900), (-100, -180), (100, -180), (100, 20), (-100, 20), (-100, -180),
   (100, -180), (100, 900), (160, 980),
+]
+
+// A tighter one, which is 31.5 cm and earns the star.
+pub const small_coil: List<(Int, Int)> = [
+  (-160, 980), (-80, 900), (-80, -160), (80, -160), (80, 0), (-80, 0), (-80, -160), (80, -160),
+  (80, 900), (160, 980),
 ]
 
 // In Two Peaks, this lifts only the left bead and tips only the left boat, so a mix-up shows.
