@@ -1,5 +1,10 @@
 // The wire that set a best length is kept, and can be laid again.
+import json
+import random
 import test_tabs { BrowserTab, open_tab }
+import ./dish { Point }
+import ./progress { Progress }
+import ./wire { Wire }
 import ./helpers { drag_through, open_game, open_text, small_coil, square_coil, status, wire_used }
 
 with test_tabs
@@ -48,4 +53,47 @@ test "an older save's best keeps its star, and has no wire until it's beaten" {
 
   win_and_clear(tab, small_coil)
   expect tab.is_visible("Best: 31.5 cm") and tab.is_visible("Best wire")
+}
+
+fn saved_points(tab: BrowserTab) -> List<Point> {
+  saved = tab.stored(:local, "progress") else panic("the wire is saved")
+  json.decode<Progress>(saved).wire_for(:first_loop).points()
+}
+
+// Wires that have the same `half` are just as long as each other, wherever their extra corner is.
+fn coil(half: Int, corner: Int) -> List<(Int, Int)> {
+  (top, bottom) = (-80 - half, -80 + half)
+  [
+    (-half, 900), (-half, corner), (-half, top), (half, top), (half, bottom), (-half, bottom),
+    (-half, top), (half, top), (half, 900), (160, 980),
+  ]
+}
+
+test "whatever two tabs win or lose, the best wire is the first of the shortest wins" {
+  set_time_limit(240s)
+  tabs = [open_game(), open_tab("/")]
+  tabs[1].set_frame_rate(5)
+  var dice = random.new(1), wins = List<Wire>()
+
+  // A coil of 30 is the shortest, but is too small to lift the bead.
+  var halves: List<Int> = [100, 100, 100, 80, 80, 30, 30]
+  dice.shuffle(edit halves)
+  for round, half in [110] + halves {
+    (actor, checker) = (tabs[dice.below(2)], tabs[dice.below(2)])
+    drag_through(actor, coil(half, 50 * round))
+    actor.press("s")
+    expect status(actor).starts_with("Solved!") == (half > 30)
+    if half > 30 {
+      wins.push(Wire.through(saved_points(actor), 5000) else panic("it fits"))
+    }
+
+    actor.click("Clear")
+    if dice.below(3) == 0 { checker.reload() }
+
+    checker.press("b")
+    best = wins.sorted_by(wire => wire.length)[0]
+    expect saved_points(checker) == best.points()
+    expect checker.is_visible("Best: {wire_used(checker).replace(" of 50", "")}")
+    checker.click("Clear")
+  }
 }
