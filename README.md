@@ -6,6 +6,7 @@ nowhere near the paper boats. There are ten puzzles, and an open dish to play in
 Drag from the left terminal to the right one, and switch on. Loops concentrate the field, and
 strands that run in opposite directions cancel. Pull a finished wire to reshape it, even while it's
 live. A short enough wire earns a star, and your wires and best lengths are kept in the browser.
+"Best wire" brings back the wire that set a puzzle's best.
 "How to play" lists the keys. The arrows lay wire, and with Shift they swing its last piece, so the
 keys can lay any shape to the millimeter. Only pulling needs a pointer.
 
@@ -30,6 +31,9 @@ It's written in Stet, whose pages are experimental. It has only been tried in Ch
   again, to a millimeter.
 - The keys lay wire, and needn't pull it.
 - While the current is off, the readings and dots are a forecast, and nothing lifts, tips or wins.
+- "Best wire" lays that wire with the current off, as one step of Undo. Only a shorter win replaces
+  it, and lengths are compared as they're charged, to 0.1 mm. A best from an older save has no wire
+  until a win equals or beats it. A saved best wire that doesn't win at its best length isn't offered.
 - Two tabs on one level share its wire. A change in one switches the other off, and is a step that
   either can undo.
 - Changing level in the middle of a drag finishes it, and counts any win that it has made.
@@ -55,6 +59,8 @@ These are proved, for calls that return:
 | The current is only on while the wire runs from one terminal to the other. | bench.stet, wire.stet |
 | A save records a win exactly when the current is on and the wire wins that level's puzzle. Nothing else calls the function that records one. | play.stet, app.stet |
 | A win makes the level's best length that of its wire, unless the best was already shorter. Recording a wire never loses a best length, makes one worse, or changes another level's wire or best. | progress.stet |
+| A win is kept as the best wire if it sets the best length, or equals one that has no wire. Recording a wire never loses a best wire, except to a shorter win of its own puzzle. | play.stet, progress.stet |
+| A best wire that's offered wins its puzzle at just the best length, which is checked each time that it's read. Laying it gives that very wire, with the current off. | progress.stet, play.stet |
 | A level has a star exactly when its best length is within the star's. | progress.stet |
 | Loading a level, or catching up with another tab, gives back the very wire that was recorded for it. | progress.stet, wire.stet, play.stet |
 

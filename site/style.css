@@ -122,6 +122,7 @@ canvas {
 .gauge small { display: block; margin: 0.25rem 0 0 33.3%; color: var(--faint-ink); text-align: center }
 
 .spool .records { margin: 0.35rem 0 0; color: var(--faint-ink) }
+.spool button { display: flex; margin: 0.35rem 0 0 auto; border: 1px solid #b9ab93 }
 
 .invitation { display: grid; gap: 0.6rem; padding: 1rem; border-radius: var(--radius); background: #ffd970 }
 .invitation h3 { margin: 0; font-family: var(--font-heading); font-size: 1.4rem }

@@ -143,6 +143,16 @@ pub fn Bench.adopt(edit self, wire: Wire) {
   @wire = wire
 }
 
+// Lays an earlier wire again, as one step of history, and switches off.
+pub fn Bench.restore(edit self, wire: Wire) {
+  proved require wire.allowance == @wire.allowance
+  claim @wire == wire and not @is_held() and not @is_on
+
+  @let_go()
+  @adopt(wire)
+  @is_on = false
+}
+
 pub fn Bench.undo(edit self) {
   claim @wire.allowance == old @wire.allowance
 

@@ -5,7 +5,10 @@ import test_tabs { BrowserTab, open_tab }
 import ./dish { Point }
 import ./progress { Progress }
 import ./wire { Wire }
-import ./helpers { drag_through, open_game, open_text, small_coil, square_coil, status, wire_used }
+import ./helpers {
+  drag_through, move_to, open_game, open_text, open_wired, small_coil, square_coil, status,
+  wire_used,
+}
 
 with test_tabs
 
@@ -53,6 +56,42 @@ test "an older save's best keeps its star, and has no wire until it's beaten" {
 
   win_and_clear(tab, small_coil)
   expect tab.is_visible("Best: 31.5 cm") and tab.is_visible("Best wire")
+}
+
+test "the best wire is laid with the current off, even over a live wire" {
+  set_time_limit(120s)
+  tab = open_wired(:first_loop, square_coil)
+  tab.click("Switch on")
+  if each(false, true) { drag_through(tab, [(100, 500), (300, 500)]) }
+  tab.click("Best wire")
+  expect wire_used(tab) == "33.6 of 50 cm" and tab.is_visible("Switch on")
+}
+
+test "a shorter win that's still in the hand becomes the best wire, and isn't laid over" {
+  set_time_limit(120s)
+  tab = open_wired(:first_loop, square_coil)
+  tab.click("Switch on")
+  move_to(tab, 100, 20)
+  tab.pointer_down()
+  move_to(tab, 80, 0)
+  pulled = wire_used(tab)
+  tab.press("b")
+  tab.pointer_up()
+  expect pulled < "33.6 of 50 cm" and wire_used(tab) == pulled and tab.is_visible("Switch on")
+}
+
+test "a tab that slept through a shorter win neither replaces it nor lays an older wire" {
+  set_time_limit(120s)
+  winner = open_wired(:first_loop, small_coil)
+  winner.click("Switch on")
+  winner.click("Clear")
+  sleeper = open_game(browser: "another")
+  drag_through(sleeper, square_coil)
+  sleeper.click("Switch on")
+  sleeper.store(:local, "progress", winner.stored(:local, "progress"), is_heard: false)
+  if each(false, true) { sleeper.click("Reverse") }
+  sleeper.click("Best wire")
+  expect wire_used(sleeper) == "31.5 of 50 cm" and sleeper.is_visible("Best: 31.5 cm")
 }
 
 fn saved_points(tab: BrowserTab) -> List<Point> {

@@ -26,6 +26,11 @@ pub view Spool() {
         }
       </p>
     }
+    if game.has_best_wire {
+      <button class="ghost small" on.click={game.lay_best_wire()}>
+        <Icon name={icons.trophy}/>"Best wire"
+      </button>
+    }
   </div>
 }
 

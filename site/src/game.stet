@@ -24,6 +24,7 @@ pub live is_on = @playing.bench.is_on
 pub live is_held = @playing.bench.is_held()
 pub live can_undo = @playing.bench.can_undo()
 pub live can_redo = @playing.bench.can_redo()
+pub live has_best_wire = @kept.best_wire(@level) is not none
 
 live spikes = liquid.spikes(@laid.pieces, @current)
 pub live outcome = @level.puzzle().judge(@laid, @current)
@@ -57,7 +58,10 @@ fn work(change: fn(edit Bench)) {
   var changed = @playing
   changed.work(change)
   @playing = changed
-  if @is_held { return }
+  if not @is_held { save() }
+}
+
+fn save() {
   finished = @playing
   @saved.change(it => finished.save_to(edit it))
 }
@@ -93,5 +97,12 @@ pub fn swing_by(right: F64, down: F64) { rewire(it => it.swing_to(it.tip().moved
 pub fn reel_in() { rewire(it => it.reel_in(reel_step)) }
 
 pub fn clear() { rewire(it => it = Wire(it.allowance)) }
+
+pub fn lay_best_wire() {
+  // A win that's still in the hand, or one that this tab slept through, may be the best by now.
+  work(it => it.let_go())
+  @playing.lay_best_wire(@kept)
+  save()
+}
 
 pub fn toggle_hint() { @shows_hint = not @shows_hint }

@@ -14,6 +14,7 @@ pub type Action =
   | undo
   | redo
   | hint
+  | best_wire
 
 const arrows: List<Command<Action>> = [
   Command { id: :lay(0.0, -arrow_step), label: "Lay wire up", keys: "up" },
@@ -31,6 +32,7 @@ const others: List<Command<Action>> = [
   Command { id: :switch, label: "Connect, or switch on or off", keys: "s" },
   Command { id: :reverse, label: "Reverse the current", keys: "r" },
   Command { id: :hint, label: "Show a route to trace", keys: "h" },
+  Command { id: :best_wire, label: "Lay your best wire again", keys: "b" },
   Command { id: :undo, label: "Undo", keys: "mod+z" },
   Command { id: :redo, label: "Redo", keys: "mod+shift+z" },
 ]
@@ -49,9 +51,10 @@ pub fn press(key: KeyEvent) {
     :reel_in => game.reel_in()
     :undo => game.undo()
     :redo => game.redo()
-    :switch | :reverse | :hint if key.repeat => return
+    :switch | :reverse | :hint | :best_wire if key.repeat => return
     :switch => game.connect_or_switch()
     :reverse => game.reverse_current()
     :hint => game.toggle_hint()
+    :best_wire => if game.has_best_wire { game.lay_best_wire() }
   }
 }

@@ -3,6 +3,7 @@ import ./bench { Bench }
 import ./dish { centimeter, grains_at_least, grains_at_most, grains_per_unit }
 import ./levels { Level }
 import ./progress { Progress }
+import ./puzzle
 import ./wire { Wire }
 
 pub type Play { pub readonly level: Level, pub readonly bench: Bench }
@@ -38,6 +39,15 @@ pub fn Play.catch_up(edit self, kept: Progress) {
   @bench.adopt(kept.wire_for(@level))
 }
 
+pub fn Play.lay_best_wire(edit self, kept: Progress) {
+  claim @level == old @level
+  claim every wire: Wire {
+    if kept.has_best_wire(@level, wire) { @bench.wire == wire and not @bench.is_on }
+  }
+
+  if kept.best_wire(@level) is some(best) { @bench.restore(best) }
+}
+
 pub fn Play.is_won(self) -> Bool {
   claim result == (@bench.is_on and @level.puzzle().is_won_by(@bench.wire, @bench.current))
 
@@ -57,8 +67,18 @@ pub fn Play.save_to(self, edit kept: Progress) {
     other == @level or kept.best(other) == (old kept).best(other)
   }
 
+  // A win is kept as the best wire if it sets the best length, or equals one that has no wire.
+  spec lacks_wire = not (old kept).best_wires.has(@level.name)
+  spec is_best = match (old kept).best(@level) {
+    none => true
+    some(best) => @bench.wire.length < best or (@bench.wire.length == best and lacks_wire)
+  }
+
+  claim if counts and is_best { kept.has_best_wire(@level, @bench.wire) }
+
   claim kept.level == @level and kept.has_saved(@level, @bench.wire)
 
+  proof puzzle.reversal_keeps_outcome(@level.puzzle(), @bench.wire)
   kept.record(@level, @bench.wire, @is_won())
 }
 

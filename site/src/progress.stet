@@ -4,12 +4,14 @@ import ./dish { Point, centimeter }
 import ./levels { Level }
 import ./wire { Wire }
 
-// Both maps are keyed by a level's name. `bests` has the shortest wire that has won each one.
-// Only `record` can write that.
+// The maps are keyed by a level's name. `bests` has the length of the shortest wire that has won
+// each one, and `best_wires` has that wire, unless an older save set it. Only `record` writes
+// those.
 pub type Progress {
   pub level: Level = :open_dish,
   pub wires: Map<Text, List<Point>> = Map(),
   pub readonly bests: Map<Text, Size> = Map(),
+  pub readonly best_wires: Map<Text, List<Point>> = Map(),
 }
 
 pub Progress is Json
@@ -62,6 +64,32 @@ pub fn Progress.wire_for(self, level: Level) -> Wire {
   if level == :open_dish { level.solution() } else { bare }
 }
 
+// The wire wins this level's puzzle from its own spool, at just the best length that's shown.
+spec fn Progress.bears_out_best(self, level: Level, wire: Wire) -> Bool {
+  wire.allowance == level.allowance()
+    and wire.is_connected()
+    and level.puzzle().is_won_by(wire, :forward)
+    and @best(level) == wire.length
+}
+
+pub spec fn Progress.has_best_wire(self, level: Level, wire: Wire) -> Bool {
+  @best_wires.get(level.name) is some(points)
+    and wire.is_laid_from(points, level.allowance())
+    and @bears_out_best(level, wire)
+}
+
+// A save may have been damaged, so its wire is laid and judged again.
+pub fn Progress.best_wire(self, level: Level) -> Wire? {
+  claim if result is some(wire) { @bears_out_best(level, wire) }
+  claim every wire: Wire {
+    if @has_best_wire(level, wire) { result == wire }
+  }
+
+  wire = try Wire.through(try @best_wires.get(level.name), level.allowance())
+  if @best(level) != wire.length or not wire.is_connected() { return none }
+  if level.puzzle().judge(wire, :forward).is_win() { wire } else { none }
+}
+
 pub fn Progress.record(edit self, level: Level, wire: Wire, is_won: Bool) {
   // Only a win sets a best length, and nothing takes one away or makes it worse.
   claim if not is_won { identical(@bests, old @bests) }
@@ -78,21 +106,34 @@ pub fn Progress.record(edit self, level: Level, wire: Wire, is_won: Bool) {
     @bests.get(level.name) == shortest and @best(level) == shortest
   }
 
+  // No best wire is ever lost, except to a shorter win of its own puzzle.
+  claim every earlier: Wire {
+    if (old self).has_best_wire(level, earlier) and not (is_won and wire.length < earlier.length) {
+      @has_best_wire(level, earlier)
+    }
+  }
+
   // The next visit opens this level, with this very wire.
   claim @level == level
   claim if wire.allowance == level.allowance() { @has_saved(level, wire) }
 
-  // No other level's wire or best length changes.
+  // No other level's wire, best length or best wire changes.
   claim every other: Level {
     if other != level {
       @bests.get(other.name) == (old @bests).get(other.name)
         and @wires.get(other.name) == (old @wires).get(other.name)
+        and @best_wires.get(other.name) == (old @best_wires).get(other.name)
     }
   }
 
   @level = level
   @wires[level.name] = wire.points()
-  if is_won {
-    @bests[level.name] = min(wire.length, @best(level) else wire.length)
+  if not is_won { return }
+
+  // A tie keeps the earlier wire, if there is one.
+  best = @best(level) else wire.length
+  if wire.length < best or (wire.length == best and @best_wire(level) is none) {
+    @bests[level.name] = wire.length
+    @best_wires[level.name] = wire.points()
   }
 }

@@ -41,3 +41,25 @@ test "a saved wire that leaves the dish is dropped" {
 test "progress reads back from its saved text" (kept: Progress) {
   expect json.decode<Progress>(json.encode(kept)) == kept
 }
+
+test "an older save's best gets a wire from a win that equals it, and not from a longer one" {
+  wire = Level.narrows.solution()
+  var kept = Progress {}
+  kept.bests["narrows"] = wire.length - 1
+  kept.record(:narrows, wire, true)
+  expect kept.best_wire(:narrows) is none and kept.best(:narrows) == wire.length - 1
+  kept.bests["narrows"] = wire.length
+  kept.record(:narrows, wire, true)
+  expect kept.best_wire(:narrows) == wire
+}
+
+test "a damaged best wire isn't offered, and a win of the best length takes its place" {
+  wire = Level.narrows.solution()
+  damaged = [hairpin(wire.length).points(), wire.points()[..30].list(), [Point(1001, 0)]]
+  var kept = Progress {}
+  kept.bests["narrows"] = wire.length
+  kept.best_wires["narrows"] = damaged[each(0..3)]
+  expect kept.best_wire(:narrows) is none
+  kept.record(:narrows, wire, true)
+  expect kept.best_wire(:narrows) == wire
+}

@@ -150,6 +150,7 @@ pub proof fn a_spike_tips_the_boat_beside_it(
 // Reversing the current changes no reading, no bead and no boat, and so no verdict.
 pub proof fn reversal_keeps_outcome(puzzle: Puzzle, wire: Wire) {
   claim puzzle.judge(wire, :forward) == puzzle.judge(wire, :backward)
+  claim puzzle.is_won_by(wire, :forward) == puzzle.is_won_by(wire, :backward)
 
   prove every spot: Point {
     summed_strength(wire.pieces, :forward, spot) == summed_strength(wire.pieces, :backward, spot)
