@@ -39,7 +39,7 @@ test "reeling in and clearing can be undone and redone" {
   expect wire_used(tab) == "7.8 of 50 cm"
 }
 
-test "a second finger is ignored, and an interrupted touch lays nothing" {
+test "a second finger is ignored, and an interrupted touch is kept as one step, and saved" {
   tab = open_game()
   (x, y) = pixel_of(tab, -160, 0)
   tab.finger_down(canvas, x, y)
@@ -48,7 +48,22 @@ test "a second finger is ignored, and an interrupted touch lays nothing" {
   tab.finger_up(finger: 2)
   expect wire_used(tab) == "9.8 of 50 cm"
   tab.cancel_touch()
+  expect wire_used(tab) == "9.8 of 50 cm"
+  tab.click("Undo")
   expect wire_used(tab) == "0.0 of 50 cm"
+  tab.click("Redo")
+  tab.reload()
+  expect wire_used(tab) == "9.8 of 50 cm"
+}
+
+test "a stroke that's interrupted by the right terminal is saved, and stays unconnected" {
+  tab = open_game()
+  (x, y) = pixel_of(tab, -160, 930)
+  tab.finger_down(canvas, x, y)
+  tab.finger_move(canvas, pixel_of(tab, 160, 930).0, y)
+  tab.cancel_touch()
+  tab.reload()
+  expect wire_used(tab) == "3.7 of 50 cm" and tab.is_visible("Connect the wire")
 }
 
 test "spikes rise when it's on, are the same when it's reversed, and sink when it's off" {

@@ -153,7 +153,7 @@ test "a bead and a boat that read just over their displayed limits have passed t
   expect tab.count(css(".gauge.passed")) == 2 and status(tab).starts_with("1 boat has tipped.")
 }
 
-test "a win that's made by pulling a live wire is saved once it's let go" {
+test "a win that's made by pulling a live wire is saved once it's let go or interrupted" {
   is_interrupted = each(false, true)
   tab = switch_on_coil(-198, 552)
   (x, y) = pixel_of(tab, 2, -80)
@@ -163,9 +163,7 @@ test "a win that's made by pulling a live wire is saved once it's let go" {
   expect status(tab).starts_with("Solved!") and tab.is_visible("1. First Loop, not solved")
 
   if is_interrupted { tab.cancel_touch() } else { tab.finger_up() }
-  expect tab.is_visible(
-    if is_interrupted { "1. First Loop, not solved" } else { "1. First Loop, solved" }
-  )
+  expect tab.is_visible("1. First Loop, solved")
 }
 
 test "the sparks and the signs of a win show only while the current is on" {
