@@ -94,7 +94,7 @@ pub fn Bench.release(edit self, point: Point) {
 
 // Puts the wire back as it was, for a gesture that's interrupted.
 pub fn Bench.cancel(edit self) {
-  claim @wire.allowance == old @wire.allowance
+  claim not @is_held() and @wire == old @wire and @is_on == old @is_on
 
   gesture = @gesture.take() else return
   @set_wire(gesture.before)

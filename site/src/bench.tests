@@ -29,12 +29,14 @@ test "a stroke is one step, and undoing it switches off" {
   expect bench.wire == wired().wire and not bench.is_on
 }
 
-test "an interrupted stroke leaves no wire and no history" {
+test "an interrupted stroke ends there, and is one step" {
   var bench = Bench(Wire(4000))
   bench.press(Point(0, 0))
   bench.cancel()
   bench.drag(Point(300, 0))
   bench.release(second_terminal)
+  expect bench.wire.points() == [Point(0, 0)]
+  bench.undo()
   expect bench.wire.length == 0 and not bench.can_undo()
 }
 
@@ -88,7 +90,9 @@ test "undo and redo agree with a plain list of the wires so far" (moves: List<Mo
       :interrupted(from, to) => {
         bench.press(spread(from))
         bench.drag(spread(to))
+        in_hand = bench.wire
         bench.cancel()
+        expect bench.wire == in_hand
       }
       :connect => bench.rewire(it => it.connect())
       :reel_in => bench.rewire(it => it.reel_in(200))
@@ -101,7 +105,7 @@ test "undo and redo agree with a plain list of the wires so far" (moves: List<Mo
       at = max(at - 1, 0)
     } else if move is :redo {
       at = min(at + 1, wires.size - 1)
-    } else if move is not :interrupted(_, _) and bench.wire != wires[at] {
+    } else if bench.wire != wires[at] {
       at += 1
       wires.truncate(at)
       wires.push(bench.wire)
