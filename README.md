@@ -36,7 +36,8 @@ It's written in Stet, whose pages are experimental. It has only been tried in Ch
   until a win equals or beats it. A saved best wire that doesn't win at its best length isn't offered.
 - Two tabs on one level share its wire. A change in one switches the other off, and is a step that
   either can undo.
-- Changing level in the middle of a drag finishes it, and counts any win that it has made.
+- Changing level in the middle of a drag finishes it, and counts any win that it has made. So does
+  a touch that the system interrupts, and neither snaps to the terminal. A reload drops the stroke.
 
 ## The rules, and how they're checked
 

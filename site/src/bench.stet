@@ -14,7 +14,7 @@ const shortest_piece = 22
 // A press this far beyond the liquid still counts, so that the terminals are easy to hit.
 const rim_margin = 120
 
-// A gesture keeps the wire as it found it, to make one step of history or to put it back.
+// A gesture keeps the wire as it found it, to make one step of history.
 // One that has a grip is reshaping a finished wire, and any other is laying more.
 type Gesture { before: Wire, grip: Grip? = none }
 
@@ -90,14 +90,6 @@ pub fn Bench.release(edit self, point: Point) {
   }
 
   @let_go()
-}
-
-// Puts the wire back as it was, for a gesture that's interrupted.
-pub fn Bench.cancel(edit self) {
-  claim not @is_held() and @wire == old @wire and @is_on == old @is_on
-
-  gesture = @gesture.take() else return
-  @set_wire(gesture.before)
 }
 
 // Ends any gesture, and keeps what it has done.

@@ -32,7 +32,7 @@ test "a stroke is one step, and undoing it switches off" {
 test "an interrupted stroke ends there, and is one step" {
   var bench = Bench(Wire(4000))
   bench.press(Point(0, 0))
-  bench.cancel()
+  bench.let_go()
   bench.drag(Point(300, 0))
   bench.release(second_terminal)
   expect bench.wire.points() == [Point(0, 0)]
@@ -91,7 +91,7 @@ test "undo and redo agree with a plain list of the wires so far" (moves: List<Mo
         bench.press(spread(from))
         bench.drag(spread(to))
         in_hand = bench.wire
-        bench.cancel()
+        bench.let_go()
         expect bench.wire == in_hand
       }
       :connect => bench.rewire(it => it.connect())

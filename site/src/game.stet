@@ -44,7 +44,7 @@ fn catch_up() { @playing.catch_up(@kept) }
 
 pub fn open(chosen: Level) {
   if chosen == @level { return }
-  if @is_held { work(it => it.let_go()) }
+  if @is_held { let_go() }
   @shows_hint = false
   @playing = Play(@kept, chosen)
   @saved.change(it => it.level = chosen)
@@ -72,7 +72,7 @@ pub fn drag(point: Point) { @playing.work(it => it.drag(point)) }
 
 pub fn release(point: Point) { work(it => it.release(point)) }
 
-pub fn cancel() { work(it => it.cancel()) }
+pub fn let_go() { work(it => it.let_go()) }
 
 pub fn undo() { work(it => it.undo()) }
 
@@ -100,7 +100,7 @@ pub fn clear() { rewire(it => it = Wire(it.allowance)) }
 
 pub fn lay_best_wire() {
   // A win that's still in the hand, or one that this tab slept through, may be the best by now.
-  work(it => it.let_go())
+  let_go()
   @playing.lay_best_wire(@kept)
   save()
 }

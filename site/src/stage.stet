@@ -26,7 +26,7 @@ pub view Stage() {
     }
     on.pointermove={if is_holding(event) { game.drag(point_of(event)) }}
     on.pointerup={if is_holding(event) { game.release(point_of(event)) }}
-    on.pointercancel={if is_holding(event) { game.cancel() }}
+    on.pointercancel={if is_holding(event) { game.let_go() }}
   ></canvas>
 }
 
