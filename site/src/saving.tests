@@ -1,7 +1,7 @@
 // A wire that the player has made mustn't be lost.
 import random
 import test_tabs { BrowserTab, css, open_tab }
-import ./helpers { drag_through, move_to, open_game, open_wired, square_coil, wire_used }
+import ./helpers { drag_through, move_to, open_game, open_text, open_wired, square_coil, wire_used }
 import ./levels { Level }
 
 with test_tabs
@@ -59,6 +59,26 @@ test "while storage is full, wires and wins last, and they're saved once there's
   tab.click("1. First Loop, solved")
   tab.reload()
   expect wire_used(tab) == "33.6 of 50 cm" and tab.is_visible("Best: 33.6 cm")
+}
+
+test "a save that was left on an unknown level opens the open dish, and keeps the rest" {
+  tab = open_text(
+    `{"level":"gone","wires":{"first_loop":[{"x":-160,"y":0}]},"bests":{"first_loop":3180}}`
+  )
+  expect title(tab) == "The Open Dish" and not tab.is_visible(unread_notice)
+  tab.click("1. First Loop, solved with a star")
+  expect wire_used(tab) == "9.8 of 50 cm"
+}
+
+const unread_notice = "Your saved progress couldn't be read, so the game has started afresh."
+
+test "a save that can't be read is set aside, and the player is told" {
+  tab = open_text(`{"level":`)
+  expect title(tab) == "The Open Dish" and tab.is_visible(unread_notice)
+  tab.click("1. First Loop, not solved")
+  expect tab.is_visible(unread_notice) and tab.stored(:local, "progress.unread") == `{"level":`
+  tab.reload()
+  expect title(tab) == "First Loop" and not tab.is_visible(unread_notice)
 }
 
 type Step = lay | connect | reel_in | undo | redo | reverse | change_level | reload
