@@ -63,3 +63,15 @@ test "a damaged best wire isn't offered, and a win of the best length takes its 
   kept.record(:narrows, wire, true)
   expect kept.best_wire(:narrows) == wire
 }
+
+test "whatever level a save names, all the rest of it is read" (kept: Progress, name: Text) {
+  saved = json.fill(
+    `{"level": ?, "wires": ?, "bests": ?, "best_wires": ?}`,
+    name,
+    kept.wires,
+    kept.bests,
+    kept.best_wires,
+  )
+  level = Level.all.first_where(known => known.name == name) else :open_dish
+  expect json.try_decode<Progress>(saved) == Progress { ..kept, level }
+}
