@@ -34,6 +34,9 @@ It's written in Stet, whose pages are experimental. It has only been tried in Ch
 - "Best wire" lays that wire with the current off, as one step of Undo. Only a shorter win replaces
   it, and lengths are compared as they're charged, to 0.1 mm. A best from an older save has no wire
   until a win equals or beats it. A saved best wire that doesn't win at its best length isn't offered.
+- A save whose open level is unknown opens The Open Dish, and keeps all else. One that can't be read
+  at all is set aside as "progress.unread" at the next save, and a notice says so until it's
+  dismissed. A saved wire that breaks the rules, as by outrunning its spool, is dropped.
 - Two tabs on one level share its wire. A change in one switches the other off, and is a step that
   either can undo.
 - Changing level in the middle of a drag finishes it, and counts any win that it has made. So does
@@ -94,6 +97,6 @@ The files in the table, apart from app.stet, are the rules, along with dish, gri
 have no vars or views. game.stet has the state. stage.stet runs the canvas, paint/ draws on it, and
 gloss.stet renders the spikes that it stamps.
 
-The page uses Stet's look, icons, dialog, tooltips, shortcuts and undo. It leaves out tabs for the
-row of levels, since tabs take the arrow keys, which lay wire here. It leaves out gestures, since a
-drag draws and never pans, and toasts, since the verdict has to stay in view.
+The page uses Stet's look, icons, dialog, toasts, tooltips, shortcuts and undo. It leaves out tabs
+for the row of levels, since tabs take the arrow keys, which lay wire here. It leaves out gestures,
+since a drag draws and never pans. The verdict isn't a toast, since it has to stay in view.

@@ -1,5 +1,6 @@
 // A puzzle in which a wire under a dish of magnetic liquid raises spikes.
 import site
+import widgets/toasts
 import widgets/tooltips
 
 import ./chooser { Chooser, Coach, Invitation }
@@ -19,6 +20,13 @@ const config = site.Config { wasm: ["site/src/liquid"] }
 
 // No handler can record a win that hasn't been judged.
 claim never uses Progress.record except [Play.save_to]
+
+// This only runs as the page opens. One that's already open keeps its progress, and saves it again.
+task tell_of_unread_save {
+  if not game.is_save_unreadable { return }
+  notice = "Your saved progress couldn't be read, so the game has started afresh."
+  toasts.show(notice, kind: :warning, duration: 0s)
+}
 
 view Page() {
   <div class="page light" on.keydown={keys.press(event)}>
@@ -46,6 +54,7 @@ view Page() {
         if game.level == :open_dish { <Invitation/> }
       </div>
     </main>
+    <toasts.ToastList/>
     <tooltips.Tooltips/>
   </div>
 }

@@ -13,6 +13,7 @@ const reel_step = 2 * dish.centimeter
 
 live saved = storage.slot("progress", Progress(), on.outside_change: catch_up())
 pub live kept = @saved.value
+pub live is_save_unreadable = @saved.is_unreadable
 
 var playing = Play(@saved.value, @saved.value.level)
 pub var shows_hint = false

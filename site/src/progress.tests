@@ -75,3 +75,10 @@ test "whatever level a save names, all the rest of it is read" (kept: Progress, 
   level = Level.all.first_where(known => known.name == name) else :open_dish
   expect json.try_decode<Progress>(saved) == Progress { ..kept, level }
 }
+
+test "each level is read and written as its name, as older saves have it" {
+  level = Level.all[each(0..Level.all.size)]
+  expect json.encode(level) == json.quote(level.name)
+  expect json.decode<Progress>(json.fill(`{"level": ?}`, level.name)).level == level
+  expect json.decode<Progress>("\{}").level == :open_dish
+}

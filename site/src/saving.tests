@@ -81,6 +81,17 @@ test "a save that can't be read is set aside, and the player is told" {
   expect title(tab) == "First Loop" and not tab.is_visible(unread_notice)
 }
 
+test "a save that's spoiled while the page is open is set aside, and nothing is lost" {
+  set_time_limit(120s)
+  tab = open_wired(:first_loop, square_coil)
+  tab.click("Switch on")
+  tab.store(:local, "progress", "[]", is_heard: each(false, true))
+  tab.click("Reel in")
+  expect not tab.is_visible(unread_notice) and tab.stored(:local, "progress.unread") == "[]"
+  tab.reload()
+  expect wire_used(tab) == "31.6 of 50 cm" and tab.is_visible("Best wire")
+}
+
 type Step = lay | connect | reel_in | undo | redo | reverse | change_level | reload
 
 fn title(tab: BrowserTab) -> Text { tab.texts(css("h2")).join("") }
