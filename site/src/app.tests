@@ -1,6 +1,7 @@
 import test_tabs { css, wait }
 import ./helpers {
-  canvas, color_at, drag_through, open_game, pixel_of, brightness_across, square_coil, wire_used,
+  canvas, color_at, drag_through, open_game, pixel_of, brightness_across, square_coil, status,
+  wire_used,
 }
 
 with test_tabs
@@ -22,6 +23,21 @@ test "a drag in many steps costs what one click along the same line does" {
   steps = List.filled_by(71, i => (-160 + i, 980 - 24 * i))
   drag_through(tab, if each(false, true) { steps } else { [(-90, -700)] })
   expect wire_used(tab) == "16.9 of 50 cm"
+}
+
+test "a drag from the right terminal of a bare spool lays nothing, and is told where to start" {
+  set_time_limit(120s)
+  tab = open_game()
+  if each(false, true) { tab.click("Hint") }
+  drag_through(tab, [(160, 980), (100, 0), (-100, 0), (-160, 980)])
+  expect wire_used(tab) == "0.0 of 50 cm" and tab.is_disabled("Undo")
+  expect status(tab) == "Start at the left terminal. The wire ends at the right one."
+
+  drag_through(tab, [(-160, 0)])
+  drag_through(tab, [(160, 980)])
+  expect status(tab).starts_with("Connected.")
+  tab.click("Clear")
+  expect not status(tab).starts_with("Start at")
 }
 
 test "reeling in and clearing can be undone and redone" {
