@@ -115,3 +115,14 @@ test "undo and redo agree with a plain list of the wires so far" (moves: List<Mo
     expect bench.can_undo() == (at > 0) and bench.can_redo() == (at < wires.size - 1)
   }
 }
+
+test "a first stroke lays nothing just when it starts on the right terminal" (
+  start: Place,
+  rest: List<Place>,
+) {
+  from = Point(160 + Int(start.0), 980 - Int(start.1).abs()).kept_in_dish()
+  var bench = Bench(Wire(4000))
+  bench.stroke([from] + rest.map(spread))
+  is_on_terminal = F64(from.x - 160).hypot(F64(from.y - 980)) <= 90.0
+  expect bench.wire.pieces.is_empty() == is_on_terminal and bench.can_undo() != is_on_terminal
+}
