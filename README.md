@@ -29,6 +29,8 @@ It's written in Stet, whose pages are experimental. It has only been tried in Ch
   middle, and wherever a spike can stand in its ring.
 - A wire's whole length is rounded up to 0.1 mm, and that's what is charged. The gauge rounds it up
   again, to a millimeter.
+- On a bare spool, a stroke that starts within 0.9 cm of the right terminal lays nothing, and the
+  page says to start at the left one.
 - The keys lay wire, and needn't pull it.
 - While the current is off, the readings and dots are a forecast, and nothing lifts, tips or wins.
 - "Best wire" lays that wire with the current off, as one step of Undo. Only a shorter win replaces

@@ -5,7 +5,7 @@ import ./field { Current }
 import ./grip { Grip }
 import ./wire { Wire }
 
-// A wire that's let go this near the second terminal is connected to it.
+// A hand that's this near the second terminal is on it, so a wire that's let go there is connected.
 pub const snap_distance = 90
 
 // A hand has to move this far to lay another piece, so that its tremors cost no wire.
@@ -22,6 +22,8 @@ pub type Bench {
   pub readonly wire: Wire,
   pub readonly current: Current = :forward,
   pub readonly is_on: Bool = false,
+  // The player has tried to start at the second terminal, and has laid nothing since.
+  pub readonly has_false_start: Bool = false,
   gesture: Gesture? = none,
   // A step keeps just the wire's points, so that no step can bring another spool with it.
   history: undo.History<List<Point>>,
@@ -49,14 +51,21 @@ fn Bench.set_wire(edit self, take wire: Wire) {
   proved require wire.allowance == @wire.allowance
 
   @is_on = @is_on and wire.is_connected()
+  @has_false_start = false
   @wire = wire
+}
+
+fn is_on_second_terminal(hand: Point) -> Bool {
+  hand.kept_in_dish().is_within(snap_distance, second_terminal)
 }
 
 pub fn Bench.press(edit self, point: Point) {
   claim @wire.allowance == old @wire.allowance
 
   if @is_held() or not point.is_within(dish.radius + rim_margin, dish.middle) { return }
-  if not @wire.is_connected() {
+  if @wire.pieces.is_empty() and is_on_second_terminal(point) {
+    @has_false_start = true
+  } else if not @wire.is_connected() {
     @gesture = Gesture { before: @wire }
     @lay_toward(point)
   } else if Grip.on(@wire, point) is some(held) {
@@ -85,9 +94,7 @@ fn Bench.lay_toward(edit self, point: Point) {
 pub fn Bench.release(edit self, point: Point) {
   claim @wire.allowance == old @wire.allowance
 
-  if @is_held() and point.kept_in_dish().is_within(snap_distance, second_terminal) {
-    @wire.connect()
-  }
+  if @is_held() and is_on_second_terminal(point) { @wire.connect() }
 
   @let_go()
 }
@@ -132,7 +139,7 @@ pub fn Bench.adopt(edit self, wire: Wire) {
   @let_go()
   @history.record(@wire.points())
   @is_on = false
-  @wire = wire
+  @set_wire(wire)
 }
 
 // Lays an earlier wire again, as one step of history, and switches off.

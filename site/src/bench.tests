@@ -12,7 +12,7 @@ fn wired() -> Bench {
 
 test "the switch only works once the wire is let go at the second terminal" {
   var bench = Bench(Wire(4000))
-  bench.stroke([Point(170, 950), Point(0, 0)])
+  bench.stroke([dish.first_terminal, Point(170, 950), Point(0, 0)])
   bench.flip_switch()
   expect not bench.is_on
   bench.stroke([Point(170, 950)])

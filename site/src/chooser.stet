@@ -32,7 +32,7 @@ pub view Chooser() {
 
 pub view Coach() {
   <div class="coach" class.won={game.shown.is_won()}>
-    <p role="status">{coach.message(game.shown)}</p>
+    <p role="status">{coach.message(game.shown, game.has_false_start)}</p>
     if game.shown.is_won() { <Onward/> }
   </div>
 }

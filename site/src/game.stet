@@ -23,6 +23,7 @@ pub live laid = @playing.bench.wire
 pub live current = @playing.bench.current
 pub live is_on = @playing.bench.is_on
 pub live is_held = @playing.bench.is_held()
+pub live has_false_start = @playing.bench.has_false_start
 pub live can_undo = @playing.bench.can_undo()
 pub live can_redo = @playing.bench.can_redo()
 pub live has_best_wire = @kept.best_wire(@level) is not none
