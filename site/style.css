@@ -137,9 +137,7 @@ dialog.help { width: 50rem; max-width: calc(100vw - 2rem) }
 
 .sparks { position: absolute; inset: 0; width: 100%; height: 100%; pointer-events: none; will-change: transform }
 .sparks polyline { fill: none; stroke-linecap: round; stroke-linejoin: round }
-.sparks .thread { stroke: #ff9a4d; stroke-width: 6; opacity: 0.14; transition: opacity 0.3s }
-canvas:is(:hover, :active) + .sparks .thread { opacity: 0.6 }
-.sparks .moving { stroke: #ffb56b; stroke-width: 8; stroke-dasharray: 10 150; animation: flow 0.9s linear infinite }
+.sparks .moving { stroke: #fff0d0; stroke-width: 9; stroke-dasharray: 10 150; animation: flow 0.9s linear infinite }
 .sparks.backward .moving { animation-direction: reverse }
 
 @keyframes flow { to { stroke-dashoffset: -160 } }

@@ -93,7 +93,7 @@ just the bead that's lifted rises
     + if heel.value >= 2.0
   paint/picture.stet: the wrong bead is drawn lifted
     - outcome.beads[i], lift.value
-    + outcome.beads[outcome.beads.size - 1 - i], lift.value
+    + outcome.beads[shown.outcome.beads.size - 1 - i], lift.value
   paint/floaters.stet: a tipped boat rises, but stays upright
     - { -1.9 * heel } else { 1.9 * heel }
     + { -0.1 * heel } else { 0.1 * heel }
@@ -137,8 +137,16 @@ rings mark the beads' spots
 
 a drag lays wire where the pointer goes
   paint/copper.stet: the wire is drawn from the wrong terminal
-    - follow(pen, first_terminal, wire.points())
-    + follow(pen, second_terminal, wire.points())
+    - [start] + points
+    + [second_terminal] + points
+
+a live wire shows all along its length
+  paint/picture.stet: the spikes hide a live wire
+    - if shown.is_on { copper
+    + if not shown.is_on { copper
+  paint/copper.stet: a live wire smothers the spikes
+    - "#f07532", 11.0
+    + "#f07532", 44.0
 
 the hint's arrows point
   paint/copper.stet: the hint's arrows point backward

@@ -29,6 +29,10 @@ pub fn open_wired(level: Level, places: [(Int, Int)]) -> BrowserTab {
   open_saved(kept)
 }
 
+pub fn open_solved(level: Level) -> BrowserTab {
+  open_wired(level, level.solution().points().map(point => (point.x, point.y)))
+}
+
 // The camera's numbers are written out again here, so that a slip in either shows.
 pub fn pixel_of(tab: BrowserTab, x: Int, y: Int) -> (F64, F64) {
   scale = tab.bounding_box(canvas).width / 2200.0

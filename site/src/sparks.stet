@@ -1,5 +1,5 @@
-// Sparks that run along a live wire, to show where it lies under the spikes and which way the
-// current goes. CSS moves them, so the canvas below doesn't have to be painted again.
+// Sparks that run along a live wire, to show which way the current goes. CSS moves them, so the
+// canvas below doesn't have to be painted again.
 import ./camera
 import ./dish { Point }
 import ./game
@@ -17,7 +17,6 @@ pub view Sparks() {
     viewBox="{camera.left} {camera.top} {camera.width} {camera.height}"
     aria-hidden="true"
   >
-    <polyline class="thread" points={@line}/>
     <polyline class="moving" points={@line}/>
   </svg>
 }

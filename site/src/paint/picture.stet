@@ -20,12 +20,16 @@ pub fn paint(pen: Pen, stamps: Stamps, shown: Scene, moving: Motion) {
   for bead in shown.outcome.beads { floaters.paint_mark(pen, bead) }
   for boat in shown.outcome.boats { floaters.paint_berth(pen, boat) }
   paint_surface(pen, stamps, shown.outcome, moving)
+  if shown.is_on { copper.paint_live_wire(pen, shown.wire) }
+
+  // A bead is never hidden.
+  for i, lift in moving.beads { floaters.paint_bead(pen, shown.outcome.beads[i], lift.value) }
   tabletop.paint_battery(pen, shown.current)
   copper.paint_loose_end(pen, shown.wire)
 }
 
 // An upright boat is on the flat, so spikes may stand in front of it. A tipped one lies on top of
-// them, and a bead is never hidden.
+// them.
 fn paint_surface(pen: Pen, stamps: Stamps, outcome: Outcome, moving: Motion) {
   for i, heel in moving.boats {
     if heel.value < 0.2 { floaters.paint_boat(pen, outcome.boats[i], heel.value) }
@@ -35,6 +39,4 @@ fn paint_surface(pen: Pen, stamps: Stamps, outcome: Outcome, moving: Motion) {
   for i, heel in moving.boats {
     if heel.value >= 0.2 { floaters.paint_boat(pen, outcome.boats[i], heel.value) }
   }
-
-  for i, lift in moving.beads { floaters.paint_bead(pen, outcome.beads[i], lift.value) }
 }

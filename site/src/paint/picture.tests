@@ -2,8 +2,9 @@
 // by integrating along each wire.
 import test_tabs { BrowserTab, TestColor, wait }
 import /site/src/helpers {
-  color_at, is_gold, lopsided, open_game, open_wired, two_peaks_beads, two_peaks_boats,
+  color_at, is_gold, lopsided, open_game, open_solved, open_wired, two_peaks_beads, two_peaks_boats,
 }
+import /site/src/levels { Level }
 
 with test_tabs
 
@@ -84,6 +85,28 @@ test "dots and spikes are drawn on just the sites that are past the calm limit" 
   expect sites_that_differ(dotted, bare) == bristling
   expect sites_that_differ(spiked, bare) == bristling
   expect sites_that_differ(spiked, dotted) == bristling
+}
+
+fn is_copper(color: TestColor) -> Bool { color.r > 200 and color.r > color.b + 100 }
+
+test "a live wire shows all along its length, as a fine line among the spikes" {
+  set_time_limit(120s)
+  level = each(Level.narrows, Level.regatta)
+  tab = open_solved(level)
+  if each(false, true) { tab.resize(390, 800, pixel_ratio: 3.0) }
+  tab.click("Switch on")
+  wait(2s)
+
+  // This tries each straight run, and every fifth piece of a coil.
+  for i, piece in level.solution().pieces {
+    if i % 5 != 0 and piece.from.is_within(50, piece.to) { continue }
+    spot = piece.from.toward(piece.to, 0.5)
+    expect is_copper(color_at(tab, spot.x, spot.y))
+  }
+
+  // This line crosses both strands, where they run up from the terminals.
+  across = List.filled_by(25, i => color_at(tab, 12 * i - 144, 750))
+  expect across.count(is_copper) <= 4 and across.count(color => color.g < 30) >= 8
 }
 
 test "reversing turns the battery round, in a picture that's painted afresh" {
