@@ -1,9 +1,10 @@
 // No tag may cover a bead.
 import test_tabs { BoundingBox, BrowserTab, css, wait }
 import ./gloss
-import ./helpers { canvas, open_solved }
-import ./levels { Level }
+import ./helpers { canvas, open_saved, open_solved }
+import ./levels { Level, puzzles }
 import ./motion
+import ./progress { Progress }
 import ./puzzle { Bead }
 
 with test_tabs
@@ -26,7 +27,6 @@ fn box_around(tab: BrowserTab, picture: BoundingBox, bead: Bead, is_up: Bool) ->
 }
 
 fn expect_beads_clear(tab: BrowserTab, level: Level, is_up: Bool) {
-  wait(2s)
   picture = tab.bounding_box(canvas)
   tags = tab.bounding_boxes(css(".tag"))
   for bead in level.puzzle().judge(level.solution(), :forward).beads {
@@ -39,5 +39,25 @@ test "on a phone, no tag covers Regatta's lifted beads" {
   tab = open_solved(:regatta)
   tab.resize(390, 800)
   tab.click("Switch on")
+  wait(2s)
   expect_beads_clear(tab, :regatta, true)
+}
+
+test "in any puzzle on a phone or a laptop, no tag covers a bead, whether it's down or lifted" {
+  set_time_limit(240s)
+  var kept = Progress()
+  for level in puzzles { kept.wires[level.name] = level.solution().points() }
+  tab = open_saved(kept)
+  tab.set_reduced_motion(true)
+  tab.resize(each(320, 390, 1280), 800)
+  for level in puzzles {
+    tab.click(css("nav button", text: "{Int(level)}"))
+
+    // The beads are down on the wire, then up, then down on a bare spool, with their widest tags.
+    for button in ["Hint", "Switch on", "Clear"] {
+      tab.click(button)
+      wait(200ms)
+      expect_beads_clear(tab, level, button == "Switch on")
+    }
+  }
 }
