@@ -76,6 +76,7 @@ main > hgroup p { margin: 0.3rem 0 0; color: var(--faint-ink) }
   width: min(100%, max(24rem, (100svh - 1.5rem) * 2200 / 2000));
   margin-top: -3rem;
   user-select: none;
+  container-type: inline-size;
 }
 
 canvas {
@@ -143,15 +144,15 @@ dialog.help { width: 50rem; max-width: calc(100vw - 2rem) }
 @keyframes flow { to { stroke-dashoffset: -160 } }
 @media (prefers-reduced-motion: reduce) { .sparks .moving { animation: none } }
 
-.tags { position: absolute; inset: 0; pointer-events: none; container-type: inline-size }
+.tags { position: absolute; inset: 0; pointer-events: none; font-size: max(0.62rem, 1.5cqw) }
 
+/* layout.stet works out a tag's size from this padding and line height. */
 .tag {
   position: absolute;
-  translate: -50% 2.6cqw;
+  translate: -50% -50%;
   padding: 0 0.5em;
   border-radius: 1em;
   background: #000c;
-  font-size: max(0.62rem, 1.5cqw);
   font-weight: 700;
   font-variant-numeric: tabular-nums;
   line-height: 1.45;
@@ -159,7 +160,7 @@ dialog.help { width: 50rem; max-width: calc(100vw - 2rem) }
 }
 
 .tag .needed { font-weight: 400 }
-.tag.bead { translate: -50% 4.4cqw; color: #ffd37a }
+.tag.bead { color: #ffd37a }
 .tag.bead.passed { color: #2a1a00; background: #ffc93f }
 .tag.boat { color: #a9e4e2 }
 .tag.boat.passed { color: #fff; background: #c8321f }

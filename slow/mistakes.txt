@@ -69,17 +69,25 @@ just over their displayed limits
 
 each bead and boat has its own tag
   readings.stet: every bead's tag is under the first bead
-    - <Tag spot={bead.spot}
-    + <Tag spot={game.outcome.beads[0].spot}
+    - tag_below(bead.spot
+    + tag_below(game.outcome.beads[0].spot
   readings.stet: every boat's tag is under the first boat
-    - <Tag spot={boat.spot}
-    + <Tag spot={game.outcome.boats[0].spot}
+    - tag_below(boat.spot
+    + tag_below(game.outcome.boats[0].spot
   readings.stet: one tipped boat turns every boat's tag red
     - class.passed={boat.is_tipped}
     + class.passed={game.outcome.tipped_count() > 0}
   readings.stet: one lifted bead lights every bead's tag
     - class.passed={bead.is_lifted}
     + class.passed={game.outcome.lifted_count() > 0}
+
+no tag covers Regatta's lifted beads
+  readings.stet: the tags avoid where the beads lie when they're down
+    - bead_box(bead, game.is_on)
+    + bead_box(bead, false)
+  readings.stet: the tags are laid out at a laptop's size on a phone
+    - tags.client_width > 0
+    + tags.client_width > 500
 
 just the bead that's lifted rises
   paint/picture.stet: the wrong boat is drawn on its side

@@ -1,36 +1,71 @@
 // The field at each bead and boat, and what that comes to.
+import browser
 import ./camera
-import ./dish { Point }
+import ./dish
 import ./game
+import ./layout { tag_below }
 import ./liquid { calm_limit }
+import ./paint/floaters
+import ./puzzle { Bead }
 import ./units { milliteslas }
 
-// A tag under each bead and boat. They're markup, so that they can be read at any size, and aloud.
+// How far below its spot a tag hangs, in the picture's units.
+const bead_drop = 97.0
+const boat_drop = 57.0
+
+// The size of the tags' type in those units, which grows as a small screen shrinks the picture.
+var em = 33.0
+
+fn watch_em(tags: HTMLElement) {
+  ResizeObserver(_ => {
+    size = window.get_computed_style(tags).get_property_value("font-size")
+    pixels = size.strip_suffix("px")?.to_float() else return
+    if tags.client_width > 0 { @em = pixels * camera.width / F64(tags.client_width) }
+  }).observe(tags)
+}
+
+fn needed_by(bead: Bead) -> Text {
+  if bead.is_lifted { "" } else { " / {milliteslas(game.level.threshold)}" }
+}
+
+live bead_tags = game.outcome.beads.map(bead => {
+  tag_below(bead.spot, bead_drop, milliteslas(bead.strength) + needed_by(bead), @em)
+})
+
+live boat_tags = game.outcome.boats.map(boat => {
+  tag_below(boat.spot, boat_drop, milliteslas(boat.strength), @em)
+})
+
+live places = layout.arrange(
+  @bead_tags + @boat_tags,
+  game.outcome.beads.map(bead => floaters.bead_box(bead, game.is_on)),
+  game.outcome.boats.map(floaters.boat_box),
+).map(box => (box.x, box.y))
+
+// A tag by each bead and boat. They're markup, so that they can be read at any size, and aloud.
 pub view Tags() {
-  <div class="tags">
+  <div class="tags" on.mount={watch_em(element)}>
     for i, bead in game.outcome.beads key i {
-      <Tag spot={bead.spot} class="tag bead" class.passed={bead.is_lifted}>
+      <Tag place={@places[i]} class="tag bead" class.passed={bead.is_lifted}>
         <span class="sr-only">"Bead: "</span>"{milliteslas(bead.strength)}"
-        if not bead.is_lifted {
-          <span class="needed">" / {milliteslas(game.level.threshold)}"</span>
-        }
+        <span class="needed">{needed_by(bead)}</span>
       </Tag>
     }
     for i, boat in game.outcome.boats key i {
-      <Tag spot={boat.spot} class="tag boat" class.passed={boat.is_tipped}>
+      <Tag place={@places[@bead_tags.size + i]} class="tag boat" class.passed={boat.is_tipped}>
         <span class="sr-only">"Boat: "</span>"{milliteslas(boat.strength)}"
       </Tag>
     }
     if game.laid.pieces.is_empty() {
-      <Tag spot={dish.first_terminal} class="tag sign">"Start here"</Tag>
+      <Tag place={camera.project(dish.first_terminal)} class="tag sign">"Start here"</Tag>
     } else if not game.laid.is_connected() {
-      <Tag spot={dish.second_terminal} class="tag sign">"End here"</Tag>
+      <Tag place={camera.project(dish.second_terminal)} class="tag sign">"End here"</Tag>
     }
   </div>
 }
 
-view Tag(spot: Point, children: view(), ...div) {
-  (x, y) = camera.project(spot)
+view Tag(place: (F64, F64), children: view(), ...div) {
+  (x, y) = place
   <div
     style.left="{100.0 * (x - camera.left) / camera.width}%"
     style.top="{100.0 * (y - camera.top) / camera.height}%"

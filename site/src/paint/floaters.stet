@@ -3,6 +3,7 @@ import browser
 import ./shapes { Pen, circle, fill, fill_blend, flat_circle, stroke }
 import /site/src/camera { project }
 import /site/src/gloss
+import /site/src/layout { Box }
 import /site/src/motion
 import /site/src/puzzle { Bead, Boat, berth }
 import /site/src/liquid { calm_limit }
@@ -38,8 +39,24 @@ pub fn paint_berth(pen: Pen, boat: Boat) {
 }
 
 // `lift` runs from 0, in the pool, to 1, on top of the spikes.
+fn middle_of(bead: Bead, lift: F64) -> (F64, F64) {
+  project(bead.spot, altitude: 14.0 + lift * (spike_tops(bead.strength) + 14.0))
+}
+
+// Where a bead comes to rest in the picture, with a little room around it.
+pub fn bead_box(bead: Bead, is_on: Bool) -> Box {
+  (x, y) = middle_of(bead, if is_on and bead.is_lifted { 1.0 } else { 0.0 })
+  Box { x, y, width: 2.0 * bead_radius + 24.0, height: 2.0 * bead_radius + 24.0 }
+}
+
+// Where an upright boat's folds are in the picture.
+pub fn boat_box(boat: Boat) -> Box {
+  (x, y) = project(boat.spot)
+  Box { x, y: y - 37.0, width: 168.0, height: 102.0 }
+}
+
 pub fn paint_bead(pen: Pen, bead: Bead, lift: F64) {
-  (x, y) = project(bead.spot, altitude: 14.0 + lift * (spike_tops(bead.strength) + 14.0))
+  (x, y) = middle_of(bead, lift)
   if lift > 0.0 {
     circle(pen, x, y, 150.0)
     halo = pen.create_radial_gradient(x, y, bead_radius, x, y, 150)
