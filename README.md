@@ -33,6 +33,7 @@ It's written in Stet, whose pages are experimental. It has only been tried in Ch
   page says to start at the left one.
 - The keys lay wire, and needn't pull it.
 - A live wire is drawn over the spikes, at the place where it can be taken hold of.
+- A hint labels each coil with its turns, to the nearest half.
 - A tag that would cover a bead, a boat or another tag moves to the nearest clear place.
 - While the current is off, the readings and dots are a forecast, and nothing lifts, tips or wins.
 - "Best wire" lays that wire with the current off, as one step of Undo. Only a shorter win replaces

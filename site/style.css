@@ -164,6 +164,7 @@ dialog.help { width: 50rem; max-width: calc(100vw - 2rem) }
 .tag.bead.passed { color: #2a1a00; background: #ffc93f }
 .tag.boat { color: #a9e4e2 }
 .tag.boat.passed { color: #fff; background: #c8321f }
+.tag.coil { color: var(--ink); background: #f4f1ea }
 .tag.sign { translate: -50% calc(-100% - 3.6cqw); padding: 0.15em 0.7em; color: #2a1204; background: #ffc79a }
 
 @media (max-width: 56rem) {

@@ -33,6 +33,8 @@ pub live outcome = @level.puzzle().judge(@laid, @current)
 
 live hint = if @shows_hint { some(@level.solution()) } else { none }
 
+pub live hint_coils = if @shows_hint { @level.solution_coils() } else { [] }
+
 pub live shown = Scene {
   wire: @laid,
   current: @current,

@@ -8,6 +8,8 @@ const search_step = 10
 const search_reach = 450
 const search_directions = 16
 
+pub const line_height = 1.45
+
 // `x` and `y` are its middle.
 pub data Box { x: F64, y: F64, width: F64, height: F64 }
 
@@ -16,7 +18,7 @@ pub data Box { x: F64, y: F64, width: F64, height: F64 }
 pub fn tag_below(spot: Point, drop: F64, text: Str, em: F64) -> Box {
   narrow = text.bytes.count(c => c is ' ' | '.' | '/')
   width = em * (1.0 + 0.65 * F64(text.char_count() - narrow) + 0.35 * F64(narrow))
-  height = em * 1.45
+  height = em * line_height
   (x, y) = camera.project(spot)
   Box { x, y: y + drop + height / 2.0, width, height }
 }

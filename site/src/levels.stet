@@ -4,7 +4,7 @@ import json { Json }
 import ./dish { Point, centimeter }
 import ./liquid { calm_limit }
 import ./puzzle { Puzzle }
-import ./route { Leg }
+import ./route { Coil, Leg }
 import ./wire { Allowance, Wire }
 
 // A win that uses no more than `star_cm` of wire earns a star.
@@ -50,6 +50,8 @@ pub fn Level.puzzle(self) -> Puzzle {
 pub fn Level.solution(self) -> Wire {
   Wire.through(route.points(legs(self)), @allowance()) else panic("a solution outgrew its spool")
 }
+
+pub fn Level.solution_coils(self) -> List<Coil> { route.coils(legs(self)) }
 
 pub table advice(level: Level) -> Str {
   :open_dish      => "Pull at the wire and watch the spikes follow it, or clear it and draw your own."

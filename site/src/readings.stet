@@ -7,7 +7,7 @@ import ./layout { tag_below }
 import ./liquid { calm_limit }
 import ./paint/floaters
 import ./puzzle { Bead }
-import ./units { milliteslas }
+import ./units { milliteslas, turns }
 
 // How far below its spot a tag hangs, in the picture's units.
 const bead_drop = 97.0
@@ -28,6 +28,12 @@ fn needed_by(bead: Bead) -> Text {
   if bead.is_lifted { "" } else { " / {milliteslas(game.level.threshold)}" }
 }
 
+// A coil's tag stands just beyond its far side, since its bead's hangs at the near one.
+live coil_tags = game.hint_coils.map(coil => {
+  far_side = coil.middle.moved(0.0, F64(-coil.radius))
+  tag_below(far_side, -20.0 - layout.line_height * @em, turns(coil.half_turns), @em)
+})
+
 live bead_tags = game.outcome.beads.map(bead => {
   tag_below(bead.spot, bead_drop, milliteslas(bead.strength) + needed_by(bead), @em)
 })
@@ -37,22 +43,27 @@ live boat_tags = game.outcome.boats.map(boat => {
 })
 
 live places = layout.arrange(
-  @bead_tags + @boat_tags,
+  @coil_tags + @bead_tags + @boat_tags,
   game.outcome.beads.map(bead => floaters.bead_box(bead, game.is_on)),
   game.outcome.boats.map(floaters.boat_box),
 ).map(box => (box.x, box.y))
 
-// A tag by each bead and boat. They're markup, so that they can be read at any size, and aloud.
+// A tag by each bead, boat and coil of a hint. They're markup, so that they can be read at any size, and aloud.
 pub view Tags() {
   <div class="tags" on.mount={watch_em(element)}>
+    for i, coil in game.hint_coils key i {
+      <Tag place={@places[i]} class="tag coil">
+        <span class="sr-only">"Coil: "</span>{turns(coil.half_turns)}
+      </Tag>
+    }
     for i, bead in game.outcome.beads key i {
-      <Tag place={@places[i]} class="tag bead" class.passed={bead.is_lifted}>
+      <Tag place={@places[@coil_tags.size + i]} class="tag bead" class.passed={bead.is_lifted}>
         <span class="sr-only">"Bead: "</span>"{milliteslas(bead.strength)}"
         <span class="needed">{needed_by(bead)}</span>
       </Tag>
     }
     for i, boat in game.outcome.boats key i {
-      <Tag place={@places[@bead_tags.size + i]} class="tag boat" class.passed={boat.is_tipped}>
+      <Tag place={@places[@coil_tags.size + @bead_tags.size + i]} class="tag boat" class.passed={boat.is_tipped}>
         <span class="sr-only">"Boat: "</span>"{milliteslas(boat.strength)}"
       </Tag>
     }

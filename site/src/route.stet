@@ -20,6 +20,16 @@ pub fn points(legs: [Leg]) -> List<Point> {
   found
 }
 
+pub data Coil { middle: Point, radius: Int, half_turns: Int }
+
+// The coils among these legs, each with its turns to the nearest half.
+pub fn coils(legs: [Leg]) -> List<Coil> {
+  legs.filter_map(leg => {
+    :coil(x, y, radius, _, sweep) = leg else return none
+    Coil { middle: Point(x, y), radius, half_turns: (sweep.abs() + 90) / 180 }
+  })
+}
+
 fn arc(center: Point, radius: F64, from: Int, sweep: Int) -> List<Point> {
   pieces = max(sweep.abs() / degrees_per_piece, 1)
   List.filled_by(pieces + 1, i => {
