@@ -44,11 +44,21 @@ fn steps_along(wire: Wire) -> List<Point> {
   steps
 }
 
+// The same, for a hand that goes right into every corner.
+fn steps_into_corners(wire: Wire) -> List<Point> {
+  wire.pieces.flat_map(piece => {
+    count = max(piece.from.distance_to(piece.to) / 25, 1)
+    List.filled_by(count, i => piece.from.toward(piece.to, F64(i + 1) / F64(count)))
+  })
+}
+
 test "a drag along the hint earns each puzzle's star" {
   level = puzzles[each(0..puzzles.size)]
   var kept = Progress(), play = Play(kept, level)
   play.work(it => it.press(first_terminal))
-  for step in steps_along(level.solution()) { play.work(it => it.drag(step)) }
+  hint = level.solution()
+  steps = if each(false, true) { steps_into_corners(hint) } else { steps_along(hint) }
+  for step in steps { play.work(it => it.drag(step)) }
   play.work(it => it.release(second_terminal))
   play.work(it => it.flip_switch())
   play.save_to(edit kept)
