@@ -17,7 +17,7 @@ keys can lay any shape to the millimeter. Only pulling needs a pointer.
 
 It's written in Stet, whose pages are experimental. It has only been tried in Chromium.
 
-## Where the brief was silent
+## Rules that the brief doesn't give
 
 - The field is the whole Biot-Savart vector of the player's wire, 0.9 cm below the surface. The
   battery and its leads add nothing.
@@ -82,16 +82,19 @@ The proofs stop at these, which are only tested:
 - That every puzzle can be won with a star, and that none is won by a plain run from bead to bead.
 - That game.stet saves after each finished change, and not in the middle of a drag, and that it
   makes no other write that would erase progress.
-- The trip through the browser's storage, and what two tabs do to each other.
+- The trip through the browser's storage, including older and damaged saves, and what two tabs do
+  to each other. The storage has no lock, so two tabs that save within milliseconds can lose one
+  change. A version of the page from before best wires drops them as it saves, and keeps the bests.
 - All that the page shows: that the threshold, readings and verdict on the screen are the ones that
-  were judged, and that the picture follows them.
+  were judged, and that the picture follows them. That includes the live wire, the coils' turns,
+  and that no tag covers a bead, which is tried in every puzzle at 320, 390 and 1,280 px.
 - Where a drag, a swing or a pull takes the wire, how much is reeled in, which wire undo brings
-  back, the keys and interrupted touches.
+  back, the keys, interrupted touches and a start at the wrong terminal.
 
 Nothing is proved never to panic. Undo, redo, reeling in, the hint and the opening flower each lay
 a wire from its points, and check on every call that it fits.
 
-`slow/plant_mistakes.py` plants 42 mistakes in the drawing, one at a time, and checks that a test
+`slow/plant_mistakes.py` plants 46 mistakes in the drawing, one at a time, and checks that a test
 catches each. It takes about four minutes, so the gate doesn't run it. The tests only sample the
 canvas, and don't check the spikes' gloss, the marks on a loose end, or the style sheet's colors
 and animations.
@@ -100,7 +103,7 @@ and animations.
 
 The files in the table, apart from app.stet, are the rules, along with dish, grip and route. They
 have no vars or views. game.stet has the state. stage.stet runs the canvas, paint/ draws on it, and
-gloss.stet renders the spikes that it stamps.
+gloss.stet renders the spikes that it stamps. layout.stet keeps the tags off the beads.
 
 The page uses Stet's look, icons, dialog, toasts, tooltips, shortcuts and undo. It leaves out tabs
 for the row of levels, since tabs take the arrow keys, which lay wire here. It leaves out gestures,
