@@ -36,9 +36,10 @@ It's written in Stet, whose pages are experimental. It has only been tried in Ch
 - A hint labels each coil with its turns, to the nearest half.
 - A tag that would cover a bead, a boat or another tag moves to the nearest clear place.
 - While the current is off, the readings and dots are a forecast, and nothing lifts, tips or wins.
-- "Best wire" lays that wire with the current off, as one step of Undo. Only a shorter win replaces
-  it, and lengths are compared as they're charged, to 0.1 mm. A best from an older save has no wire
-  until a win equals or beats it. A saved best wire that doesn't win at its best length isn't offered.
+- "Best wire", or B, lays the wire that set the best, with the current off, as one step of Undo.
+  Only a shorter win replaces that wire, and lengths are compared as they're charged, to 0.1 mm. A
+  best from an older save has no wire until a win equals or beats it. A saved best wire that doesn't
+  win at its best length isn't offered.
 - A save whose open level is unknown opens The Open Dish, and keeps all else. One that can't be read
   at all is set aside as "progress.unread" at the next save, and a notice says so until it's
   dismissed. A saved wire that breaks the rules, as by outrunning its spool, is dropped.
