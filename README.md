@@ -48,6 +48,36 @@ It's written in Stet, whose pages are experimental. It has only been tried in Ch
 - Changing level in the middle of a drag finishes it, and counts any win that it has made. So does
   a touch that the system interrupts, and neither snaps to the terminal. A reload drops the stroke.
 
+### The Workshop
+
+- It holds one draft, which is saved with its wire and shared by tabs as a level's wire is. It starts
+  as "My puzzle", with no beads or boats, 15.0 mT and 100 cm. It has no hint, best or star.
+- A puzzle has at most 6 beads and 8 boats, each at most 9 cm from the middle and at least 1.4 cm
+  from every other. Its threshold is 6.0 to 60.0 mT, in tenths. Its spool is 10 to 200 whole
+  centimeters, and no less than the wire needs, counting its way home.
+- A title has 1 to 40 characters, which are Unicode code points. Spaces typed around it are dropped.
+- An edit switches the current off, and is one step of Undo among the wire's. One that breaks a limit
+  changes nothing, and the page says why. One that leaves the draft as it was isn't a step.
+- A field's edit is made at Enter, or on leaving the field. A drag's is made when it ends, so a bead
+  that's let go where it may not stand goes back to where it was.
+- "Copy to Workshop" replaces the draft with a puzzle, its title and the present wire, as one step of
+  Undo. The ten and shared puzzles offer it, and The Open Dish, which isn't a puzzle, doesn't.
+
+### Shared puzzles
+
+- "Share" is offered only while the Workshop says "Solved!". The link holds the puzzle and that wire
+  after its `#`, so no server sees it.
+- A link's puzzle plays like the ten, and doesn't count toward them. Its star is for the maker's
+  length, rounded up to a centimeter, and its hint is the maker's wire.
+- A link that's cut short, unreadable or outside the limits, or whose wire doesn't win from its spool,
+  is refused with a notice, and nothing saved changes. Anything after a `#` is taken for a link, and
+  leaves the address once it's read.
+- Two links are the same puzzle if their beads, boats, threshold, spool and star match, in any order.
+  The first one's title, hint and link stay, and so does all progress.
+- "Shared puzzles" lists the newest first, by when each was first opened. Removing one takes its
+  progress too, and any tab that's on it goes to The Open Dish.
+- A reload opens what was last played in any tab, or The Open Dish if that has been removed.
+
 ## The rules, and how they're checked
 
 These are proved, for calls that return:
