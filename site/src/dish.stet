@@ -34,6 +34,12 @@ pub fn Point.is_within(self, distance: Int, other: Point) -> Bool {
   squared_distance(self, other) <= distance * distance
 }
 
+pub fn Point.is_nearer_than(self, distance: Int, other: Point) -> Bool {
+  claim result == (pythagoras(self, other) < distance * distance)
+
+  squared_distance(self, other) < distance * distance
+}
+
 // This is rounded up.
 pub fn Point.distance_to(self, other: Point) -> Int {
   claim result >= 0 and result * result >= pythagoras(self, other)
@@ -76,7 +82,7 @@ pub fn Point.kept_in_dish(self) -> Point {
 }
 
 // The claims have their own measure, so that a slip in the code's can't hide in both.
-spec fn pythagoras(from: Point, to: Point) -> Int {
+pub spec fn pythagoras(from: Point, to: Point) -> Int {
   (across, down) = (to.x - from.x, to.y - from.y)
   across * across + down * down
 }

@@ -1,6 +1,7 @@
 // Steps that the page tests share. Places are in the dish's units.
 import json
 import test_tabs { BrowserTab, TestColor, css, open_blank_tab }
+import ./design { Design, Sketch }
 import ./dish { Point }
 import ./levels { Level }
 import ./progress { Progress }
@@ -94,3 +95,16 @@ pub fn brightness_across(tab: BrowserTab, y: Int) -> List<Int> {
 }
 
 pub fn status(tab: BrowserTab) -> Text { tab.texts(css(".coach [role=status]")).join("") }
+
+// The ticket's draft, which both coils win.
+pub const pond_sketch = Sketch {
+  title: "Pond",
+  beads: [Point(0, -80)],
+  boats: [Point(600, -340), Point(-600, -340)],
+  threshold: 150,
+  spool_cm: 50,
+}
+
+pub fn design_of(sketch: Sketch) -> Design { sketch.checked() catch _ { panic("it keeps the limits") } }
+
+pub fn pond() -> Design { design_of(pond_sketch) }

@@ -1,0 +1,48 @@
+import ./helpers { design_of, pond, pond_sketch }
+
+fn fault_of(design: Design, change: Edit) -> Fault? {
+  _ = design.after(change).checked() catch fault { return fault }
+  none
+}
+
+test "a bead or a boat may stand right at a limit, and not past it" {
+  kind = each(Floater.bead, Floater.boat)
+  expect fault_of(pond(), :add(kind, Point(0, -900))) is none
+  expect fault_of(pond(), :add(kind, Point(0, -901))) == :too_far_out
+  expect fault_of(pond(), :add(kind, Point(140, -80))) is none
+  expect fault_of(pond(), :add(kind, Point(139, -80))) == :too_close
+  expect fault_of(pond(), :add(kind, Point(600, -340))) == :too_close
+}
+
+test "there's room for a sixth bead and an eighth boat, and no more" {
+  var design = Design()
+  for i in 0..6 {
+    design = design.after(:add(:bead, Point(140 * i, 0))).checked()
+  }
+
+  for i in 0..8 {
+    design = design.after(:add(:boat, Point(140 * i - 500, 200))).checked()
+  }
+
+  expect fault_of(design, :add(:bead, Point(0, -500))) == :too_many_beads
+  expect fault_of(design, :add(:boat, Point(0, -500))) == :too_many_boats
+}
+
+test "the threshold, the spool and the title have their limits" {
+  expect [59, 60, 600, 601].map(it => fault_of(pond(), :threshold(it)) is none)
+    == [false, true, true, false]
+  expect [9, 10, 200, 201].map(it => fault_of(pond(), :spool_cm(it)) is none)
+    == [false, true, true, false]
+  expect [0, 1, 40, 41].map(it => fault_of(pond(), :title("🧲".repeat(it))) is none)
+    == [false, true, true, false]
+}
+
+test "a move or a removal touches just what stands at that spot" {
+  (bead, right, left) = (Point(0, -80), Point(600, -340), Point(-600, -340))
+  expect pond().after(:move(right, Point(0, 400)))
+    == Sketch { ..pond_sketch, boats: [Point(0, 400), left] }
+  expect pond().after(:move(bead, Point(1, -80))).checked().beads == [Point(1, -80)]
+  expect pond().after(:remove(right)) == Sketch { ..pond_sketch, boats: [left] }
+  expect pond().after(:remove(bead)) == Sketch { ..pond_sketch, beads: [] }
+  expect pond().after(:move(Point(5, 5), Point(0, 400))) == pond_sketch
+}
