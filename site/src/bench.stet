@@ -1,5 +1,6 @@
 // The apparatus as the player works it: the wire, the switch, the battery and the hand.
 import extra/undo
+import ./design { Design, Edit, Fault }
 import ./dish { Point, second_terminal }
 import ./field { Current }
 import ./grip { Grip }
@@ -18,27 +19,44 @@ const rim_margin = 120
 // One that has a grip is reshaping a finished wire, and any other is laying more.
 type Gesture { before: Wire, grip: Grip? = none }
 
+// A step keeps just the wire's points, so that only a draft can bring another spool with it.
+type Step { points: List<Point>, draft: Design? }
+
 pub type Bench {
   pub readonly wire: Wire,
+  // Only the Workshop's bench has a draft.
+  pub readonly draft: Design?,
   pub readonly current: Current = :forward,
   pub readonly is_on: Bool = false,
   // The player has tried to start at the second terminal, and has laid nothing since.
   pub readonly has_false_start: Bool = false,
   gesture: Gesture? = none,
-  // A step keeps just the wire's points, so that no step can bring another spool with it.
-  history: undo.History<List<Point>>,
+  history: undo.History<Step>,
 }
+  // A draft's wire comes from the draft's own spool, through any edit or undo.
+  claim if @draft is some(draft) { @wire.allowance == draft.allowance() }
   // Current only flows in a wire that joins the two terminals.
   claim if @is_on { @wire.is_connected() }
   // Whatever a gesture leaves on the bench comes from the same spool.
   claim if @gesture is some(gesture) { gesture.before.allowance == @wire.allowance }
   claim if @gesture?.grip is some(grip) { grip.allowance == @wire.allowance }
 
-pub fn Bench.new(take wire: Wire) -> Bench {
-  claim result.wire == wire and not result.is_on
+pub fn Bench.new(take wire: Wire, take draft: Design? = none) -> Bench {
+  proved require if draft is some(design) { wire.allowance == design.allowance() }
+  claim result.wire == wire and result.draft == draft and not result.is_on
 
-  Bench { wire, history: undo.History<List<Point>>.new(max_steps: 200) }
+  Bench { wire, draft, history: undo.History<Step>.new(max_steps: 200) }
 }
+
+// A bench never gains or loses a draft, and one that has none keeps its spool.
+spec fn Bench.can_take(self, wire: Wire, draft: Design?) -> Bool {
+  match draft {
+    some(design) => @draft is not none and wire.allowance == design.allowance()
+    none => @draft is none and wire.allowance == @wire.allowance
+  }
+}
+
+fn Bench.step_with(self, wire: Wire) -> Step { Step { points: wire.points(), draft: @draft } }
 
 pub fn Bench.is_held(self) -> Bool { @gesture is not none }
 
@@ -104,7 +122,7 @@ pub fn Bench.let_go(edit self) {
   claim not @is_held() and @wire == old @wire and @is_on == old @is_on
 
   gesture = @gesture.take() else return
-  if gesture.before != @wire { @history.record(gesture.before.points()) }
+  if gesture.before != @wire { @history.record(@step_with(gesture.before)) }
 }
 
 // Changes the wire as one step of history, which ends any gesture first.
@@ -114,7 +132,7 @@ pub fn Bench.rewire(edit self, change: fn(edit Wire)) {
   @let_go()
   var wire = @wire
   change(edit wire)
-  if wire != @wire { @history.record(@wire.points()) }
+  if wire != @wire { @history.record(@step_with(@wire)) }
   @set_wire(wire)
 }
 
@@ -125,51 +143,83 @@ pub fn Bench.settled_wire(self) -> Wire {
   @gesture?.before else @wire
 }
 
-// Takes on a wire that was made elsewhere, as a step that can be undone. This switches off, so that
-// nothing is shown as won until the player switches on, which saves the win.
-pub fn Bench.adopt(edit self, wire: Wire) {
-  proved require wire.allowance == @wire.allowance
-  claim if wire == old @settled_wire() {
+// Takes on a wire and a draft that were made elsewhere, as a step that can be undone. This switches
+// off, so that nothing is shown as won until the player switches on, which saves the win.
+pub fn Bench.adopt(edit self, wire: Wire, draft: Design?) {
+  proved require @can_take(wire, draft)
+  claim if wire == old @settled_wire() and draft == old @draft {
     identical(self, old self)
   } else {
-    @wire == wire and not @is_held() and not @is_on
+    @wire == wire and @draft == draft and not @is_held() and not @is_on
   }
 
-  if wire == @settled_wire() { return }
+  if wire == @settled_wire() and draft == @draft { return }
   @let_go()
-  @history.record(@wire.points())
+  @history.record(@step_with(@wire))
   @is_on = false
-  @set_wire(wire)
+  @has_false_start = false
+  (@wire, @draft) = (wire, draft)
 }
 
-// Lays an earlier wire again, as one step of history, and switches off.
-pub fn Bench.restore(edit self, wire: Wire) {
-  proved require wire.allowance == @wire.allowance
-  claim @wire == wire and not @is_held() and not @is_on
+// Replaces the wire and any draft, as one step of history, and switches off.
+pub fn Bench.restore(edit self, wire: Wire, draft: Design?) {
+  proved require @can_take(wire, draft)
+  claim @wire == wire and @draft == draft and not @is_held() and not @is_on
 
   @let_go()
-  @adopt(wire)
+  @adopt(wire, draft)
   @is_on = false
+}
+
+// Edits the draft, if there is one, as one step of history.
+pub fn Bench.amend(edit self, change: Edit) {
+  claim (old self).can_take(@wire, @draft)
+
+  // An edit that's refused changes nothing, and leaves nothing to undo.
+  claim if fails { identical(self, old self) }
+
+  // One that's taken does just what was asked, switches off, and leaves the wire where it lies.
+  claim if succeeds and old @draft is some(before) {
+    @draft is some(draft) and draft.sketch() == before.after(change)
+  }
+
+  claim if @draft == old @draft { identical(self, old self) } else { not @is_on }
+  claim @wire.pieces == old @wire.pieces
+
+  before = @draft else return
+  draft = before.after(change).checked()
+  if draft == before { return }
+  wire = Wire.through(@wire.points(), draft.allowance())
+    else fail Fault.wire_needs(@wire.needs().ceil_div(dish.centimeter))
+  @restore(wire, draft)
 }
 
 pub fn Bench.undo(edit self) {
-  claim @wire.allowance == old @wire.allowance
+  claim (old self).can_take(@wire, @draft)
 
   @let_go()
-  var points = @wire.points()
-  if @history.undo(edit points) { @lay_again(points) }
+  var step = @step_with(@wire)
+  if @history.undo(edit step) { @go_to(step) }
 }
 
 pub fn Bench.redo(edit self) {
-  claim @wire.allowance == old @wire.allowance
+  claim (old self).can_take(@wire, @draft)
 
   @let_go()
-  var points = @wire.points()
-  if @history.redo(edit points) { @lay_again(points) }
+  var step = @step_with(@wire)
+  if @history.redo(edit step) { @go_to(step) }
 }
 
-fn Bench.lay_again(edit self, points: [Point]) {
-  @set_wire(Wire.through(points, @wire.allowance) else panic("an earlier wire outgrew its spool"))
+// Undoing an edit is an edit too, and switches off.
+fn Bench.go_to(edit self, step: Step) {
+  if @draft is some(now) and step.draft is some(then) and then != now {
+    @is_on = false
+    (@wire, @draft) = (Wire(then.allowance()), then)
+  }
+
+  @set_wire(
+    Wire.through(step.points, @wire.allowance) else panic("an earlier wire outgrew its spool")
+  )
 }
 
 pub fn Bench.flip_switch(edit self) {

@@ -1,3 +1,5 @@
+import ./helpers { pond, square_coil, wire_of }
+
 fn Bench.stroke(edit self, points: [Point]) {
   @press(points[0])
   for point in points { @drag(point) }
@@ -125,4 +127,61 @@ test "a first stroke lays nothing just when it starts on the right terminal" (
   bench.stroke([from] + rest.map(spread))
   is_on_terminal = F64(from.x - 160).hypot(F64(from.y - 980)) <= 90.0
   expect bench.wire.pieces.is_empty() == is_on_terminal and bench.can_undo() != is_on_terminal
+}
+
+fn drafting(places: [(Int, Int)]) -> Bench { Bench(wire_of(places, pond()), draft: pond()) }
+
+test "an edit switches off and is one step, unless it's refused or changes nothing" {
+  var bench = drafting(square_coil)
+  bench.flip_switch()
+  bench.amend(:threshold(150))
+  expect bench.amend(:threshold(59)) fails Fault.threshold
+  expect bench.is_on and not bench.can_undo()
+
+  bench.amend(:threshold(228))
+  expect not bench.is_on and bench.draft?.threshold == 228
+  bench.flip_switch()
+  bench.undo()
+  expect not bench.is_on and bench.draft == pond() and not bench.can_undo()
+}
+
+test "the spool can't be set below what the wire needs, counting its way home" {
+  (places, needs) = if each(false, true) { (square_coil, 34) } else { ([(-160, 0)].list(), 21) }
+  var bench = drafting(places)
+  expect bench.amend(:spool_cm(needs - 1)) fails Fault.wire_needs(needs)
+  bench.amend(:spool_cm(needs))
+  expect bench.wire.allowance == 100 * needs
+}
+
+type DraftMove = stroke(Place) | clear | spool(u8) | add(Place) | undo | redo
+
+test "edits and the wire's steps are undone in one order, each with its own spool" (
+  moves: List<DraftMove>,
+) {
+  var bench = drafting(square_coil), at = 0
+  var states: List<(Wire, Design?)> = [(bench.wire, bench.draft)]
+  for move in moves {
+    match move {
+      :stroke(to) => bench.stroke([bench.wire.tip(), spread(to)])
+      :clear => bench.rewire(it => it = Wire(it.allowance))
+      :spool(cm) => bench.amend(:spool_cm(Int(cm))) catch _ {}
+      :add(place) => bench.amend(:add(:boat, spread(place))) catch _ {}
+      :undo => bench.undo()
+      :redo => bench.redo()
+    }
+
+    if move is :undo {
+      at = max(at - 1, 0)
+    } else if move is :redo {
+      at = min(at + 1, states.size - 1)
+    } else if (bench.wire, bench.draft) != states[at] {
+      at += 1
+      states.truncate(at)
+      states.push((bench.wire, bench.draft))
+    }
+
+    expect (bench.wire, bench.draft) == states[at]
+    expect bench.draft is some(draft) and bench.wire.needs() <= 100 * draft.spool_cm
+    expect bench.can_undo() == (at > 0) and bench.can_redo() == (at < states.size - 1)
+  }
 }

@@ -5,6 +5,7 @@ import ./design { Design, Sketch }
 import ./dish { Point }
 import ./levels { Level }
 import ./progress { Progress }
+import ./wire { Wire }
 
 pub const canvas = css("canvas")
 
@@ -108,3 +109,7 @@ pub const pond_sketch = Sketch {
 pub fn design_of(sketch: Sketch) -> Design { sketch.checked() catch _ { panic("it keeps the limits") } }
 
 pub fn pond() -> Design { design_of(pond_sketch) }
+
+pub fn wire_of(places: [(Int, Int)], design: Design) -> Wire {
+  Wire.through(places.map(((x, y)) => Point(x, y)), design.allowance()) else panic("it fits")
+}

@@ -36,7 +36,7 @@ pub fn Play.catch_up(edit self, kept: Progress) {
     if kept.has_saved(@level, wire) { @bench.settled_wire() == wire }
   }
 
-  @bench.adopt(kept.wire_for(@level))
+  @bench.adopt(kept.wire_for(@level), none)
 }
 
 pub fn Play.lay_best_wire(edit self, kept: Progress) {
@@ -45,7 +45,7 @@ pub fn Play.lay_best_wire(edit self, kept: Progress) {
     if kept.has_best_wire(@level, wire) { @bench.wire == wire and not @bench.is_on }
   }
 
-  if kept.best_wire(@level) is some(best) { @bench.restore(best) }
+  if kept.best_wire(@level) is some(best) { @bench.restore(best, none) }
 }
 
 pub fn Play.is_won(self) -> Bool {

@@ -98,6 +98,9 @@ fn Wire.slack(self) -> Int {
   @allowance - (@grains + @tip().grains_to(second_terminal)).ceil_div(grains_per_unit)
 }
 
+// The shortest spool that holds this wire and its way home.
+pub fn Wire.needs(self) -> Int { @allowance - @slack() }
+
 pub fn Wire.is_running_out(self) -> Bool { @slack() < dish.centimeter }
 
 fn Wire.can_reach(self, point: Point) -> Bool {
