@@ -8,7 +8,6 @@ import ./controls { Spool, Switch, Tools }
 import ./game
 import ./help { Help }
 import ./keys
-import ./levels
 import ./play { Play }
 import ./progress { Progress }
 import ./readings { Gauges, Tags }
@@ -37,8 +36,8 @@ view Page() {
     </header>
     <main>
       <hgroup>
-        <h2>{game.level.title}</h2>
-        <p>{levels.advice(game.level)}</p>
+        <h2>{game.board.title()}</h2>
+        <p>{game.board.advice()}</p>
       </hgroup>
       <div class="stage">
         <Stage/>
@@ -51,7 +50,7 @@ view Page() {
         <Gauges/>
         <Spool/>
         <Coach/>
-        if game.level == :open_dish { <Invitation/> }
+        if game.board.is_open_dish() { <Invitation/> }
       </div>
     </main>
     <toasts.ToastList/>

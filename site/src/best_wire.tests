@@ -96,7 +96,7 @@ test "a tab that slept through a shorter win neither replaces it nor lays an old
 
 fn saved_points(tab: BrowserTab) -> List<Point> {
   saved = tab.stored(:local, "progress") else panic("the wire is saved")
-  json.decode<Progress>(saved).wire_for(:first_loop).points()
+  json.decode<Progress>(saved).wire_for(:built_in(:first_loop)).points()
 }
 
 // Wires that have the same `half` are just as long as each other, wherever their extra corner is.

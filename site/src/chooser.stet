@@ -1,5 +1,6 @@
 // The row of levels, and the way on from one to the next.
 import icons { Icon }
+import ./board { workshop_name }
 import ./coach
 import ./game
 import ./levels { Level, puzzles }
@@ -10,23 +11,32 @@ pub view Chooser() {
       class="plain"
       aria-label={Level.open_dish.title}
       data-tip={Level.open_dish.title}
-      aria-current={game.level == :open_dish}
-      on.click={game.open(:open_dish)}
+      aria-current={game.board.is_open_dish()}
+      on.click={game.open(Level.open_dish.name)}
     >
       <Icon name={icons.infinity}/>
     </button>
     for level in puzzles {
-      standing = game.kept.standing(level)
+      standing = game.kept.standing(:built_in(level))
       <button
         class="plain {standing.name}"
         aria-label="{Int(level)}. {level.title}, {standing.label}"
         data-tip={level.title}
-        aria-current={game.level == level}
-        on.click={game.open(level)}
+        aria-current={game.board == :built_in(level)}
+        on.click={game.open(level.name)}
       >
         "{Int(level)}"
       </button>
     }
+    <button
+      class="plain"
+      aria-label="The Workshop"
+      data-tip="The Workshop"
+      aria-current={game.draft is not none}
+      on.click={game.open(workshop_name)}
+    >
+      <Icon name={icons.hammer}/>
+    </button>
   </nav>
 }
 
@@ -48,12 +58,14 @@ pub view Invitation() {
 }
 
 view Onward() {
-  if game.kept.next_unsolved(game.level) is some(next) {
-    <button class="primary" on.click={game.open(next)}>
+  live after = if game.board is :built_in(level) { level } else { Level.open_dish }
+
+  if game.kept.next_unsolved(@after) is some(next) {
+    <button class="primary" on.click={game.open(next.name)}>
       "Play {next.title}"<Icon name={icons.arrow_right}/>
     </button>
   } else {
-    stars = puzzles.count(level => game.kept.standing(level) == :starred)
+    stars = puzzles.count(level => game.kept.standing(:built_in(level)) == :starred)
     <p>"You've solved all {puzzles.size} puzzles, and earned {stars.with_noun("star")}."</p>
   }
 }

@@ -4,7 +4,10 @@ import ./scene { Scene }
 import ./wire { Wire }
 
 pub fn message(shown: Scene, has_false_start: Bool) -> Text {
-  if has_false_start { return "Start at the left terminal. The wire ends at the right one." }
+  if has_false_start {
+    return "Start at the left terminal. The wire ends at the right one."
+  }
+
   if shown.hint is not none and shown.wire.pieces.is_empty() {
     return "Follow the arrows, and go around each coil until the field is strong enough."
   }

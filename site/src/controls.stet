@@ -5,23 +5,19 @@ import ./units { centimeters }
 
 pub view Spool() {
   live used = game.laid.length
-  live is_puzzle = game.level != :open_dish
 
   <div class="spool">
-    <p><span>"Wire used"</span><b>"{centimeters(@used)} of {game.level.spool_cm} cm"</b></p>
+    <p><span>"Wire used"</span><b>"{centimeters(@used)} of {game.board.spool_cm()} cm"</b></p>
     <div class="bar">
       <div class="fill" style.width="{100.0 * F64(@used) / F64(game.laid.allowance)}%"></div>
-      if @is_puzzle {
-        <div
-          class="notch"
-          style.left="{100.0 * F64(game.level.star_cm) / F64(game.level.spool_cm)}%"
-        ></div>
+      if game.board.star_cm() is some(star_cm) {
+        <div class="notch" style.left="{100.0 * F64(star_cm) / F64(game.board.spool_cm())}%"></div>
       }
     </div>
-    if @is_puzzle {
+    if game.board.star_cm() is some(star_cm) {
       <p class="records">
-        <small>"★ for {game.level.star_cm} cm or less"</small>
-        if game.kept.best(game.level) is some(best) {
+        <small>"★ for {star_cm} cm or less"</small>
+        if game.kept.best(game.board) is some(best) {
           <small>"Best: {centimeters(best)} cm"</small>
         }
       </p>
@@ -68,8 +64,10 @@ pub view Tools() {
     <button class="ghost" on.click={game.reverse_current()}>
       <Icon name={icons.arrow_left_right}/>"Reverse"
     </button>
-    <button class="ghost" aria-pressed={game.shows_hint} on.click={game.toggle_hint()}>
-      <Icon name={icons.lightbulb}/>"Hint"
-    </button>
+    if game.draft is none {
+      <button class="ghost" aria-pressed={game.shows_hint} on.click={game.toggle_hint()}>
+        <Icon name={icons.lightbulb}/>"Hint"
+      </button>
+    }
   </div>
 }

@@ -1,8 +1,8 @@
 // What the page knows, and all the ways that it changes.
 import storage
 import ./bench { Bench }
+import ./board { Board }
 import ./dish { Point }
-import ./levels { Level }
 import ./liquid
 import ./play { Play }
 import ./scene { Scene }
@@ -15,10 +15,12 @@ live saved = storage.slot("progress", Progress(), on.outside_change: catch_up())
 pub live kept = @saved.value
 pub live is_save_unreadable = @saved.is_unreadable
 
-var playing = Play(@saved.value, @saved.value.level)
+var playing = Play(@saved.value, @saved.value.board_named(@saved.value.level))
 pub var shows_hint = false
 
-pub live level = @playing.level
+pub live board = @playing.board
+pub live draft = @playing.bench.draft
+pub live threshold = @board.puzzle().threshold
 pub live laid = @playing.bench.wire
 pub live current = @playing.bench.current
 pub live is_on = @playing.bench.is_on
@@ -26,14 +28,14 @@ pub live is_held = @playing.bench.is_held()
 pub live has_false_start = @playing.bench.has_false_start
 pub live can_undo = @playing.bench.can_undo()
 pub live can_redo = @playing.bench.can_redo()
-pub live has_best_wire = @kept.best_wire(@level) is not none
+pub live has_best_wire = @kept.best_wire(@board) is not none
 
 live spikes = liquid.spikes(@laid.pieces, @current)
-pub live outcome = @level.puzzle().judge(@laid, @current)
+pub live outcome = @board.puzzle().judge(@laid, @current)
 
-live hint = if @shows_hint { some(@level.solution()) } else { none }
+live hint = if @shows_hint { @board.hint() } else { none }
 
-pub live hint_coils = if @shows_hint { @level.solution_coils() } else { [] }
+pub live hint_coils = if @shows_hint { @board.hint_coils() } else { [] }
 
 pub live shown = Scene {
   wire: @laid,
@@ -46,12 +48,14 @@ pub live shown = Scene {
 
 fn catch_up() { @playing.catch_up(@kept) }
 
-pub fn open(chosen: Level) {
-  if chosen == @level { return }
+pub fn open(name: Str) {
+  if name == @board.name() { return }
   if @is_held { let_go() }
+  @saved.read_again()
+  chosen = @kept.board_named(name)
   @shows_hint = false
   @playing = Play(@kept, chosen)
-  @saved.change(it => it.level = chosen)
+  @saved.change(it => it.level = chosen.name())
 }
 
 // Every finished change goes through here, so that it's saved along with any win that it makes.
@@ -109,4 +113,4 @@ pub fn lay_best_wire() {
   save()
 }
 
-pub fn toggle_hint() { @shows_hint = not @shows_hint }
+pub fn toggle_hint() { @shows_hint = @draft is none and not @shows_hint }

@@ -106,10 +106,24 @@ pub const pond_sketch = Sketch {
   spool_cm: 50,
 }
 
-pub fn design_of(sketch: Sketch) -> Design { sketch.checked() catch _ { panic("it keeps the limits") } }
+pub fn design_of(sketch: Sketch) -> Design {
+  sketch.checked() catch _ { panic("it keeps the limits") }
+}
 
 pub fn pond() -> Design { design_of(pond_sketch) }
 
 pub fn wire_of(places: [(Int, Int)], design: Design) -> Wire {
   Wire.through(places.map(((x, y)) => Point(x, y)), design.allowance()) else panic("it fits")
+}
+
+pub fn open_draft(design: Design, places: [(Int, Int)], browser: Str = "tab") -> BrowserTab {
+  var kept = Progress()
+  kept.record(:workshop(design), wire_of(places, design), false)
+  open_saved(kept, browser: browser)
+}
+
+pub fn heading(tab: BrowserTab) -> Text { tab.texts(css("main h2")).join("") }
+
+pub fn saved_progress(tab: BrowserTab) -> Progress {
+  json.decode<Progress>(tab.stored(:local, "progress") else panic("something is saved"))
 }

@@ -60,7 +60,7 @@ test "the keys can lay a wire through any points, to the millimeter" {
   }
 
   saved = tab.stored(:local, "progress") else panic("the wire is saved")
-  expect json.decode<Progress>(saved).wire_for(:first_loop).points() == points
+  expect json.decode<Progress>(saved).wire_for(:built_in(:first_loop)).points() == points
 }
 
 test "connecting by a key ends a drag that's under way" {

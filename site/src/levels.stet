@@ -1,6 +1,4 @@
 // The dishes that there are to play.
-import format
-import json { Json }
 import ./dish { Point, centimeter }
 import ./liquid { calm_limit }
 import ./puzzle { Puzzle }
@@ -20,15 +18,6 @@ pub table Level  | title: Str       | spool_cm: Int | star_cm: Int | threshold: 
   close_quarters | "Close Quarters" | 46            | 35           | 190
   figure_eight   | "Figure Eight"   | 80            | 66           | 300
   regatta        | "Regatta"        | 120           | 100          | 180
-}
-
-// A level is saved as its name. One that the game doesn't have mustn't spoil the rest of the save.
-pub Level is Json {
-  fn put_to(self, edit out: json.Out, _: format.Levels) { out.put_text(@name) }
-
-  fn get_from<I: format.Reader of json.In>(edit input: I, _: format.Levels) -> Level? {
-    Level.from_name(try input.text_to_read()) else Level.open_dish
-  }
 }
 
 // No bead can lift on calm liquid.

@@ -1,91 +1,102 @@
-// A level, together with the bench that it's being played on.
+// A board, together with the bench that it's being played on.
 import ./bench { Bench }
+import ./board { Board }
 import ./dish { centimeter, grains_at_least, grains_at_most, grains_per_unit }
-import ./levels { Level }
 import ./progress { Progress }
 import ./puzzle
 import ./wire { Wire }
 
-pub type Play { pub readonly level: Level, pub readonly bench: Bench }
-  // Whatever the player does, the wire comes from this level's spool.
-  claim @bench.wire.allowance == @level.spool_cm * centimeter
+pub type Play { pub readonly board: Board, pub readonly bench: Bench }
+  // Whatever the player does, the wire comes from this board's spool.
+  claim @bench.wire.allowance == @board.spool_cm() * centimeter
+  // Only the Workshop can be edited, and it's judged as its edits have left it.
+  claim @bench.draft == @board.draft()
 
 // The open dish has no verdict to spoil, so it starts out switched on.
-pub fn Play.new(kept: Progress, level: Level) -> Play {
-  claim result.level == level
-  claim if result.bench.is_on { level == :open_dish }
+pub fn Play.new(kept: Progress, board: Board) -> Play {
+  claim result.board == board
+  claim if result.bench.is_on { board.is_open_dish() }
   claim every wire: Wire {
-    if kept.has_saved(level, wire) { result.bench.wire == wire }
+    if kept.has_saved(board, wire) { result.bench.wire == wire }
   }
 
-  var fresh = Bench(kept.wire_for(level))
-  if level == :open_dish { fresh.flip_switch() }
-  Play { level, bench: fresh }
+  var fresh = Bench(kept.wire_for(board), draft: board.draft())
+  if board.is_open_dish() { fresh.flip_switch() }
+  Play { board, bench: fresh }
 }
 
 pub fn Play.work(edit self, change: fn(edit Bench)) {
-  claim @level == old @level
+  claim @board == old @board or (@board is :workshop(_) and old @board is :workshop(_))
 
   change(edit @bench)
+  if @bench.draft is some(draft) { @board = :workshop(draft) }
 }
 
-// Takes on whatever wire another tab has saved for this level, or the next save would erase it.
+// Takes on whatever another tab has saved for this board, or the next save would erase it.
 pub fn Play.catch_up(edit self, kept: Progress) {
-  claim @level == old @level
-  claim every wire: Wire {
-    if kept.has_saved(@level, wire) { @bench.settled_wire() == wire }
+  claim if old @board is :workshop(_) {
+    @board == :workshop(kept.draft())
+  } else {
+    @board == old @board
   }
 
-  @bench.adopt(kept.wire_for(@level), none)
+  claim every wire: Wire {
+    if kept.has_saved(@board, wire) { @bench.settled_wire() == wire }
+  }
+
+  if @board is :workshop(_) { @board = :workshop(kept.draft()) }
+  @bench.adopt(kept.wire_for(@board), @board.draft())
 }
 
 pub fn Play.lay_best_wire(edit self, kept: Progress) {
-  claim @level == old @level
+  claim @board == old @board
   claim every wire: Wire {
-    if kept.has_best_wire(@level, wire) { @bench.wire == wire and not @bench.is_on }
+    if kept.has_best_wire(@board, wire) { @bench.wire == wire and not @bench.is_on }
   }
 
-  if kept.best_wire(@level) is some(best) { @bench.restore(best, none) }
+  if kept.best_wire(@board) is some(best) { @bench.restore(best, @board.draft()) }
 }
 
 pub fn Play.is_won(self) -> Bool {
-  claim result == (@bench.is_on and @level.puzzle().is_won_by(@bench.wire, @bench.current))
+  claim result == (@bench.is_on and @board.puzzle().is_won_by(@bench.wire, @bench.current))
 
-  @bench.is_on and @level.puzzle().judge(@bench.wire, @bench.current).is_win()
+  @bench.is_on and @board.puzzle().judge(@bench.wire, @bench.current).is_win()
 }
 
 // Saves the wire, along with any win that it makes.
 pub fn Play.save_to(self, edit kept: Progress) {
-  // A win counts exactly when the current is on, and the wire wins this level's own puzzle.
-  spec counts = @bench.is_on and @level.puzzle().is_won_by(@bench.wire, @bench.current)
+  // Outside the Workshop, a win counts exactly when the current is on, and the wire wins this
+  // board's own puzzle.
+  spec counts = @board is not :workshop(_)
+    and @bench.is_on
+    and @board.puzzle().is_won_by(@bench.wire, @bench.current)
   claim if not counts { identical(kept.bests, old kept.bests) }
   claim if counts {
-    kept.best(@level) == min(@bench.wire.length, (old kept).best(@level) else @bench.wire.length)
+    kept.best(@board) == min(@bench.wire.length, (old kept).best(@board) else @bench.wire.length)
   }
 
-  claim every other: Level {
-    other == @level or kept.best(other) == (old kept).best(other)
-  }
+  claim kept.keeps_all_but(@board.name(), old kept)
 
   // A win is kept as the best wire if it sets the best length, or equals one that has no wire.
-  spec lacks_wire = not (old kept).best_wires.has(@level.name)
-  spec is_best = match (old kept).best(@level) {
+  spec lacks_wire = not (old kept).best_wires.has(@board.name())
+  spec is_best = match (old kept).best(@board) {
     none => true
     some(best) => @bench.wire.length < best or (@bench.wire.length == best and lacks_wire)
   }
 
-  claim if counts and is_best { kept.has_best_wire(@level, @bench.wire) }
+  claim if counts and is_best { kept.has_best_wire(@board, @bench.wire) }
 
-  claim kept.level == @level and kept.has_saved(@level, @bench.wire)
+  claim kept.level == @board.name() and kept.has_saved(@board, @bench.wire)
+  claim if @board is :workshop(draft) { kept.has_draft(draft) }
 
-  proof puzzle.reversal_keeps_outcome(@level.puzzle(), @bench.wire)
-  kept.record(@level, @bench.wire, @is_won())
+  proof puzzle.reversal_keeps_outcome(@board.puzzle(), @bench.wire)
+  kept.record(@board, @bench.wire, @board is not :workshop(_) and @is_won())
 }
 
-// Nobody has more wire under the dish than the level says that its spool holds.
+// Nobody has more wire under the dish than the board says that its spool holds.
 pub proof fn no_wire_outruns_its_spool(play: Play) {
   claim play.bench.wire.pieces.sum(piece => grains_at_most(piece.from, piece.to))
-    <= play.level.spool_cm * centimeter * grains_per_unit
+    <= play.board.spool_cm() * centimeter * grains_per_unit
 }
 
 // A wire is charged its true length, never less and at most 0.2 mm more, however many pieces it

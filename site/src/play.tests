@@ -1,5 +1,5 @@
 import ./dish { Point, first_terminal, second_terminal }
-import ./levels { puzzles }
+import ./levels { Level, puzzles }
 
 fn with_wire(level: Level, points: List<Point>) -> Progress {
   var kept = Progress()
@@ -10,19 +10,19 @@ fn with_wire(level: Level, points: List<Point>) -> Progress {
 test "a winning wire counts once it's switched on, whichever way the current runs" {
   solution = Level.narrows.solution()
   var kept = with_wire(:narrows, solution.points())
-  var play = Play(kept, :narrows)
+  var play = Play(kept, :built_in(:narrows))
   if each(false, true) { play.work(it => it.reverse_current()) }
   play.save_to(edit kept)
   expect kept.bests.is_empty()
 
   play.work(it => it.flip_switch())
   play.save_to(edit kept)
-  expect kept.best(:narrows) == solution.length and kept.bests.size == 1
+  expect kept.best(:built_in(:narrows)) == solution.length and kept.bests.size == 1
 }
 
 test "another level's solution doesn't count" {
   var kept = with_wire(:two_peaks, Level.first_loop.solution().points())
-  var play = Play(kept, :two_peaks)
+  var play = Play(kept, :built_in(:two_peaks))
   play.work(it => it.flip_switch())
   play.save_to(edit kept)
   expect play.bench.is_on and kept.bests.is_empty()
@@ -54,7 +54,7 @@ fn steps_into_corners(wire: Wire) -> List<Point> {
 
 test "a drag along the hint earns each puzzle's star" {
   level = puzzles[each(0..puzzles.size)]
-  var kept = Progress(), play = Play(kept, level)
+  var kept = Progress(), play = Play(kept, :built_in(level))
   play.work(it => it.press(first_terminal))
   hint = level.solution()
   steps = if each(false, true) { steps_into_corners(hint) } else { steps_along(hint) }
@@ -62,5 +62,5 @@ test "a drag along the hint earns each puzzle's star" {
   play.work(it => it.release(second_terminal))
   play.work(it => it.flip_switch())
   play.save_to(edit kept)
-  expect kept.standing(level) == :starred
+  expect kept.standing(:built_in(level)) == :starred
 }

@@ -8,25 +8,26 @@ fn hairpin(length: Int) -> Wire {
 
 test "the star takes a win within its length, and is kept" {
   var kept = Progress {}
-  kept.record(:first_loop, hairpin(2000), false)
-  expect kept.standing(:first_loop) == :unsolved
-  kept.record(:first_loop, hairpin(3302), true)
-  expect kept.standing(:first_loop) == :solved
-  kept.record(:first_loop, hairpin(3300), true)
-  kept.record(:first_loop, hairpin(4000), true)
-  expect kept.standing(:first_loop) == :starred and kept.standing(:two_peaks) == :unsolved
-  expect kept.wire_for(:first_loop) == hairpin(4000)
+  kept.record(:built_in(:first_loop), hairpin(2000), false)
+  expect kept.standing(:built_in(:first_loop)) == :unsolved
+  kept.record(:built_in(:first_loop), hairpin(3302), true)
+  expect kept.standing(:built_in(:first_loop)) == :solved
+  kept.record(:built_in(:first_loop), hairpin(3300), true)
+  kept.record(:built_in(:first_loop), hairpin(4000), true)
+  expect kept.standing(:built_in(:first_loop)) == :starred
+    and kept.standing(:built_in(:two_peaks)) == :unsolved
+  expect kept.wire_for(:built_in(:first_loop)) == hairpin(4000)
 }
 
 test "a saved wire that's too long for its spool is dropped" {
   var kept = Progress {}
   kept.wires["first_loop"] = [Point(0, -900), Point(0, 900), Point(0, -900)]
-  expect kept.wire_for(:first_loop).length == 0
+  expect kept.wire_for(:built_in(:first_loop)).length == 0
 }
 
 test "the way on skips what's solved, and comes back round to what isn't" {
   var kept = Progress {}
-  kept.record(:first_loop, hairpin(4000), true)
+  kept.record(:built_in(:first_loop), hairpin(4000), true)
   expect kept.next_unsolved(:open_dish) == :two_peaks
   expect kept.next_unsolved(:two_peaks) == :narrows
   expect kept.next_unsolved(:regatta) == :two_peaks
@@ -35,7 +36,7 @@ test "the way on skips what's solved, and comes back round to what isn't" {
 test "a saved wire that leaves the dish is dropped" {
   var kept = Progress {}
   kept.wires["first_loop"] = [Point(0, 0), Point(1001, 0)]
-  expect kept.wire_for(:first_loop) == Wire(5000)
+  expect kept.wire_for(:built_in(:first_loop)) == Wire(5000)
 }
 
 test "progress reads back from its saved text" (kept: Progress) {
@@ -46,11 +47,12 @@ test "an older save's best gets a wire from a win that equals it, and not from a
   wire = Level.narrows.solution()
   var kept = Progress {}
   kept.bests["narrows"] = wire.length - 1
-  kept.record(:narrows, wire, true)
-  expect kept.best_wire(:narrows) is none and kept.best(:narrows) == wire.length - 1
+  kept.record(:built_in(:narrows), wire, true)
+  expect kept.best_wire(:built_in(:narrows)) is none
+    and kept.best(:built_in(:narrows)) == wire.length - 1
   kept.bests["narrows"] = wire.length
-  kept.record(:narrows, wire, true)
-  expect kept.best_wire(:narrows) == wire
+  kept.record(:built_in(:narrows), wire, true)
+  expect kept.best_wire(:built_in(:narrows)) == wire
 }
 
 test "a damaged best wire isn't offered, and a win of the best length takes its place" {
@@ -59,9 +61,9 @@ test "a damaged best wire isn't offered, and a win of the best length takes its 
   var kept = Progress {}
   kept.bests["narrows"] = wire.length
   kept.best_wires["narrows"] = damaged[each(0..3)]
-  expect kept.best_wire(:narrows) is none
-  kept.record(:narrows, wire, true)
-  expect kept.best_wire(:narrows) == wire
+  expect kept.best_wire(:built_in(:narrows)) is none
+  kept.record(:built_in(:narrows), wire, true)
+  expect kept.best_wire(:built_in(:narrows)) == wire
 }
 
 test "whatever level a save names, all the rest of it is read" (kept: Progress, name: Text) {
@@ -73,12 +75,23 @@ test "whatever level a save names, all the rest of it is read" (kept: Progress, 
     kept.best_wires,
   )
   level = Level.all.first_where(known => known.name == name) else :open_dish
-  expect json.try_decode<Progress>(saved) == Progress { ..kept, level }
+  read = json.decode<Progress>(saved)
+  expect read
+    == Progress { level: name, wires: kept.wires, bests: kept.bests, best_wires: kept.best_wires }
+  expect name == workshop_name or read.board_named(read.level) == :built_in(level)
 }
 
 test "each level is read and written as its name, as older saves have it" {
   level = Level.all[each(0..Level.all.size)]
-  expect json.encode(level) == json.quote(level.name)
-  expect json.decode<Progress>(json.fill(`{"level": ?}`, level.name)).level == level
-  expect json.decode<Progress>("\{}").level == :open_dish
+  expect json.encode(Progress(level: level)).starts_with(`{"level":` + json.quote(level.name))
+  for (saved, opens) in [(json.fill(`{"level": ?}`, level.name), level), ("\{}", Level.open_dish)] {
+    kept = json.decode<Progress>(saved)
+    expect kept.board_named(kept.level) == :built_in(opens)
+  }
+}
+
+test "a saved draft that breaks a limit gives way to a new one, and spoils nothing else" {
+  sketch = `{"title":"","beads":[],"boats":[],"threshold":150,"spool_cm":50}`
+  kept = json.decode<Progress>(`{"bests":{"narrows":4201},"sketch":` + sketch + "}")
+  expect kept.draft() == Design() and kept.best(:built_in(:narrows)) == 4201
 }

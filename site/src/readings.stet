@@ -25,7 +25,7 @@ fn watch_em(tags: HTMLElement) {
 }
 
 fn needed_by(bead: Bead) -> Text {
-  if bead.is_lifted { "" } else { " / {milliteslas(game.level.threshold)}" }
+  if bead.is_lifted { "" } else { " / {milliteslas(game.threshold)}" }
 }
 
 // A coil's tag stands just beyond its far side, since its bead's hangs at the near one.
@@ -48,7 +48,8 @@ live places = layout.arrange(
   game.outcome.boats.map(floaters.boat_box),
 ).map(box => (box.x, box.y))
 
-// A tag by each bead, boat and coil of a hint. They're markup, so that they can be read at any size, and aloud.
+// A tag by each bead, boat and coil of a hint. They're markup, so that they can be read at any
+// size, and aloud.
 pub view Tags() {
   <div class="tags" on.mount={watch_em(element)}>
     for i, coil in game.hint_coils key i {
@@ -63,7 +64,11 @@ pub view Tags() {
       </Tag>
     }
     for i, boat in game.outcome.boats key i {
-      <Tag place={@places[@coil_tags.size + @bead_tags.size + i]} class="tag boat" class.passed={boat.is_tipped}>
+      <Tag
+        place={@places[@coil_tags.size + @bead_tags.size + i]}
+        class="tag boat"
+        class.passed={boat.is_tipped}
+      >
         <span class="sr-only">"Boat: "</span>"{milliteslas(boat.strength)}"
       </Tag>
     }
@@ -90,13 +95,7 @@ pub view Gauges() {
   weakest = game.outcome.beads.map(bead => bead.strength).min() else return
   roughest = game.outcome.boats.map(boat => boat.strength).max() else 0
 
-  <Gauge
-    kind="bead"
-    title="Weakest bead"
-    strength={weakest}
-    limit={game.level.threshold}
-    effect="lifts"
-  />
+  <Gauge kind="bead" title="Weakest bead" strength={weakest} limit={game.threshold} effect="lifts"/>
   <Gauge kind="boat" title="Roughest boat" strength={roughest} limit={calm_limit} effect="tips"/>
 }
 

@@ -23,8 +23,8 @@ pub fn paint_wire(pen: Pen, wire: Wire) {
   stroke(pen, "#ffc79a", 4.0)
 }
 
-// Spikes hide the wire below them, so a live one is drawn again over them. It's a fine line, to keep
-// them the main sight, and its dark edge parts it from their glints.
+// Spikes hide the wire below them, so a live one is drawn again over them. It's a fine line, to
+// keep them the main sight, and its dark edge parts it from their glints.
 pub fn paint_live_wire(pen: Pen, wire: Wire) {
   follow(pen, first_terminal, wire.points())
   stroke(pen, "rgb(0 0 0 / 0.75)", 23.0)

@@ -1,0 +1,76 @@
+// Whatever can be in the dish: one of the game's own levels, or the Workshop's draft.
+import ./design { Design }
+import ./dish { centimeter }
+import ./levels { Level }
+import ./puzzle { Puzzle }
+import ./route { Coil }
+import ./wire { Allowance, Wire }
+
+pub const workshop_name = "workshop"
+
+pub type Board = built_in(Level) | workshop(Design)
+
+// What its wire and its best are saved under.
+pub fn Board.name(self) -> Text {
+  match self {
+    :built_in(level) => level.name
+    :workshop(_) => workshop_name
+  }
+}
+
+pub fn Board.is_open_dish(self) -> Bool { self is :built_in(:open_dish) }
+
+pub fn Board.draft(self) -> Design? {
+  :workshop(draft) = self else return none
+  draft
+}
+
+pub fn Board.title(self) -> Text {
+  match self {
+    :built_in(level) => level.title
+    :workshop(draft) => draft.title
+  }
+}
+
+pub fn Board.advice(self) -> Str {
+  match self {
+    :built_in(level) => levels.advice(level)
+    :workshop(_) => "This is your Workshop. Set out beads and boats, then solve it to share it."
+  }
+}
+
+pub fn Board.puzzle(self) -> Puzzle {
+  match self {
+    :built_in(level) => level.puzzle()
+    :workshop(draft) => draft.puzzle()
+  }
+}
+
+pub fn Board.spool_cm(self) -> Int {
+  match self {
+    :built_in(level) => level.spool_cm
+    :workshop(draft) => draft.spool_cm
+  }
+}
+
+pub fn Board.allowance(self) -> Allowance { @spool_cm() * centimeter }
+
+// It's none where there's no star to earn.
+pub fn Board.star_cm(self) -> Int? {
+  match self {
+    :built_in(:open_dish) | :workshop(_) => none
+    :built_in(level) => level.star_cm
+  }
+}
+
+pub fn Board.hint(self) -> Wire? {
+  match self {
+    :built_in(level) => level.solution()
+    :workshop(_) => none
+  }
+}
+
+pub fn Board.hint_coils(self) -> List<Coil> {
+  :built_in(level) = self else return []
+  level.solution_coils()
+}
