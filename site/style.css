@@ -133,6 +133,11 @@ canvas {
 .coach.won { background: #ffd970; box-shadow: 0 0 2rem #ffc23a90 }
 .coach.won [role=status] { font-weight: 700 }
 
+.settings { display: grid; grid-template-columns: 1fr 1fr; gap: 0.5rem 0.75rem }
+.settings .whole { grid-column: 1 / -1 }
+.settings input { width: 100%; min-width: 0; border-color: #b9ab93; background: #fffaf0 }
+.refusal { color: #a82513; font-weight: 700 }
+
 dialog.help { width: 50rem; max-width: calc(100vw - 2rem) }
 .help h2 { font-family: var(--font-heading); font-size: 1.6rem; outline: none }
 

@@ -5,6 +5,7 @@ import widgets/tooltips
 
 import ./chooser { Chooser, Coach, Invitation }
 import ./controls { Spool, Switch, Tools }
+import ./editor { Settings }
 import ./game
 import ./help { Help }
 import ./keys
@@ -51,6 +52,7 @@ view Page() {
         <Spool/>
         <Coach/>
         if game.board.is_open_dish() { <Invitation/> }
+        if game.draft is some(draft) { <Settings draft={draft}/> }
       </div>
     </main>
     <toasts.ToastList/>

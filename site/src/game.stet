@@ -2,6 +2,7 @@
 import storage
 import ./bench { Bench }
 import ./board { Board }
+import ./design { Edit, Fault }
 import ./dish { Point }
 import ./liquid
 import ./play { Play }
@@ -17,6 +18,9 @@ pub live is_save_unreadable = @saved.is_unreadable
 
 var playing = Play(@saved.value, @saved.value.board_named(@saved.value.level))
 pub var shows_hint = false
+
+// Why the latest edit was refused. It goes at the next change.
+pub var refusal: Fault? = none
 
 pub live board = @playing.board
 pub live draft = @playing.bench.draft
@@ -54,6 +58,7 @@ pub fn open(name: Str) {
   @saved.read_again()
   chosen = @kept.board_named(name)
   @shows_hint = false
+  @refusal = none
   @playing = Play(@kept, chosen)
   @saved.change(it => it.level = chosen.name())
 }
@@ -66,6 +71,7 @@ fn work(change: fn(edit Bench)) {
   var changed = @playing
   changed.work(change)
   @playing = changed
+  @refusal = none
   if not @is_held { save() }
 }
 
@@ -112,5 +118,13 @@ pub fn lay_best_wire() {
   @playing.lay_best_wire(@kept)
   save()
 }
+
+pub fn amend(change: Edit) {
+  var refused: Fault? = none
+  work(it => it.amend(change) catch fault { refused = fault })
+  @refusal = refused
+}
+
+pub fn refuse(fault: Fault) { @refusal = fault }
 
 pub fn toggle_hint() { @shows_hint = @draft is none and not @shows_hint }

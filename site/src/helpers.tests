@@ -127,3 +127,10 @@ pub fn heading(tab: BrowserTab) -> Text { tab.texts(css("main h2")).join("") }
 pub fn saved_progress(tab: BrowserTab) -> Progress {
   json.decode<Progress>(tab.stored(:local, "progress") else panic("something is saved"))
 }
+
+pub fn set_field(tab: BrowserTab, label: Str, text: Str) {
+  tab.type(label, text)
+  tab.press("enter")
+}
+
+pub fn refusal(tab: BrowserTab) -> Text { tab.texts(css(".refusal")).join("") }

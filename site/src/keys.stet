@@ -42,6 +42,8 @@ pub const commands = arrows + others
 var listener = shortcuts.Listener()
 
 pub fn press(key: KeyEvent) {
+  if key.in_text_field { return }
+
   // Once the wire is finished, the arrows go back to scrolling the page.
   available = if game.laid.is_connected() { others } else { commands }
   chosen = @listener.press(key, available) else return

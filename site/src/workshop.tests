@@ -1,7 +1,7 @@
-import test_tabs { css }
+import test_tabs { css, open_tab }
 import ./helpers {
-  drag_through, heading, open_draft, open_game, pond, saved_progress, square_coil, status,
-  wire_used,
+  drag_through, heading, open_draft, open_game, pond, refusal, saved_progress, set_field,
+  square_coil, status, wire_used,
 }
 
 with test_tabs
@@ -27,4 +27,85 @@ test "a draft is judged as any puzzle is, and a win there sets no best" {
   tab.click("Switch on")
   expect status(tab).starts_with("Solved!")
   expect saved_progress(tab).bests.is_empty() and not tab.is_visible("Best wire")
+}
+
+test "a new threshold switches off and is judged by, and Undo brings the old one back" {
+  set_time_limit(120s)
+  tab = open_draft(pond(), square_coil)
+  tab.click("Switch on")
+  set_field(tab, "Threshold (mT)", "22.8")
+  expect tab.texts(css(".tag.bead")) == ["Bead: 22.8 / 22.8"]
+  tab.click("Switch on")
+  expect status(tab).starts_with("1 bead is still down.")
+  set_field(tab, "Threshold (mT)", "22.7")
+  tab.click("Switch on")
+  expect status(tab).starts_with("Solved!")
+  tab.click("Undo")
+  tab.click("Undo")
+  expect tab.value("Threshold (mT)") == "15.0" and tab.is_visible("lifts above 15.0 mT")
+  expect wire_used(tab) == "33.6 of 50 cm" and tab.is_disabled("Undo")
+}
+
+test "a field that breaks a limit is put back with a reason, and leaves nothing to undo" {
+  set_time_limit(120s)
+  tab = open_draft(pond(), square_coil)
+  tab.click("Switch on")
+  saved = tab.stored(:local, "progress")
+  attempts: List<(Text, List<Text>, Text)> = [
+    (
+      "Threshold (mT)",
+      ["5.9", "60.1", "15.05", "", "low"],
+      "The threshold is 6.0 to 60.0 mT, in tenths.",
+    ),
+    ("Title", ["", "  ", "W".repeat(41)], "A title has 1 to 40 characters."),
+    (
+      "Spool (cm)",
+      ["9", "201", "50.5", "9".repeat(30)],
+      "The spool is 10 to 200 whole centimeters.",
+    ),
+    ("Spool (cm)", ["33"], "This wire needs a spool of 34 cm, counting its way home."),
+  ]
+  for (field, entries, reason) in attempts {
+    before = tab.value(field)
+    for entry in entries {
+      set_field(tab, field, entry)
+      expect refusal(tab) == reason and tab.value(field) == before
+    }
+  }
+
+  expect tab.is_disabled("Undo") and status(tab).starts_with("Solved!")
+  expect tab.stored(:local, "progress") == saved
+  set_field(tab, "Spool (cm)", "34")
+  expect wire_used(tab) == "33.6 of 34 cm" and refusal(tab) == ""
+}
+
+test "keys that are pressed in a field are no shortcuts" {
+  tab = open_draft(pond(), [(-160, 0)])
+  tab.click("Reel in")
+  for key in ["s", "r", "up", "backspace", "ctrl+z"] { tab.press_in("Title", key) }
+  expect wire_used(tab) == "7.8 of 50 cm" and tab.is_visible("Connect the wire")
+}
+
+test "two tabs share the draft, and either can undo the other's edit" {
+  set_time_limit(120s)
+  first = open_draft(pond(), square_coil)
+  second = open_tab("/")
+  second.set_frame_rate(5)
+  first.click("Switch on")
+  set_field(second, "Spool (cm)", "40")
+  set_field(second, "Title", "Lake")
+  expect heading(first) == "Lake" and wire_used(first) == "33.6 of 40 cm"
+  expect first.is_visible("Switch on")
+  first.click("Undo")
+  expect heading(second) == "Pond" and wire_used(second) == "33.6 of 40 cm"
+}
+
+test "a tab that slept through another's edit doesn't erase it" {
+  set_time_limit(120s)
+  (editor, sleeper) = (open_draft(pond(), square_coil), open_draft(pond(), [], browser: "another"))
+  set_field(editor, "Title", "Lake")
+  sleeper.store(:local, "progress", editor.stored(:local, "progress"), is_heard: false)
+  set_field(sleeper, "Spool (cm)", "40")
+  sleeper.reload()
+  expect heading(sleeper) == "Lake" and wire_used(sleeper) == "33.6 of 40 cm"
 }
