@@ -87,6 +87,8 @@ canvas {
   cursor: crosshair;
 }
 
+canvas.arranging { cursor: pointer }
+
 .panel { grid-area: panel; display: flex; flex-direction: column; gap: 0.9rem; padding-bottom: 1rem }
 .panel p { margin: 0 }
 
@@ -133,8 +135,21 @@ canvas {
 .coach.won { background: #ffd970; box-shadow: 0 0 2rem #ffc23a90 }
 .coach.won [role=status] { font-weight: 700 }
 
-.settings { display: grid; grid-template-columns: 1fr 1fr; gap: 0.5rem 0.75rem }
-.settings .whole { grid-column: 1 / -1 }
+.toolbox { display: grid; gap: 0.4rem }
+.toolbox .purpose { color: var(--faint-ink); font-size: 0.8rem; text-align: center }
+.toolbox .refusal { text-align: center }
+.toolbox .actions { display: flex; justify-content: center; gap: 0.4rem }
+.toolbox .actions button { border: 1px solid #b9ab93 }
+
+.picker { display: grid; grid-template-columns: repeat(3, 1fr); padding: 3px; border: 1px solid #b9ab93; border-radius: 2rem }
+.picker button { display: flex; align-items: center; justify-content: center; gap: 0.3rem; min-height: 2.25rem; border-radius: 2rem; font-weight: 700 }
+.picker button:hover { background: #fffaf0 }
+.picker button[aria-pressed=true] { color: var(--ink); background: #ffd970; box-shadow: 0 0 0 2px var(--ink) }
+.picker small { color: var(--faint-ink); font-weight: 400 }
+
+.settings { display: grid; grid-template-columns: minmax(0, 1fr) 6.25rem 4.5rem; gap: 0.5rem }
+.settings label { font-size: 0.8rem; white-space: nowrap }
+.settings .refusal { grid-column: 1 / -1 }
 .settings input { width: 100%; min-width: 0; border-color: #b9ab93; background: #fffaf0 }
 .refusal { color: #a82513; font-weight: 700 }
 
@@ -178,7 +193,7 @@ dialog.help { width: 50rem; max-width: calc(100vw - 2rem) }
   .page nav { order: 1; justify-content: space-between; gap: 0.2rem; width: 100%; min-width: 0 }
   nav button { flex: 0 1 2.4rem; width: 0 }
   .coach, .invitation { order: -1 }
-  .switch, .tools { order: -2 }
+  .toolbox, .switch, .tools { order: -2 }
   main { grid-template: "title" "stage" "panel" / minmax(0, 1fr); gap: 0.5rem }
   main > hgroup h2 { font-size: 1.5rem }
   .stage { width: min(100% + 2rem, 95svh * 2200 / 2000); margin: -1.25rem -1rem 0 }

@@ -5,7 +5,7 @@ import widgets/tooltips
 
 import ./chooser { Chooser, Coach, Invitation }
 import ./controls { Spool, Switch, Tools }
-import ./editor { Settings }
+import ./editor { Settings, Toolbox }
 import ./game
 import ./help { Help }
 import ./keys
@@ -46,6 +46,7 @@ view Page() {
         <Tags/>
       </div>
       <div class="panel">
+        if game.draft is some(draft) { <Toolbox draft={draft}/> }
         <Switch/>
         <Tools/>
         <Gauges/>

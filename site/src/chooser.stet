@@ -42,7 +42,7 @@ pub view Chooser() {
 
 pub view Coach() {
   <div class="coach" class.won={game.shown.is_won()}>
-    <p role="status">{coach.message(game.shown, game.has_false_start)}</p>
+    <p role="status">{coach.message(game.shown, game.has_false_start, game.draft is not none)}</p>
     if game.shown.is_won() { <Onward/> }
   </div>
 }

@@ -3,7 +3,11 @@ import ./puzzle { Outcome }
 import ./scene { Scene }
 import ./wire { Wire }
 
-pub fn message(shown: Scene, has_false_start: Bool) -> Text {
+pub fn message(shown: Scene, has_false_start: Bool, is_workshop: Bool) -> Text {
+  if shown.is_arranging and not shown.wire.is_connected() {
+    return "Set out your beads and boats. Then choose Wire, and solve the puzzle."
+  }
+
   if has_false_start {
     return "Start at the left terminal. The wire ends at the right one."
   }
@@ -13,12 +17,21 @@ pub fn message(shown: Scene, has_false_start: Bool) -> Text {
   }
 
   if not shown.wire.is_connected() { return while_laying(shown.wire) }
+  if is_workshop and shown.outcome.beads.is_empty() {
+    return "A puzzle needs a bead to lift. Choose Beads, and press on the dish."
+  }
+
+  if not shown.is_on and shown.is_arranging { return "Connected. Switch on to try your puzzle." }
   if not shown.is_on {
     return "Connected. Switch on, or drag the wire to reshape it."
   }
 
   if shown.outcome.beads.is_empty() { return "Loops raise peaks. Opposed strands cancel." }
   if shown.is_won() { return "Solved! Every bead is up, and every boat is calm." }
+  if shown.is_arranging {
+    return "{faults(shown.outcome)}. Move things, or choose Wire to reshape it."
+  }
+
   "{faults(shown.outcome)}. Drag the wire to reshape it, or reel some in."
 }
 

@@ -77,6 +77,10 @@ pub fn Fault.reason(self) -> Text {
   }
 }
 
+pub fn Fault.is_of_placing(self) -> Bool {
+  self is :too_many_beads | :too_many_boats | :too_far_out | :too_close
+}
+
 // The draft that the Workshop starts with.
 pub fn Design.new() -> Design {
   Design { title: "My puzzle", beads: [], boats: [], threshold: 150, spool_cm: 100 }
@@ -118,6 +122,8 @@ pub fn Design.puzzle(self) -> Puzzle {
   Puzzle { beads: @beads, boats: @boats, threshold: @threshold }
 }
 
+pub fn Design.spots(self) -> List<Point> { @beads + @boats }
+
 pub type Floater = bead | boat
 
 // A bead or a boat is known by its spot, which no other shares, and which another tab's edits to
@@ -129,6 +135,11 @@ pub type Edit =
   | title(Text)
   | threshold(Int)
   | spool_cm(Int)
+
+pub fn Design.fault_of(self, change: Edit) -> Fault? {
+  _ = @after(change).checked() catch fault { return fault }
+  none
+}
 
 pub fn Design.after(self, change: Edit) -> Sketch {
   var sketch = @sketch()

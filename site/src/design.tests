@@ -1,17 +1,12 @@
-import ./helpers { design_of, pond, pond_sketch }
-
-fn fault_of(design: Design, change: Edit) -> Fault? {
-  _ = design.after(change).checked() catch fault { return fault }
-  none
-}
+import ./helpers { pond, pond_sketch }
 
 test "a bead or a boat may stand right at a limit, and not past it" {
   kind = each(Floater.bead, Floater.boat)
-  expect fault_of(pond(), :add(kind, Point(0, -900))) is none
-  expect fault_of(pond(), :add(kind, Point(0, -901))) == :too_far_out
-  expect fault_of(pond(), :add(kind, Point(140, -80))) is none
-  expect fault_of(pond(), :add(kind, Point(139, -80))) == :too_close
-  expect fault_of(pond(), :add(kind, Point(600, -340))) == :too_close
+  expect pond().fault_of(:add(kind, Point(0, -900))) is none
+  expect pond().fault_of(:add(kind, Point(0, -901))) == :too_far_out
+  expect pond().fault_of(:add(kind, Point(140, -80))) is none
+  expect pond().fault_of(:add(kind, Point(139, -80))) == :too_close
+  expect pond().fault_of(:add(kind, Point(600, -340))) == :too_close
 }
 
 test "there's room for a sixth bead and an eighth boat, and no more" {
@@ -24,16 +19,16 @@ test "there's room for a sixth bead and an eighth boat, and no more" {
     design = design.after(:add(:boat, Point(140 * i - 500, 200))).checked()
   }
 
-  expect fault_of(design, :add(:bead, Point(0, -500))) == :too_many_beads
-  expect fault_of(design, :add(:boat, Point(0, -500))) == :too_many_boats
+  expect design.fault_of(:add(:bead, Point(0, -500))) == :too_many_beads
+  expect design.fault_of(:add(:boat, Point(0, -500))) == :too_many_boats
 }
 
 test "the threshold, the spool and the title have their limits" {
-  expect [59, 60, 600, 601].map(it => fault_of(pond(), :threshold(it)) is none)
+  expect [59, 60, 600, 601].map(it => pond().fault_of(:threshold(it)) is none)
     == [false, true, true, false]
-  expect [9, 10, 200, 201].map(it => fault_of(pond(), :spool_cm(it)) is none)
+  expect [9, 10, 200, 201].map(it => pond().fault_of(:spool_cm(it)) is none)
     == [false, true, true, false]
-  expect [0, 1, 40, 41].map(it => fault_of(pond(), :title("🧲".repeat(it))) is none)
+  expect [0, 1, 40, 41].map(it => pond().fault_of(:title("🧲".repeat(it))) is none)
     == [false, true, true, false]
 }
 

@@ -1,23 +1,76 @@
 // The Workshop's own controls.
-import ./design { Design }
+import icons { Icon }
+import ./design { Design, most_beads, most_boats }
 import ./game
 import ./units { milliteslas }
+
+pub view Toolbox(draft: Design) {
+  <div class="toolbox">
+    <div class="picker" role="group" aria-label="What a press moves">
+      <button class="plain" aria-pressed={game.placing is none} on.click={game.choose_tool(none)}>
+        <Icon name={icons.spline}/>"Wire"
+      </button>
+      <button
+        class="plain"
+        aria-label="Beads"
+        aria-pressed={game.placing == :bead}
+        on.click={game.choose_tool(:bead)}
+      >
+        <Icon name={icons.circle_dot}/>"Beads"<small>"{draft.beads.size}/{most_beads}"</small>
+      </button>
+      <button
+        class="plain"
+        aria-label="Boats"
+        aria-pressed={game.placing == :boat}
+        on.click={game.choose_tool(:boat)}
+      >
+        <Icon name={icons.sailboat}/>"Boats"<small>"{draft.boats.size}/{most_boats}"</small>
+      </button>
+    </div>
+    if game.placing is some(kind) {
+      <p class="purpose">"Press to place a {kind.name}. Drag a bead or boat to move it."</p>
+      <div class="actions">
+        <button class="ghost small" disabled={game.chosen is none} on.click={game.remove_chosen()}>
+          <Icon name={icons.trash_2}/>"Remove"
+        </button>
+      </div>
+    } else {
+      <p class="purpose">"A press lays or pulls the wire."</p>
+    }
+    if game.refusal is some(fault) and fault.is_of_placing() {
+      <p class="refusal" role="alert">{fault.reason()}</p>
+    }
+  </div>
+}
 
 // The fields hold text, so that whatever is typed gets the same plain reason if it's refused.
 pub view Settings(draft: Design) {
   <div class="settings">
-    <label class="whole">
-      "Title"<input autocomplete="off" value={draft.title} on.change={game.amend(:title(value.trim()))}/>
+    <label>
+      "Title"
+      <input autocomplete="off" value={draft.title} on.change={game.amend(:title(value.trim()))}/>
     </label>
     <label>
       "Threshold (mT)"
-      <input inputmode="decimal" autocomplete="off" value={milliteslas(draft.threshold)} on.change={set_threshold(value)}/>
+      <input
+        inputmode="decimal"
+        autocomplete="off"
+        value={milliteslas(draft.threshold)}
+        on.change={set_threshold(value)}
+      />
     </label>
     <label>
       "Spool (cm)"
-      <input inputmode="numeric" autocomplete="off" value="{draft.spool_cm}" on.change={set_spool(value)}/>
+      <input
+        inputmode="numeric"
+        autocomplete="off"
+        value="{draft.spool_cm}"
+        on.change={set_spool(value)}
+      />
     </label>
-    if game.refusal is some(fault) { <p class="refusal whole" role="alert">{fault.reason()}</p> }
+    if game.refusal is some(fault) and not fault.is_of_placing() {
+      <p class="refusal" role="alert">{fault.reason()}</p>
+    }
   </div>
 }
 

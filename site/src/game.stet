@@ -2,10 +2,13 @@
 import storage
 import ./bench { Bench }
 import ./board { Board }
-import ./design { Edit, Fault }
+import ./carry { Carry, Handle }
+import ./design { Edit, Fault, Floater }
 import ./dish { Point }
 import ./liquid
+import ./paint/floaters
 import ./play { Play }
+import ./puzzle { Puzzle }
 import ./scene { Scene }
 import ./wire { Wire }
 import ./progress { Progress }
@@ -19,23 +22,34 @@ pub live is_save_unreadable = @saved.is_unreadable
 var playing = Play(@saved.value, @saved.value.board_named(@saved.value.level))
 pub var shows_hint = false
 
+// What a press on free liquid places. While it's none, a press works the wire.
+pub var placing: Floater? = none
+var carried: Carry? = none
+var last_chosen: Point? = none
+
 // Why the latest edit was refused. It goes at the next change.
-pub var refusal: Fault? = none
+var last_refusal: Fault? = none
 
 pub live board = @playing.board
 pub live draft = @playing.bench.draft
 pub live threshold = @board.puzzle().threshold
 pub live laid = @playing.bench.wire
 pub live current = @playing.bench.current
-pub live is_on = @playing.bench.is_on
-pub live is_held = @playing.bench.is_held()
+pub live is_on = @playing.bench.is_on and @preview is none
+pub live is_held = @playing.bench.is_held() or @carried is not none
 pub live has_false_start = @playing.bench.has_false_start
 pub live can_undo = @playing.bench.can_undo()
 pub live can_redo = @playing.bench.can_redo()
 pub live has_best_wire = @kept.best_wire(@board) is not none
 
+// The puzzle as it would be if what's in the hand were put down, unless that's no change.
+live preview = puzzle_in_hand()
+live misplacement = if @carried is some(carry) { @draft?.fault_of(carry.change()) } else { none }
+pub live refusal = if @carried is none { @last_refusal } else { @misplacement }
+pub live chosen = chosen_spot()
+
 live spikes = liquid.spikes(@laid.pieces, @current)
-pub live outcome = @board.puzzle().judge(@laid, @current)
+pub live outcome = (@preview else @board.puzzle()).judge(@laid, @current)
 
 live hint = if @shows_hint { @board.hint() } else { none }
 
@@ -48,6 +62,26 @@ pub live shown = Scene {
   spikes: @spikes,
   outcome: @outcome,
   hint: @hint,
+  is_arranging: @placing is not none,
+  chosen: @chosen,
+  is_misplaced: @misplacement is not none,
+}
+
+fn puzzle_in_hand() -> Puzzle? {
+  (carry, before) = (try @carried, try @draft)
+  after = before.after(carry.change())
+  if after == before.sketch() { return none }
+  Puzzle { ..before.puzzle(), beads: after.beads, boats: after.boats }
+}
+
+// An undo, or another tab, may have taken away what was chosen.
+fn chosen_spot() -> Point? {
+  if @carried is some(carry) { return carry.spot }
+  if @placing is not none and (try @draft).spots().has(try @last_chosen) {
+    @last_chosen
+  } else {
+    none
+  }
 }
 
 fn catch_up() { @playing.catch_up(@kept) }
@@ -56,22 +90,28 @@ pub fn open(name: Str) {
   if name == @board.name() { return }
   if @is_held { let_go() }
   @saved.read_again()
-  chosen = @kept.board_named(name)
+  next = @kept.board_named(name)
   @shows_hint = false
-  @refusal = none
-  @playing = Play(@kept, chosen)
-  @saved.change(it => it.level = chosen.name())
+  @placing = none
+  @last_refusal = none
+  @playing = Play(@kept, next)
+  @saved.change(it => it.level = next.name())
+}
+
+fn work(change: fn(edit Bench)) {
+  put_down()
+  work_and_save(change)
 }
 
 // Every finished change goes through here, so that it's saved along with any win that it makes.
-fn work(change: fn(edit Bench)) {
+fn work_and_save(change: fn(edit Bench)) {
   // A tab that was frozen may not have heard of another's save.
   @saved.read_again()
 
   var changed = @playing
   changed.work(change)
   @playing = changed
-  @refusal = none
+  @last_refusal = none
   if not @is_held { save() }
 }
 
@@ -80,13 +120,33 @@ fn save() {
   @saved.change(it => finished.save_to(edit it))
 }
 
-pub fn press(point: Point) { @playing.work(it => it.press(point)) }
+pub fn press(point: Point) {
+  if @placing is some(kind) {
+    @carried = Carry(kind, point, handles())
+  } else {
+    @playing.work(it => it.press(point))
+  }
+}
 
-pub fn drag(point: Point) { @playing.work(it => it.drag(point)) }
+// A lifted bead can be taken by its ring, or up where it's seen.
+fn handles() -> List<Handle> {
+  spots = @draft?.spots() else []
+  lifted = @outcome.beads.filter(bead => @is_on and bead.is_lifted)
+  spots.map(spot => Handle { spot, seen_at: spot })
+    + lifted.map(bead => Handle { spot: bead.spot, seen_at: floaters.point_behind_lifted(bead) })
+}
 
-pub fn release(point: Point) { work(it => it.release(point)) }
+pub fn drag(point: Point) {
+  if edit @carried is some(carry) { carry.drag(point) } else { @playing.work(it => it.drag(point)) }
+}
 
-pub fn let_go() { work(it => it.let_go()) }
+pub fn release(point: Point) {
+  if @carried is none { work(it => it.release(point)) } else { put_down() }
+}
+
+pub fn let_go() {
+  if @carried is none { work(it => it.let_go()) } else { put_down() }
+}
 
 pub fn undo() { work(it => it.undo()) }
 
@@ -120,11 +180,37 @@ pub fn lay_best_wire() {
 }
 
 pub fn amend(change: Edit) {
-  var refused: Fault? = none
-  work(it => it.amend(change) catch fault { refused = fault })
-  @refusal = refused
+  put_down()
+  try_edit(change)
 }
 
-pub fn refuse(fault: Fault) { @refusal = fault }
+fn put_down() {
+  carry = @carried.take() else return
+  try_edit(carry.change())
+}
+
+fn try_edit(change: Edit) {
+  var refused: Fault? = none
+  work_and_save(it => it.amend(change) catch fault { refused = fault })
+  @last_refusal = refused
+  match change {
+    :add(_, spot) => if refused is none { @last_chosen = spot }
+    :move(from, to) => @last_chosen = if refused is none { to } else { from }
+    else => {}
+  }
+}
+
+pub fn refuse(fault: Fault) { @last_refusal = fault }
+
+pub fn choose_tool(kind: Floater?) {
+  if @is_held { let_go() }
+  @placing = kind
+  @last_refusal = none
+}
+
+pub fn remove_chosen() {
+  put_down()
+  amend(:remove(@chosen else return))
+}
 
 pub fn toggle_hint() { @shows_hint = @draft is none and not @shows_hint }

@@ -72,6 +72,7 @@ pub view Tags() {
         <span class="sr-only">"Boat: "</span>"{milliteslas(boat.strength)}"
       </Tag>
     }
+    if game.placing is not none { return }
     if game.laid.pieces.is_empty() {
       <Tag place={camera.project(dish.first_terminal)} class="tag sign">"Start here"</Tag>
     } else if not game.laid.is_connected() {

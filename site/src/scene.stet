@@ -1,4 +1,5 @@
 // All that the picture shows of the game.
+import ./dish { Point }
 import ./field { Current }
 import ./puzzle { Outcome }
 import ./wire { Wire }
@@ -11,6 +12,11 @@ pub data Scene {
   spikes: List<Int>,
   outcome: Outcome,
   hint: Wire?,
+  // A press would move the beads and boats, and not the wire.
+  is_arranging: Bool = false,
+  chosen: Point? = none,
+  // The chosen one is in the hand, and can't be put down where it is.
+  is_misplaced: Bool = false,
 }
 
 pub fn Scene.is_won(self) -> Bool { @is_on and @outcome.is_win() }

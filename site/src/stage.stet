@@ -18,6 +18,7 @@ pub view Stage() {
   <canvas
     role="img"
     aria-label="A dish of magnetic liquid"
+    class.arranging={game.placing is not none}
     on.mount={await animate(element)}
     on.pointerdown={
       if event.button != 0 or game.is_held { return }

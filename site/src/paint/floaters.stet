@@ -2,6 +2,8 @@
 import browser
 import ./shapes { Pen, circle, fill, fill_blend, flat_circle, stroke }
 import /site/src/camera { project }
+import /site/src/design { furthest_out }
+import /site/src/dish { Point }
 import /site/src/gloss
 import /site/src/layout { Box }
 import /site/src/motion
@@ -38,9 +40,28 @@ pub fn paint_berth(pen: Pen, boat: Boat) {
   stroke(pen, if boat.is_tipped { "#ff7a66" } else { "rgb(150 220 220 / 0.6)" }, 4.0)
 }
 
+// How far out beads and boats may stand.
+pub fn paint_bounds(pen: Pen) {
+  flat_circle(pen, 0.0, 0.0, F64(furthest_out))
+  stroke(pen, "rgb(255 217 112 / 0.75)", 6.0, dashes: [14.0, 24.0])
+}
+
+// The ring around the one that's chosen, which is red where it can't be put down.
+pub fn paint_choice(pen: Pen, spot: Point, is_misplaced: Bool) {
+  (x, y) = project(spot)
+  flat_circle(pen, x, y, 108.0)
+  stroke(pen, if is_misplaced { "#ff5a46" } else { "#fff" }, 9.0)
+}
+
 // `lift` runs from 0, in the pool, to 1, on top of the spikes.
 fn middle_of(bead: Bead, lift: F64) -> (F64, F64) {
   project(bead.spot, altitude: 14.0 + lift * (spike_tops(bead.strength) + 14.0))
+}
+
+// The point of the dish that a lifted bead is in front of, as the player sees it.
+pub fn point_behind_lifted(bead: Bead) -> Point {
+  (x, y) = middle_of(bead, 1.0)
+  Point.nearest(x, y / camera.tilt)
 }
 
 // Where a bead comes to rest in the picture, with a little room around it.

@@ -17,6 +17,8 @@ pub fn paint(pen: Pen, stamps: Stamps, shown: Scene, moving: Motion) {
   if not shown.is_on { spikes.paint_forecast(pen, shown.spikes) }
   if shown.hint is some(route) { copper.paint_hint(pen, route) }
   copper.paint_wire(pen, shown.wire)
+  if shown.is_arranging { floaters.paint_bounds(pen) }
+  if shown.chosen is some(spot) { floaters.paint_choice(pen, spot, shown.is_misplaced) }
   for bead in shown.outcome.beads { floaters.paint_mark(pen, bead) }
   for boat in shown.outcome.boats { floaters.paint_berth(pen, boat) }
   paint_surface(pen, stamps, shown.outcome, moving)
@@ -25,7 +27,7 @@ pub fn paint(pen: Pen, stamps: Stamps, shown: Scene, moving: Motion) {
   // A bead is never hidden.
   for i, lift in moving.beads { floaters.paint_bead(pen, shown.outcome.beads[i], lift.value) }
   tabletop.paint_battery(pen, shown.current)
-  copper.paint_loose_end(pen, shown.wire)
+  if not shown.is_arranging { copper.paint_loose_end(pen, shown.wire) }
 }
 
 // An upright boat is on the flat, so spikes may stand in front of it. A tipped one lies on top of
