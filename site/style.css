@@ -138,7 +138,7 @@ canvas.arranging { cursor: pointer }
 .toolbox { display: grid; gap: 0.4rem }
 .toolbox .purpose { color: var(--faint-ink); font-size: 0.8rem; text-align: center }
 .toolbox .refusal { text-align: center }
-.toolbox .actions { display: flex; justify-content: center; gap: 0.4rem }
+.toolbox .actions { display: flex; flex-wrap: wrap; justify-content: center; gap: 0.4rem }
 .toolbox .actions button { border: 1px solid #b9ab93 }
 
 .picker { display: grid; grid-template-columns: repeat(3, 1fr); padding: 3px; border: 1px solid #b9ab93; border-radius: 2rem }
@@ -150,7 +150,7 @@ canvas.arranging { cursor: pointer }
 .settings { display: grid; grid-template-columns: minmax(0, 1fr) 6.25rem 4.5rem; gap: 0.5rem }
 .settings label { font-size: 0.8rem; white-space: nowrap }
 .settings .refusal { grid-column: 1 / -1 }
-.settings input { width: 100%; min-width: 0; border-color: #b9ab93; background: #fffaf0 }
+.settings input { width: 100%; min-width: 0; border-color: #b9ab93; background: #fffaf0; font-size: 1rem }
 .refusal { color: #a82513; font-weight: 700 }
 
 dialog.help { width: 50rem; max-width: calc(100vw - 2rem) }

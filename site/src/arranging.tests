@@ -154,3 +154,28 @@ test "a drag keeps hold of its own boat while another tab removes the one before
   first.pointer_up()
   expect spots(second) == [(0, -80), (-500, 300)] and second.count(css(".tag.boat")) == 1
 }
+
+test "the keys add, choose, move and remove beads and boats, and leave the wire alone" {
+  set_time_limit(120s)
+  tab = open_draft(pond(), [(-160, 0)])
+  for key in ["g", "a", "right", "shift+down", "p", "a", "left"] { tab.press(key) }
+  expect spots(tab) == [(0, -80), (-150, 10), (600, -340), (-600, -340), (150, 0)]
+
+  tab.press("left")
+  expect refusal(tab) == "Beads and boats stand at least 1.4 cm apart."
+
+  // The choice comes round to the first bead, and goes when that's removed.
+  for key in ["n", each("backspace", "delete"), "up", "backspace"] { tab.press(key) }
+  expect spots(tab) == [(-150, 10), (600, -340), (-600, -340), (150, 0)]
+  expect wire_used(tab) == "9.8 of 50 cm"
+  for key in ["w", "a", "up"] { tab.press(key) }
+  expect wire_used(tab) == "10.3 of 50 cm" and spots(tab).size == 4
+}
+
+test "the Workshop's keys do nothing in a puzzle, and its tool is put away on leaving" {
+  tab = open_draft(pond(), [])
+  tab.press("g")
+  tab.click("1. First Loop, not solved")
+  for key in ["g", "a", "up"] { tab.press(key) }
+  expect wire_used(tab) == "0.5 of 50 cm" and tab.count(css(".tag.bead")) == 1
+}

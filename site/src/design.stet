@@ -124,6 +124,14 @@ pub fn Design.puzzle(self) -> Puzzle {
 
 pub fn Design.spots(self) -> List<Point> { @beads + @boats }
 
+// Somewhere near the middle for a new bead or boat. The grid has 49 places, and each of the 14 that
+// may be there already is in the way of two at most.
+pub fn Design.free_spot(self) -> Point {
+  grid = List.filled_by(49, i => Point(200 * (i % 7 - 3), 200 * (i / 7 - 3)))
+  free = grid.filter(place => not @spots().any(spot => spot.is_nearer_than(least_apart, place)))
+  free.min_by(place => place.distance_to(dish.middle)) else panic("the grid is full")
+}
+
 pub type Floater = bead | boat
 
 // A bead or a boat is known by its spot, which no other shares, and which another tab's edits to

@@ -41,3 +41,16 @@ test "a move or a removal touches just what stands at that spot" {
   expect pond().after(:remove(bead)) == Sketch { ..pond_sketch, beads: [] }
   expect pond().after(:move(Point(5, 5), Point(0, 400))) == pond_sketch
 }
+
+test "there's always a free spot, wherever the rest stand" (places: [(i8, i8); 13]) {
+  var design = Design()
+  for i, (x, y) in places {
+    kind: Floater = if i < 5 { :bead } else { :boat }
+    change = Edit.add(kind, Point(4 * Int(x), 4 * Int(y)))
+    design = design.after(
+      if design.fault_of(change) is none { change } else { :add(kind, design.free_spot()) }
+    ).checked()
+  }
+
+  expect design.fault_of(:add(:bead, design.free_spot())) is none
+}

@@ -30,6 +30,16 @@ pub view Toolbox(draft: Design) {
     if game.placing is some(kind) {
       <p class="purpose">"Press to place a {kind.name}. Drag a bead or boat to move it."</p>
       <div class="actions">
+        <button class="ghost small" on.click={game.add_another()}>
+          <Icon name={icons.plus}/>"Add a {kind.name}"
+        </button>
+        <button
+          class="ghost small"
+          disabled={draft.spots().is_empty()}
+          on.click={game.choose_next()}
+        >
+          <Icon name={icons.crosshair}/>"Choose next"
+        </button>
         <button class="ghost small" disabled={game.chosen is none} on.click={game.remove_chosen()}>
           <Icon name={icons.trash_2}/>"Remove"
         </button>

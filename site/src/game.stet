@@ -208,6 +208,24 @@ pub fn choose_tool(kind: Floater?) {
   @last_refusal = none
 }
 
+pub fn add_another() {
+  put_down()
+  amend(:add(@placing else return, (@draft else return).free_spot()))
+}
+
+pub fn choose_next() {
+  put_down()
+  spots = @draft?.spots() else return
+  at = if @chosen is some(spot) { spots.find(spot) } else { none }
+  @last_chosen = spots.get((at else -1) + 1) else spots.first()
+}
+
+pub fn move_chosen(right: F64, down: F64) {
+  put_down()
+  spot = @chosen else return
+  amend(:move(spot, spot.moved(right, down)))
+}
+
 pub fn remove_chosen() {
   put_down()
   amend(:remove(@chosen else return))

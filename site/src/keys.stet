@@ -1,5 +1,6 @@
 // The keyboard, with which the whole game can be played.
 import widgets/shortcuts { Command }
+import ./design { Floater }
 import ./game
 
 const arrow_step = 50.0
@@ -15,6 +16,11 @@ pub type Action =
   | redo
   | hint
   | best_wire
+  | tool(Floater?)
+  | add
+  | choose_next
+  | move(right: F64, down: F64)
+  | remove
 
 const arrows: List<Command<Action>> = [
   Command { id: :lay(0.0, -arrow_step), label: "Lay wire up", keys: "up" },
@@ -37,26 +43,60 @@ const others: List<Command<Action>> = [
   Command { id: :redo, label: "Redo", keys: "mod+shift+z" },
 ]
 
+const tools: List<Command<Action>> = [
+  Command { id: :tool(none), label: "Work on the wire", keys: "w" },
+  Command { id: :tool(:bead), label: "Work on gold beads", keys: "g" },
+  Command { id: :tool(:boat), label: "Work on paper boats", keys: "p" },
+]
+
+const arranging: List<Command<Action>> = [
+  Command { id: :add, label: "Add a bead or boat", keys: "a" },
+  Command { id: :choose_next, label: "Choose the next one", keys: "n" },
+  Command { id: :remove, label: "Remove it", keys: "backspace" },
+  Command { id: :move(0.0, -arrow_step), label: "Move it up", keys: "up" },
+  Command { id: :move(0.0, arrow_step), label: "Move it down", keys: "down" },
+  Command { id: :move(-arrow_step, 0.0), label: "Move it left", keys: "left" },
+  Command { id: :move(arrow_step, 0.0), label: "Move it right", keys: "right" },
+  Command { id: :move(0.0, -swing_step), label: "Nudge it up", keys: "shift+up" },
+  Command { id: :move(0.0, swing_step), label: "Nudge it down", keys: "shift+down" },
+  Command { id: :move(-swing_step, 0.0), label: "Nudge it left", keys: "shift+left" },
+  Command { id: :move(swing_step, 0.0), label: "Nudge it right", keys: "shift+right" },
+]
+
+const delete: List<Command<Action>> = [Command { id: :remove, label: "Remove it", keys: "delete" }]
+
 pub const commands = arrows + others
+pub const workshop_commands = tools + arranging
+
+// Of two commands that have the same keys, the earlier gets them.
+fn available() -> List<Command<Action>> {
+  if game.placing is not none { return workshop_commands + delete + others }
+
+  // Once the wire is finished, the arrows go back to scrolling the page.
+  for_wire = if game.laid.is_connected() { others } else { commands }
+  if game.draft is none { for_wire } else { tools + for_wire }
+}
 
 var listener = shortcuts.Listener()
 
 pub fn press(key: KeyEvent) {
   if key.in_text_field { return }
-
-  // Once the wire is finished, the arrows go back to scrolling the page.
-  available = if game.laid.is_connected() { others } else { commands }
-  chosen = @listener.press(key, available) else return
+  chosen = @listener.press(key, available()) else return
   match chosen {
     :lay(right, down) => game.lay_by(right, down)
     :swing(right, down) => game.swing_by(right, down)
     :reel_in => game.reel_in()
     :undo => game.undo()
     :redo => game.redo()
-    :switch | :reverse | :hint | :best_wire if key.repeat => return
+    :switch | :reverse | :hint | :best_wire | :add if key.repeat => return
     :switch => game.connect_or_switch()
     :reverse => game.reverse_current()
     :hint => game.toggle_hint()
     :best_wire => if game.has_best_wire { game.lay_best_wire() }
+    :tool(kind) => game.choose_tool(kind)
+    :add => game.add_another()
+    :choose_next => game.choose_next()
+    :move(right, down) => game.move_chosen(right, down)
+    :remove => game.remove_chosen()
   }
 }
