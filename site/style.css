@@ -135,6 +135,8 @@ canvas.arranging { cursor: pointer }
 .coach.won { background: #ffd970; box-shadow: 0 0 2rem #ffc23a90 }
 .coach.won [role=status] { font-weight: 700 }
 
+.panel .copy { align-self: center; border: 1px solid #b9ab93 }
+
 .toolbox { display: grid; gap: 0.4rem }
 .toolbox .purpose { color: var(--faint-ink); font-size: 0.8rem; text-align: center }
 .toolbox .refusal { text-align: center }

@@ -5,7 +5,7 @@ import widgets/tooltips
 
 import ./chooser { Chooser, Coach, Invitation }
 import ./controls { Spool, Switch, Tools }
-import ./editor { Settings, Toolbox }
+import ./editor { CopyToWorkshop, Settings, Toolbox }
 import ./game
 import ./help { Help }
 import ./keys
@@ -53,6 +53,7 @@ view Page() {
         <Spool/>
         <Coach/>
         if game.board.is_open_dish() { <Invitation/> }
+        if game.board.as_draft() is not none { <CopyToWorkshop/> }
         if game.draft is some(draft) { <Settings draft={draft}/> }
       </div>
     </main>

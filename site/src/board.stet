@@ -1,5 +1,5 @@
 // Whatever can be in the dish: one of the game's own levels, or the Workshop's draft.
-import ./design { Design }
+import ./design { Design, Sketch }
 import ./dish { centimeter }
 import ./levels { Level }
 import ./puzzle { Puzzle }
@@ -60,6 +60,22 @@ pub fn Board.star_cm(self) -> Int? {
   match self {
     :built_in(:open_dish) | :workshop(_) => none
     :built_in(level) => level.star_cm
+  }
+}
+
+// The puzzle as a draft, if it's one that can be copied to the Workshop.
+pub fn Board.as_draft(self) -> Design? {
+  claim if result is some(draft) {
+    draft.puzzle() == @puzzle() and draft.spool_cm == @spool_cm()
+  }
+
+  match self {
+    :built_in(:open_dish) | :workshop(_) => none
+    :built_in(level) => {
+      Puzzle { beads, boats, threshold } = level.puzzle()
+      sketch = Sketch { title: level.title, beads, boats, threshold, spool_cm: level.spool_cm }
+      sketch.checked() catch _ { panic("a level breaks the Workshop's limits") }
+    }
   }
 }
 

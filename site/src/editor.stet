@@ -1,8 +1,22 @@
 // The Workshop's own controls.
 import icons { Icon }
+import widgets/toasts
 import ./design { Design, most_beads, most_boats }
 import ./game
 import ./units { milliteslas }
+
+pub view CopyToWorkshop() {
+  fn replace_draft() {
+    game.copy_to_workshop()
+    if game.can_undo {
+      toasts.show("This is now your draft. Undo brings back the one before.")
+    }
+  }
+
+  <button class="ghost copy" on.click={replace_draft()}>
+    <Icon name={icons.hammer}/>"Copy to Workshop"
+  </button>
+}
 
 pub view Toolbox(draft: Design) {
   <div class="toolbox">

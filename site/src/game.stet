@@ -91,11 +91,22 @@ pub fn open(name: Str) {
   if @is_held { let_go() }
   @saved.read_again()
   next = @kept.board_named(name)
+  put_tools_away()
+  @playing = Play(@kept, next)
+  @saved.change(it => it.level = next.name())
+}
+
+fn put_tools_away() {
   @shows_hint = false
   @placing = none
   @last_refusal = none
-  @playing = Play(@kept, next)
-  @saved.change(it => it.level = next.name())
+}
+
+pub fn copy_to_workshop() {
+  let_go()
+  put_tools_away()
+  @playing.copy_to_workshop(@kept)
+  save()
 }
 
 fn work(change: fn(edit Bench)) {

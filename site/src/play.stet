@@ -57,6 +57,16 @@ pub fn Play.lay_best_wire(edit self, kept: Progress) {
   if kept.best_wire(@board) is some(best) { @bench.restore(best, @board.draft()) }
 }
 
+// Goes to the Workshop, and replaces its draft with this puzzle and this wire, as one step.
+pub fn Play.copy_to_workshop(edit self, kept: Progress) {
+  claim @board.puzzle() == (old @board).puzzle() and @bench.wire == old @bench.wire
+
+  draft = @board.as_draft() else return
+  var workshop = Play(kept, :workshop(kept.draft())).bench
+  workshop.restore(@bench.wire, draft)
+  self = Play { board: :workshop(draft), bench: workshop }
+}
+
 pub fn Play.is_won(self) -> Bool {
   claim result == (@bench.is_on and @board.puzzle().is_won_by(@bench.wire, @bench.current))
 

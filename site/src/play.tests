@@ -64,3 +64,13 @@ test "a drag along the hint earns each puzzle's star" {
   play.save_to(edit kept)
   expect kept.standing(:built_in(level)) == :starred
 }
+
+test "each of the ten can be copied to the Workshop, where its solution still wins" {
+  level = puzzles[each(0..puzzles.size)]
+  kept = with_wire(level, level.solution().points())
+  var play = Play(kept, :built_in(level))
+  play.copy_to_workshop(kept)
+  expect play.board is :workshop(_) and play.board.title() == level.title and not play.is_won()
+  play.work(it => it.flip_switch())
+  expect play.is_won()
+}

@@ -1,7 +1,9 @@
 import test_tabs { css, open_tab }
+import ./levels { Level }
+import ./progress { Progress }
 import ./helpers {
-  drag_through, heading, open_draft, open_game, pond, refusal, saved_progress, set_field,
-  square_coil, status, wire_used,
+  drag_through, heading, open_draft, open_game, open_saved, pond, refusal, saved_progress,
+  set_field, square_coil, status, wire_of, wire_used,
 }
 
 with test_tabs
@@ -108,4 +110,28 @@ test "a tab that slept through another's edit doesn't erase it" {
   set_field(sleeper, "Spool (cm)", "40")
   sleeper.reload()
   expect heading(sleeper) == "Lake" and wire_used(sleeper) == "33.6 of 40 cm"
+}
+
+test "Copy to Workshop replaces the draft as one step, and leaves the puzzle as it was" {
+  set_time_limit(120s)
+  var kept = Progress()
+  kept.record(:workshop(pond()), wire_of(square_coil, pond()), false)
+  kept.record(:built_in(:regatta), Level.regatta.solution(), false)
+  tab = open_saved(kept)
+  tab.click("Switch on")
+  before = saved_progress(tab)
+  length = wire_used(tab)
+  tab.click("Copy to Workshop")
+  expect heading(tab) == "Regatta" and tab.attribute("The Workshop", "aria-current") == "true"
+  expect tab.count(css(".tag.bead")) == 4 and tab.count(css(".tag.boat")) == 6
+  expect tab.value("Threshold (mT)") == "18.0" and tab.value("Spool (cm)") == "120"
+  expect wire_used(tab) == length and tab.is_visible("Switch on")
+  expect saved_progress(tab).draft().title == "Regatta" and not tab.is_visible("Copy to Workshop")
+
+  tab.click("Undo")
+  expect heading(tab) == "Pond" and wire_used(tab) == "33.6 of 50 cm" and tab.is_disabled("Undo")
+  tab.click("10. Regatta, solved with a star")
+  expect saved_progress(tab) == before
+  tab.click("The Open Dish")
+  expect not tab.is_visible("Copy to Workshop")
 }
