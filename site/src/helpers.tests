@@ -1,9 +1,11 @@
 // Steps that the page tests share. Places are in the dish's units.
 import json
 import test_tabs { BrowserTab, TestColor, css, open_blank_tab }
+import ./challenge { Challenge }
 import ./design { Design, Sketch }
 import ./dish { Point }
 import ./levels { Level }
+import ./link { Contents }
 import ./progress { Progress }
 import ./wire { Wire }
 
@@ -134,3 +136,23 @@ pub fn set_field(tab: BrowserTab, label: Str, text: Str) {
 }
 
 pub fn refusal(tab: BrowserTab) -> Text { tab.texts(css(".refusal")).join("") }
+
+// A well-formed link's code, whatever it says. The places start at the left terminal.
+pub fn code_of(sketch: Sketch, places: [(Int, Int)]) -> Text {
+  link.write(Contents { sketch, points: places[1..].map(((x, y)) => Point(x, y)) })
+}
+
+pub fn challenge_of(sketch: Sketch, places: [(Int, Int)]) -> Challenge {
+  Challenge.from_code(code_of(sketch, places)) else panic("the wire wins")
+}
+
+// The ticket's well-formed links that have to be refused.
+pub fn unsound_codes() -> List<Text> {
+  sketches = [
+    Sketch { ..pond_sketch, threshold: 228 },
+    Sketch { ..pond_sketch, boats: [Point(0, 400), Point(-600, -340)] },
+    Sketch { ..pond_sketch, spool_cm: 33 },
+    Sketch { ..pond_sketch, beads: [] },
+  ]
+  sketches.map(sketch => code_of(sketch, square_coil)) + [code_of(pond_sketch, square_coil[..9])]
+}
