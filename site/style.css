@@ -64,7 +64,7 @@ main {
 }
 
 main > hgroup { grid-area: title; margin-top: 0.75rem }
-main > hgroup h2 { margin: 0; font-family: var(--font-heading); font-size: 2rem; line-height: 1.15 }
+main > hgroup h2 { margin: 0; font-family: var(--font-heading); font-size: 2rem; line-height: 1.15; overflow-wrap: anywhere }
 main > hgroup p { margin: 0.3rem 0 0; color: var(--faint-ink) }
 
 /* The stage has the camera's proportions, and is as large as the window allows. Its top is only

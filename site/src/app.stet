@@ -1,4 +1,5 @@
 // A puzzle in which a wire under a dish of magnetic liquid raises spikes.
+import router
 import site
 import widgets/toasts
 import widgets/tooltips
@@ -12,6 +13,7 @@ import ./keys
 import ./play { Play }
 import ./progress { Progress }
 import ./readings { Gauges, Tags }
+import ./sharing
 import ./sparks { Sparks }
 import ./stage { Stage }
 
@@ -26,6 +28,12 @@ task tell_of_unread_save {
   if not game.is_save_unreadable { return }
   notice = "Your saved progress couldn't be read, so the game has started afresh."
   toasts.show(notice, kind: :warning, duration: 0s)
+}
+
+task hear_links {
+  restart on router.fragment()
+
+  sharing.follow_link()
 }
 
 view Page() {

@@ -1,4 +1,6 @@
-// Whatever can be in the dish: one of the game's own levels, or the Workshop's draft.
+// Whatever can be in the dish: one of the game's own levels, the Workshop's draft, or a puzzle from
+// a link.
+import ./challenge { Challenge }
 import ./design { Design, Sketch }
 import ./dish { centimeter }
 import ./levels { Level }
@@ -8,13 +10,14 @@ import ./wire { Allowance, Wire }
 
 pub const workshop_name = "workshop"
 
-pub type Board = built_in(Level) | workshop(Design)
+pub type Board = built_in(Level) | workshop(Design) | shared(Challenge)
 
 // What its wire and its best are saved under.
 pub fn Board.name(self) -> Text {
   match self {
     :built_in(level) => level.name
     :workshop(_) => workshop_name
+    :shared(sent) => sent.name()
   }
 }
 
@@ -29,6 +32,7 @@ pub fn Board.title(self) -> Text {
   match self {
     :built_in(level) => level.title
     :workshop(draft) => draft.title
+    :shared(sent) => sent.design.title
   }
 }
 
@@ -36,6 +40,8 @@ pub fn Board.advice(self) -> Str {
   match self {
     :built_in(level) => levels.advice(level)
     :workshop(_) => "This is your Workshop. Set out beads and boats, then solve it to share it."
+    :shared(_) =>
+      "A shared puzzle. Its maker has solved it, and the star is for matching their wire."
   }
 }
 
@@ -43,6 +49,7 @@ pub fn Board.puzzle(self) -> Puzzle {
   match self {
     :built_in(level) => level.puzzle()
     :workshop(draft) => draft.puzzle()
+    :shared(sent) => sent.design.puzzle()
   }
 }
 
@@ -50,6 +57,7 @@ pub fn Board.spool_cm(self) -> Int {
   match self {
     :built_in(level) => level.spool_cm
     :workshop(draft) => draft.spool_cm
+    :shared(sent) => sent.design.spool_cm
   }
 }
 
@@ -60,6 +68,7 @@ pub fn Board.star_cm(self) -> Int? {
   match self {
     :built_in(:open_dish) | :workshop(_) => none
     :built_in(level) => level.star_cm
+    :shared(sent) => sent.star_cm()
   }
 }
 
@@ -71,6 +80,7 @@ pub fn Board.as_draft(self) -> Design? {
 
   match self {
     :built_in(:open_dish) | :workshop(_) => none
+    :shared(sent) => sent.design
     :built_in(level) => {
       Puzzle { beads, boats, threshold } = level.puzzle()
       sketch = Sketch { title: level.title, beads, boats, threshold, spool_cm: level.spool_cm }
@@ -83,6 +93,7 @@ pub fn Board.hint(self) -> Wire? {
   match self {
     :built_in(level) => level.solution()
     :workshop(_) => none
+    :shared(sent) => sent.hint
   }
 }
 

@@ -3,6 +3,7 @@ import storage
 import ./bench { Bench }
 import ./board { Board }
 import ./carry { Carry, Handle }
+import ./challenge { Challenge }
 import ./design { Edit, Fault, Floater }
 import ./dish { Point }
 import ./liquid
@@ -94,6 +95,12 @@ pub fn open(name: Str) {
   put_tools_away()
   @playing = Play(@kept, next)
   @saved.change(it => it.level = next.name())
+}
+
+pub fn open_shared(sent: Challenge) {
+  if @is_held { let_go() }
+  @saved.change(it => it.collect(sent))
+  open(sent.name())
 }
 
 fn put_tools_away() {

@@ -156,3 +156,10 @@ pub fn unsound_codes() -> List<Text> {
   ]
   sketches.map(sketch => code_of(sketch, square_coil)) + [code_of(pond_sketch, square_coil[..9])]
 }
+
+pub fn open_link(code: Str, browser: Str = "tab") -> BrowserTab {
+  tab = open_blank_tab(browser: browser)
+  tab.visit("/#{code}")
+  tab.set_frame_rate(5)
+  tab
+}

@@ -1,6 +1,7 @@
 // What's kept between visits.
 import json { Json }
 import ./board { Board, workshop_name }
+import ./challenge { Challenge }
 import ./design { Design, Sketch }
 import ./dish { Point, centimeter }
 import ./levels { Level }
@@ -14,8 +15,10 @@ pub type Progress {
   pub wires: Map<Text, List<Point>> = Map(),
   pub readonly bests: Map<Text, Size> = Map(),
   pub readonly best_wires: Map<Text, List<Point>> = Map(),
-  // This is checked as it's used, so that a damaged draft can't spoil the rest of the save.
+  // The draft, and the code of each shared puzzle's first link, oldest first. These are checked as
+  // they're used, so that a damaged one can't spoil the rest of the save.
   sketch: Sketch? = none,
+  pub readonly shared: Map<Text, Text> = Map(),
 }
 
 pub Progress is Json
@@ -40,7 +43,29 @@ pub spec fn Progress.has_draft(self, draft: Design) -> Bool { @sketch == draft.s
 // A name that the game doesn't have gives the open dish.
 pub fn Progress.board_named(self, name: Str) -> Board {
   if name == workshop_name { return :workshop(@draft()) }
+  if @challenge(name) is some(sent) { return :shared(sent) }
   :built_in(Level.from_name(name) else :open_dish)
+}
+
+fn Progress.challenge(self, name: Str) -> Challenge? {
+  sent = try Challenge.from_code(try @shared.get(name))
+  if sent.name() == name { sent } else { none }
+}
+
+// Adds a link's puzzle, unless an earlier link has, and makes it the one that's open.
+pub fn Progress.collect(edit self, sent: Challenge) {
+  // No link changes any wire, best or star, or the draft.
+  claim identical(self, Progress { ..old self, level: @level, shared: @shared })
+
+  // Nor does it change any title or hint that's there already.
+  claim @level == sent.name() and @shared.has(@level)
+  claim every name, code in old @shared {
+    @shared.get(name) == code or (name == @level and (old self).challenge(name) is none)
+  }
+
+  name = sent.name()
+  if @challenge(name) is none { @shared[name] = sent.code() }
+  @level = name
 }
 
 pub table Standing | label: Str {
@@ -153,6 +178,9 @@ pub fn Progress.record(edit self, board: Board, wire: Wire, is_won: Bool) {
   claim if wire.allowance == board.allowance() { @has_saved(board, wire) }
 
   claim @keeps_all_but(board.name(), old self)
+
+  // No move brings back a puzzle that has been removed.
+  claim identical(@shared, old @shared)
 
   @level = board.name()
   if board is :workshop(draft) { @sketch = draft.sketch() }

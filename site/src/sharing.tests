@@ -1,0 +1,98 @@
+import test_tabs { css, open_blank_tab, wait }
+import ./design { Sketch }
+import ./helpers {
+  code_of, color_at, drag_through, heading, open_draft, open_link, pond, pond_sketch,
+  saved_progress, small_coil, square_coil, status, unsound_codes, wire_used,
+}
+
+with test_tabs
+
+const refused =
+  "That link couldn't be opened. It's cut short or damaged, or its puzzle breaks the rules."
+
+fn pond_code() -> Text { code_of(pond_sketch, square_coil) }
+
+test "a link's puzzle opens on a bare spool, and plays like the ten without counting as one" {
+  set_time_limit(120s)
+  tab = open_link(pond_code())
+  expect heading(tab) == "Pond" and wire_used(tab) == "0.0 of 50 cm" and not tab.is_visible(refused)
+  expect tab.texts(css(".spool small")) == ["★ for 34 cm or less"]
+
+  // These are on the square coil's four sides, and inside it.
+  probes = [(-100, 450), (100, 450), (60, -180), (-75, 20), (0, 450)]
+  wait(1s)
+  plain = probes.map(((x, y)) => color_at(tab, x, y).g)
+  tab.click("Hint")
+  wait(1s)
+  for i, (x, y) in probes { expect (color_at(tab, x, y).g > plain[i] + 15) == (i < 4) }
+  expect tab.count(css(".tag.coil")) == 0
+
+  drag_through(tab, small_coil)
+  tab.click("Switch on")
+  expect status(tab).starts_with("Solved!") and tab.is_visible("Best: 31.5 cm")
+  expect tab.is_visible("1. First Loop, not solved") and tab.is_visible("Play First Loop")
+  tab.click("Clear")
+  tab.reload()
+  tab.click("Best wire")
+  expect heading(tab) == "Pond" and wire_used(tab) == "31.5 of 50 cm"
+}
+
+test "a link leaves the draft alone, until its puzzle is copied to the Workshop" {
+  set_time_limit(120s)
+  tab = open_draft(pond(), small_coil)
+  tab.visit("/#{code_of(Sketch { ..pond_sketch, title: "Lake", spool_cm: 40 }, square_coil)}")
+  drag_through(tab, [(-160, 0)])
+  expect heading(tab) == "Lake" and saved_progress(tab).draft() == pond()
+  tab.click("Copy to Workshop")
+  expect tab.value("Title") == "Lake" and wire_used(tab) == "9.8 of 40 cm"
+  tab.click("Undo")
+  expect heading(tab) == "Pond" and wire_used(tab) == "31.5 of 50 cm"
+}
+
+test "a bad link is refused with a notice, and the game opens as it would have without it" {
+  set_time_limit(240s)
+  tab = open_draft(pond(), small_coil)
+  saved = tab.stored(:local, "progress")
+  whole = pond_code()
+  for code in [whole.first_bytes(whole.size - 1), whole.first_bytes(whole.size / 2), "%E0%"]
+      + unsound_codes() {
+    visitor = open_link(code)
+    expect visitor.is_visible(refused) and wire_used(visitor) == "31.5 of 50 cm"
+    expect visitor.stored(:local, "progress") == saved and visitor.address() == "/"
+    visitor.close()
+  }
+
+  newcomer = open_link("x", browser: "another")
+  expect heading(newcomer) == "The Open Dish" and newcomer.stored(:local, "progress") is none
+}
+
+test "a title is only ever text" {
+  title = "<b>Süß</b> & 🧲 #1?"
+  tab = open_link(code_of(Sketch { ..pond_sketch, title }, square_coil))
+  expect heading(tab) == title and tab.count(css("h2 b")) == 0
+}
+
+test "a reload opens what was last played, even if the visit began with a link" {
+  tab = open_link(pond_code())
+  tab.click("3. The Narrows, not solved")
+  tab.reload()
+  expect heading(tab) == "The Narrows"
+}
+
+test "a link that's pasted into an open page opens too, each time" {
+  set_time_limit(120s)
+  tab = open_link(pond_code())
+  for _ in 0..2 {
+    tab.click("3. The Narrows, not solved")
+    tab.visit("/#{pond_code()}")
+    expect heading(tab) == "Pond"
+  }
+}
+
+test "a link doesn't hide that the save couldn't be read" {
+  tab = open_blank_tab()
+  tab.store(:local, "progress", "[")
+  tab.visit("/#{pond_code()}")
+  expect heading(tab) == "Pond" and tab.stored(:local, "progress.unread") == "["
+  expect tab.is_visible("Your saved progress couldn't be read, so the game has started afresh.")
+}
