@@ -158,6 +158,13 @@ canvas.arranging { cursor: pointer }
 dialog.help { width: 50rem; max-width: calc(100vw - 2rem) }
 .help h2 { font-family: var(--font-heading); font-size: 1.6rem; outline: none }
 
+dialog.sheet { width: 34rem; max-width: calc(100vw - 2rem) }
+dialog h2 { overflow-wrap: anywhere }
+.sheet h2 { font-family: var(--font-heading); font-size: 1.6rem; outline: none }
+.sheet input { width: 100%; font-family: ui-monospace, monospace; font-size: 1rem; text-overflow: ellipsis }
+.sheet footer { display: flex; align-items: center; justify-content: end; gap: 1rem }
+.sheet footer p { display: flex; align-items: center; gap: 0.4rem; margin: 0 auto 0 0; font-weight: 700 }
+
 .sparks { position: absolute; inset: 0; width: 100%; height: 100%; pointer-events: none; will-change: transform }
 .sparks polyline { fill: none; stroke-linecap: round; stroke-linejoin: round }
 .sparks .moving { stroke: #fff0d0; stroke-width: 9; stroke-dasharray: 10 150; animation: flow 0.9s linear infinite }

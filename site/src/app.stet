@@ -13,7 +13,7 @@ import ./keys
 import ./play { Play }
 import ./progress { Progress }
 import ./readings { Gauges, Tags }
-import ./sharing
+import ./sharing { LinkDialog }
 import ./sparks { Sparks }
 import ./stage { Stage }
 
@@ -65,6 +65,7 @@ view Page() {
         if game.draft is some(draft) { <Settings draft={draft}/> }
       </div>
     </main>
+    <LinkDialog/>
     <toasts.ToastList/>
     <tooltips.Tooltips/>
   </div>

@@ -4,6 +4,7 @@ import ./board { workshop_name }
 import ./coach
 import ./game
 import ./levels { Level, puzzles }
+import ./sharing { Share }
 
 pub view Chooser() {
   <nav aria-label="Dishes">
@@ -43,7 +44,9 @@ pub view Chooser() {
 pub view Coach() {
   <div class="coach" class.won={game.shown.is_won()}>
     <p role="status">{coach.message(game.shown, game.has_false_start, game.draft is not none)}</p>
-    if game.shown.is_won() { <Onward/> }
+    if game.shown.is_won() {
+      if game.draft is none { <Onward/> } else { <Share/> }
+    }
   </div>
 }
 

@@ -97,6 +97,8 @@ pub fn open(name: Str) {
   @saved.change(it => it.level = next.name())
 }
 
+pub fn to_share() -> Challenge? { @playing.to_share() }
+
 pub fn open_shared(sent: Challenge) {
   if @is_held { let_go() }
   @saved.change(it => it.collect(sent))

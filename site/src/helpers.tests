@@ -163,3 +163,11 @@ pub fn open_link(code: Str, browser: Str = "tab") -> BrowserTab {
   tab.set_frame_rate(5)
   tab
 }
+
+// Presses Share, and gives the code of the link that's shown.
+pub fn share(tab: BrowserTab) -> Text {
+  tab.click("Share")
+  code = tab.value("Link").cut('#').1 else panic("a link has a fragment")
+  tab.click("Done")
+  code
+}

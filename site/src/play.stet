@@ -1,6 +1,7 @@
 // A board, together with the bench that it's being played on.
 import ./bench { Bench }
 import ./board { Board }
+import ./challenge { Challenge }
 import ./dish { centimeter, grains_at_least, grains_at_most, grains_per_unit }
 import ./progress { Progress }
 import ./puzzle
@@ -71,6 +72,20 @@ pub fn Play.is_won(self) -> Bool {
   claim result == (@bench.is_on and @board.puzzle().is_won_by(@bench.wire, @bench.current))
 
   @bench.is_on and @board.puzzle().judge(@bench.wire, @bench.current).is_win()
+}
+
+// What there is to share, which is the draft and its wire while that's live and wins.
+pub fn Play.to_share(self) -> Challenge? {
+  claim (result is not none)
+    == (@board is :workshop(_)
+      and @bench.is_on
+      and @board.puzzle().is_won_by(@bench.wire, @bench.current))
+  claim if result is some(made) {
+    @board == :workshop(made.design) and made.hint == @bench.wire
+  }
+
+  proof puzzle.reversal_keeps_outcome(@board.puzzle(), @bench.wire)
+  if @bench.is_on { Challenge.of(try @bench.draft, @bench.wire) } else { none }
 }
 
 // Saves the wire, along with any win that it makes.

@@ -1,3 +1,4 @@
+import ./challenge { Challenge }
 import ./dish { Point, first_terminal, second_terminal }
 import ./levels { Level, puzzles }
 
@@ -73,4 +74,20 @@ test "each of the ten can be copied to the Workshop, where its solution still wi
   expect play.board is :workshop(_) and play.board.title() == level.title and not play.is_won()
   play.work(it => it.flip_switch())
   expect play.is_won()
+}
+
+test "Regatta, dragged along its hint, makes a short link whose star is 99 cm" {
+  kept = Progress()
+  var play = Play(kept, :built_in(:regatta))
+  play.work(it => it.press(first_terminal))
+  for step in steps_into_corners(Level.regatta.solution()) { play.work(it => it.drag(step)) }
+  play.work(it => it.release(second_terminal))
+  play.copy_to_workshop(kept)
+  expect play.to_share() is none
+  play.work(it => it.flip_switch())
+
+  code = play.to_share()?.code() else panic("it's won")
+  opened = Challenge.from_code(code) else panic("the link is sound")
+  expect code.size < 1500 and opened.hint == play.bench.wire
+  expect opened.hint.length.ceil_div(10) == 984 and opened.star_cm() == 99
 }

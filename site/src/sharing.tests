@@ -1,8 +1,9 @@
 import test_tabs { css, open_blank_tab, wait }
+import ./challenge { Challenge }
 import ./design { Sketch }
 import ./helpers {
-  code_of, color_at, drag_through, heading, open_draft, open_link, pond, pond_sketch,
-  saved_progress, small_coil, square_coil, status, unsound_codes, wire_used,
+  code_of, color_at, drag_through, heading, open_draft, open_game, set_field, share, open_link,
+  pond, pond_sketch, saved_progress, small_coil, square_coil, status, unsound_codes, wire_used,
 }
 
 with test_tabs
@@ -79,7 +80,7 @@ test "a reload opens what was last played, even if the visit began with a link" 
   expect heading(tab) == "The Narrows"
 }
 
-test "a link that's pasted into an open page opens too, each time" {
+test "a link opens its puzzle each time that it's followed" {
   set_time_limit(120s)
   tab = open_link(pond_code())
   for _ in 0..2 {
@@ -95,4 +96,77 @@ test "a link doesn't hide that the save couldn't be read" {
   tab.visit("/#{pond_code()}")
   expect heading(tab) == "Pond" and tab.stored(:local, "progress.unread") == "["
   expect tab.is_visible("Your saved progress couldn't be read, so the game has started afresh.")
+}
+
+test "Share is offered only while the Workshop says Solved!, and its link is that puzzle's" {
+  set_time_limit(120s)
+  tab = open_game()
+  drag_through(tab, square_coil)
+  tab.click("Switch on")
+  expect status(tab).starts_with("Solved!") and not tab.is_visible("Share")
+
+  tab.click("The Workshop")
+  drag_through(tab, square_coil)
+  tab.click("Switch on")
+  expect status(tab).starts_with("A puzzle needs a bead") and not tab.is_visible("Share")
+  tab.click("Beads")
+  drag_through(tab, [(0, -80)])
+  tab.click("Boats")
+  for place in [(600, -340), (-600, -340)] { drag_through(tab, [place]) }
+  set_field(tab, "Title", "Pond")
+  set_field(tab, "Spool (cm)", "50")
+  expect tab.texts(css(".tag")) == ["Bead: 22.8", "Boat: 0.3", "Boat: 0.3"]
+  expect not tab.is_visible("Share")
+  tab.click("Switch on")
+  tab.click("Reverse")
+  expect share(tab) == pond_code()
+
+  set_field(tab, "Threshold (mT)", "22.8")
+  tab.click("Switch on")
+  expect not tab.is_visible("Share")
+  tab.click("Undo")
+  drag_through(tab, [(600, -340), (0, 400)])
+  tab.click("Switch on")
+  expect not tab.is_visible("Share")
+}
+
+test "the link is shown, and copied" {
+  set_time_limit(120s)
+  tab = open_draft(pond(), square_coil)
+  tab.click("Switch on")
+  tab.click("Share")
+  expect tab.value("Link").starts_with("http") and tab.value("Link").ends_with("/#{pond_code()}")
+  expect tab.copied() == tab.value("Link") and tab.is_visible("Copied to your clipboard.")
+}
+
+test "a puzzle can be made, titled, won and shared by keys alone" {
+  set_time_limit(240s)
+  tab = open_game()
+  tab.press_in("The Workshop", "enter")
+  for key in ["p", "a", "shift+up"] + List.filled(10, "left") + ["g", "a", "up", "w"] {
+    tab.press(key)
+  }
+
+  runs: List<(Text, Int)> = [
+    ("right", 1), ("up", 23), ("right", 4), ("down", 4), ("left", 4), ("up", 4), ("right", 4),
+  ]
+  for (key, count) in runs {
+    for _ in 0..count { tab.press(key) }
+  }
+
+  for _ in 0..20 {
+    if not tab.is_focused("Title") { tab.press("tab") }
+  }
+
+  for key in ["s", "h", "r", "u", "b"] { tab.press(key) }
+  tab.type("Title", "shrub")
+  tab.press("enter")
+  expect heading(tab) == "shrub" and wire_used(tab) == "22.0 of 100 cm"
+  for key in ["shift+tab", "s", "s"] { tab.press(key) }
+  expect tab.count(css(".sparks.forward")) == 1
+  tab.press_in("Share", "enter")
+  made = Challenge.from_code(tab.value("Link").cut('#').1 else "") else panic("the link is sound")
+  expect made.design.title == "shrub"
+    and made.design.beads.size == 1
+    and made.design.boats.size == 1
 }
