@@ -53,7 +53,7 @@ nav button {
 }
 
 nav button:hover { background: #fffaf0 }
-nav button:is(.solved, .starred) { border-color: #cf9620; background: radial-gradient(circle at 35% 30%, #fff0b3, #f5b524) }
+:is(nav button, .medal):is(.solved, .starred) { border-color: #cf9620; background: radial-gradient(circle at 35% 30%, #fff0b3, #f5b524) }
 nav button[aria-current=true] { border-color: var(--ink); box-shadow: 0 0 0 2px var(--ink) }
 nav button.starred::after { content: "★"; position: absolute; inset: -0.55rem -0.3rem auto auto; color: var(--copper) }
 
@@ -158,12 +158,18 @@ canvas.arranging { cursor: pointer }
 dialog.help { width: 50rem; max-width: calc(100vw - 2rem) }
 .help h2 { font-family: var(--font-heading); font-size: 1.6rem; outline: none }
 
-dialog.sheet { width: 34rem; max-width: calc(100vw - 2rem) }
+dialog.sheet { width: 38rem; max-width: calc(100vw - 2rem) }
 dialog h2 { overflow-wrap: anywhere }
 .sheet h2 { font-family: var(--font-heading); font-size: 1.6rem; outline: none }
 .sheet input { width: 100%; font-family: ui-monospace, monospace; font-size: 1rem; text-overflow: ellipsis }
 .sheet footer { display: flex; align-items: center; justify-content: end; gap: 1rem }
 .sheet footer p { display: flex; align-items: center; gap: 0.4rem; margin: 0 auto 0 0; font-weight: 700 }
+
+.collection { outline: none }
+.collection li { display: flex; flex-wrap: wrap; align-items: center; gap: 0.4rem 0.75rem }
+.collection .about { flex: 1 1 13rem; min-width: 0; overflow-wrap: anywhere }
+.collection .actions { display: flex; flex: none; gap: 0.2rem; margin-left: auto }
+.medal { display: grid; flex: none; place-items: center; width: 2.1rem; aspect-ratio: 1; border: 1px solid #b9ab93; border-radius: 50%; color: var(--copper); font-size: 1.2rem; line-height: 1 }
 
 .sparks { position: absolute; inset: 0; width: 100%; height: 100%; pointer-events: none; will-change: transform }
 .sparks polyline { fill: none; stroke-linecap: round; stroke-linejoin: round }
@@ -201,6 +207,9 @@ dialog h2 { overflow-wrap: anywhere }
   h1 { padding: 0.6rem 0; font-size: 1.15rem }
   .page nav { order: 1; justify-content: space-between; gap: 0.2rem; width: 100%; min-width: 0 }
   nav button { flex: 0 1 2.4rem; width: 0 }
+  .page > header { column-gap: 0 }
+  .page > header > button { gap: 0.3rem; padding-inline: 0.35rem }
+  .page > header .rest { display: none }
   .coach, .invitation { order: -1 }
   .toolbox, .switch, .tools { order: -2 }
   main { grid-template: "title" "stage" "panel" / minmax(0, 1fr); gap: 0.5rem }

@@ -1,10 +1,12 @@
 // A puzzle in which a wire under a dish of magnetic liquid raises spikes.
 import router
 import site
+import widgets/dialog
 import widgets/toasts
 import widgets/tooltips
 
 import ./chooser { Chooser, Coach, Invitation }
+import ./collection { Collection }
 import ./controls { Spool, Switch, Tools }
 import ./editor { CopyToWorkshop, Settings, Toolbox }
 import ./game
@@ -22,6 +24,9 @@ const config = site.Config { wasm: ["site/src/liquid"] }
 
 // No handler can record a win that hasn't been judged.
 claim never uses Progress.record except [Play.save_to]
+
+// Nor can one remove a shared puzzle without asking.
+claim never uses Progress.remove except [collection.ask_to_remove]
 
 // This only runs as the page opens. One that's already open keeps its progress, and saves it again.
 task tell_of_unread_save {
@@ -41,6 +46,7 @@ view Page() {
     <header>
       <h1>"Raise the Black Spikes"</h1>
       <Chooser/>
+      <Collection/>
       <Help/>
     </header>
     <main>
@@ -66,6 +72,7 @@ view Page() {
       </div>
     </main>
     <LinkDialog/>
+    <dialog.ConfirmDialog/>
     <toasts.ToastList/>
     <tooltips.Tooltips/>
   </div>

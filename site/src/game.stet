@@ -85,7 +85,11 @@ fn chosen_spot() -> Point? {
   }
 }
 
-fn catch_up() { @playing.catch_up(@kept) }
+fn catch_up() {
+  name = @board.name()
+  @playing.catch_up(@kept)
+  if @board.name() != name { put_tools_away() }
+}
 
 pub fn open(name: Str) {
   if name == @board.name() { return }
@@ -103,6 +107,11 @@ pub fn open_shared(sent: Challenge) {
   if @is_held { let_go() }
   @saved.change(it => it.collect(sent))
   open(sent.name())
+}
+
+pub fn remove_shared(sent: Challenge) {
+  @saved.change(it => it.remove(sent))
+  catch_up()
 }
 
 fn put_tools_away() {
@@ -125,8 +134,11 @@ fn work(change: fn(edit Bench)) {
 
 // Every finished change goes through here, so that it's saved along with any win that it makes.
 fn work_and_save(change: fn(edit Bench)) {
-  // A tab that was frozen may not have heard of another's save.
+  // A tab that was frozen may not have heard of another's save. If that removed this puzzle, the
+  // change mustn't fall on the dish that takes its place.
+  name = @board.name()
   @saved.read_again()
+  if @board.name() != name { return }
 
   var changed = @playing
   changed.work(change)

@@ -33,16 +33,25 @@ pub fn Play.work(edit self, change: fn(edit Bench)) {
   if @bench.draft is some(draft) { @board = :workshop(draft) }
 }
 
-// Takes on whatever another tab has saved for this board, or the next save would erase it.
+// Takes on whatever another tab has saved for this board, or the next save would erase it. A shared
+// puzzle that has been removed gives way to the open dish.
 pub fn Play.catch_up(edit self, kept: Progress) {
-  claim if old @board is :workshop(_) {
-    @board == :workshop(kept.draft())
-  } else {
-    @board == old @board
+  claim match old @board {
+    :built_in(_) => @board == old @board
+    :workshop(_) => @board == :workshop(kept.draft())
+    :shared(sent) => @board == kept.board_named(sent.name())
   }
 
   claim every wire: Wire {
     if kept.has_saved(@board, wire) { @bench.settled_wire() == wire }
+  }
+
+  if @board is :shared(sent) {
+    latest = kept.board_named(sent.name())
+    if latest != @board {
+      self = Play(kept, latest)
+      return
+    }
   }
 
   if @board is :workshop(_) { @board = :workshop(kept.draft()) }

@@ -9,7 +9,7 @@ import ./wire { Wire }
 
 // `level` and the maps' keys are boards' names. `bests` has the length of the shortest wire that
 // has won each one, and `best_wires` has that wire, unless an older save set it. Only `record`
-// writes those.
+// and `remove` write those.
 pub type Progress {
   pub level: Text = "open_dish",
   pub wires: Map<Text, List<Point>> = Map(),
@@ -52,6 +52,11 @@ fn Progress.challenge(self, name: Str) -> Challenge? {
   if sent.name() == name { sent } else { none }
 }
 
+// The shared puzzles, newest first.
+pub fn Progress.collection(self) -> List<Challenge> {
+  @shared.keys().reversed().filter_map(name => @challenge(name))
+}
+
 // Adds a link's puzzle, unless an earlier link has, and makes it the one that's open.
 pub fn Progress.collect(edit self, sent: Challenge) {
   // No link changes any wire, best or star, or the draft.
@@ -66,6 +71,23 @@ pub fn Progress.collect(edit self, sent: Challenge) {
   name = sent.name()
   if @challenge(name) is none { @shared[name] = sent.code() }
   @level = name
+}
+
+// Removes a shared puzzle and all of its progress, and nothing else.
+pub fn Progress.remove(edit self, sent: Challenge) {
+  spec gone = sent.name()
+  claim not (@shared.has(gone) or @wires.has(gone) or @bests.has(gone) or @best_wires.has(gone))
+  claim @keeps_all_but(gone, old self) and @sketch == old @sketch
+  claim every other: Text {
+    other == gone or @shared.get(other) == (old @shared).get(other)
+  }
+
+  name = sent.name()
+  @shared.retain((other, _) => other != name)
+  @wires.retain((other, _) => other != name)
+  @bests.retain((other, _) => other != name)
+  @best_wires.retain((other, _) => other != name)
+  if @level == name { @level = Level.open_dish.name }
 }
 
 pub table Standing | label: Str {
