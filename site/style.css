@@ -141,12 +141,12 @@ canvas.arranging { cursor: pointer }
 .toolbox .purpose { color: var(--faint-ink); font-size: 0.8rem; text-align: center }
 .toolbox .refusal { text-align: center }
 .toolbox .actions { display: flex; flex-wrap: wrap; justify-content: center; gap: 0.4rem }
-.toolbox .actions button { border: 1px solid #b9ab93 }
+.toolbox .actions button { gap: 0.25rem; padding-inline: 0.4rem; border: 1px solid #b9ab93 }
 
-.picker { display: grid; grid-template-columns: repeat(3, 1fr); padding: 3px; border: 1px solid #b9ab93; border-radius: 2rem }
-.picker button { display: flex; align-items: center; justify-content: center; gap: 0.3rem; min-height: 2.25rem; border-radius: 2rem; font-weight: 700 }
+.picker { display: flex; width: 100%; padding: 3px; border: 1px solid #b9ab93; border-radius: 2rem; background: none }
+.picker button { flex: 1 1 auto; gap: 0.3rem; min-height: 2.25rem; padding: 0; border-radius: 2rem; color: var(--ink); font-weight: 700 }
 .picker button:hover { background: #fffaf0 }
-.picker button[aria-pressed=true] { color: var(--ink); background: #ffd970; box-shadow: 0 0 0 2px var(--ink) }
+.picker button[aria-pressed=true] { background: #ffd970; box-shadow: 0 0 0 2px var(--ink) }
 .picker small { color: var(--faint-ink); font-weight: 400 }
 
 .settings { display: grid; grid-template-columns: minmax(0, 1fr) 6.25rem 4.5rem; gap: 0.5rem }
@@ -158,18 +158,20 @@ canvas.arranging { cursor: pointer }
 dialog.help { width: 50rem; max-width: calc(100vw - 2rem) }
 .help h2 { font-family: var(--font-heading); font-size: 1.6rem; outline: none }
 
-dialog.sheet { width: 38rem; max-width: calc(100vw - 2rem) }
+dialog.sharing { width: 38rem; max-width: calc(100vw - 2rem) }
 dialog h2 { overflow-wrap: anywhere }
-.sheet h2 { font-family: var(--font-heading); font-size: 1.6rem; outline: none }
-.sheet input { width: 100%; font-family: ui-monospace, monospace; font-size: 1rem; text-overflow: ellipsis }
-.sheet footer { display: flex; align-items: center; justify-content: end; gap: 1rem }
-.sheet footer p { display: flex; align-items: center; gap: 0.4rem; margin: 0 auto 0 0; font-weight: 700 }
+.sharing h2 { font-family: var(--font-heading); font-size: 1.6rem; outline: none }
+.sharing input { width: 100%; font-family: ui-monospace, monospace; font-size: 1rem; text-overflow: ellipsis }
+.sharing footer { display: flex; align-items: center; justify-content: end; gap: 1rem }
+.sharing footer p { display: flex; align-items: center; gap: 0.4rem; margin: 0 auto 0 0; font-weight: 700 }
 
 .collection { outline: none }
-.collection li { display: flex; flex-wrap: wrap; align-items: center; gap: 0.4rem 0.75rem }
-.collection .about { flex: 1 1 13rem; min-width: 0; overflow-wrap: anywhere }
-.collection .actions { display: flex; flex: none; gap: 0.2rem; margin-left: auto }
-.medal { display: grid; flex: none; place-items: center; width: 2.1rem; aspect-ratio: 1; border: 1px solid #b9ab93; border-radius: 50%; color: var(--copper); font-size: 1.2rem; line-height: 1 }
+.collection li { display: grid; grid-template-columns: auto minmax(0, 1fr) auto; align-items: center; gap: 0.4rem 0.75rem }
+.collection small { white-space: normal }
+.collection .about { overflow-wrap: anywhere }
+.collection .actions { display: flex; flex-wrap: wrap; justify-content: end; gap: 0.2rem }
+.collection button { padding-inline: 0.5rem }
+.medal { display: grid; place-items: center; width: 2.1rem; aspect-ratio: 1; border: 1px solid #b9ab93; border-radius: 50%; color: var(--copper); font-size: 1.2rem; line-height: 1 }
 
 .sparks { position: absolute; inset: 0; width: 100%; height: 100%; pointer-events: none; will-change: transform }
 .sparks polyline { fill: none; stroke-linecap: round; stroke-linejoin: round }
@@ -200,19 +202,35 @@ dialog h2 { overflow-wrap: anywhere }
 .tag.boat { color: #a9e4e2 }
 .tag.boat.passed { color: #fff; background: #c8321f }
 .tag.coil { color: var(--ink); background: #f4f1ea }
-.tag.sign { translate: -50% calc(-100% - 3.6cqw); padding: 0.15em 0.7em; color: #2a1204; background: #ffc79a }
+.tag.sign { padding: 0.15em 0.7em; color: #2a1204; background: #ffc79a }
+
+/* The header tightens, so that its buttons stay on the title's row. */
+@media (max-width: 72rem) {
+  h1 { flex: 1 1 0; font-size: 1.15rem }
+  .page nav { gap: 0.2rem }
+  .page > header { column-gap: 0.2rem }
+  .page > header > button { gap: 0.3rem; padding-inline: 0.3rem; font-size: 0.85rem }
+  .page > header .rest { display: none }
+}
 
 @media (max-width: 56rem) {
   .page { padding: 0 1rem }
-  h1 { padding: 0.6rem 0; font-size: 1.15rem }
-  .page nav { order: 1; justify-content: space-between; gap: 0.2rem; width: 100%; min-width: 0 }
+  h1 { padding: 0.6rem 0 }
+  .page nav { order: 1; justify-content: space-between; width: 100%; min-width: 0 }
   nav button { flex: 0 1 2.4rem; width: 0 }
-  .page > header { column-gap: 0 }
-  .page > header > button { gap: 0.3rem; padding-inline: 0.35rem }
-  .page > header .rest { display: none }
   .coach, .invitation { order: -1 }
   .toolbox, .switch, .tools { order: -2 }
   main { grid-template: "title" "stage" "panel" / minmax(0, 1fr); gap: 0.5rem }
   main > hgroup h2 { font-size: 1.5rem }
   .stage { width: min(100% + 2rem, 95svh * 2200 / 2000); margin: -1.25rem -1rem 0 }
+}
+
+@media (max-width: 36rem) {
+  .collection li { grid-template-columns: auto minmax(0, 1fr) }
+  .collection .actions { grid-column: 1 / -1 }
+}
+
+@media (max-width: 24rem) {
+  h1 { font-size: 1rem }
+  :is(.page > header > button, .actions) svg { display: none }
 }

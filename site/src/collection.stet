@@ -13,7 +13,7 @@ pub view Collection() {
     <Icon name={icons.gift}/><span>"Shared"<span class="rest">" puzzles"</span></span>
   </button>
   if @is_open {
-    <dialog.Dialog class="sheet" aria-label="Your shared puzzles" on.close={@is_open = false}>
+    <dialog.Dialog class="sharing" aria-label="Your shared puzzles" on.close={@is_open = false}>
       <h2 tabindex="-1" autofocus>"Shared puzzles"</h2>
       <Rows on.play={@is_open = false}/>
       <footer>

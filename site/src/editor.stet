@@ -20,12 +20,11 @@ pub view CopyToWorkshop() {
 
 pub view Toolbox(draft: Design) {
   <div class="toolbox">
-    <div class="picker" role="group" aria-label="What a press moves">
-      <button class="plain" aria-pressed={game.placing is none} on.click={game.choose_tool(none)}>
+    <div class="segmented picker" role="group" aria-label="What a press moves">
+      <button aria-pressed={game.placing is none} on.click={game.choose_tool(none)}>
         <Icon name={icons.spline}/>"Wire"
       </button>
       <button
-        class="plain"
         aria-label="Beads"
         aria-pressed={game.placing == :bead}
         on.click={game.choose_tool(:bead)}
@@ -33,7 +32,6 @@ pub view Toolbox(draft: Design) {
         <Icon name={icons.circle_dot}/>"Beads"<small>"{draft.beads.size}/{most_beads}"</small>
       </button>
       <button
-        class="plain"
         aria-label="Boats"
         aria-pressed={game.placing == :boat}
         on.click={game.choose_tool(:boat)}

@@ -8,6 +8,9 @@ const search_step = 10
 const search_reach = 450
 const search_directions = 16
 
+// To get off the beads, it may go right across the picture.
+const last_resort = 2200
+
 pub const line_height = 1.45
 
 // `x` and `y` are its middle.
@@ -23,6 +26,12 @@ pub fn tag_below(spot: Point, drop: F64, text: Str, em: F64) -> Box {
   Box { x, y: y + drop + height / 2.0, width, height }
 }
 
+// A sign has more padding than other tags, and its bottom is this far above its spot.
+pub fn sign_above(spot: Point, rise: F64, text: Str, em: F64) -> Box {
+  tag = tag_below(spot, -rise - (line_height + 0.15) * em, text, em)
+  Box { ..tag, width: tag.width + 0.4 * em, height: tag.height + 0.3 * em }
+}
+
 fn Box.overlaps(self, other: Box) -> Bool {
   2.0 * (@x - other.x).abs() < @width + other.width
     and 2.0 * (@y - other.y).abs() < @height + other.height
@@ -33,8 +42,8 @@ fn Box.is_in_picture(self) -> Bool {
     and camera.top + @height / 2.0 <= @y <= camera.top + camera.height - @height / 2.0
 }
 
-fn Box.nearest_clear_of(self, obstacles: [Box]) -> Box? {
-  for distance in 0..=search_reach by search_step {
+fn Box.nearest_clear_of(self, obstacles: [Box], reach: Int = search_reach) -> Box? {
+  for distance in 0..=reach by search_step {
     for direction in 0..search_directions {
       angle = tau * F64(direction) / F64(search_directions)
       moved = Box {
@@ -58,7 +67,8 @@ pub fn arrange(take tags: List<Box>, beads: [Box], boats: [Box]) -> List<Box> {
   for i in 0..tags.size {
     tag = tags[i]
     everything = beads + boats + tags[..i] + tags[i + 1..]
-    tags[i] = tag.nearest_clear_of(everything) else tag.nearest_clear_of(beads) else tag
+    tags[i] =
+      tag.nearest_clear_of(everything) else tag.nearest_clear_of(beads, reach: last_resort) else tag
   }
 
   tags

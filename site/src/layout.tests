@@ -26,3 +26,19 @@ test "wherever four beads are, no tag is left on one" (spots: [Place; 4], homes:
     expect tag.is_in_picture() and beads.all(other => not other.overlaps(tag))
   }
 }
+
+test "wherever six beads are, none is left under a tag of a small phone's size" (
+  spots: [Place; 6],
+  home: Place,
+) {
+  beads = spots.map(((x, y)) => Box { ..bead, x: 7.0 * F64(x), y: 6.0 * F64(y) })
+  wide = Box { x: 7.0 * F64(home.0), y: 6.0 * F64(home.1), width: 480.0, height: 100.0 }
+  tag = arrange([wide], beads, [])[0]
+  expect tag.is_in_picture() and beads.all(other => not other.overlaps(tag))
+}
+
+test "a tag gets past a whole column of beads at the dish's edge" {
+  beads = List.filled_by(6, i => Box { ..bead, x: -700.0, y: 190.0 * F64(i) - 475.0 })
+  tag = arrange([Box { x: -880.0, y: 0.0, width: 480.0, height: 100.0 }], beads, [])[0]
+  expect tag.is_in_picture() and beads.all(other => not other.overlaps(tag))
+}

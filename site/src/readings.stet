@@ -1,9 +1,9 @@
 // The field at each bead and boat, and what that comes to.
 import browser
 import ./camera
-import ./dish
+import ./dish { Point }
 import ./game
-import ./layout { tag_below }
+import ./layout { sign_above, tag_below }
 import ./liquid { calm_limit }
 import ./paint/floaters
 import ./puzzle { Bead }
@@ -12,6 +12,7 @@ import ./units { milliteslas, turns }
 // How far below its spot a tag hangs, in the picture's units.
 const bead_drop = 97.0
 const boat_drop = 57.0
+const sign_rise = 79.0
 
 // The size of the tags' type in those units, which grows as a small screen shrinks the picture.
 var em = 33.0
@@ -42,8 +43,22 @@ live boat_tags = game.outcome.boats.map(boat => {
   tag_below(boat.spot, boat_drop, milliteslas(boat.strength), @em)
 })
 
+fn sign_to_show() -> (Point, Text)? {
+  if game.placing is not none or game.laid.is_connected() { return none }
+  if game.laid.pieces.is_empty() {
+    (dish.first_terminal, "Start here")
+  } else {
+    (dish.second_terminal, "End here")
+  }
+}
+
+live sign = sign_to_show()
+
+live sign_tags =
+  [@sign].filter_map(it => it.map(((spot, text)) => sign_above(spot, sign_rise, text, @em)))
+
 live places = layout.arrange(
-  @coil_tags + @bead_tags + @boat_tags,
+  @coil_tags + @bead_tags + @boat_tags + @sign_tags,
   game.outcome.beads.map(bead => floaters.bead_box(bead, game.is_on)),
   game.outcome.boats.map(floaters.boat_box),
 ).map(box => (box.x, box.y))
@@ -72,11 +87,8 @@ pub view Tags() {
         <span class="sr-only">"Boat: "</span>"{milliteslas(boat.strength)}"
       </Tag>
     }
-    if game.placing is not none { return }
-    if game.laid.pieces.is_empty() {
-      <Tag place={camera.project(dish.first_terminal)} class="tag sign">"Start here"</Tag>
-    } else if not game.laid.is_connected() {
-      <Tag place={camera.project(dish.second_terminal)} class="tag sign">"End here"</Tag>
+    if @sign is some((_, text)) {
+      <Tag place={@places[@places.size - 1]} class="tag sign">{text}</Tag>
     }
   </div>
 }

@@ -17,6 +17,7 @@ pub fn follow_link() {
   if code.is_empty() { return }
   router.replace("/")
   if Challenge.from_code(code) is some(sent) {
+    @offer = none
     game.open_shared(sent)
   } else {
     notice =
@@ -43,7 +44,7 @@ pub view Share() {
 pub view LinkDialog() {
   shown = @offer else return
 
-  <dialog.Dialog class="sheet" aria-label="The puzzle's link" on.close={@offer = none}>
+  <dialog.Dialog class="sharing" aria-label="The puzzle's link" on.close={@offer = none}>
     <h2>{shown.title}</h2>
     <p>"Send this link to a friend. It holds the whole puzzle, so nothing is stored online."</p>
     <input aria-label="Link" readonly autofocus value={shown.address} on.mount={element.select()}/>

@@ -1,7 +1,13 @@
 // No tag may cover a bead, and a hint's coils have tags too.
-import test_tabs { BoundingBox, BrowserTab, css, wait }
+import test_tabs { BoundingBox, BrowserTab, css, open_blank_tab, wait }
+import ./challenge { Challenge }
+import ./design { Sketch }
+import ./dish { Point }
 import ./gloss
-import ./helpers { canvas, open_saved, open_solved, open_wired, pixel_of }
+import ./helpers {
+  canvas, design_of, heading, open_draft, open_saved, open_solved, open_wired, pixel_of,
+  pond_sketch, set_field, share, square_coil, wire_of,
+}
 import ./levels { Level, puzzles }
 import ./motion
 import ./progress { Progress }
@@ -27,9 +33,13 @@ fn box_around(tab: BrowserTab, picture: BoundingBox, bead: Bead, is_up: Bool) ->
 }
 
 fn expect_beads_clear(tab: BrowserTab, level: Level, is_up: Bool) {
+  expect_clear(tab, level.puzzle().judge(level.solution(), :forward).beads, is_up)
+}
+
+fn expect_clear(tab: BrowserTab, beads: [Bead], is_up: Bool) {
   picture = tab.bounding_box(canvas)
   tags = tab.bounding_boxes(css(".tag"))
-  for bead in level.puzzle().judge(level.solution(), :forward).beads {
+  for bead in beads {
     box = box_around(tab, picture, bead, is_up)
     expect tags.filter(tag => tag.overlaps(box)) == []
   }
@@ -88,4 +98,101 @@ test "a hint labels each of its coils with its turns, to the nearest half" {
     expect (tags[i].x + tags[i].width / 2.0).is_near(picture.x + x, 1.0)
     expect 0.0 < picture.y + y - tags[i].y - tags[i].height < 15.0
   }
+}
+
+test "the signs at the terminals make way for a bead" {
+  set_time_limit(120s)
+  design = design_of(Sketch { ..pond_sketch, beads: [Point(-160, 820), Point(160, 820)] })
+  tab = open_draft(design, [])
+  tab.resize(each(390, 1280), 800)
+  for sign in ["Start here", "End here"] {
+    wait(400ms)
+    expect tab.is_visible(sign)
+    expect_clear(tab, design.puzzle().judge(wire_of([], design), :forward).beads, false)
+    tab.press("up")
+  }
+}
+
+fn touch_through(tab: BrowserTab, places: [(Int, Int)]) {
+  for i, place in places {
+    (x, y) = pixel_of(tab, place.0, place.1)
+    if i == 0 { tab.finger_down(canvas, x, y) } else { tab.finger_move(canvas, x, y) }
+  }
+
+  tab.finger_up()
+}
+
+fn expect_fit(tab: BrowserTab) {
+  expect not tab.overflows_horizontally(css("html"))
+  if tab.count(css("dialog")) == 1 { expect not tab.overflows_horizontally(css("dialog")) }
+}
+
+// Six beads in a block, which one loop lifts, with eight boats along the far rim and the sides.
+const crowd = Sketch {
+  title: "W".repeat(40),
+  beads: List.filled_by(6, i => Point(140 * (i % 2) - 70, 140 * (i / 2) - 140)),
+  boats: List.filled_by(8, i => Point(if i < 4 { -620 } else { 620 }, 140 * (i % 4) - 300)),
+  threshold: 60,
+  spool_cm: 100,
+}
+
+const crowd_loop: List<(Int, Int)> = [
+  (-160, 980), (-160, -230), (160, -230), (160, 230), (-160, 230), (-160, -230), (160, -230),
+  (160, 980),
+]
+
+test "on a phone, a puzzle is made by touch and opened, with nothing sideways and no bead covered" {
+  set_time_limit(240s)
+  (sketch, places) = if each(false, true) {
+    (crowd, crowd_loop)
+  } else {
+    (pond_sketch, square_coil)
+  }
+
+  tab = open_blank_tab()
+  tab.add_touch_screen()
+  tab.resize(390, 800)
+  tab.set_reduced_motion(true)
+  tab.visit("/")
+  tab.set_frame_rate(5)
+  tab.tap("The Workshop")
+  set_field(tab, "Title", sketch.title)
+  set_field(tab, "Threshold (mT)", "{sketch.threshold / 10}")
+  set_field(tab, "Spool (cm)", "{sketch.spool_cm}")
+  for (tool, spots) in [("Beads", sketch.beads), ("Boats", sketch.boats)] {
+    tab.tap(tool)
+    for spot in spots { touch_through(tab, [(spot.x, spot.y)]) }
+  }
+
+  expect_fit(tab)
+  tab.tap("Wire")
+  touch_through(tab, places)
+  tab.tap("Switch on")
+  tab.tap("Share")
+  expect_fit(tab)
+  tab.tap("Done")
+  code = share(tab)
+  sent = Challenge.from_code(code) else panic("the link is sound")
+
+  // A test's finger slides in several steps, so the wire has more corners than these places.
+  expect sent.design.sketch() == sketch and sent.hint.length == wire_of(places, sent.design).length
+
+  beads = sent.design.puzzle().judge(sent.hint, :forward).beads
+  tab.visit("/#{code}")
+  tab.tap("Hint")
+  for width in [390, 320] {
+    tab.resize(width, 800)
+    wait(400ms)
+    expect_clear(tab, beads, false)
+    touch_through(tab, places)
+    tab.tap("Switch on")
+    wait(400ms)
+    expect_clear(tab, beads, true)
+    tab.tap("Shared puzzles")
+    expect_fit(tab)
+    tab.tap("Back to the dish")
+    tab.tap("Clear")
+  }
+
+  expect heading(tab) == sketch.title
 }
