@@ -2,6 +2,7 @@
 import icons { Icon }
 import widgets/dialog
 import widgets/shortcuts
+import ./design { most_beads, most_boats }
 import ./keys
 import ./liquid { calm_limit }
 import ./units { milliteslas }
@@ -18,6 +19,11 @@ pub view Help() {
       <div class="columns">
         <Rules/>
         <shortcuts.Sheet commands={keys.commands}/>
+      </div>
+      <h2>"Make a puzzle, and send it to a friend."</h2>
+      <div class="columns">
+        <Making/>
+        <shortcuts.Sheet commands={keys.workshop_commands}/>
       </div>
       <button class="primary" on.click={@is_open = false}>"Back to the dish"</button>
     </dialog.Dialog>
@@ -41,6 +47,27 @@ view Rules() {
     <p>
       <b>"Pull a finished wire"</b>
       " to reshape it, even while it's live. Reversing the current turns the field round, but the spikes stay just as they were."
+    </p>
+  </div>
+}
+
+view Making() {
+  <div class="stack">
+    <p>
+      <b>"The Workshop"</b>
+      " is the hammer at the end of the row. Choose Beads or Boats, then press on the dish to place one, drag one to move it, or pick one and Remove it. Choose Wire to lay wire as usual. “Copy to Workshop” starts you from any puzzle, and Undo takes back any edit."
+    </p>
+    <p>
+      <b>"A puzzle has"</b>
+      " up to {most_beads} beads and {most_boats} boats, within 9 cm of the middle and at least 1.4 cm apart. You set its title (up to 40 characters), its threshold (6.0 to 60.0 mT) and its spool (10 to 200 cm, and enough for your wire)."
+    </p>
+    <p>
+      <b>"Solve it to share it."</b>
+      " The link holds the puzzle and your winning wire, so nothing is stored online, and later edits don't change it. Your wire is your friend's hint, and its length, rounded up to a centimeter, earns their star."
+    </p>
+    <p>
+      <b>"Shared puzzles"</b>
+      " keeps each one that you've opened, with your best and star. Play it from there, get its link again, or remove it. Another link to the same puzzle keeps your progress, whatever its title. These don't count toward the ten."
     </p>
   </div>
 }

@@ -135,3 +135,16 @@ test "Copy to Workshop replaces the draft as one step, and leaves the puzzle as 
   tab.click("The Open Dish")
   expect not tab.is_visible("Copy to Workshop")
 }
+
+test "How to play explains the Workshop, its keys, sharing and the collection" {
+  tab = open_game()
+  tab.click("How to play")
+  for words in [
+    "up to 6 beads and 8 boats",
+    "Add a bead or boat",
+    "Solve it to share it.",
+    "don't count toward the ten",
+  ] {
+    expect tab.has_text(css("dialog"), words)
+  }
+}
