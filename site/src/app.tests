@@ -1,7 +1,7 @@
 import test_tabs { css, wait }
 import ./helpers {
   canvas, color_at, drag_through, open_game, pixel_of, brightness_across, square_coil, status,
-  wire_used,
+  wire_used, code_of, pond_sketch,
 }
 
 with test_tabs
@@ -117,6 +117,11 @@ test "the page fits a phone, a tablet and a laptop" {
 test "nothing breaks under random use" {
   set_time_limit(120s)
   tab = open_game()
+  if each(false, true) {
+    tab.visit("/#{code_of(pond_sketch, square_coil)}")
+    tab.click("Copy to Workshop")
+  }
+
   tab.run_random_steps(40)
   expect tab.count(canvas) == 1
 }

@@ -137,6 +137,10 @@ test "the link is shown, and copied" {
   tab.click("Share")
   expect tab.value("Link").starts_with("http") and tab.value("Link").ends_with("/#{pond_code()}")
   expect tab.copied() == tab.value("Link") and tab.is_visible("Copied to your clipboard.")
+
+  // Pasted into this very tab, it opens with nothing in the way.
+  tab.visit("/#{pond_code()}")
+  expect wire_used(tab) == "0.0 of 50 cm" and tab.count(css("dialog")) == 0
 }
 
 test "a puzzle can be made, titled, won and shared by keys alone" {
