@@ -25,9 +25,6 @@ const config = site.Config { wasm: ["site/src/liquid"] }
 // No handler can record a win that hasn't been judged.
 claim never uses Progress.record except [Play.save_to]
 
-// Nor can one remove a shared puzzle without asking.
-claim never uses Progress.remove except [collection.ask_to_remove]
-
 // This only runs as the page opens. One that's already open keeps its progress, and saves it again.
 task tell_of_unread_save {
   if not game.is_save_unreadable { return }

@@ -212,6 +212,8 @@ pub fn Bench.redo(edit self) {
 
 // Undoing an edit is an edit too, and switches off.
 fn Bench.go_to(edit self, step: Step) {
+  proved require not @is_held()
+
   if @draft is some(now) and step.draft is some(then) and then != now {
     @is_on = false
     (@wire, @draft) = (Wire(then.allowance()), then)

@@ -101,3 +101,8 @@ pub fn Board.hint_coils(self) -> List<Coil> {
   :built_in(level) = self else return []
   level.solution_coils()
 }
+
+// No link can reach what's saved for the ten, the open dish or the draft.
+pub proof fn a_shared_name_is_its_own(sent: Challenge, level: Level) {
+  claim sent.name() != level.name and sent.name() != workshop_name and level.name != workshop_name
+}

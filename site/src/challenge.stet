@@ -61,8 +61,46 @@ fn Challenge.identity(self) -> Identity {
   }
 }
 
-fn in_order(spots: [Point]) -> List<Point> { spots.sorted_by(spot => (spot.x, spot.y)) }
+fn in_order(spots: [Point]) -> List<Point> {
+  claim is_permutation(result, spots)
+
+  spots.sorted_by(spot => (spot.x, spot.y))
+}
 
 // What its progress is saved under. This is the whole identity and not a hash of it, so that nobody
 // can write a link that takes another puzzle's place.
 pub fn Challenge.name(self) -> Text { "shared {json.encode(@identity())}" }
+
+// Two links share their progress only if they're the same puzzle, since a name can be read back,
+pub proof fn one_name_is_one_puzzle(a: Challenge, b: Challenge) {
+  claim if a.name() == b.name() {
+    json.try_decode<Identity>(json.encode(a.identity())) == a.identity() and are_the_same(a, b)
+  }
+
+  prove if a.name() == b.name() { json.encode(a.identity()) == json.encode(b.identity()) }
+}
+
+// and they do share it if they are.
+pub proof fn one_puzzle_has_one_name(a: Challenge, b: Challenge) {
+  claim if are_the_same(a, b) { a.name() == b.name() }
+
+  one_order(a.design.beads, b.design.beads)
+  one_order(a.design.boats, b.design.boats)
+  prove if are_the_same(a, b) { identical(a.identity(), b.identity()) }
+}
+
+proof fn one_order(a: [Point], b: [Point]) {
+  claim if is_permutation(a, b) { identical(in_order(a), in_order(b)) }
+
+  if is_permutation(a, b) {
+    permutation_sorted(in_order(a), in_order(b), (p, q) => p.x < q.x or (p.x == q.x and p.y < q.y))
+  }
+}
+
+spec fn are_the_same(a: Challenge, b: Challenge) -> Bool {
+  is_permutation(a.design.beads, b.design.beads)
+    and is_permutation(a.design.boats, b.design.boats)
+    and a.design.threshold == b.design.threshold
+    and a.design.spool_cm == b.design.spool_cm
+    and a.star_cm() == b.star_cm()
+}

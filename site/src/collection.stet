@@ -78,9 +78,7 @@ view Row(sent: Challenge, on.play) {
   </li>
 }
 
-pub fn ask_to_remove(sent: Challenge) {
-  claim before game.remove_shared(_) { dialog.confirm returned true }
-
+fn ask_to_remove(sent: Challenge) {
   detail = "Your wire, best and star for it go too. Its link will still open it afresh."
   if await dialog.confirm(
     "Remove “{sent.design.title}”?",

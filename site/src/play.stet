@@ -70,6 +70,9 @@ pub fn Play.lay_best_wire(edit self, kept: Progress) {
 // Goes to the Workshop, and replaces its draft with this puzzle and this wire, as one step.
 pub fn Play.copy_to_workshop(edit self, kept: Progress) {
   claim @board.puzzle() == (old @board).puzzle() and @bench.wire == old @bench.wire
+  claim if (old @board).as_draft() is some(draft) {
+    @board == :workshop(draft) and not @bench.is_on
+  }
 
   draft = @board.as_draft() else return
   var workshop = Play(kept, :workshop(kept.draft())).bench
@@ -147,4 +150,21 @@ pub proof fn a_wire_is_charged_its_true_length(play: Play) {
   prove pieces.size <= grains_per_unit
   prove pieces.sum(piece => grains_at_most(piece.from, piece.to))
     <= pieces.sum(piece => grains_at_least(piece.from, piece.to)) + pieces.size
+}
+
+// Whoever wrote the link, a player who lays its hint and switches on wins, within the star.
+pub proof fn a_shared_hint_wins_its_star(play: Play) {
+  require play.board is :shared(_) and play.board.hint() == play.bench.wire and play.bench.is_on
+  claim play.is_won()
+  claim play.board.star_cm() is some(star) and play.bench.wire.length <= star * centimeter
+
+  puzzle.reversal_keeps_outcome(play.board.puzzle(), play.bench.wire)
+}
+
+// And that hint is a whole wire from the very spool that the player has.
+pub proof fn a_shared_hint_fits_the_spool(play: Play) {
+  require play.board is :shared(_)
+  claim play.board.hint() is some(hint)
+    and hint.is_connected()
+    and hint.allowance == play.bench.wire.allowance
 }

@@ -42,6 +42,9 @@ pub spec fn Progress.has_draft(self, draft: Design) -> Bool { @sketch == draft.s
 
 // A name that the game doesn't have gives the open dish.
 pub fn Progress.board_named(self, name: Str) -> Board {
+  claim result.name() == name or result.is_open_dish()
+  claim if result is :shared(_) { @shared.has(name) }
+
   if name == workshop_name { return :workshop(@draft()) }
   if @challenge(name) is some(sent) { return :shared(sent) }
   :built_in(Level.from_name(name) else :open_dish)
