@@ -37,8 +37,8 @@ the sparks and the signs of a win
     - class.won={game.shown.is_won()}
     + class.won={game.outcome.is_win()}
   chooser.stet: the way on is offered while the current is off
-    - if game.shown.is_won() { <Onward/> }
-    + if game.outcome.is_win() { <Onward/> }
+    - if game.shown.is_won() {
+    + if game.outcome.is_win() {
 
 the bars are to scale
   readings.stet: a gauge's bar is out of scale
@@ -54,8 +54,8 @@ the bars are to scale
     - 100.0 * F64(@used)
     + 90.0 * F64(@used)
   controls.stet: the star's notch is in the wrong place
-    - 100.0 * F64(game.level.star_cm)
-    + 90.0 * F64(game.level.star_cm)
+    - 100.0 * F64(star_cm)
+    + 90.0 * F64(star_cm)
 
 exactly their displayed limits
   readings.stet: a gauge lights up at exactly its limit

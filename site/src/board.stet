@@ -102,6 +102,24 @@ pub fn Board.hint_coils(self) -> List<Coil> {
   level.solution_coils()
 }
 
+// Play and Progress know a board only by the methods above, so these tie them to what it holds.
+pub proof fn a_level_is_played_as_it_is_listed(level: Level) {
+  spec board = Board.built_in(level)
+  claim board.puzzle() == level.puzzle() and board.spool_cm() == level.spool_cm
+  claim board.name() == level.name and (level == :open_dish or board.star_cm() == level.star_cm)
+}
+
+pub proof fn a_design_is_played_as_it_was_made(board: Board, design: Design) {
+  require board == :workshop(design) or (board is :shared(sent) and sent.design == design)
+  claim board.puzzle().beads == design.beads and board.puzzle().boats == design.boats
+  claim board.puzzle().threshold == design.threshold and board.spool_cm() == design.spool_cm
+  claim if board is :shared(sent) {
+    board.hint() == sent.hint and board.star_cm() == sent.star_cm() and board.name() == sent.name()
+  } else {
+    board.hint() is none and board.star_cm() is none and board.name() == workshop_name
+  }
+}
+
 // No link can reach what's saved for the ten, the open dish or the draft.
 pub proof fn a_shared_name_is_its_own(sent: Challenge, level: Level) {
   claim sent.name() != level.name and sent.name() != workshop_name and level.name != workshop_name

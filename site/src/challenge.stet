@@ -84,9 +84,9 @@ pub proof fn one_name_is_one_puzzle(a: Challenge, b: Challenge) {
 pub proof fn one_puzzle_has_one_name(a: Challenge, b: Challenge) {
   claim if are_the_same(a, b) { a.name() == b.name() }
 
+  // Sorting hides the order in which the beads were placed, and the boats too.
   one_order(a.design.beads, b.design.beads)
   one_order(a.design.boats, b.design.boats)
-  prove if are_the_same(a, b) { identical(a.identity(), b.identity()) }
 }
 
 proof fn one_order(a: [Point], b: [Point]) {
