@@ -10,6 +10,9 @@ live. A short enough wire earns a star, and your wires and best lengths are kept
 "How to play" lists the keys. The arrows lay wire, and with Shift they swing its last piece, so the
 keys can lay any shape to the millimeter. Only pulling needs a pointer.
 
+In the Workshop you can make a puzzle of your own, solve it, and send it to a friend as a link.
+"Shared puzzles" keeps the ones that you've opened.
+
     stet run --watch    # serves it at http://127.0.0.1:8080
     stet test           # needs Node 22.15 or later, and Chromium
     stet prove
@@ -33,8 +36,8 @@ It's written in Stet, whose pages are experimental. It has only been tried in Ch
   page says to start at the left one.
 - The keys lay wire, and needn't pull it.
 - A live wire is drawn over the spikes, at the place where it can be taken hold of.
-- A hint labels each coil with its turns, to the nearest half.
-- A tag that would cover a bead, a boat or another tag moves to the nearest clear place.
+- A hint labels each coil with its turns, to the nearest half, except in a shared puzzle.
+- A tag or a sign that would cover a bead, a boat or another tag moves to the nearest clear place.
 - While the current is off, the readings and dots are a forecast, and nothing lifts, tips or wins.
 - "Best wire", or B, lays the wire that set the best, with the current off, as one step of Undo.
   Only a shorter win replaces that wire, and lengths are compared as they're charged, to 0.1 mm. A
@@ -55,6 +58,8 @@ It's written in Stet, whose pages are experimental. It has only been tried in Ch
 - A puzzle has at most 6 beads and 8 boats, each at most 9 cm from the middle and at least 1.4 cm
   from every other. Its threshold is 6.0 to 60.0 mT, in tenths. Its spool is 10 to 200 whole
   centimeters, and no less than the wire needs, counting its way home.
+- Wire, Beads and Boats choose what a press does. With either of the last two, a press within 1.2 cm
+  of a bead or boat picks it up, and any other places a new one. The Workshop opens on Wire.
 - A title has 1 to 40 characters, which are Unicode code points. Spaces typed around it are dropped.
 - An edit switches the current off, and is one step of Undo among the wire's. One that breaks a limit
   changes nothing, and the page says why. One that leaves the draft as it was isn't a step.
@@ -62,6 +67,8 @@ It's written in Stet, whose pages are experimental. It has only been tried in Ch
   that's let go where it may not stand goes back to where it was.
 - "Copy to Workshop" replaces the draft with a puzzle, its title and the present wire, as one step of
   Undo. The ten and shared puzzles offer it, and The Open Dish, which isn't a puzzle, doesn't.
+- Undoing an edit switches off too. As in any level, leaving or reloading forgets the steps.
+- A saved draft that breaks a limit gives way to a new one.
 
 ### Shared puzzles
 
@@ -77,6 +84,8 @@ It's written in Stet, whose pages are experimental. It has only been tried in Ch
 - "Shared puzzles" lists the newest first, by when each was first opened. Removing one takes its
   progress too, and any tab that's on it goes to The Open Dish.
 - A reload opens what was last played in any tab, or The Open Dish if that has been removed.
+- A saved puzzle is checked as its link was, each time that it's read. A damaged one isn't listed
+  until its link is opened again.
 
 ## The rules, and how they're checked
 
@@ -89,20 +98,29 @@ These are proved, for calls that return:
 | Reversing the current turns the field round, and leaves every spike, every reading, every bead and every boat exactly as it was. | field.stet, liquid.stet, puzzle.stet |
 | A site has a spike exactly when its field is above the calm limit. | liquid.stet |
 | The beads and boats that are judged are the puzzle's own, each at its own spot. | puzzle.stet |
-| A bead reads the field at its spot, and lifts exactly when that's above its level's threshold. No puzzle's threshold is below the calm limit. | puzzle.stet, levels.stet |
+| A bead reads the field at its spot, and lifts exactly when that's above its level's threshold. No puzzle's threshold is below the calm limit. | puzzle.stet, levels.stet, design.stet |
 | A boat reads the strongest field at its spot or at a site in its ring, and tips exactly when that's above the calm limit. No boat stays upright with a spike in its ring. | puzzle.stet |
 | A wire wins exactly when there are beads, it lifts them all, and it tips no boat. | puzzle.stet |
 | The wire is unbroken, starts at the left terminal, stays under the dish and fits its spool. It can always be connected to the right terminal. | wire.stet |
 | A wire is charged its true length, never less and at most 0.2 mm more, however many pieces it has. | play.stet |
 | Laying only adds to the wire's tip, and reaches a target in the dish if that leaves enough to get home. Reeling in keeps the start of the wire, up to the last piece that it leaves. | wire.stet |
-| The spool is always the level's own, through laying, swinging, pulling, reeling in, clearing, undo, redo and loading. | play.stet, bench.stet |
+| The spool is always the level's own, through laying, swinging, pulling, reeling in, clearing, undo, redo and loading. A draft's is the one that it says, through any edit or undo. | play.stet, bench.stet, board.stet |
 | The current is only on while the wire runs from one terminal to the other. | bench.stet, wire.stet |
-| A save records a win exactly when the current is on and the wire wins that level's puzzle. Nothing else calls the function that records one. | play.stet, app.stet |
+| A save records a win exactly when the current is on and the wire wins that level's puzzle, and never in the Workshop. Nothing else calls the function that records one. | play.stet, app.stet |
 | A win makes the level's best length that of its wire, unless the best was already shorter. Recording a wire never loses a best length, makes one worse, or changes another level's wire or best. | progress.stet |
 | A win is kept as the best wire if it sets the best length, or equals one that has no wire. Recording a wire never loses a best wire, except to a shorter win of its own puzzle. | play.stet, progress.stet |
 | A best wire that's offered wins its puzzle at just the best length, which is checked each time that it's read. Laying it gives that very wire, with the current off. | progress.stet, play.stet |
-| A level has a star exactly when its best length is within the star's. | progress.stet |
+| A puzzle has a star exactly when its best length is within the star's. | progress.stet |
 | Loading a level, or catching up with another tab, gives back the very wire that was recorded for it. | progress.stet, wire.stet, play.stet |
+| A draft's or a link's title, beads, boats, threshold and spool pass their check exactly when they keep the limits, and none that breaks one is ever played. It's judged by those very values, and by the same rules as the ten. | design.stet, board.stet, play.stet |
+| A refused edit changes nothing on the bench, not even its history. One that changes the draft switches off, and leaves the wire where it lies. | bench.stet |
+| Copying to the Workshop brings the same beads, boats, threshold, spool and wire, with the current off. | play.stet |
+| There's something to share exactly when the Workshop's wire is on and wins, and it's that draft and that wire. | play.stet |
+| Whoever wrote a link, its puzzle's hint is a whole wire from its own spool, which wins with its star. That's checked each time that a link is read. The star is the hint's length, rounded up to a centimeter. | challenge.stet, play.stet |
+| Two links share their progress exactly when their beads, boats, threshold, spool and star match, in any order. None shares it with the ten, the open dish or the draft. | challenge.stet, board.stet |
+| Adding a link's puzzle changes no wire, best, star or draft, and replaces no earlier link that can be read. Removing one takes all of its progress, and no other's. Saving a move never brings it back. | progress.stet |
+
+In this table, a level may also be the Workshop or a shared puzzle.
 
 The proofs stop at these, which are only tested:
 
@@ -110,15 +128,22 @@ The proofs stop at these, which are only tested:
   cancel. It's compared with a slow integration, and with the textbook's strand and ring.
 - The data that the claims take as given: that the sites leave no gap, the calm limit, the size of
   a ring, and each level's beads and boats.
-- That every puzzle can be won with a star, and that none is won by a plain run from bead to bead.
+- That each of the ten can be won with a star, and that none is won by a plain run from bead to bead.
+- How a link is spelled: that it reads back as it was written, and that one that's cut short or
+  changed is refused. One link is pinned in link.tests, since those that were sent have to keep working.
+- That an edit within the limits is taken, which bead or boat it moves, and that it's one step of
+  Undo. Likewise the order of the list, and that a removal asks first.
 - That game.stet saves after each finished change, and not in the middle of a drag, and that it
   makes no other write that would erase progress.
 - The trip through the browser's storage, including older and damaged saves, and what two tabs do
   to each other. The storage has no lock, so two tabs that save within milliseconds can lose one
   change. A version of the page from before best wires drops them as it saves, and keeps the bests.
+  One from before the Workshop drops the draft and the list of shared puzzles in the same way. It
+  keeps their wires and bests, so a link that's opened again brings its progress back.
 - All that the page shows: that the threshold, readings and verdict on the screen are the ones that
   were judged, and that the picture follows them. That includes the live wire, the coils' turns,
-  and that no tag covers a bead, which is tried in every puzzle at 320, 390 and 1,280 px.
+  and that no tag covers a bead, which is tried in each of the ten at 320, 390 and 1,280 px, and in
+  a few made puzzles. That the hint on the screen is the maker's wire is sampled on the canvas.
 - Where a drag, a swing or a pull takes the wire, how much is reeled in, which wire undo brings
   back, the keys, interrupted touches and a start at the wrong terminal.
 
@@ -128,14 +153,19 @@ a wire from its points, and check on every call that it fits.
 `slow/plant_mistakes.py` plants 46 mistakes in the drawing, one at a time, and checks that a test
 catches each. It takes about four minutes, so the gate doesn't run it. The tests only sample the
 canvas, and don't check the spikes' gloss, the marks on a loose end, or the style sheet's colors
-and animations.
+and animations. What the page says when a browser refuses to copy a link was only tried by hand.
 
 ## The code
 
-The files in the table, apart from app.stet, are the rules, along with dish, grip and route. They
-have no vars or views. game.stet has the state. stage.stet runs the canvas, paint/ draws on it, and
+The files in the table, apart from app.stet, are the rules, along with dish, grip, carry, link and
+route. They have no vars or views. A board is whatever is in the dish: a level, the draft, or a
+challenge, which is a link's puzzle. game.stet has the state. editor.stet, sharing.stet and
+collection.stet draw the Workshop's controls, the link and the list.
+stage.stet runs the canvas, paint/ draws on it, and
 gloss.stet renders the spikes that it stamps. layout.stet keeps the tags off the beads.
 
 The page uses Stet's look, icons, dialog, toasts, tooltips, shortcuts and undo. It leaves out tabs
-for the row of levels, since tabs take the arrow keys, which lay wire here. It leaves out gestures,
-since a drag draws and never pans. The verdict isn't a toast, since it has to stay in view.
+for the row of levels and the Workshop's tools, since tabs take the arrow keys, which lay wire here.
+It leaves out gestures, since a drag draws and never pans. It leaves out data_table for the shared
+puzzles, which are the look's list, since they have one fixed order and no columns to sort or filter.
+The verdict and an edit's refusal aren't toasts, since they have to stay in view.
