@@ -160,9 +160,9 @@ and animations. What the page says when a browser refuses to copy a link was onl
 The files in the table, apart from app.stet, are the rules, along with dish, grip, carry, link and
 route. They have no vars or views. A board is whatever is in the dish: a level, the draft, or a
 challenge, which is a link's puzzle. game.stet has the state. editor.stet, sharing.stet and
-collection.stet draw the Workshop's controls, the link and the list.
-stage.stet runs the canvas, paint/ draws on it, and
-gloss.stet renders the spikes that it stamps. layout.stet keeps the tags off the beads.
+collection.stet draw the Workshop's controls, the link and the list. stage.stet runs the canvas,
+paint/ draws on it, and gloss.stet renders the spikes that it stamps. layout.stet keeps the tags off
+the beads.
 
 The page uses Stet's look, icons, dialog, toasts, tooltips, shortcuts and undo. It leaves out tabs
 for the row of levels and the Workshop's tools, since tabs take the arrow keys, which lay wire here.
