@@ -72,15 +72,21 @@ It's written in Stet, whose pages are experimental. It has only been tried in Ch
 
 ### Shared puzzles
 
-- "Share" is offered only while the Workshop says "Solved!". The link holds the puzzle and that wire
-  after its `#`, so no server sees it.
-- A link's puzzle plays like the ten, and doesn't count toward them. Its star is for the maker's
-  length, rounded up to a centimeter, and its hint is the maker's wire.
-- A link that's cut short, unreadable or outside the limits, or whose wire doesn't win from its spool,
-  is refused with a notice, and nothing saved changes. Anything after a `#` is taken for a link, and
-  leaves the address once it's read.
+- "Share" is offered only while the Workshop says "Solved!", and changes nothing there. The link holds
+  the puzzle and a hint after its `#`, so no server sees it. The same draft and wire give the same link.
+- The title, beads, boats, threshold and spool arrive exactly. The hint is the maker's wire, kept
+  coarsely: it has fewer points, and follows the same route to within 1 mm, with every turn of every
+  coil. That makes an ordinary dragged wire's link less than half as long as an exact one.
+- A hint always wins with its star, and that outranks a short link. If no coarse hint is found that
+  does, the link holds the exact wire.
+- Older links all hold the exact wire, and open as they always have.
+- A link's puzzle plays like the ten, and doesn't count toward them. Its star is for the length of the
+  wire that the maker laid, rounded up to a centimeter, even if the hint is shorter.
+- A link that's cut short, unreadable or outside the limits, whose hint doesn't win with its star, or
+  whose star is longer than its spool, is refused with a notice, and nothing saved changes. Anything
+  after a `#` is taken for a link, and leaves the address once it's read.
 - Two links are the same puzzle if their beads, boats, threshold, spool and star match, in any order.
-  The first one's title, hint and link stay, and so does all progress.
+  The first one's title, hint and link stay, exact or coarse, and so does all progress.
 - "Shared puzzles" lists the newest first, by when each was first opened. Removing one takes its
   progress too, and any tab that's on it goes to The Open Dish.
 - A reload opens what was last played in any tab, or The Open Dish if that has been removed.
