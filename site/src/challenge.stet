@@ -5,10 +5,12 @@ import ./dish { Point, centimeter }
 import ./link { Contents }
 import ./wire { Wire }
 
-pub type Challenge { pub readonly design: Design, pub readonly hint: Wire }
+// A coarse hint comes with the maker's star. Any other is the maker's own wire.
+pub type Challenge { pub readonly design: Design, pub readonly hint: Wire, stated_star_cm: Int? }
   // Whoever wrote the link, the hint runs from terminal to terminal on the puzzle's own spool, and
   // wins.
   claim solves(@hint, @design)
+  claim if @stated_star_cm is some(star) { suits_star(@hint, @design, star) }
 
 pub spec fn solves(wire: Wire, design: Design) -> Bool {
   wire.allowance == design.spool_cm * centimeter
@@ -16,30 +18,64 @@ pub spec fn solves(wire: Wire, design: Design) -> Bool {
     and design.puzzle().is_won_by(wire, :forward)
 }
 
+// A coarse hint earns a star that the spool has room for, and its link can spell it.
+spec fn suits_star(hint: Wire, design: Design, star_cm: Int) -> Bool {
+  hint.length <= star_cm * centimeter
+    and star_cm <= design.spool_cm
+    and every piece in hint.pieces { link.is_on_grid(piece.to) }
+}
+
 pub fn Challenge.of(design: Design, wire: Wire) -> Challenge? {
   claim (result is not none) == solves(wire, design)
   claim if result is some(made) { made.design == design and made.hint == wire }
+  claim if result is some(made) { made.has_star_for(wire) }
 
   if wire.allowance != design.allowance() or not wire.is_connected() { return none }
   if not design.puzzle().judge(wire, :forward).is_win() { return none }
-  Challenge { design, hint: wire }
+  Challenge { design, hint: wire, stated_star_cm: none }
+}
+
+fn Challenge.of_coarse(design: Design, hint: Wire, star_cm: Int) -> Challenge? {
+  claim (result is not none) == (solves(hint, design) and suits_star(hint, design, star_cm))
+  claim if result is some(made) {
+    made.design == design and made.hint == hint and made.star_cm() == star_cm
+  }
+
+  if not (hint.length.ceil_div(centimeter) <= star_cm <= design.spool_cm) { return none }
+  if not hint.pieces.all(piece => link.is_on_grid(piece.to)) { return none }
+  Challenge { ..try Challenge.of(design, hint), stated_star_cm: star_cm }
 }
 
 pub fn Challenge.from_code(code: Str) -> Challenge? {
-  Contents { sketch, points } = try link.read(code)
+  Contents { sketch, points, star_cm } = try link.read(code)
   design = sketch.checked() catch _ { return none }
-  Challenge.of(design, try Wire.through(points, design.allowance()))
+  hint = try Wire.through(points, design.allowance())
+  if star_cm is some(star) {
+    Challenge.of_coarse(design, hint, star)
+  } else {
+    Challenge.of(design, hint)
+  }
 }
 
+// This is spelled as the link that it came by was.
 pub fn Challenge.code(self) -> Text {
-  link.write(Contents { sketch: @design.sketch(), points: @hint.points() })
+  link.write(Contents {
+    sketch: @design.sketch(),
+    points: @hint.points(),
+    star_cm: @stated_star_cm,
+  })
 }
 
 // The maker's length, rounded up to a whole centimeter.
 pub fn Challenge.star_cm(self) -> Int {
-  claim (result - 1) * centimeter < @hint.length <= result * centimeter
+  claim @hint.length <= result * centimeter and result <= @design.spool_cm
+  claim if @stated_star_cm is none { (result - 1) * centimeter < @hint.length }
 
-  @hint.length.ceil_div(centimeter)
+  @stated_star_cm else @hint.length.ceil_div(centimeter)
+}
+
+pub spec fn Challenge.has_star_for(self, laid: Wire) -> Bool {
+  (@star_cm() - 1) * centimeter < laid.length <= @star_cm() * centimeter
 }
 
 // All that makes two links the same puzzle.

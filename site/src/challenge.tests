@@ -9,9 +9,27 @@ test "a link gives back its puzzle and its wire, with a star for the next whole 
   expect challenge_of(pond_sketch, small_coil).star_cm() == 32
 }
 
+fn with_star(code: Str, star_cm: Int) -> Text {
+  link.write(Contents { ..link.read(code) else panic("it's well formed"), star_cm })
+}
+
+test "a coarse link's star is the one it states, from its hint's length up to its spool" {
+  exact = code_of(pond_sketch, square_coil)
+  for star_cm in [34, 35, 50] {
+    opened = Challenge.from_code(with_star(exact, star_cm)) else panic("the link is sound")
+    expect opened.star_cm() == star_cm and opened.code() == with_star(exact, star_cm)
+    expect (opened.name() == challenge_of(pond_sketch, square_coil).name()) == (star_cm == 34)
+  }
+
+  for star_cm in [33, 51, 0, -34, Int.max_value(), Int.min_value()] {
+    expect Challenge.from_code(with_star(exact, star_cm)) is none
+  }
+}
+
 test "a link whose wire doesn't win from its spool is refused" {
   for code in unsound_codes() {
     expect link.read(code) is not none and Challenge.from_code(code) is none
+    expect [33, 34].all(star_cm => Challenge.from_code(with_star(code, star_cm)) is none)
   }
 }
 
