@@ -1,9 +1,13 @@
 // Steps that the page tests share. Places are in the dish's units.
 import json
+import math
+import random
 import test_tabs { BrowserTab, TestColor, css, open_blank_tab }
+import ./bench { Bench }
 import ./challenge { Challenge }
 import ./design { Design, Sketch }
 import ./dish { Point }
+import ./field { Piece }
 import ./levels { Level }
 import ./link { Contents }
 import ./progress { Progress }
@@ -80,6 +84,20 @@ pub const small_coil: List<(Int, Int)> = [
   (-160, 980), (-80, 900), (-80, -160), (80, -160), (80, 0), (-80, 0), (-80, -160), (80, -160),
   (80, 900), (160, 980),
 ]
+
+// A dragged one, of two and a half turns and 157 pieces, which is 40.3 cm.
+pub fn round_coil() -> List<(Int, Int)> {
+  turns = List.filled_by(76, i => {
+    angle = F64(12 * i).to_radians()
+    point = Point.nearest(-120.0 * angle.cos(), -80.0 - 120.0 * angle.sin())
+    (Int(point.x), Int(point.y))
+  })
+
+  there = List.filled_by(40, i => (-120, 920 - 25 * i))
+  back = List.filled_by(40, i => (120, -55 + 25 * i))
+  var places: List<(Int, Int)> = [(-160, 980)]
+  places + there + turns + back + [(160, 980)]
+}
 
 // In Two Peaks, this lifts only the left bead and tips only the left boat, so a mix-up shows.
 pub const lopsided: List<(Int, Int)> = [
@@ -170,4 +188,79 @@ pub fn share(tab: BrowserTab) -> Text {
   code = tab.value("Link").cut('#').1 else panic("a link has a fragment")
   tab.click("Done")
   code
+}
+
+// Where a hand is as it follows the wire in steps of 2.5 mm, which take no notice of its corners.
+pub fn steps_along(wire: Wire) -> List<Point> {
+  var steps = List<Point>(), ahead = 0.0
+  for piece in wire.pieces {
+    length = F64(piece.to.x - piece.from.x).hypot(F64(piece.to.y - piece.from.y))
+    while ahead < length {
+      steps.push(piece.from.toward(piece.to, ahead / length))
+      ahead += 25.0
+    }
+
+    ahead -= length
+  }
+
+  steps
+}
+
+// The same, for a hand that goes right into every corner.
+pub fn steps_into_corners(wire: Wire) -> List<Point> {
+  wire.pieces.flat_map(piece => {
+    count = max(piece.from.distance_to(piece.to) / 25, 1)
+    List.filled_by(count, i => piece.from.toward(piece.to, F64(i + 1) / F64(count)))
+  })
+}
+
+// The wire that a hand lays along this route, if it shakes by up to `tremor` each way.
+pub fn dragged(route: Wire, tremor: Int, seed: u64 = 1) -> Wire {
+  var bench = Bench(Wire(route.allowance)), rng = random.new(seed)
+  bench.press(dish.first_terminal)
+  for step in steps_into_corners(route) {
+    (right, down) = (rng.below(2 * tremor + 1) - tremor, rng.below(2 * tremor + 1) - tremor)
+    bench.drag(step.moved(F64(right), F64(down)))
+  }
+
+  bench.release(dish.second_terminal)
+  bench.wire
+}
+
+// A slow model of straying. Each spot of either wire, taken every 0.1 mm, is within 1 mm of the
+// other wire.
+pub fn stay_together(a: Wire, b: Wire) -> Bool { stays_by(a, b) and stays_by(b, a) }
+
+fn stays_by(wire: Wire, other: Wire) -> Bool {
+  var last_near = 0
+  for Piece { from, to } in wire.pieces {
+    count = from.distance_to(to)
+    for i in 0..=count {
+      x = F64(from.x) + F64((to.x - from.x) * i) / F64(count)
+      y = F64(from.y) + F64((to.y - from.y) * i) / F64(count)
+      if gap(x, y, other.pieces[last_near]) <= 10.0 { continue }
+      last_near = other.pieces.find_where(piece => gap(x, y, piece) <= 10.0) else return false
+    }
+  }
+
+  true
+}
+
+fn gap(x: F64, y: F64, piece: Piece) -> F64 {
+  (right, down) = (x - F64(piece.from.x), y - F64(piece.from.y))
+  (width, height) = (F64(piece.to.x - piece.from.x), F64(piece.to.y - piece.from.y))
+  part = ((right * width + down * height) / (width * width + height * height)).clamp(0.0, 1.0)
+  (right - part * width).hypot(down - part * height)
+}
+
+// How many half turns the wire makes round a spot, to the nearest. They count against each other if
+// they go opposite ways.
+pub fn half_turns(wire: Wire, spot: Point) -> Int {
+  swept = wire.pieces.sum(piece => {
+    (ax, ay) = (piece.from.x - spot.x, piece.from.y - spot.y)
+    (bx, by) = (piece.to.x - spot.x, piece.to.y - spot.y)
+    F64(ax * by - ay * bx).atan2(F64(ax * bx + ay * by))
+  })
+
+  (swept / math.pi).round().to_int() else panic("it's a number")
 }

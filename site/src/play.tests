@@ -1,5 +1,6 @@
 import ./challenge { Challenge }
 import ./dish { Point, first_terminal, second_terminal }
+import ./helpers { steps_along, steps_into_corners }
 import ./levels { Level, puzzles }
 
 fn with_wire(level: Level, points: List<Point>) -> Progress {
@@ -27,30 +28,6 @@ test "another level's solution doesn't count" {
   play.work(it => it.flip_switch())
   play.save_to(edit kept)
   expect play.bench.is_on and kept.bests.is_empty()
-}
-
-// Where a hand is as it follows the wire in steps of 2.5 mm, which take no notice of its corners.
-fn steps_along(wire: Wire) -> List<Point> {
-  var steps = List<Point>(), ahead = 0.0
-  for piece in wire.pieces {
-    length = F64(piece.to.x - piece.from.x).hypot(F64(piece.to.y - piece.from.y))
-    while ahead < length {
-      steps.push(piece.from.toward(piece.to, ahead / length))
-      ahead += 25.0
-    }
-
-    ahead -= length
-  }
-
-  steps
-}
-
-// The same, for a hand that goes right into every corner.
-fn steps_into_corners(wire: Wire) -> List<Point> {
-  wire.pieces.flat_map(piece => {
-    count = max(piece.from.distance_to(piece.to) / 25, 1)
-    List.filled_by(count, i => piece.from.toward(piece.to, F64(i + 1) / F64(count)))
-  })
 }
 
 test "a drag along the hint earns each puzzle's star" {
