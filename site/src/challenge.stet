@@ -1,5 +1,6 @@
 // A puzzle that can be shared, because its maker's wire has been seen to win it.
 import json { Json }
+import ./coarse
 import ./design { Design }
 import ./dish { Point, centimeter }
 import ./link { Contents }
@@ -44,6 +45,16 @@ fn Challenge.of_coarse(design: Design, hint: Wire, star_cm: Int) -> Challenge? {
   if not (hint.length.ceil_div(centimeter) <= star_cm <= design.spool_cm) { return none }
   if not hint.pieces.all(piece => link.is_on_grid(piece.to)) { return none }
   Challenge { ..try Challenge.of(design, hint), stated_star_cm: star_cm }
+}
+
+// The same puzzle with a coarse hint, for a short link. If that wouldn't win with the maker's star,
+// the hint stays exact.
+pub fn Challenge.coarsened(self) -> Challenge {
+  claim result.design == @design and result.star_cm() == @star_cm()
+
+  corners = coarse.corners_of(@hint, coarse.most_stray) else return self
+  hint = coarse.laid(corners, @hint) else return self
+  Challenge.of_coarse(@design, hint, @star_cm()) else self
 }
 
 pub fn Challenge.from_code(code: Str) -> Challenge? {

@@ -1,12 +1,20 @@
 import ./design { Sketch }
 import ./helpers {
-  challenge_of, code_of, pond, pond_sketch, small_coil, square_coil, unsound_codes, wire_of,
+  challenge_of, code_of, pond, pond_sketch, round_coil, small_coil, square_coil, unsound_codes,
+  wire_of,
 }
 
 test "a link gives back its puzzle and its wire, with a star for the next whole centimeter" {
   made = Challenge.of(pond(), wire_of(square_coil, pond())) else panic("the wire wins")
   expect Challenge.from_code(made.code()) == made and made.star_cm() == 34
   expect challenge_of(pond_sketch, small_coil).star_cm() == 32
+}
+
+test "a coarse hint keeps the maker's star, though it's short enough for a lesser one" {
+  exact = challenge_of(pond_sketch, round_coil())
+  short = exact.coarsened()
+  expect short.hint.length <= 4000 and short.star_cm() == 41 and short.name() == exact.name()
+  expect Challenge.from_code(short.code()) == short
 }
 
 fn with_star(code: Str, star_cm: Int) -> Text {

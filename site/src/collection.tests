@@ -3,7 +3,8 @@ import test_tabs { BrowserTab, css }
 import ./design { Sketch }
 import ./helpers {
   challenge_of, code_of, drag_through, heading, move_to, open_game, open_link, open_saved,
-  open_text, pond, pond_sketch, saved_progress, small_coil, square_coil, wire_of, wire_used,
+  open_text, pond, pond_sketch, round_coil, saved_progress, short_code_of, small_coil, square_coil,
+  wire_of, wire_used,
 }
 import ./levels { Level }
 import ./progress { Progress }
@@ -17,6 +18,12 @@ fn listed(tab: BrowserTab) -> List<Text> {
   (titles, records) = (tab.texts(css(".collection b")), tab.texts(css(".collection small")))
   tab.click("Back to the dish")
   List.filled_by(titles.size, i => "{titles[i]}, {records[i]}")
+}
+
+fn pond_link(tab: BrowserTab) -> Text {
+  tab.click("Shared puzzles")
+  tab.click("Link to Pond")
+  tab.value("Link").cut('#').1 else panic("a link has a fragment")
 }
 
 fn remove_pond(tab: BrowserTab) {
@@ -52,6 +59,29 @@ test "the same puzzle is listed once, as its first link had it, and any other is
   ]
   tab.click("Shared puzzles")
   expect tab.count(css("li:last-child .starred")) == 1 and tab.count(css(".medal.unsolved")) == 2
+}
+
+test "an old link still opens with its exact hint, and stays when its short one is opened" {
+  set_time_limit(120s)
+  sent_before = "AqwCZAIAnwEEsAmnBd8SABLHAYgOAO8QkAMAAJADjwMAAI8DkAMAAPAQeKABUG9uZA.204c7515"
+  tab = open_link(sent_before)
+  expect heading(tab) == "Pond" and tab.texts(css(".spool small")) == ["★ for 34 cm or less"]
+  expect saved_progress(tab).collection()[0].hint == wire_of(square_coil, pond())
+  drag_through(tab, square_coil)
+  tab.click("Switch on")
+  tab.visit("/#{short_code_of(pond_sketch, square_coil)}")
+  expect listed(tab) == ["Pond, Best: 33.6 cm · ★ for 34 cm or less"]
+  expect pond_link(tab) == sent_before
+}
+
+test "a short link stays when its old one is opened, and through a reload" {
+  set_time_limit(120s)
+  short = short_code_of(pond_sketch, round_coil())
+  tab = open_link(short)
+  tab.visit("/#{code_of(pond_sketch, round_coil())}")
+  expect listed(tab) == ["Pond, Not solved · ★ for 41 cm or less"]
+  tab.reload()
+  expect pond_link(tab) == short
 }
 
 test "from the list, a puzzle can be played, or its link got again, and Cancel keeps it" {

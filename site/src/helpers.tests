@@ -155,13 +155,18 @@ pub fn set_field(tab: BrowserTab, label: Str, text: Str) {
 
 pub fn refusal(tab: BrowserTab) -> Text { tab.texts(css(".refusal")).join("") }
 
-// A well-formed link's code, whatever it says. The places start at the left terminal.
+// A well-formed exact link's code, whatever it says. The places start at the left terminal.
 pub fn code_of(sketch: Sketch, places: [(Int, Int)]) -> Text {
   link.write(Contents { sketch, points: places[1..].map(((x, y)) => Point(x, y)) })
 }
 
 pub fn challenge_of(sketch: Sketch, places: [(Int, Int)]) -> Challenge {
   Challenge.from_code(code_of(sketch, places)) else panic("the wire wins")
+}
+
+// The code that Share gives.
+pub fn short_code_of(sketch: Sketch, places: [(Int, Int)]) -> Text {
+  challenge_of(sketch, places).coarsened().code()
 }
 
 // The ticket's well-formed links that have to be refused.

@@ -86,18 +86,19 @@ pub fn Play.is_won(self) -> Bool {
   @bench.is_on and @board.puzzle().judge(@bench.wire, @bench.current).is_win()
 }
 
-// What there is to share, which is the draft and its wire while that's live and wins.
+// What there is to share, which is the draft while its wire is live and wins, with that wire's star
+// and a hint that follows it.
 pub fn Play.to_share(self) -> Challenge? {
   claim (result is not none)
     == (@board is :workshop(_)
       and @bench.is_on
       and @board.puzzle().is_won_by(@bench.wire, @bench.current))
   claim if result is some(made) {
-    @board == :workshop(made.design) and made.hint == @bench.wire
+    @board == :workshop(made.design) and made.has_star_for(@bench.wire)
   }
 
   proof puzzle.reversal_keeps_outcome(@board.puzzle(), @bench.wire)
-  if @bench.is_on { Challenge.of(try @bench.draft, @bench.wire) } else { none }
+  if @bench.is_on { Challenge.of(try @bench.draft, @bench.wire)?.coarsened() } else { none }
 }
 
 // Saves the wire, along with any win that it makes.

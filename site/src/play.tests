@@ -1,6 +1,6 @@
 import ./challenge { Challenge }
 import ./dish { Point, first_terminal, second_terminal }
-import ./helpers { steps_along, steps_into_corners }
+import ./helpers { stay_together, steps_along, steps_into_corners }
 import ./levels { Level, puzzles }
 
 fn with_wire(level: Level, points: List<Point>) -> Progress {
@@ -65,6 +65,7 @@ test "Regatta, dragged along its hint, makes a short link whose star is 99 cm" {
 
   code = play.to_share()?.code() else panic("it's won")
   opened = Challenge.from_code(code) else panic("the link is sound")
-  expect code.size < 1500 and opened.hint == play.bench.wire
-  expect opened.hint.length.ceil_div(10) == 984 and opened.star_cm() == 99
+  expect code.size < 500 and stay_together(opened.hint, play.bench.wire)
+  expect opened.design.puzzle() == Level.regatta.puzzle() and opened.design.spool_cm == 120
+  expect play.bench.wire.length.ceil_div(10) == 984 and opened.star_cm() == 99
 }

@@ -1,9 +1,11 @@
 import test_tabs { css, open_blank_tab, wait }
 import ./challenge { Challenge }
 import ./design { Sketch }
+import ./dish { Point }
 import ./helpers {
-  code_of, color_at, drag_through, heading, open_draft, open_game, set_field, share, open_link,
-  pond, pond_sketch, saved_progress, small_coil, square_coil, status, unsound_codes, wire_used,
+  code_of, color_at, drag_through, half_turns, heading, open_draft, open_game, set_field, share,
+  open_link, pond, pond_sketch, round_coil, saved_progress, short_code_of, small_coil, square_coil,
+  status, stay_together, unsound_codes, wire_of, wire_used,
 }
 
 with test_tabs
@@ -12,6 +14,8 @@ const refused =
   "That link couldn't be opened. It's cut short or damaged, or its puzzle breaks the rules."
 
 fn pond_code() -> Text { code_of(pond_sketch, square_coil) }
+
+fn short_pond_code() -> Text { short_code_of(pond_sketch, square_coil) }
 
 test "a link's puzzle opens on a bare spool, and plays like the ten without counting as one" {
   set_time_limit(120s)
@@ -54,9 +58,14 @@ test "a bad link is refused with a notice, and the game opens as it would have w
   set_time_limit(240s)
   tab = open_draft(pond(), small_coil)
   saved = tab.stored(:local, "progress")
-  whole = pond_code()
-  for code in [whole.first_bytes(whole.size - 1), whole.first_bytes(whole.size / 2), "%E0%"]
-      + unsound_codes() {
+  short = short_code_of(pond_sketch, round_coil())
+  middle = short.size / 2
+  changed = "{short[..middle]}{if short[middle] == 'A' { "B" } else { "A" }}{short[middle + 1..]}"
+  cut_short = [pond_code(), short].flat_map(whole => {
+    [whole.first_bytes(whole.size - 1), whole.first_bytes(whole.size / 2)]
+  })
+
+  for code in cut_short + [changed, "%E0%"] + unsound_codes() {
     visitor = open_link(code)
     expect visitor.is_visible(refused) and wire_used(visitor) == "31.5 of 50 cm"
     expect visitor.stored(:local, "progress") == saved and visitor.address() == "/"
@@ -119,7 +128,7 @@ test "Share is offered only while the Workshop says Solved!, and its link is tha
   expect not tab.is_visible("Share")
   tab.click("Switch on")
   tab.click("Reverse")
-  expect share(tab) == pond_code()
+  expect share(tab) == short_pond_code()
 
   set_field(tab, "Threshold (mT)", "22.8")
   tab.click("Switch on")
@@ -135,11 +144,12 @@ test "the link is shown, and copied" {
   tab = open_draft(pond(), square_coil)
   tab.click("Switch on")
   tab.click("Share")
-  expect tab.value("Link").starts_with("http") and tab.value("Link").ends_with("/#{pond_code()}")
+  expect tab.value("Link").starts_with("http")
+    and tab.value("Link").ends_with("/#{short_pond_code()}")
   expect tab.copied() == tab.value("Link") and tab.is_visible("Copied to your clipboard.")
 
   // Pasted into this very tab, it opens with nothing in the way.
-  tab.visit("/#{pond_code()}")
+  tab.visit("/#{short_pond_code()}")
   expect wire_used(tab) == "0.0 of 50 cm" and tab.count(css("dialog")) == 0
 }
 
@@ -173,4 +183,50 @@ test "a puzzle can be made, titled, won and shared by keys alone" {
   expect made.design.title == "shrub"
     and made.design.beads.size == 1
     and made.design.boats.size == 1
+}
+
+test "a dragged wire's link is short, and sharing it changes nothing in the Workshop" {
+  set_time_limit(240s)
+  tab = open_draft(pond(), [])
+  drag_through(tab, round_coil())
+  tab.click("Switch on")
+  saved = saved_progress(tab)
+  code = share(tab)
+  expect code.size < 230 and code_of(pond_sketch, round_coil()).size == 460
+
+  coil = wire_of(round_coil(), pond())
+  expect status(tab).starts_with("Solved!") and wire_used(tab) == "40.3 of 50 cm"
+  expect tab.texts(css(".tag")) == ["Bead: 34.9", "Boat: 0.5", "Boat: 0.5"]
+  expect saved_progress(tab) == saved and saved.wire_for(:workshop(pond())) == coil
+  expect share(tab) == code
+  tab.click("Reverse")
+  expect share(tab) == code
+  tab.click("Undo")
+  expect wire_used(tab) == "0.0 of 50 cm"
+
+  friend = open_link(code, browser: "friend")
+  expect heading(friend) == "Pond" and wire_used(friend) == "0.0 of 50 cm"
+  expect friend.texts(css(".spool small")) == ["★ for 41 cm or less"]
+  hint = saved_progress(friend).collection()[0].hint
+  expect stay_together(hint, coil)
+  expect half_turns(hint, Point(0, -80)) == half_turns(coil, Point(0, -80))
+
+  // These are on the coil's leads and its top, and between the leads.
+  probes = [(-120, 450), (120, 450), (0, -200), (0, 450)]
+  wait(1s)
+  plain = probes.map(((x, y)) => color_at(friend, x, y).g)
+  friend.click("Hint")
+  wait(1s)
+  for i, (x, y) in probes { expect (color_at(friend, x, y).g > plain[i] + 15) == (i < 3) }
+}
+
+test "a wire with few corners still has a short link, and wins its own star" {
+  set_time_limit(120s)
+  tab = open_link(short_pond_code())
+  expect short_pond_code().size <= 80 and tab.texts(css(".spool small")) == ["★ for 34 cm or less"]
+  drag_through(tab, square_coil)
+  tab.click("Switch on")
+  expect tab.is_visible("Best: 33.6 cm")
+  tab.click("Shared puzzles")
+  expect tab.count(css(".medal.starred")) == 1
 }
