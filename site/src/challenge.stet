@@ -4,6 +4,7 @@ import ./coarse
 import ./design { Design }
 import ./dish { Point, centimeter }
 import ./link { Contents }
+import ./nudge
 import ./wire { Wire }
 
 // A coarse hint comes with the maker's star. Any other is the maker's own wire.
@@ -47,14 +48,20 @@ fn Challenge.of_coarse(design: Design, hint: Wire, star_cm: Int) -> Challenge? {
   Challenge { ..try Challenge.of(design, hint), stated_star_cm: star_cm }
 }
 
-// The same puzzle with a coarse hint, for a short link. If that wouldn't win with the maker's star,
-// the hint stays exact.
+// The same puzzle with a coarse hint, for a short link. If none is found that wins with the maker's
+// star, the hint stays exact.
 pub fn Challenge.coarsened(self) -> Challenge {
   claim result.design == @design and result.star_cm() == @star_cm()
 
-  corners = coarse.corners_of(@hint, coarse.most_stray) else return self
-  hint = coarse.laid(corners, @hint) else return self
-  Challenge.of_coarse(@design, hint, @star_cm()) else self
+  // A closer fit has more corners, and more room to move each.
+  for stray in [coarse.most_stray, 7, 5] {
+    corners = coarse.corners_of(@hint, stray) else continue
+    nudged = nudge.toward_win(corners, @hint, @design.puzzle(), @star_cm() * centimeter)
+    hint = coarse.laid(nudged, @hint) else continue
+    if Challenge.of_coarse(@design, hint, @star_cm()) is some(short) { return short }
+  }
+
+  self
 }
 
 pub fn Challenge.from_code(code: Str) -> Challenge? {

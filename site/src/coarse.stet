@@ -26,7 +26,10 @@ fn corner_after(last: Corner, wire: Wire, stray: Int) -> Corner? {
   var furthest: Corner? = none
   for at in last.at..wire.pieces.size {
     next = Corner { point: snapped(wire.pieces[at].to), at: at + 1 }
-    if next.point == last.point { continue }
+
+    // However many pieces end at one point of the grid, only the last of them is tried.
+    stays = wire.pieces.get(next.at) is some(piece) and snapped(piece.to) == next.point
+    if stays or next.point == last.point { continue }
     if not can_join(last, next, wire, stray) { break }
     furthest = next
   }

@@ -17,10 +17,15 @@ const above_one_strand = F64(10 * millitesla)
 const largest_share = 20 * millitesla
 
 // z points up out of the dish.
-data Field { x: Int = 0, y: Int = 0, z: Int = 0 }
+pub data Field { x: Int = 0, y: Int = 0, z: Int = 0 }
 
 // A field's strength in tenths of a millitesla. The page shows this very number, and judges by it.
 pub type Strength = Int where it >= 0
+
+// The same before it's cut to a whole tenth, for a search that has to feel small changes.
+pub fn Field.uncut_strength(self) -> F64 {
+  F64(@x * @x + @y * @y + @z * @z).sqrt() / F64(millitesla / 10)
+}
 
 pub type Current = forward | backward
 
@@ -64,7 +69,7 @@ pub proof fn opposite_strands_cancel(a: Point, b: Point, spot: Point) {
 // A straight stretch of wire.
 pub data Piece { from: Point, to: Point }
 
-fn Piece.field_at(self, current: Current, spot: Point) -> Field {
+pub fn Piece.field_at(self, current: Current, spot: Point) -> Field {
   match current {
     :forward => share(@from, @to, spot)
     :backward => share(@to, @from, spot)
