@@ -63,7 +63,7 @@ view Making() {
     </p>
     <p>
       <b>"Solve it to share it."</b>
-      " The link holds the puzzle and your winning wire, so nothing is stored online, and later edits don't change it. Your wire is your friend's hint, and its length, rounded up to a centimeter, earns their star."
+      " The link holds the whole puzzle, so nothing is stored online, and later edits don't change it. Your friend's hint follows your wire to within a millimeter, which keeps the link short. Your own wire's length, rounded up to a centimeter, earns their star."
     </p>
     <p>
       <b>"Shared puzzles"</b>

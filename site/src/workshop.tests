@@ -143,6 +143,7 @@ test "How to play explains the Workshop, its keys, sharing and the collection" {
     "up to 6 beads and 8 boats",
     "Add a bead or boat",
     "Solve it to share it.",
+    "follows your wire to within a millimeter",
     "don't count toward the ten",
   ] {
     expect tab.has_text(css("dialog"), words)
