@@ -52,6 +52,10 @@ fn Challenge.of_coarse(design: Design, hint: Wire, star_cm: Int) -> Challenge? {
 // star, the hint stays exact.
 pub fn Challenge.coarsened(self) -> Challenge {
   claim result.design == @design and result.star_cm() == @star_cm()
+  claim result.hint == @hint or coarse.follows(result.hint, @hint)
+
+  // Whichever link a friend gets, it's the same puzzle, with the same progress.
+  claim result.name() == @name()
 
   // A closer fit has more corners, and more room to move each.
   for stray in [coarse.most_stray, 7, 5] {

@@ -1,5 +1,5 @@
 // A wire with fewer points, all on a link's grid, that follows the maker's closely.
-import ./dish { Point, first_terminal }
+import ./dish { Point, first_terminal, pythagoras }
 import ./field { Piece }
 import ./link { grid }
 import ./wire { Wire }
@@ -47,6 +47,12 @@ fn rounded(coordinate: Int) -> Int { (coordinate + grid / 2).floor_div(grid) * g
 
 // Whether one straight piece between these corners can stand for the wire between them.
 pub fn can_join(from: Corner, to: Corner, wire: Wire, stray: Int) -> Bool {
+  claim if result and stray == most_stray {
+    from.point != to.point
+      and from.at < to.at <= wire.pieces.size
+      and keeps_to(Piece { from: from.point, to: to.point }, wire.pieces[from.at..to.at])
+  }
+
   if from.point == to.point or not (from.at < to.at <= wire.pieces.size) { return false }
   chord = Piece { from: from.point, to: to.point }
   run = wire.pieces[from.at..to.at]
@@ -56,8 +62,26 @@ pub fn can_join(from: Corner, to: Corner, wire: Wire, stray: Int) -> Bool {
 }
 
 fn is_beside(chord: Piece, point: Point, stray: Int) -> Bool {
+  claim if result and stray == most_stray { passes_near(chord, point) }
+
   reach = Piece { from: chord.from, to: point }
   along = dot(chord, reach)
+
+  // The chord's nearest place is one of its ends, or else straight across from the point.
+  spec whole = dot(chord, chord)
+  prove if point.is_nearer_than(10, chord.from) { is_near_at(chord, 0, 1, point) }
+  prove if point.is_nearer_than(10, chord.to) { is_near_at(chord, 1, 1, point) }
+  prove if 0 < along < whole and cross(chord, reach) * cross(chord, reach) < 100 * whole {
+    is_near_at(chord, along, whole, point)
+  } by {
+    straight_across(
+      chord.to.x - chord.from.x,
+      chord.to.y - chord.from.y,
+      point.x - chord.from.x,
+      point.y - chord.from.y,
+    )
+  }
+
   if along <= 0 { return point.is_nearer_than(stray, chord.from) }
   if along >= dot(chord, chord) { return point.is_nearer_than(stray, chord.to) }
   cross(chord, reach) * cross(chord, reach) < stray * stray * dot(chord, chord)
@@ -80,11 +104,65 @@ fn cross(a: Piece, b: Piece) -> Int {
 
 // The wire through these corners, if it follows the maker's and fits the same spool.
 pub fn laid(corners: [Corner], wire: Wire) -> Wire? {
+  claim if result is some(hint) { follows(hint, wire) }
+
   if corners.first() != (Corner { point: first_terminal, at: 0 }) { return none }
   if corners.last()?.at != wire.pieces.size { return none }
   for i in 1..corners.size {
     if not can_join(corners[i - 1], corners[i], wire, most_stray) { return none }
   }
 
-  Wire.through(corners[1..].map(corner => corner.point), wire.allowance)
+  hint = try Wire.through(corners[1..].map(corner => corner.point), wire.allowance)
+  prove are_matched(hint, wire, corners)
+  hint
+}
+
+// The whole wire can be cut into runs, so that each piece of the hint keeps to the next run in
+// turn.
+pub spec fn follows(hint: Wire, wire: Wire) -> Bool {
+  any cuts: [Corner] { are_matched(hint, wire, cuts) }
+}
+
+spec fn are_matched(hint: Wire, wire: Wire, cuts: [Corner]) -> Bool {
+  cuts.size == hint.pieces.size + 1
+    and cuts[0].at == 0
+    and cuts[cuts.size - 1].at == wire.pieces.size
+    and every i in 0..hint.pieces.size {
+      cuts[i].at < cuts[i + 1].at <= wire.pieces.size
+        and keeps_to(hint.pieces[i], wire.pieces[cuts[i].at..cuts[i + 1].at])
+    }
+}
+
+// They start within 1 mm of each other, and end so, and the run is never further than that from the
+// chord in between.
+spec fn keeps_to(chord: Piece, run: [Piece]) -> Bool {
+  not run.is_empty()
+    and pythagoras(chord.from, run[0].from) <= 10 * 10
+    and pythagoras(chord.to, run[run.size - 1].to) <= 10 * 10
+    and every piece in run { passes_near(chord, piece.to) }
+}
+
+spec fn passes_near(chord: Piece, point: Point) -> Bool {
+  any part: Int {
+    any whole: Int { is_near_at(chord, part, whole, point) }
+  }
+}
+
+// The place that's `part / whole` of the way along the chord is within 1 mm of the point.
+spec fn is_near_at(chord: Piece, part: Int, whole: Int, point: Point) -> Bool {
+  across = whole * (point.x - chord.from.x) - part * (chord.to.x - chord.from.x)
+  down = whole * (point.y - chord.from.y) - part * (chord.to.y - chord.from.y)
+  0 <= part <= whole and whole > 0 and across * across + down * down <= 10 * 10 * whole * whole
+}
+
+// The cross product measures how far (x, y) is from the line through (width, height).
+proof fn straight_across(width: Int, height: Int, x: Int, y: Int) {
+  spec whole = width * width + height * height
+  spec part = width * x + height * y
+  spec aside = width * y - height * x
+  spec across = whole * x - part * width
+  spec down = whole * y - part * height
+  claim if aside * aside < 100 * whole { across * across + down * down <= 100 * whole * whole }
+
+  prove across * across + down * down == aside * aside * whole
 }

@@ -2,6 +2,7 @@
 import ./bench { Bench }
 import ./board { Board }
 import ./challenge { Challenge }
+import ./coarse
 import ./dish { centimeter, grains_at_least, grains_at_most, grains_per_unit }
 import ./progress { Progress }
 import ./puzzle
@@ -97,8 +98,16 @@ pub fn Play.to_share(self) -> Challenge? {
     @board == :workshop(made.design) and made.has_star_for(@bench.wire)
   }
 
+  claim if result is some(made) {
+    made.hint == @bench.wire or coarse.follows(made.hint, @bench.wire)
+  }
+
   proof puzzle.reversal_keeps_outcome(@board.puzzle(), @bench.wire)
-  if @bench.is_on { Challenge.of(try @bench.draft, @bench.wire)?.coarsened() } else { none }
+  if not @bench.is_on { return none }
+  draft = try @bench.draft
+  prove draft.puzzle() == @board.puzzle()
+  prove challenge.solves(@bench.wire, draft) == @board.puzzle().is_won_by(@bench.wire, :forward)
+  (try Challenge.of(draft, @bench.wire)).coarsened()
 }
 
 // Saves the wire, along with any win that it makes.
