@@ -164,5 +164,6 @@ proof fn straight_across(width: Int, height: Int, x: Int, y: Int) {
   spec down = whole * y - part * height
   claim if aside * aside < 100 * whole { across * across + down * down <= 100 * whole * whole }
 
+  // This is Lagrange's identity.
   prove across * across + down * down == aside * aside * whole
 }
