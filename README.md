@@ -75,10 +75,12 @@ It's written in Stet, whose pages are experimental. It has only been tried in Ch
 - "Share" is offered only while the Workshop says "Solved!", and changes nothing there. The link holds
   the puzzle and a hint after its `#`, so no server sees it. The same draft and wire give the same link.
 - The title, beads, boats, threshold and spool arrive exactly. The hint is the maker's wire, kept
-  coarsely: it has fewer points, and follows the same route to within 1 mm, with every turn of every
-  coil. That makes an ordinary dragged wire's link less than half as long as an exact one.
-- A hint always wins with its star, and that outranks a short link. If no coarse hint is found that
-  does, the link holds the exact wire.
+  coarsely: it has fewer points, on a grid of 0.5 mm, and follows the same route to within 1 mm, with
+  every turn of every coil. Only a wiggle that's smaller than the grid can vanish. An ordinary dragged
+  wire's link is a quarter to a third as long as an exact one, or a little more if the hand shook.
+- A hint always wins with its star, and that outranks a short link. Where cutting corners would lose a
+  narrow win, the hint's corners are moved within that millimeter, and then more of them are kept. If
+  it still doesn't win, the link holds the exact wire.
 - Older links all hold the exact wire, and open as they always have.
 - A link's puzzle plays like the ten, and doesn't count toward them. Its star is for the length of the
   wire that the maker laid, rounded up to a centimeter, even if the hint is shorter.
@@ -121,8 +123,9 @@ These are proved, for calls that return:
 | A draft's or a link's title, beads, boats, threshold and spool pass their check exactly when they keep the limits, and none that breaks one is ever played. It's judged by those very values, and by the same rules as the ten. | design.stet, board.stet, play.stet |
 | A refused edit changes nothing on the bench, not even its history. One that changes the draft switches off, and leaves the wire where it lies. | bench.stet |
 | Copying to the Workshop brings the same beads, boats, threshold, spool and wire, with the current off. | play.stet |
-| There's something to share exactly when the Workshop's wire is on and wins, and it's that draft and that wire. | play.stet |
-| Whoever wrote a link, its puzzle's hint is a whole wire from its own spool, which wins with its star. That's checked each time that a link is read. The star is the hint's length, rounded up to a centimeter. | challenge.stet, play.stet |
+| There's something to share exactly when the Workshop's wire is on and wins. It's that very draft, and its star is that wire's length, rounded up to a centimeter. | play.stet |
+| The hint that's shared is that wire, or follows it from end to end, in order and within 1 mm, which is checked at each Share. Coarse or exact, it's the same puzzle. | coarse.stet, challenge.stet, play.stet |
+| Whoever wrote a link, its puzzle's hint is a whole wire from its own spool, which wins with its star. That's checked each time that a link is read. No star is longer than its spool, and an exact link's is its hint's length, rounded up to a centimeter. | challenge.stet, play.stet |
 | Two links share their progress exactly when their beads, boats, threshold, spool and star match, in any order. None shares it with the ten, the open dish or the draft. | challenge.stet, board.stet |
 | Adding a link's puzzle changes no wire, best, star or draft, and replaces no earlier link that can be read. Removing one takes all of its progress, and no other's. Saving a move never brings it back. | progress.stet |
 
@@ -136,7 +139,11 @@ The proofs stop at these, which are only tested:
   a ring, and each level's beads and boats.
 - That each of the ten can be won with a star, and that none is won by a plain run from bead to bead.
 - How a link is spelled: that it reads back as it was written, and that one that's cut short or
-  changed is refused. One link is pinned in link.tests, since those that were sent have to keep working.
+  changed is refused. A link of each kind is pinned in link.tests, since those that were sent have to
+  keep working.
+- That a coarse hint is found, and that its link is less than half as long. That's tried on steady and
+  shaky drags, with the threshold, the boats and the spool as tight as the wire allows. Likewise that
+  the hint keeps every turn, even of a coil that's 1 mm across, and that sharing changes nothing.
 - That an edit within the limits is taken, which bead or boat it moves, and that it's one step of
   Undo. Likewise the order of the list, and that a removal asks first.
 - That game.stet saves after each finished change, and not in the middle of a drag, and that it
@@ -145,11 +152,13 @@ The proofs stop at these, which are only tested:
   to each other. The storage has no lock, so two tabs that save within milliseconds can lose one
   change. A version of the page from before best wires drops them as it saves, and keeps the bests.
   One from before the Workshop drops the draft and the list of shared puzzles in the same way. It
-  keeps their wires and bests, so a link that's opened again brings its progress back.
+  keeps their wires and bests, so a link that's opened again brings its progress back. One from before
+  coarse links refuses them and doesn't list their puzzles, but keeps those in the save. If it opens
+  an exact link to one of them, that link takes the coarse one's place.
 - All that the page shows: that the threshold, readings and verdict on the screen are the ones that
   were judged, and that the picture follows them. That includes the live wire, the coils' turns,
   and that no tag covers a bead, which is tried in each of the ten at 320, 390 and 1,280 px, and in
-  a few made puzzles. That the hint on the screen is the maker's wire is sampled on the canvas.
+  a few made puzzles. That the hint on the screen is the link's is sampled on the canvas.
 - Where a drag, a swing or a pull takes the wire, how much is reeled in, which wire undo brings
   back, the keys, interrupted touches and a start at the wrong terminal.
 
@@ -163,12 +172,12 @@ and animations. What the page says when a browser refuses to copy a link was onl
 
 ## The code
 
-The files in the table, apart from app.stet, are the rules, along with dish, grip, carry, link and
-route. They have no vars or views. A board is whatever is in the dish: a level, the draft, or a
-challenge, which is a link's puzzle. game.stet has the state. editor.stet, sharing.stet and
-collection.stet draw the Workshop's controls, the link and the list. stage.stet runs the canvas,
-paint/ draws on it, and gloss.stet renders the spikes that it stamps. layout.stet keeps the tags off
-the beads.
+The files in the table, apart from app.stet, are the rules, along with dish, grip, carry, link, nudge
+and route. They have no vars or views. A board is whatever is in the dish: a level, the draft, or a
+challenge, which is a link's puzzle. coarse.stet thins a wire for a link, and nudge.stet wins back
+what that loses. game.stet has the state. editor.stet, sharing.stet and collection.stet draw the
+Workshop's controls, the link and the list. stage.stet runs the canvas, paint/ draws on it, and
+gloss.stet renders the spikes that it stamps. layout.stet keeps the tags off the beads.
 
 The page uses Stet's look, icons, dialog, toasts, tooltips, shortcuts and undo. It leaves out tabs
 for the row of levels and the Workshop's tools, since tabs take the arrow keys, which lay wire here.
