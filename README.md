@@ -97,12 +97,14 @@ It's written in Stet, whose pages are experimental. It has only been tried in Ch
 
 ## The rules, and how they're checked
 
-These are proved, for calls that return:
+The rules in this table are proved, unless the code panics or never ends. A level here may also be
+the Workshop or a shared puzzle. A site is a place where a spike can stand, and the calm limit is the
+6.0 mT above which the liquid bristles.
 
 | Rule | In site/src |
 |-|-|
-| The field at a spot is the sum of a share from every piece of the wire. | field.stet |
-| A piece's share is exactly canceled by the same piece laid the other way. | field.stet |
+| The field at a spot is the sum of what every piece of the wire adds there. | field.stet |
+| A piece's field is exactly canceled by the same piece laid the other way. | field.stet |
 | Reversing the current turns the field round, and leaves every spike, every reading, every bead and every boat exactly as it was. | field.stet, liquid.stet, puzzle.stet |
 | A site has a spike exactly when its field is above the calm limit. | liquid.stet |
 | The beads and boats that are judged are the puzzle's own, each at its own spot. | puzzle.stet |
@@ -112,49 +114,55 @@ These are proved, for calls that return:
 | The wire is unbroken, starts at the left terminal, stays under the dish and fits its spool. It can always be connected to the right terminal. | wire.stet |
 | A wire is charged its true length, never less and at most 0.2 mm more, however many pieces it has. | play.stet |
 | Laying only adds to the wire's tip, and reaches a target in the dish if that leaves enough to get home. Reeling in keeps the start of the wire, up to the last piece that it leaves. | wire.stet |
-| The spool is always the level's own, through laying, swinging, pulling, reeling in, clearing, undo, redo and loading. A draft's is the one that it says, through any edit or undo. | play.stet, bench.stet, board.stet |
+| The spool is always the level's own, through laying, swinging, pulling, reeling in, clearing, undo, redo and loading. In the Workshop it's the one that the draft sets, through any edit or undo. | play.stet, bench.stet, board.stet |
 | The current is only on while the wire runs from one terminal to the other. | bench.stet, wire.stet |
 | A save records a win exactly when the current is on and the wire wins that level's puzzle, and never in the Workshop. Nothing else calls the function that records one. | play.stet, app.stet |
-| A win makes the level's best length that of its wire, unless the best was already shorter. Recording a wire never loses a best length, makes one worse, or changes another level's wire or best. | progress.stet |
-| A win is kept as the best wire if it sets the best length, or equals one that has no wire. Recording a wire never loses a best wire, except to a shorter win of its own puzzle. | play.stet, progress.stet |
+| A win makes the level's best length that of its wire, unless the best was already shorter. Saving a wire never loses a best length, makes one worse, or changes another level's wire or best. | progress.stet |
+| A win is kept as the best wire if it sets the best length, or equals one that has no wire. Saving a wire never loses a best wire, except to a shorter win of its own puzzle. | play.stet, progress.stet |
 | A best wire that's offered wins its puzzle at just the best length, which is checked each time that it's read. Laying it gives that very wire, with the current off. | progress.stet, play.stet |
 | A puzzle has a star exactly when its best length is within the star's. | progress.stet |
-| Loading a level, or catching up with another tab, gives back the very wire that was recorded for it. | progress.stet, wire.stet, play.stet |
-| A draft's or a link's title, beads, boats, threshold and spool pass their check exactly when they keep the limits, and none that breaks one is ever played. It's judged by those very values, and by the same rules as the ten. | design.stet, board.stet, play.stet |
-| A refused edit changes nothing on the bench, not even its history. One that changes the draft switches off, and leaves the wire where it lies. | bench.stet |
-| Copying to the Workshop brings the same beads, boats, threshold, spool and wire, with the current off. | play.stet |
-| There's something to share exactly when the Workshop's wire is on and wins. It's that very draft, and its star is that wire's length, rounded up to a centimeter. | play.stet |
-| The hint that's shared is that wire, or follows it from end to end, in order and within 1 mm, which is checked at each Share. Coarse or exact, it's the same puzzle. | coarse.stet, challenge.stet, play.stet |
-| Whoever wrote a link, its puzzle's hint is a whole wire from its own spool, which wins with its star. That's checked each time that a link is read. No star is longer than its spool, and an exact link's is its hint's length, rounded up to a centimeter. | challenge.stet, play.stet |
-| Two links share their progress exactly when their beads, boats, threshold, spool and star match, in any order. None shares it with the ten, the open dish or the draft. | challenge.stet, board.stet |
-| Adding a link's puzzle changes no wire, best, star or draft, and replaces no earlier link that can be read. Removing one takes all of its progress, and no other's. Saving a move never brings it back. | progress.stet |
-
-In this table, a level may also be the Workshop or a shared puzzle.
+| Loading a level, or catching up with another tab, gives back the very wire that was saved for it. | progress.stet, wire.stet, play.stet |
+| A made puzzle passes its check exactly when its title, beads, boats, threshold and spool keep the Workshop's limits. One that breaks a limit is never played. One that passes is judged just as it was made, by the same rules as the ten puzzles. | design.stet, board.stet, play.stet |
+| A refused edit leaves the draft, the wire, the switch and Undo as they were. An edit that changes the draft switches the current off, and leaves the wire where it lies. | bench.stet |
+| A puzzle that's copied to the Workshop arrives with the same beads, boats, threshold, spool and wire, with the current off. | play.stet |
+| There's something to share exactly when the Workshop's wire is on and wins. What's shared is that very draft, and its star is for that wire's length, rounded up to a centimeter. | play.stet |
+| The hint that's shared is the maker's wire, or a coarse one that follows it from end to end within 1 mm, which is checked at each Share. Either way, it's the same puzzle. That a coarse hint keeps a tiny coil, or a strand that doubles back on itself, is only tested. | coarse.stet, challenge.stet, play.stet |
+| Whoever wrote a link, its hint joins the terminals, fits the spool and wins with the star. That's checked each time that a link is read. Nothing checks that a player could see or trace all of that hint. | challenge.stet, play.stet |
+| A link's star is never longer than its spool. In an exact link, it's the hint's length, rounded up to a centimeter. | challenge.stet |
+| Two links share their progress exactly when their beads, boats, threshold, spool and star match, in any order. No link shares progress with the ten puzzles, The Open Dish or the draft. | challenge.stet, board.stet |
+| Adding a link's puzzle changes no wire, best, star or draft, and replaces no earlier link that can be read. Removing one takes all of its progress, and no other's. Saving a move never puts it back in the list. | progress.stet |
 
 The proofs stop at these, which are only tested:
 
-- That a piece's share is the true physics, so that loops concentrate and nearby opposed strands
+- That a piece's field is the true physics, so that loops concentrate and nearby opposed strands
   cancel. It's compared with a slow integration, and with the textbook's strand and ring.
 - The data that the claims take as given: that the sites leave no gap, the calm limit, the size of
   a ring, and each level's beads and boats.
 - That each of the ten can be won with a star, and that none is won by a plain run from bead to bead.
-- How a link is spelled: that it reads back as it was written, and that one that's cut short or
-  changed is refused. A link of each kind is pinned in link.tests, since those that were sent have to
-  keep working.
+- Writing and reading a link: that a sound one opens, that the friend gets the puzzle, star and hint
+  that were shared, and that one that's cut short or changed is refused. A link of each kind is pinned
+  in link.tests, since those that were sent have to keep working.
 - That a coarse hint is found, and that its link is less than half as long. That's tried on steady and
-  shaky drags, with the threshold, the boats and the spool as tight as the wire allows. Likewise that
-  the hint keeps every turn, even of a coil that's 1 mm across, and that sharing changes nothing.
+  shaky drags with a point every 2.5 mm, and with the threshold, the boats and the spool as tight as the
+  wire allows. A quicker drag's link can be a little over half as long.
+- That sharing changes nothing in the Workshop, that each puzzle can be copied there, and that Undo
+  then brings back the draft before.
 - That an edit within the limits is taken, which bead or boat it moves, and that it's one step of
-  Undo. Likewise the order of the list, and that a removal asks first.
+  Undo.
+- That an opened link's puzzle is listed in "Shared puzzles", in the right order, and that a removal
+  asks first. Likewise that no tab saves a removed puzzle's wire or best again.
 - That game.stet saves after each finished change, and not in the middle of a drag, and that it
   makes no other write that would erase progress.
 - The trip through the browser's storage, including older and damaged saves, and what two tabs do
-  to each other. The storage has no lock, so two tabs that save within milliseconds can lose one
-  change. A version of the page from before best wires drops them as it saves, and keeps the bests.
-  One from before the Workshop drops the draft and the list of shared puzzles in the same way. It
-  keeps their wires and bests, so a link that's opened again brings its progress back. One from before
-  coarse links refuses them and doesn't list their puzzles, but keeps those in the save. If it opens
-  an exact link to one of them, that link takes the coarse one's place.
+  to each other. There are two known gaps:
+  - The storage has no lock, so two tabs that save at nearly the same moment can lose one change.
+    Opening several links at once can lose one of their puzzles, until its link is opened again.
+  - A tab that's running an older version can drop what it doesn't know as it saves. One from before
+    best wires can drop them, and keeps the bests. One from before the Workshop can drop the draft and
+    the list of shared puzzles. It keeps their wires and bests, so a link that's opened again brings
+    its progress back. One from before coarse links refuses them and doesn't list their puzzles, but
+    keeps those in the save. If it opens an exact link to one of them, that link takes the coarse
+    one's place.
 - All that the page shows: that the threshold, readings and verdict on the screen are the ones that
   were judged, and that the picture follows them. That includes the live wire, the coils' turns,
   and that no tag covers a bead, which is tried in each of the ten at 320, 390 and 1,280 px, and in
@@ -162,8 +170,8 @@ The proofs stop at these, which are only tested:
 - Where a drag, a swing or a pull takes the wire, how much is reeled in, which wire undo brings
   back, the keys, interrupted touches and a start at the wrong terminal.
 
-Nothing is proved never to panic. Undo, redo, reeling in, the hint and the opening flower each lay
-a wire from its points, and check on every call that it fits.
+Nothing is proved never to panic. Undo, redo, reeling in, a level's hint and The Open Dish's first
+wire each lay a wire from its points, and check on every call that it fits.
 
 `slow/plant_mistakes.py` plants 46 mistakes in the drawing, one at a time, and checks that a test
 catches each. It takes about four minutes, so the gate doesn't run it. The tests only sample the
