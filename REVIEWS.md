@@ -60,3 +60,68 @@ The page was built with `stet build`, and driven in Chromium by mouse, touch and
   draft or the list. The one from before the Workshop refused to save, which is safer than README.md says.
 - 24 crowded drafts at 320 and 390 px: no tag was on a bead's middle, and nothing scrolled sideways. With
   all 14 beads and boats packed by the battery at 320 px, tags did cover each other.
+
+## 2027-01-08, of e5dfca2
+
+This second review looked where the one above didn't. I found one bug that loses work, though it
+needs the storage to have been full, and three small ones. Places, Pond and the square coil are as above.
+
+### Bugs
+
+1. **If one save fails and another tab then saves, the first tab never saves again, though there's room.**
+   - Input: open two tabs on First Loop, with the square coil laid. Fill the site's storage (I used a
+     key of junk), and switch on in tab A, which says "Your changes couldn't be saved on this device."
+     Free the storage. In tab B, choose level 3, and close that tab. In A, dismiss the notice, rename
+     the draft, open Pond's link and win it. Reload A.
+   - Right: all of that is kept, or at least what was done once there was room. README.md says that
+     wires and bests are kept in the browser, and neither of its two known gaps is this. Without B's
+     click, A's next move saves the win, as saving.tests expects.
+   - Seen: A shows each best and the new title, and no notice comes back. The reload opens The Narrows
+     with no bests, the old title and no shared puzzle. Saving also stops if B's click comes while the
+     storage is still full. If the first notice isn't dismissed, it stays.
+2. **A field's edit is refused with no reason to read, if the field is left by pressing "Switch on".**
+   - Input: in the Workshop, with Pond and the square coil, type 30 as the spool and press "Switch on"
+     without Enter. Or type a threshold of 22.75, or a title of 42 characters.
+   - Right: "This wire needs a spool of 34 cm, counting its way home.", as after Enter. README.md says
+     that the edit is made on leaving the field, and that if it breaks a limit "the page says why".
+   - Seen: the field goes back to 50, and the page says "Solved!" and offers to share the unchanged
+     draft. The reason shows only while the mouse button is down, and for about 4 ms after a tap.
+3. **Dragging a tipped boat adds a new boat, and doesn't move it.**
+   - Input: Pond with its square coil, but just one boat, at (100, 400). Choose Boats and switch on. The
+     page says "1 boat has tipped. Move things, or choose Wire to reshape it." Drag the boat where it's
+     drawn, which is over (130, 270), to (600, 270), by mouse or by touch.
+   - Right: the boat moves. The page says "Drag a bead or boat to move it.", and a lifted bead can be
+     taken where it's drawn. README.md's 1.2 cm holds only if it's measured from the boat's ring, which
+     the spikes all but hide.
+   - Seen: the tipped boat stays at (100, 400), and there's a second at (600, 270). It's the same for a
+     boat in the middle of the coil, which is drawn about 2 cm from its ring.
+4. **A click on "Switch off" leaves the current on, just after typing in a field.**
+   - Input: with Pond solved and on, type "Lake" as its title, and click "Switch off" without Enter.
+   - Right: the current is off. The button said so, and README.md says that an edit switches off too.
+   - Seen: the title is "Lake", and the current is on, with "Solved!". A tap in place of the click ends off.
+
+### For the owner to decide
+
+1. **Should a double click on "Play" in "Shared puzzles" lay wire?** The list closes, and the second
+   click lands on the dish. At 1,280 px, Pond opened with 13.1 cm laid. A wire that was half laid went
+   from 13.8 to 20.3 cm, and was saved so. "Back to the dish" there does the same. Undo is the way back.
+2. **Should Undo stop at 200 steps?** README.md gives no limit, and each arrow key is a step. After "Copy
+   to Workshop" and 200 key presses, no number of Undos brings back the draft before.
+3. **Should naming a solved puzzle cost the press on "Share"?** Type a title and press "Share", and there's
+   no link: the edit switches off, as README.md says, and the button goes. It takes "Switch on" and
+   "Share" again.
+
+### What I tried, and found sound
+
+The page was built with `stet build`, and driven in Chromium by mouse, emulated touch and keys.
+
+- 100 random drafts: all 442 boats' readings, and every verdict, agreed with a separate integration.
+- Links on each side of a limit: the bead's own reading, 9 cm out, 1.4 cm apart, and the spool. Links
+  with points far outside the dish, 63-bit numbers or a broken `%` escape are refused, with no panic.
+- 100 shared puzzles, each with a best wire of 191 cm, and a link with 16,000 pieces. The list kept its
+  order, and nothing that I timed took over 0.7 s.
+- Back and Forward after a link, and Back to a cached page whose draft another tab had changed.
+- Signs, exponents, 40-digit numbers and other scripts' digits in the fields.
+- Keys after the focused button is disabled, a drag that ends off the canvas, a dialog that opens in the
+  middle of a drag, and double clicks on "Remove" and on "Play Two Peaks".
+- Six short or sideways windows, from 320 by 256 up: nothing covers the dish's far edge, or scrolls sideways.
