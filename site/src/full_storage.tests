@@ -1,6 +1,12 @@
 // What a tab couldn't save is saved once there's room, beside whatever other tabs have saved.
-import test_tabs { css, open_tab }
-import ./helpers { code_of, drag_through, heading, open_wired, pond_sketch, square_coil, wire_used }
+import random
+import test_tabs { BrowserTab, css, open_tab }
+import ./board { Board }
+import ./helpers {
+  challenge_of, code_of, drag_through, heading, open_draft, open_wired, pond, pond_sketch,
+  saved_progress, square_coil, status, wire_of, wire_used,
+}
+import ./wire { Wire }
 
 with test_tabs
 
@@ -31,4 +37,71 @@ test "a tab whose save failed saves again, though another tab has saved since" {
   expect first.is_visible("Best: 33.6 cm") and first.is_visible("Best wire")
   first.click("3. The Narrows, not solved")
   expect wire_used(first) == laid and laid.starts_with("9.8 of")
+}
+
+// Each of these from 70 to 110 wins both Pond and First Loop, and a larger one is longer.
+fn coil(half: Int) -> List<(Int, Int)> {
+  (top, bottom) = (-80 - half, -80 + half)
+  [
+    (-half, 900), (-half, top), (half, top), (half, bottom), (-half, bottom), (-half, top),
+    (half, top), (half, 900), (160, 980),
+  ]
+}
+
+fn go_to(tab: BrowserTab, board: Board) {
+  match board {
+    :built_in(level) => tab.click(css("nav button", text: "{Int(level)}"))
+    :workshop(_) => tab.click("The Workshop")
+    :shared(sent) => tab.visit("/#{sent.code()}")
+  }
+}
+
+// A slow model of a save, or of what one tab has yet to save. Its keys are boards' names.
+data Work { wires: Map<Text, Wire> = Map(), wins: List<(Text, Wire)> = [] }
+
+test "whenever the storage fills, a change with room saves its tab's work, and keeps the other's" {
+  set_time_limit(240s)
+  boards: List<Board> = [
+    :built_in(:first_loop),
+    :workshop(pond()),
+    :shared(challenge_of(pond_sketch, square_coil)),
+  ]
+  tabs = [open_draft(pond(), []), open_tab("/")]
+  for tab in tabs { tab.set_frame_rate(1) }
+  var saved = Work {}, unsaved = [Work {}, Work {}], dice = random.new(1)
+  var halves = List.filled_by(16, i => 76 + 2 * i)
+  dice.shuffle(edit halves)
+  for round, half in halves {
+    // The last two rounds give each tab its turn with room.
+    actor = if round < 14 { dice.below(2) } else { round - 14 }
+    is_full = round < 14 and dice.below(2) == 0
+    (tab, board) = (tabs[actor], boards[dice.below(3)])
+    tab.set_storage_full(is_full)
+    go_to(tab, board)
+    if dice.below(4) == 0 {
+      tab.press("r")
+    } else {
+      if tab.is_enabled("Clear") { tab.click("Clear") }
+      drag_through(tab, coil(half))
+      tab.press("s")
+      expect status(tab).starts_with("Solved!")
+      wire = wire_of(coil(half), pond())
+      unsaved[actor].wires[board.name()] = wire
+      if board is not :workshop(_) { unsaved[actor].wins.push((board.name(), wire)) }
+    }
+
+    if is_full { continue }
+    done = replace(edit unsaved[actor], Work {})
+    saved.wins.extend(done.wins)
+    for name, wire in done.wires { saved.wires[name] = wire }
+    unsaved[1 - actor].wires.retain((name, _) => not done.wires.has(name))
+
+    kept = saved_progress(tab)
+    expect kept.board_named(kept.level) == board
+    for other in boards {
+      expect kept.wire_for(other) == (saved.wires.get(other.name()) else Wire(5000))
+      wins = saved.wins.filter(win => win.0 == other.name()).map(win => win.1)
+      expect kept.best_wire(other) == wins.min_by(wire => wire.length)
+    }
+  }
 }
