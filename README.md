@@ -48,6 +48,10 @@ It's written in Stet, whose pages are experimental. It has only been tried in Ch
   dismissed. A saved wire that breaks the rules, as by outrunning its spool, is dropped.
 - Two tabs on one level share its wire. A change in one switches the other off, and is a step that
   either can undo.
+- While the storage is full, a tab says so, plays on, and still follows the other tabs. Once there's
+  room, its next change saves all that it did meanwhile, beside what they've saved.
+- Where both changed the same thing, the one that was saved stays. That's a wire, the draft together
+  with its wire, or a shared puzzle that one of them removed. Of two bests, the shorter stays.
 - Changing level in the middle of a drag finishes it, and counts any win that it has made. So does
   a touch that the system interrupts, and neither snaps to the terminal. A reload drops the stroke.
 
@@ -122,6 +126,7 @@ the Workshop or a shared puzzle. A site is a place where a spike can stand, and 
 | A best wire that's offered wins its puzzle at just the best length, which is checked each time that it's read. Laying it gives that very wire, with the current off. | progress.stet, play.stet |
 | A puzzle has a star exactly when its best length is within the star's. | progress.stet |
 | Loading a level, or catching up with another tab, gives back the very wire that was saved for it. | progress.stet, wire.stet, play.stet |
+| When a tab that couldn't save takes on another's save, a wire or draft that the other changed stays, and otherwise its own does. No best that either has set is lost, made worse or parted from its wire, and no shared puzzle is lost, unless one of them removed that puzzle. Telling whether a wire or draft has changed is only tested. | progress.stet |
 | A made puzzle passes its check exactly when its title, beads, boats, threshold and spool keep the Workshop's limits. One that breaks a limit is never played. One that passes is judged just as it was made, by the same rules as the ten puzzles. | design.stet, board.stet, play.stet |
 | A refused edit leaves the draft, the wire, the switch and Undo as they were. An edit that changes the draft switches the current off, and leaves the wire where it lies. | bench.stet |
 | A puzzle that's copied to the Workshop arrives with the same beads, boats, threshold, spool and wire, with the current off. | play.stet |
@@ -153,8 +158,8 @@ The proofs stop at these, which are only tested:
   asks first. Likewise that no tab saves a removed puzzle's wire or best again.
 - That game.stet saves after each finished change, and not in the middle of a drag, and that it
   makes no other write that would erase progress.
-- The trip through the browser's storage, including older and damaged saves, and what two tabs do
-  to each other. There are two known gaps:
+- The trip through the browser's storage, including older and damaged saves, saving again after it
+  was full, and what two tabs do to each other. There are two known gaps:
   - The storage has no lock, so two tabs that save at nearly the same moment can lose one change.
     Opening several links at once can lose one of their puzzles, until its link is opened again.
   - A tab that's running an older version can drop what it doesn't know as it saves. One from before
@@ -183,7 +188,7 @@ and animations. What the page says when a browser refuses to copy a link was onl
 The files in the table, apart from app.stet, are the rules, along with dish, grip, carry, link, nudge
 and route. They have no vars or views. A board is whatever is in the dish: a level, the draft, or a
 challenge, which is a link's puzzle. coarse.stet thins a wire for a link, and nudge.stet wins back
-what that loses. game.stet has the state. editor.stet, sharing.stet and collection.stet draw the
+what that loses. game.stet has the state, and keeper.stet saves it. editor.stet, sharing.stet and collection.stet draw the
 Workshop's controls, the link and the list. stage.stet runs the canvas, paint/ draws on it, and
 gloss.stet renders the spikes that it stamps. layout.stet keeps the tags off the beads.
 

@@ -1,11 +1,13 @@
 // What a tab couldn't save is saved once there's room, beside whatever other tabs have saved.
+import json
 import random
 import test_tabs { BrowserTab, css, open_tab }
 import ./board { Board }
 import ./helpers {
   challenge_of, code_of, drag_through, heading, open_draft, open_wired, pond, pond_sketch,
-  saved_progress, square_coil, status, wire_of, wire_used,
+  saved_progress, set_field, square_coil, status, wire_of, wire_used,
 }
+import ./levels { Level }
 import ./wire { Wire }
 
 with test_tabs
@@ -37,6 +39,38 @@ test "a tab whose save failed saves again, though another tab has saved since" {
   expect first.is_visible("Best: 33.6 cm") and first.is_visible("Best wire")
   first.click("3. The Narrows, not solved")
   expect wire_used(first) == laid and laid.starts_with("9.8 of")
+}
+
+test "where both tabs changed the draft, the saved one stays, and Undo brings back the other" {
+  set_time_limit(120s)
+  (first, second) = (open_draft(pond(), square_coil), open_tab("/"))
+  second.set_frame_rate(5)
+  first.set_storage_full(true)
+  set_field(first, "Title", "Lake")
+  first.set_storage_full(false)
+  set_field(second, "Spool (cm)", "40")
+  expect heading(first) == "Pond" and wire_used(first) == "33.6 of 40 cm"
+  expect first.is_visible(failure)
+  first.click("Undo")
+  expect heading(second) == "Lake" and wire_used(second) == "33.6 of 50 cm"
+  expect not first.is_visible(failure)
+}
+
+test "a tab whose save failed keeps its win, whatever is saved while it sleeps" {
+  set_time_limit(120s)
+  tab = open_wired(:first_loop, square_coil)
+  tab.set_storage_full(true)
+  tab.click("Switch on")
+  tab.set_storage_full(false)
+  var theirs = saved_progress(tab)
+  theirs.record(:built_in(:narrows), Level.narrows.solution(), true)
+  text = [some(json.encode(theirs)), some("[]"), none][each(0..3)]
+  tab.store(:local, "progress", text, is_heard: false)
+  tab.click("Reverse")
+  expect (tab.stored(:local, "progress.unread") == "[]") == (text == "[]")
+  tab.reload()
+  expect tab.is_visible("Best: 33.6 cm")
+  expect saved_progress(tab).bests.has("narrows") == (text == json.encode(theirs))
 }
 
 // Each of these from 70 to 110 wins both Pond and First Loop, and a larger one is longer.

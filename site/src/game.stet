@@ -1,22 +1,21 @@
 // What the page knows, and all the ways that it changes.
-import storage
 import ./bench { Bench }
 import ./board { Board }
 import ./carry { Carry, Handle }
 import ./challenge { Challenge }
 import ./design { Edit, Fault, Floater }
 import ./dish { Point }
+import ./keeper { keeper }
 import ./liquid
 import ./paint/floaters
 import ./play { Play }
 import ./puzzle { Puzzle }
 import ./scene { Scene }
 import ./wire { Wire }
-import ./progress { Progress }
 
 const reel_step = 2 * dish.centimeter
 
-live saved = storage.slot("progress", Progress(), on.outside_change: catch_up())
+live saved = keeper(on.outside_change: catch_up())
 pub live kept = @saved.value
 pub live is_save_unreadable = @saved.is_unreadable
 
