@@ -1,0 +1,53 @@
+// "Copy to Workshop" asks before it replaces the player's work.
+import test_tabs { BrowserTab, css, open_tab }
+import ./helpers {
+  heading, open_game, open_saved, pond, small_coil, square_coil, wire_of, wire_used,
+}
+import ./progress { Progress }
+
+with test_tabs
+
+fn question(tab: BrowserTab) -> Text { tab.texts(css("dialog h2")).join("") }
+
+// First Loop is open with the small coil, and the draft is Pond with the square one.
+fn open_beside_pond() -> BrowserTab {
+  var kept = Progress()
+  kept.record(:workshop(pond()), wire_of(square_coil, pond()), false)
+  kept.record(:built_in(:first_loop), wire_of(small_coil, pond()), false)
+  open_saved(kept)
+}
+
+test "a copy asks first and names the draft, and declining changes nothing" {
+  set_time_limit(120s)
+  tab = open_beside_pond()
+  tab.click("Switch on")
+  saved = tab.stored(:local, "progress")
+  for by_key in [false, true] {
+    tab.click("Copy to Workshop")
+    expect question(tab) == "Replace your draft, “Pond”?"
+    if by_key { tab.press("escape") } else { tab.click("Cancel") }
+    expect heading(tab) == "First Loop" and wire_used(tab) == "31.5 of 50 cm"
+    expect tab.is_visible("Switch off") and tab.stored(:local, "progress") == saved
+  }
+
+  tab.reload()
+  tab.click("Copy to Workshop")
+  tab.click("Replace it")
+  expect tab.value("Title") == "First Loop" and wire_used(tab) == "31.5 of 50 cm"
+  tab.click("Undo")
+  expect heading(tab) == "Pond" and wire_used(tab) == "33.6 of 50 cm"
+}
+
+test "a copy doesn't ask over a new draft, or over the very same copy" {
+  set_time_limit(120s)
+  tab = open_game()
+  for _ in 0..2 {
+    tab.click("1. First Loop, not solved")
+    tab.click("Copy to Workshop")
+    expect question(tab) == "" and tab.value("Title") == "First Loop"
+  }
+
+  tab.click("2. Two Peaks, not solved")
+  tab.click("Copy to Workshop")
+  expect question(tab) == "Replace your draft, “First Loop”?"
+}
