@@ -3,6 +3,7 @@ import ./bench { Bench }
 import ./board { Board }
 import ./challenge { Challenge }
 import ./coarse
+import ./design { Design }
 import ./dish { centimeter, grains_at_least, grains_at_most, grains_per_unit }
 import ./progress { Progress }
 import ./puzzle
@@ -68,8 +69,38 @@ pub fn Play.lay_best_wire(edit self, kept: Progress) {
   if kept.best_wire(@board) is some(best) { @bench.restore(best, @board.draft()) }
 }
 
+pub data Work { draft: Design, wire: Wire }
+
+// What the player would lose if this puzzle were copied to the Workshop.
+pub fn Play.work_at_stake(self, kept: Progress) -> Work? {
+  claim every draft: Design {
+    every wire: Wire {
+      if kept.has_draft(draft) and kept.has_saved(:workshop(draft), wire) {
+        is_untouched = draft == Design() and wire.pieces.is_empty()
+        would_change =
+          @board.as_draft() is some(copied) and (copied != draft or @bench.wire != wire)
+        if would_change and not is_untouched {
+          result == Work { draft, wire }
+        } else {
+          result is none
+        }
+      }
+    }
+  }
+
+  copied = Work { draft: try @board.as_draft(), wire: @bench.wire }
+  untouched = Work { draft: Design(), wire: Wire(Design().allowance()) }
+  work = Work { draft: kept.draft(), wire: kept.wire_for(:workshop(kept.draft())) }
+  if work == untouched or work == copied { none } else { work }
+}
+
 // Goes to the Workshop, and replaces its draft with this puzzle and this wire, as one step.
-pub fn Play.copy_to_workshop(edit self, kept: Progress) {
+pub fn Play.copy_to_workshop(edit self, kept: Progress, agreed: Work? = none) {
+  // It replaces no work but the very draft and wire that the player has agreed to lose.
+  claim if (old self).work_at_stake(kept) is some(work) and agreed != work {
+    identical(self, old self)
+  }
+
   claim @board.puzzle() == (old @board).puzzle() and @bench.wire == old @bench.wire
   claim if (old @board).as_draft() is some(draft) {
     @board == :workshop(draft) and not @bench.is_on
