@@ -35,6 +35,7 @@ It's written in Stet, whose pages are experimental. It has only been tried in Ch
 - On a bare spool, a stroke that starts within 0.9 cm of the right terminal lays nothing, and the
   page says to start at the left one.
 - The keys lay wire, and needn't pull it.
+- Undo goes back at most 200 steps, and each press of an arrow key is one.
 - A live wire is drawn over the spikes, at the place where it can be taken hold of.
 - A hint labels each coil with its turns, to the nearest half, except in a shared puzzle.
 - A tag or a sign that would cover a bead, a boat or another tag moves to the nearest clear place.
@@ -71,6 +72,8 @@ It's written in Stet, whose pages are experimental. It has only been tried in Ch
   that's let go where it may not stand goes back to where it was.
 - "Copy to Workshop" replaces the draft with a puzzle, its title and the present wire, as one step of
   Undo. The ten and shared puzzles offer it, and The Open Dish, which isn't a puzzle, doesn't.
+- It asks first, and names the draft, unless that's a new one with no wire, or the copy would leave
+  the draft and its wire as they are. If another tab changes either before the yes, it asks again.
 - Undoing an edit switches off too. As in any level, leaving or reloading forgets the steps.
 - A saved draft that breaks a limit gives way to a new one.
 
@@ -130,6 +133,7 @@ the Workshop or a shared puzzle. A site is a place where a spike can stand, and 
 | A made puzzle passes its check exactly when its title, beads, boats, threshold and spool keep the Workshop's limits. One that breaks a limit is never played. One that passes is judged just as it was made, by the same rules as the ten puzzles. | design.stet, board.stet, play.stet |
 | A refused edit leaves the draft, the wire, the switch and Undo as they were. An edit that changes the draft switches the current off, and leaves the wire where it lies. | bench.stet |
 | A puzzle that's copied to the Workshop arrives with the same beads, boats, threshold, spool and wire, with the current off. | play.stet |
+| A copy is refused, and changes nothing, exactly when it would replace a draft or wire other than the one that's agreed to, unless that's a new draft with no wire. That the page asks, and takes only a yes as agreeing, is only tested. | play.stet |
 | There's something to share exactly when the Workshop's wire is on and wins. What's shared is that very draft, and its star is for that wire's length, rounded up to a centimeter. | play.stet |
 | The hint that's shared is the maker's wire, or a coarse one that follows it from end to end within 1 mm, which is checked at each Share. Either way, it's the same puzzle. That a coarse hint keeps a tiny coil, or a strand that doubles back on itself, is only tested. | coarse.stet, challenge.stet, play.stet |
 | Whoever wrote a link, its hint joins the terminals, fits the spool and wins with the star. That's checked each time that a link is read. Nothing checks that a player could see or trace all of that hint. | challenge.stet, play.stet |

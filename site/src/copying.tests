@@ -1,7 +1,10 @@
 // "Copy to Workshop" asks before it replaces the player's work.
-import test_tabs { BrowserTab, css, open_tab }
+import json
+import test_tabs { BrowserTab, css, open_tab, wait }
+import ./design { Design }
 import ./helpers {
-  heading, open_game, open_saved, pond, small_coil, square_coil, wire_of, wire_used,
+  saved_progress, set_field, heading, open_game, open_saved, pond, small_coil, square_coil, wire_of,
+  wire_used,
 }
 import ./progress { Progress }
 
@@ -50,4 +53,34 @@ test "a copy doesn't ask over a new draft, or over the very same copy" {
   tab.click("2. Two Peaks, not solved")
   tab.click("Copy to Workshop")
   expect question(tab) == "Replace your draft, “First Loop”?"
+}
+
+test "a wire alone is work, and so is a draft that another tab saved while this one slept" {
+  set_time_limit(120s)
+  tab = open_game()
+  var kept = saved_progress(tab)
+  (draft, places) = if each(false, true) {
+    (Design(), small_coil)
+  } else {
+    (pond(), List<(Int, Int)>())
+  }
+
+  kept.record(:workshop(draft), wire_of(places, draft), false)
+  tab.store(:local, "progress", json.encode(kept), is_heard: false)
+  tab.click("Copy to Workshop")
+  expect question(tab) == "Replace your draft, “{draft.title}”?"
+}
+
+test "a yes doesn't cover what another tab has done to the draft since the question" {
+  set_time_limit(120s)
+  (first, second) = (open_beside_pond(), open_tab("/"))
+  second.set_frame_rate(5)
+  first.click("Copy to Workshop")
+  second.click("The Workshop")
+  set_field(second, "Title", "Lake")
+  first.click("Replace it")
+  expect question(first) == "Replace your draft, “Lake”?" and heading(second) == "Lake"
+  wait(1s)
+  first.click("Replace it")
+  expect heading(second) == "First Loop"
 }

@@ -1,19 +1,39 @@
 // The Workshop's own controls.
 import icons { Icon }
+import widgets/dialog
 import widgets/toasts
 import ./design { Design, most_beads, most_boats }
 import ./game
+import ./play { Work }
 import ./units { milliteslas }
 
-pub view CopyToWorkshop() {
-  fn replace_draft() {
-    game.copy_to_workshop()
-    if game.can_undo {
-      toasts.show("This is now your draft. Undo brings back the one before.")
+// A yes is for one puzzle and one draft. If another tab changes the draft meanwhile, this asks again.
+fn replace_draft() {
+  name = game.board.name()
+  var agreed: Work? = none
+  loop {
+    game.copy_to_workshop(agreed) catch work {
+      if not await ask_to_replace(work.draft) or game.board.name() != name { return }
+      agreed = work
+      continue
     }
-  }
 
-  <button class="ghost copy" on.click={replace_draft()}>
+    if game.can_undo { toasts.show("This is now your draft. Undo brings back the one before.") }
+    return
+  }
+}
+
+fn ask_to_replace(draft: Design) -> Bool {
+  await dialog.confirm(
+    "Replace your draft, “{draft.title}”?",
+    detail: "Its wire goes too. Undo can bring them back, but only until you leave the Workshop or reload.",
+    accept: "Replace it",
+    is_destructive: true,
+  )
+}
+
+pub view CopyToWorkshop() {
+  <button class="ghost copy" on.click={await replace_draft()}>
     <Icon name={icons.hammer}/>"Copy to Workshop"
   </button>
 }

@@ -8,7 +8,7 @@ import ./dish { Point }
 import ./keeper { keeper }
 import ./liquid
 import ./paint/floaters
-import ./play { Play }
+import ./play { Play, Work }
 import ./puzzle { Puzzle }
 import ./scene { Scene }
 import ./wire { Wire }
@@ -119,10 +119,11 @@ fn put_tools_away() {
   @last_refusal = none
 }
 
-pub fn copy_to_workshop() {
-  let_go()
+pub fn copy_to_workshop(agreed: Work?) {
+  if @is_held { let_go() }
+  @saved.read_again()
+  @playing.copy_to_workshop(@kept, agreed: agreed)
   put_tools_away()
-  @playing.copy_to_workshop(@kept)
   save()
 }
 

@@ -55,7 +55,7 @@ view Making() {
   <div class="stack">
     <p>
       <b>"The Workshop"</b>
-      " is the hammer at the end of the row. Choose Beads or Boats, then press on the dish to place one, drag one to move it, or pick one and Remove it. Choose Wire to lay wire as usual. “Copy to Workshop” starts you from any puzzle, and Undo takes back any edit."
+      " is the hammer at the end of the row. Choose Beads or Boats, then press on the dish to place one, drag one to move it, or pick one and Remove it. Choose Wire to lay wire as usual. “Copy to Workshop” starts you from any puzzle, and asks before it replaces your work. Undo takes back any edit."
     </p>
     <p>
       <b>"A puzzle has"</b>

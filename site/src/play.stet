@@ -72,7 +72,7 @@ pub fn Play.lay_best_wire(edit self, kept: Progress) {
 pub data Work { draft: Design, wire: Wire }
 
 // What the player would lose if this puzzle were copied to the Workshop.
-pub fn Play.work_at_stake(self, kept: Progress) -> Work? {
+fn Play.work_at_stake(self, kept: Progress) -> Work? {
   claim every draft: Design {
     every wire: Wire {
       if kept.has_draft(draft) and kept.has_saved(:workshop(draft), wire) {
@@ -94,18 +94,18 @@ pub fn Play.work_at_stake(self, kept: Progress) -> Work? {
   if work == untouched or work == copied { none } else { work }
 }
 
-// Goes to the Workshop, and replaces its draft with this puzzle and this wire, as one step.
+// Goes to the Workshop, and replaces its draft with this puzzle and this wire, as one step. If that
+// would lose any work but what the player has `agreed` to, it fails with that work.
 pub fn Play.copy_to_workshop(edit self, kept: Progress, agreed: Work? = none) {
-  // It replaces no work but the very draft and wire that the player has agreed to lose.
-  claim if (old self).work_at_stake(kept) is some(work) and agreed != work {
-    identical(self, old self)
-  }
+  claim fails == ((old self).work_at_stake(kept) is some(work) and agreed != work)
+  claim if fails { identical(self, old self) }
 
   claim @board.puzzle() == (old @board).puzzle() and @bench.wire == old @bench.wire
-  claim if (old @board).as_draft() is some(draft) {
+  claim if succeeds and (old @board).as_draft() is some(draft) {
     @board == :workshop(draft) and not @bench.is_on
   }
 
+  if @work_at_stake(kept) is some(work) and agreed != work { fail work }
   draft = @board.as_draft() else return
   var workshop = Play(kept, :workshop(kept.draft())).bench
   workshop.restore(@bench.wire, draft)

@@ -49,6 +49,7 @@ test "a link leaves the draft alone, until its puzzle is copied to the Workshop"
   drag_through(tab, [(-160, 0)])
   expect heading(tab) == "Lake" and saved_progress(tab).draft() == pond()
   tab.click("Copy to Workshop")
+  tab.click("Replace it")
   expect tab.value("Title") == "Lake" and wire_used(tab) == "9.8 of 40 cm"
   tab.click("Undo")
   expect heading(tab) == "Pond" and wire_used(tab) == "31.5 of 50 cm"

@@ -122,6 +122,7 @@ test "Copy to Workshop replaces the draft as one step, and leaves the puzzle as 
   before = saved_progress(tab)
   length = wire_used(tab)
   tab.click("Copy to Workshop")
+  tab.click("Replace it")
   expect heading(tab) == "Regatta" and tab.attribute("The Workshop", "aria-current") == "true"
   expect tab.count(css(".tag.bead")) == 4 and tab.count(css(".tag.boat")) == 6
   expect tab.value("Threshold (mT)") == "18.0" and tab.value("Spool (cm)") == "120"
