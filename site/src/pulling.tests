@@ -1,6 +1,7 @@
 // A win that's shown in the middle of a pull counts, however the pull ends.
-import test_tabs { BrowserTab }
-import ./helpers { move_to, open_wired, square_coil, status, wire_used }
+import test_tabs { BrowserTab, css }
+import ./helpers { move_to, open_wired, saved_progress, square_coil, status, wire_used }
+import ./keys
 
 with test_tabs
 
@@ -27,4 +28,29 @@ test "a win that's still in the hand counts when it's switched off, reeled in or
   expect tab.is_visible("Best: 33.1 cm")
   tab.click("Best wire")
   expect wire_used(tab) == "33.1 of 50 cm"
+}
+
+// The keys and the buttons are the page's own, so one that's added later is tried too.
+test "whatever key or button is pressed in a winning pull, the best is as if it had been let go" {
+  set_time_limit(240s)
+  tab = open_wired(:first_loop, square_coil)
+  tab.set_frame_rate(1)
+  fresh = tab.stored(:local, "progress")
+  pull_to_a_shorter_win(tab)
+  buttons = tab.texts(css(".panel button:enabled, header > button")) + ["The Workshop"]
+  tab.pointer_up()
+  let_go = saved_progress(tab)
+  expect let_go.best(:built_in(:first_loop))?.ceil_div(10) == 331
+
+  by_key = each(false, true)
+  shortcuts = keys.commands.map(command => command.keys.replace("mod", "ctrl"))
+  for choice in if by_key { shortcuts } else { buttons } {
+    tab.store(:local, "progress", fresh, is_heard: false)
+    tab.reload()
+    pull_to_a_shorter_win(tab)
+    if by_key { tab.press(choice) } else { tab.press_in(choice, "enter") }
+    tab.pointer_up()
+    kept = saved_progress(tab)
+    expect (choice, kept.bests, kept.best_wires) == (choice, let_go.bests, let_go.best_wires)
+  }
 }
