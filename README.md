@@ -53,8 +53,9 @@ It's written in Stet, whose pages are experimental. It has only been tried in Ch
   room, its next change saves all that it did meanwhile, beside what they've saved.
 - Where both changed the same thing, the one that was saved stays. That's a wire, the draft together
   with its wire, or a shared puzzle that one of them removed. Of two bests, the shorter stays.
-- Changing level in the middle of a drag finishes it, and counts any win that it has made. So does
-  a touch that the system interrupts, and neither snaps to the terminal. A reload drops the stroke.
+- A key or button that works the wire or the switch, or changes level, first finishes any drag, and
+  counts any win that it has made. So does a touch that the system interrupts, and none of these snaps
+  to the terminal. Reverse and Hint leave the wire in the hand. A reload drops the stroke.
 
 ### The Workshop
 
@@ -160,8 +161,9 @@ The proofs stop at these, which are only tested:
   Undo.
 - That an opened link's puzzle is listed in "Shared puzzles", in the right order, and that a removal
   asks first. Likewise that no tab saves a removed puzzle's wire or best again.
-- That game.stet saves after each finished change, and not in the middle of a drag, and that it
-  makes no other write that would erase progress.
+- That game.stet saves after each finished change, and not in the middle of a drag, that it
+  finishes a drag before any key or button can spoil its win, and that it makes no other write that
+  would erase progress.
 - The trip through the browser's storage, including older and damaged saves, saving again after it
   was full, and what two tabs do to each other. There are two known gaps:
   - The storage has no lock, so two tabs that save at nearly the same moment can lose one change.

@@ -127,9 +127,11 @@ pub fn copy_to_workshop(agreed: Work?) {
   save()
 }
 
+// Any drag is let go first, so that it's saved with the win that it may have made.
 fn work(change: fn(edit Bench)) {
-  put_down()
-  work_and_save(change)
+  name = @board.name()
+  if @is_held { let_go() }
+  if @board.name() == name { work_and_save(change) }
 }
 
 // Every finished change goes through here, so that it's saved along with any win that it makes.
@@ -173,18 +175,22 @@ pub fn drag(point: Point) {
 }
 
 pub fn release(point: Point) {
-  if @carried is none { work(it => it.release(point)) } else { put_down() }
+  if @carried is none { work_and_save(it => it.release(point)) } else { put_down() }
 }
 
 pub fn let_go() {
-  if @carried is none { work(it => it.let_go()) } else { put_down() }
+  if @carried is none { work_and_save(it => it.let_go()) } else { put_down() }
 }
 
 pub fn undo() { work(it => it.undo()) }
 
 pub fn redo() { work(it => it.redo()) }
 
-pub fn reverse_current() { work(it => it.reverse_current()) }
+// This can't spoil a win, so the wire stays in the hand.
+pub fn reverse_current() {
+  put_down()
+  work_and_save(it => it.reverse_current())
+}
 
 fn rewire(change: fn(edit Wire)) { work(it => it.rewire(change)) }
 

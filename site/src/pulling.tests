@@ -54,3 +54,13 @@ test "whatever key or button is pressed in a winning pull, the best is as if it 
     expect (choice, kept.bests, kept.best_wires) == (choice, let_go.bests, let_go.best_wires)
   }
 }
+
+test "the switch ends a pull, and reversing the current or showing the hint doesn't" {
+  set_time_limit(120s)
+  key = each("s", "r", "h")
+  tab = open_wired(:first_loop, square_coil)
+  pull_to_a_shorter_win(tab)
+  tab.press(key)
+  move_to(tab, 100, -180)
+  expect wire_used(tab) == if key == "s" { "33.1 of 50 cm" } else { "33.6 of 50 cm" }
+}
