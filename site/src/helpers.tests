@@ -61,6 +61,15 @@ pub fn drag_through(tab: BrowserTab, places: [(Int, Int)]) {
   tab.pointer_up()
 }
 
+pub fn touch_through(tab: BrowserTab, places: [(Int, Int)]) {
+  for i, place in places {
+    (x, y) = pixel_of(tab, place.0, place.1)
+    if i == 0 { tab.finger_down(canvas, x, y) } else { tab.finger_move(canvas, x, y) }
+  }
+
+  tab.finger_up()
+}
+
 pub fn color_at(tab: BrowserTab, x: Int, y: Int) -> TestColor {
   (across, down) = pixel_of(tab, x, y)
   tab.color_at(canvas, across, down)

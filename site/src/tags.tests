@@ -6,7 +6,7 @@ import ./dish { Point }
 import ./gloss
 import ./helpers {
   canvas, design_of, heading, open_draft, open_saved, open_solved, open_wired, pixel_of,
-  pond_sketch, set_field, share, square_coil, wire_of,
+  pond_sketch, set_field, share, square_coil, touch_through, wire_of,
 }
 import ./levels { Level, puzzles }
 import ./motion
@@ -111,15 +111,6 @@ test "the signs at the terminals make way for a bead" {
     expect_clear(tab, design.puzzle().judge(wire_of([], design), :forward).beads, false)
     tab.press("up")
   }
-}
-
-fn touch_through(tab: BrowserTab, places: [(Int, Int)]) {
-  for i, place in places {
-    (x, y) = pixel_of(tab, place.0, place.1)
-    if i == 0 { tab.finger_down(canvas, x, y) } else { tab.finger_move(canvas, x, y) }
-  }
-
-  tab.finger_up()
 }
 
 fn expect_fit(tab: BrowserTab) {
