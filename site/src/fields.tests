@@ -2,7 +2,8 @@
 import test_tabs { BrowserTab, wait }
 import ./design { Sketch }
 import ./helpers {
-  design_of, heading, open_draft, pond, pond_sketch, refusal, square_coil, touch_through, wire_used,
+  canvas, code_of, design_of, heading, move_to, open_draft, pixel_of, pond, pond_sketch, refusal,
+  saved_progress, square_coil, touch_through, wire_used,
 }
 
 with test_tabs
@@ -57,4 +58,83 @@ test "a press on Switch off leaves the current off, though the edit before it ha
   expect heading(tab) == "Lake" and tab.is_visible("Switch on")
   tab.press_in("Switch on", "enter")
   expect tab.is_visible("Switch off")
+}
+
+type Exit = enter | tab | button | tool | level | link | other_field | pull | carry | misplace
+
+// Calls `midway` while a drag is still in the hand.
+fn drag(tab: BrowserTab, from: (Int, Int), to: (Int, Int), by_finger: Bool, midway: fn()) {
+  if by_finger {
+    ((x, y), (to_x, to_y)) = (pixel_of(tab, from.0, from.1), pixel_of(tab, to.0, to.1))
+    tab.finger_down(canvas, x, y)
+    tab.finger_move(canvas, to_x, to_y)
+    midway()
+    tab.finger_up()
+  } else {
+    move_to(tab, from.0, from.1)
+    tab.pointer_down()
+    move_to(tab, to.0, to.1)
+    midway()
+    tab.pointer_up()
+  }
+}
+
+fn leave(tab: BrowserTab, exit: Exit, by_finger: Bool, midway: fn()) {
+  match exit {
+    :enter | :tab => tab.press(exit.name)
+    :button => press(tab, "Reel in", by_finger)
+    :tool => press(tab, "Beads", by_finger)
+    :level => press(tab, "1. First Loop, not solved", by_finger)
+    :link => tab.visit("/#{code_of(pond_sketch, square_coil)}")
+    :other_field => press(tab, "Title", by_finger)
+    :pull => drag(tab, (100, 500), (200, 500), by_finger, midway)
+    :carry => drag(tab, (600, -340), (600, 0), by_finger, midway)
+    :misplace => drag(tab, (600, -340), (100, -80), by_finger, midway)
+  }
+}
+
+// Types a spool for Pond, with the tool that this way out needs.
+fn start_over(tab: BrowserTab, fresh: Text?, exit: Exit, spool: Str) {
+  tab.store(:local, "progress", fresh, is_heard: false)
+  tab.reload()
+  if exit is :carry | :misplace { tab.press("p") }
+  tab.type("Spool (cm)", spool)
+}
+
+test "however a field is left, its edit is made first" {
+  set_time_limit(240s)
+  by_finger = each(false, true)
+  tab = open_draft(pond(), square_coil)
+  tab.set_frame_rate(1)
+  fresh = tab.stored(:local, "progress")
+  for exit in Exit.all {
+    start_over(tab, fresh, exit, "40")
+    leave(tab, exit, by_finger, () => { expect wire_used(tab).ends_with("of 40 cm") })
+    if exit is :button | :pull | :carry { tab.press("ctrl+z") }
+    kept = saved_progress(tab)
+    expect (exit, kept.draft().sketch()) == (exit, Sketch { ..pond_sketch, spool_cm: 40 })
+    expect kept.wire_for(:workshop(kept.draft())).length == 3360
+  }
+}
+
+test "however a field is left, its refusal's reason stays until the next change after that" {
+  set_time_limit(240s)
+  by_finger = each(false, true)
+  tab = open_draft(pond(), square_coil)
+  tab.set_frame_rate(1)
+  fresh = tab.stored(:local, "progress")
+  for i, exit in Exit.all {
+    start_over(tab, fresh, exit, "30")
+    leave(tab, exit, by_finger, () => { expect tab.is_visible(too_short) })
+    expect (exit, tab.is_visible(too_short)) == (exit, true)
+    expect tab.is_visible("Beads and boats stand at least 1.4 cm apart.") == (exit == :misplace)
+
+    match (i + if by_finger { 1 } else { 0 }) % 3 {
+      0 => drag(tab, (100, 500), (200, 500), by_finger, () => {})
+      1 => press(tab, "Reverse", by_finger)
+      else => tab.press_in("Reverse", "r")
+    }
+
+    expect (exit, refusal(tab)) == (exit, "")
+  }
 }
