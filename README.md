@@ -69,8 +69,12 @@ It's written in Stet, whose pages are experimental. It has only been tried in Ch
 - A title has 1 to 40 characters, which are Unicode code points. Spaces typed around it are dropped.
 - An edit switches the current off, and is one step of Undo among the wire's. One that breaks a limit
   changes nothing, and the page says why. One that leaves the draft as it was isn't a step.
-- A field's edit is made at Enter, or on leaving the field. A drag's is made when it ends, so a bead
-  that's let go where it may not stand goes back to where it was.
+- A field's edit is made at Enter, or on leaving the field, before whatever left it takes effect. A
+  press on the dish leaves a field, and so does a link. A reload drops what's still being typed.
+- A refusal's reason stays until the next change, not counting the press or drag that left its field,
+  even if that opened another level. "Switch off" ends with the current off, whatever the edit did.
+- A drag's edit is made when it ends, so a bead that's let go where it may not stand goes back to
+  where it was.
 - "Copy to Workshop" replaces the draft with a puzzle, its title and the present wire, as one step of
   Undo. The ten and shared puzzles offer it, and The Open Dish, which isn't a puzzle, doesn't.
 - It asks first, and names the draft, unless that's a new one with no wire, or the copy would leave
@@ -158,7 +162,7 @@ The proofs stop at these, which are only tested:
 - That sharing changes nothing in the Workshop, that each puzzle can be copied there, and that Undo
   then brings back the draft before.
 - That an edit within the limits is taken, which bead or boat it moves, and that it's one step of
-  Undo.
+  Undo. That a field's edit comes first however the field is left, and how long a refusal shows.
 - That an opened link's puzzle is listed in "Shared puzzles", in the right order, and that a removal
   asks first. Likewise that no tab saves a removed puzzle's wire or best again.
 - That game.stet saves after each finished change, and not in the middle of a drag, that it
@@ -195,7 +199,7 @@ The files in the table, apart from app.stet, are the rules, along with dish, gri
 and route. They have no vars or views. A board is whatever is in the dish: a level, the draft, or a
 challenge, which is a link's puzzle. coarse.stet thins a wire for a link, and nudge.stet wins back
 what that loses. game.stet has the state, and keeper.stet saves it. editor.stet, sharing.stet and collection.stet draw the
-Workshop's controls, the link and the list. stage.stet runs the canvas, paint/ draws on it, and
+Workshop's controls, the link and the list. fields.stet hears the presses that leave a field. stage.stet runs the canvas, paint/ draws on it, and
 gloss.stet renders the spikes that it stamps. layout.stet keeps the tags off the beads.
 
 The page uses Stet's look, icons, dialog, toasts, tooltips, shortcuts and undo. It leaves out tabs

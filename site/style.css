@@ -218,7 +218,7 @@ dialog h2 { overflow-wrap: anywhere }
   h1 { padding: 0.6rem 0 }
   .page nav { order: 1; justify-content: space-between; width: 100%; min-width: 0 }
   nav button { flex: 0 1 2.4rem; width: 0 }
-  .coach, .invitation { order: -1 }
+  .coach, .invitation, .left-behind { order: -1 }
   .toolbox, .switch, .tools { order: -2 }
   main { grid-template: "title" "stage" "panel" / minmax(0, 1fr); gap: 0.5rem }
   main > hgroup h2 { font-size: 1.5rem }

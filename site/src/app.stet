@@ -8,7 +8,8 @@ import widgets/tooltips
 import ./chooser { Chooser, Coach, Invitation }
 import ./collection { Collection }
 import ./controls { Spool, Switch, Tools }
-import ./editor { CopyToWorkshop, Settings, Toolbox }
+import ./editor { CopyToWorkshop, LeftBehind, Settings, Toolbox }
+import ./fields
 import ./game
 import ./help { Help }
 import ./keys
@@ -35,11 +36,12 @@ task tell_of_unread_save {
 task hear_links {
   restart on router.fragment()
 
+  await fields.leave()
   sharing.follow_link()
 }
 
 view Page() {
-  <div class="page light" on.keydown={keys.press(event)}>
+  <div class="page light" on.mount={fields.listen()} on.keydown={keys.press(event)}>
     <header>
       <h1>"Raise the Black Spikes"</h1>
       <Chooser/>
@@ -65,7 +67,7 @@ view Page() {
         <Coach/>
         if game.board.is_open_dish() { <Invitation/> }
         if game.board.as_draft() is not none { <CopyToWorkshop/> }
-        if game.draft is some(draft) { <Settings draft={draft}/> }
+        if game.draft is some(draft) { <Settings draft={draft}/> } else { <LeftBehind/> }
       </div>
     </main>
     <LinkDialog/>

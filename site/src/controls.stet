@@ -33,12 +33,21 @@ pub view Spool() {
 // This is one button throughout, so that it keeps the focus as its job changes.
 pub view Switch() {
   live is_connected = game.laid.is_connected()
+  var was_on_when_pressed = false
+
+  // A press that leaves a field switches off by its edit, and its click mustn't switch on again.
+  fn click(event: PointerEvent) {
+    is_done = @was_on_when_pressed and event.click_count > 0 and not game.is_on
+    @was_on_when_pressed = false
+    if not is_done { game.connect_or_switch() }
+  }
 
   <button
     class="switch"
     class.on={game.is_on}
     disabled={game.laid.pieces.is_empty()}
-    on.click={game.connect_or_switch()}
+    on.pointerdown={@was_on_when_pressed = game.is_on}
+    on.click={click(event)}
   >
     <Icon name={if @is_connected { icons.power } else { icons.plug }}/>
     if game.is_on { "Switch off" } else if @is_connected { "Switch on" } else { "Connect the wire" }

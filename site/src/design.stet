@@ -77,10 +77,6 @@ pub fn Fault.reason(self) -> Text {
   }
 }
 
-pub fn Fault.is_of_placing(self) -> Bool {
-  self is :too_many_beads | :too_many_boats | :too_far_out | :too_close
-}
-
 // The draft that the Workshop starts with.
 pub fn Design.new() -> Design {
   Design { title: "My puzzle", beads: [], boats: [], threshold: 150, spool_cm: 100 }

@@ -79,7 +79,7 @@ pub view Toolbox(draft: Design) {
     } else {
       <p class="purpose">"A press lays or pulls the wire."</p>
     }
-    if game.refusal is some(fault) and fault.is_of_placing() {
+    if game.refusal is some(fault) {
       <p class="refusal" role="alert">{fault.reason()}</p>
     }
   </div>
@@ -110,18 +110,28 @@ pub view Settings(draft: Design) {
         on.change={set_spool(value)}
       />
     </label>
-    if game.refusal is some(fault) and not fault.is_of_placing() {
+    if game.field_refusal is some(fault) {
       <p class="refusal" role="alert">{fault.reason()}</p>
     }
   </div>
 }
 
+// The press that left a field may have left the Workshop too.
+pub view LeftBehind() {
+  fault = game.field_refusal else return
+
+  <div class="left-behind" role="alert">
+    <p>"Your last edit in the Workshop wasn't made."</p>
+    <p class="refusal">{fault.reason()}</p>
+  </div>
+}
+
 fn set_threshold(typed: Str) {
-  tenths = units.read_tenths(typed) else return game.refuse(:threshold)
+  tenths = units.read_tenths(typed) else return game.answer_field(:threshold)
   game.amend(:threshold(tenths))
 }
 
 fn set_spool(typed: Str) {
-  cm = typed.trim().to_int() else return game.refuse(:spool)
+  cm = typed.trim().to_int() else return game.answer_field(:spool)
   game.amend(:spool_cm(cm))
 }

@@ -79,7 +79,7 @@ fn drag(tab: BrowserTab, from: (Int, Int), to: (Int, Int), by_finger: Bool, midw
   }
 }
 
-fn leave(tab: BrowserTab, exit: Exit, by_finger: Bool, midway: fn()) {
+fn take_exit(tab: BrowserTab, exit: Exit, by_finger: Bool, midway: fn()) {
   match exit {
     :enter | :tab => tab.press(exit.name)
     :button => press(tab, "Reel in", by_finger)
@@ -109,7 +109,7 @@ test "however a field is left, its edit is made first" {
   fresh = tab.stored(:local, "progress")
   for exit in Exit.all {
     start_over(tab, fresh, exit, "40")
-    leave(tab, exit, by_finger, () => { expect wire_used(tab).ends_with("of 40 cm") })
+    take_exit(tab, exit, by_finger, () => { expect wire_used(tab).ends_with("of 40 cm") })
     if exit is :button | :pull | :carry { tab.press("ctrl+z") }
     kept = saved_progress(tab)
     expect (exit, kept.draft().sketch()) == (exit, Sketch { ..pond_sketch, spool_cm: 40 })
@@ -125,7 +125,7 @@ test "however a field is left, its refusal's reason stays until the next change 
   fresh = tab.stored(:local, "progress")
   for i, exit in Exit.all {
     start_over(tab, fresh, exit, "30")
-    leave(tab, exit, by_finger, () => { expect tab.is_visible(too_short) })
+    take_exit(tab, exit, by_finger, () => { expect tab.is_visible(too_short) })
     expect (exit, tab.is_visible(too_short)) == (exit, true)
     expect tab.is_visible("Beads and boats stand at least 1.4 cm apart.") == (exit == :misplace)
 

@@ -27,8 +27,11 @@ pub var placing: Floater? = none
 var carried: Carry? = none
 var last_chosen: Point? = none
 
-// Why the latest edit was refused. It goes at the next change.
+// Why a bead or boat was refused, and why a field's edit was. Each goes at the next change, but a
+// field's outlasts the press that left the field.
 var last_refusal: Fault? = none
+pub var field_refusal: Fault? = none
+var is_refused_in_this_press = false
 
 pub live board = @playing.board
 pub live draft = @playing.bench.draft
@@ -116,7 +119,17 @@ pub fn remove_shared(sent: Challenge) {
 fn put_tools_away() {
   @shows_hint = false
   @placing = none
+  forget_refusals()
+}
+
+fn forget_refusals() {
   @last_refusal = none
+  if not @is_refused_in_this_press { @field_refusal = none }
+}
+
+// A key or a second finger in the middle of a drag is part of that drag.
+pub fn begin_press() {
+  if not @is_held { @is_refused_in_this_press = false }
 }
 
 pub fn copy_to_workshop(agreed: Work?) {
@@ -145,7 +158,7 @@ fn work_and_save(change: fn(edit Bench)) {
   var changed = @playing
   changed.work(change)
   @playing = changed
-  @last_refusal = none
+  forget_refusals()
   if not @is_held { save() }
 }
 
@@ -234,16 +247,21 @@ fn try_edit(change: Edit) {
   match change {
     :add(_, spot) => if refused is none { @last_chosen = spot }
     :move(from, to) => @last_chosen = if refused is none { to } else { from }
-    else => {}
+    :remove(_) => {}
+    :title(_) | :threshold(_) | :spool_cm(_) => answer_field(refused)
   }
 }
 
-pub fn refuse(fault: Fault) { @last_refusal = fault }
+pub fn answer_field(refused: Fault?) {
+  @last_refusal = none
+  @field_refusal = refused
+  @is_refused_in_this_press = refused is not none
+}
 
 pub fn choose_tool(kind: Floater?) {
   if @is_held { let_go() }
   @placing = kind
-  @last_refusal = none
+  forget_refusals()
 }
 
 pub fn add_another() {
