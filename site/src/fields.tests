@@ -60,6 +60,18 @@ test "a press on Switch off leaves the current off, though the edit before it ha
   expect tab.is_visible("Switch off")
 }
 
+test "a button is pressed even if the edit before it moves it" {
+  set_time_limit(120s)
+  tab = open_draft(pond(), square_coil)
+  before = tab.bounding_box("Reel in")
+  tab.type("Title", "A title so long that it takes more lines")
+  press(tab, "Reel in", each(false, true))
+  expect tab.bounding_box("Reel in").y > before.y + before.height / 2.0
+  expect wire_used(tab) == "31.6 of 50 cm" and tab.is_focused("Reel in")
+  tab.click("Undo")
+  expect heading(tab).starts_with("A title") and wire_used(tab) == "33.6 of 50 cm"
+}
+
 type Exit = enter | tab | button | tool | level | link | other_field | pull | carry | misplace
 
 // Calls `midway` while a drag is still in the hand.
