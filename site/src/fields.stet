@@ -7,6 +7,19 @@ pub fn listen() {
   window.on_keydown(_ => game.begin_press(), capture: true)
   window.on_change(_ => finish_event(), capture: true)
   window.on_pointerdown(event => hear_pointer(event.target), capture: true)
+
+  // An edit can move the buttons, so one that's pressed takes the focus only as it's clicked.
+  window.on_mousedown(event => {
+    if button_leaving_field(event.target) is not none { event.prevent_default() }
+  }, capture: true)
+
+  window.on_click(event => {
+    button_leaving_field(event.target)?.focus(focus_visible: false, prevent_scroll: true)
+  }, capture: true)
+}
+
+fn button_leaving_field(target: EventTarget?) -> HTMLButtonElement? {
+  if focused() is none { none } else { target?.as<Element>()?.closest("button:enabled") }
 }
 
 fn hear_pointer(target: EventTarget?) {
