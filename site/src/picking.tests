@@ -1,9 +1,9 @@
 // A press on a boat as it's drawn picks it up, tipped or not.
-import test_tabs { BrowserTab, wait }
+import test_tabs { BrowserTab, css, wait }
 import ./design { Sketch }
 import ./dish { Point }
 import ./helpers {
-  color_at, design_of, drag_through, open_draft, pond_sketch, saved_progress, square_coil,
+  color_at, design_of, drag_through, move_to, open_draft, pond_sketch, saved_progress, square_coil,
   touch_through,
 }
 
@@ -43,4 +43,43 @@ test "a boat is picked up high on the spikes" {
   expect is_paper(tab, 30, -290)
   drag_through(tab, [(30, -290), (530, -290)])
   expect boats(tab) == [Point(500, -80)]
+}
+
+// Which tags change as the hand carries what it has picked up out of the dish, where it's refused.
+fn picked_at(tab: BrowserTab, x: Int, y: Int) -> List<Int> {
+  before = tab.texts(css(".tag"))
+  move_to(tab, x, y)
+  tab.pointer_down()
+  move_to(tab, -1090, 1100)
+  after = tab.texts(css(".tag"))
+  tab.pointer_up()
+  List.filled_by(after.size, i => i).filter(i => before.get(i) != after[i])
+}
+
+// The picture itself says where the second boat is drawn, by what changes when it's taken away. It
+// stands in front of the first one, or of a bead that's drawn over it.
+test "a press on any paper that shows picks up that boat, whatever else is near" {
+  set_time_limit(240s)
+  (beads, behind, spot) = [
+    (List<Point>(), Point(110, 250), Point(100, 400)),
+    (List<Point>(), Point(-30, -300), Point(-10, -80)),
+    ([Point(-10, -30)].list(), Point(600, 0), Point(0, -170)),
+    (List<Point>(), Point(600, -480), Point(600, -340)),
+  ][each(0..4)]
+  places = List.filled_by(77, i => (spot.x + 30 * (i % 7 - 3), spot.y - 40 * (i / 7)))
+  tab = open_tipped(beads, [behind])
+  without = places.map(((x, y)) => color_at(tab, x, y))
+  tab.close()
+
+  both = open_tipped(beads, [behind, spot])
+  var on_paper = List<(Int, Int)>()
+  for i, (x, y) in places {
+    if is_paper(both, x, y) and color_at(both, x, y) != without[i] { on_paper.push((x, y)) }
+  }
+
+  expect on_paper.size >= 5
+  both.set_frame_rate(1)
+  for (x, y) in on_paper {
+    expect (x, y, picked_at(both, x, y)) == (x, y, [beads.size + 1].list())
+  }
 }
