@@ -64,8 +64,10 @@ It's written in Stet, whose pages are experimental. It has only been tried in Ch
 - A puzzle has at most 6 beads and 8 boats, each at most 9 cm from the middle and at least 1.4 cm
   from every other. Its threshold is 6.0 to 60.0 mT, in tenths. Its spool is 10 to 200 whole
   centimeters, and no less than the wire needs, counting its way home.
-- Wire, Beads and Boats choose what a press does. With either of the last two, a press within 1.2 cm
-  of a bead or boat picks it up, and any other places a new one. The Workshop opens on Wire.
+- Wire, Beads and Boats choose what a press does. The Workshop opens on Wire.
+- With Beads or Boats, a press on a bead or boat picks it up, as it's drawn once it has come to rest.
+  Failing that, so does one within 1.2 cm of its ring's middle or of a lifted bead, and then of a
+  tipped boat. Any other places a new one.
 - A title has 1 to 40 characters, which are Unicode code points. Spaces typed around it are dropped.
 - An edit switches the current off, and is one step of Undo among the wire's. One that breaks a limit
   changes nothing, and the page says why. One that leaves the draft as it was isn't a step.
@@ -161,7 +163,7 @@ The proofs stop at these, which are only tested:
   wire allows. A quicker drag's link can be a little over half as long.
 - That sharing changes nothing in the Workshop, that each puzzle can be copied there, and that Undo
   then brings back the draft before.
-- That an edit within the limits is taken, which bead or boat it moves, and that it's one step of
+- That an edit within the limits is taken, which bead or boat a press takes, and that it's one step of
   Undo. That a field's edit comes first however the field is left, and how long a refusal shows.
 - That an opened link's puzzle is listed in "Shared puzzles", in the right order, and that a removal
   asks first. Likewise that no tab saves a removed puzzle's wire or best again.

@@ -13,10 +13,14 @@ pub data Handle { spot: Point, seen_at: Point }
 
 pub type Carry { kind: Floater, from: Point?, pressed_at: Point, pub readonly spot: Point }
 
-// Picks up what's nearest the hand, or a new one of this kind if nothing is in reach.
-pub fn Carry.new(kind: Floater, hand: Point, handles: [Handle]) -> Carry {
+// The spot of whatever is nearest the hand, if that's in reach.
+pub fn nearest(hand: Point, handles: [Handle]) -> Point? {
   in_reach = handles.filter(handle => handle.seen_at.is_within(grab_distance, hand))
-  from = in_reach.min_by(handle => handle.seen_at.distance_to(hand))?.spot
+  in_reach.min_by(handle => handle.seen_at.distance_to(hand))?.spot
+}
+
+// Picks up what stands at `from`, or else a new one of this kind.
+pub fn Carry.new(kind: Floater, hand: Point, from: Point?) -> Carry {
   Carry { kind, from, pressed_at: hand, spot: from else hand }
 }
 

@@ -19,10 +19,10 @@ fn open_tipped(beads: List<Point>, boats: List<Point>) -> BrowserTab {
 
 fn boats(tab: BrowserTab) -> List<Point> { saved_progress(tab).draft().boats }
 
-// Paper is the only thing in the dish that's pale, or once it has tipped, pink.
+// Paper is cream, or pink once it has tipped, and a bead's halo may gild it.
 fn is_paper(tab: BrowserTab, x: Int, y: Int) -> Bool {
   color = color_at(tab, x, y)
-  color.r > 165 and color.r > color.b + 5 and color.b > 90 and color.g < color.b + 30
+  color.r > 165 and color.r > color.b + 5 and color.b > 90
 }
 
 test "a tipped boat is dragged from where it's drawn, or from its ring" {
@@ -82,4 +82,13 @@ test "a press on any paper that shows picks up that boat, whatever else is near"
   for (x, y) in on_paper {
     expect (x, y, picked_at(both, x, y)) == (x, y, [beads.size + 1].list())
   }
+}
+
+test "a press beside a tipped boat takes it, unless that's by another's ring or out of reach" {
+  set_time_limit(120s)
+  tab = open_tipped([], [Point(100, 400), Point(320, 270)])
+  expect not is_paper(tab, 40, 240) and picked_at(tab, 40, 240) == [0]
+  expect not is_paper(tab, 215, 270) and picked_at(tab, 215, 270) == [1]
+  drag_through(tab, [(-40, 240)])
+  expect boats(tab).size == 3
 }

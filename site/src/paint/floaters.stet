@@ -12,6 +12,12 @@ import /site/src/liquid { calm_limit }
 
 const bead_radius = 36.0
 
+// How far an upright boat's middle is above its keel.
+const boat_middle = 37.0
+
+// A fold's outline, and the pixels that it touches, reach about this far beyond its edges.
+const fringe = 2.5
+
 // The faces of a folded boat from back to front, each with its shade of paper and its corners.
 const folds: List<(Text, List<(Int, Int)>)> = [
   ("#8f887a", [(-84, -40), (84, -40), (0, -14)]),
@@ -73,7 +79,15 @@ pub fn bead_box(bead: Bead, is_on: Bool) -> Box {
 // Where an upright boat's folds are in the picture.
 pub fn boat_box(boat: Boat) -> Box {
   (x, y) = project(boat.spot)
-  Box { x, y: y - 37.0, width: 168.0, height: 102.0 }
+  Box { x, y: y - boat_middle, width: 168.0, height: 102.0 }
+}
+
+fn radius_at(lift: F64) -> F64 { bead_radius + 6.0 * lift }
+
+// Whether the bead is in front of this point of the dish.
+pub fn bead_covers(bead: Bead, lift: F64, point: Point) -> Bool {
+  ((x, y), (middle_x, middle_y)) = (project(point), middle_of(bead, lift))
+  (x - middle_x).hypot(y - middle_y) <= radius_at(lift)
 }
 
 pub fn paint_bead(pen: Pen, bead: Bead, lift: F64) {
@@ -88,7 +102,7 @@ pub fn paint_bead(pen: Pen, bead: Bead, lift: F64) {
     ])
   }
 
-  circle(pen, x, y, bead_radius + 6.0 * lift)
+  circle(pen, x, y, radius_at(lift))
   shine = pen.create_radial_gradient(x - 13.0, y - 15.0, 3, x - 4.0, y - 4.0, 1.3 * bead_radius)
   if lift > 0.5 {
     fill_blend(pen, shine, ["#fff", "#ffe27a", "#ffb81f", "#d97a06"])
@@ -97,12 +111,43 @@ pub fn paint_bead(pen: Pen, bead: Bead, lift: F64) {
   }
 }
 
-// `heel` runs from 0, upright, to 1, thrown on its side by the spikes.
-pub fn paint_boat(pen: Pen, boat: Boat, heel: F64) {
+// Where a boat's keel is in the picture, and how far it's turned about there. `heel` runs from 0,
+// upright, to 1, thrown on its side by the spikes.
+fn pose_of(boat: Boat, heel: F64) -> (F64, F64, F64) {
   (x, y) = project(boat.spot, altitude: heel * (0.6 * spike_tops(boat.strength) + 60.0))
+  (x, y, if boat.spot.x < 0 { -1.9 * heel } else { 1.9 * heel })
+}
+
+// The point of the dish that the middle of a tipped boat is in front of.
+pub fn point_behind_tipped(boat: Boat) -> Point {
+  (x, y, angle) = pose_of(boat, 1.0)
+  Point.nearest(x + boat_middle * angle.sin(), (y - boat_middle * angle.cos()) / camera.tilt)
+}
+
+// Whether the boat's paper is in front of this point of the dish.
+pub fn boat_covers(boat: Boat, heel: F64, point: Point) -> Bool {
+  ((x, y), (keel_x, keel_y, angle)) = (project(point), pose_of(boat, heel))
+  across = (x - keel_x) * angle.cos() + (y - keel_y) * angle.sin()
+  down = (y - keel_y) * angle.cos() - (x - keel_x) * angle.sin()
+  folds.any(((_, corners)) => encloses(corners, across, down))
+}
+
+// A fold is convex, so a place inside it is on the same side of every edge.
+fn encloses(corners: [(Int, Int)], x: F64, y: F64) -> Bool {
+  sides = List.filled_by(corners.size, i => {
+    ((from_x, from_y), (to_x, to_y)) = (corners[i], corners[(i + 1) % corners.size])
+    (right, down) = (F64(to_x - from_x), F64(to_y - from_y))
+    (right * (y - F64(from_y)) - down * (x - F64(from_x))) / right.hypot(down)
+  })
+
+  sides.all(side => side >= -fringe) or sides.all(side => side <= fringe)
+}
+
+pub fn paint_boat(pen: Pen, boat: Boat, heel: F64) {
+  (x, y, angle) = pose_of(boat, heel)
   pen.save()
   pen.translate(x, y)
-  pen.rotate(if boat.spot.x < 0 { -1.9 * heel } else { 1.9 * heel })
+  pen.rotate(angle)
   for (shade, corners) in folds {
     pen.begin_path()
     for (across, down) in corners { pen.line_to(across, down) }
