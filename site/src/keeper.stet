@@ -5,8 +5,9 @@ import ./progress { Progress }
 
 const progress_key = "progress"
 
-// `ours` is what the storage should hold, and `stored` is what it was last seen to.
-data Backlog { ours: Progress, stored: Progress }
+// `ours` is what the storage should hold, and `stored` is what it was last seen to. Its `text`
+// saves decoding it again at every change.
+data Backlog { ours: Progress, stored: Progress, text: Text? }
 
 // A slot whose save has failed no longer hears other tabs, and won't `change` what they've saved.
 // So until a save succeeds, this reads their saves itself, and sets the whole value.
@@ -24,7 +25,7 @@ pub helper keeper(on.outside_change) {
 
   pub fn change(make_change: pure fn(edit Progress)) {
     read_again()
-    stored = @backlog?.stored else @slot.value
+    (stored, text) = (@backlog?.stored else @slot.value, @backlog?.text)
     if @backlog is some(behind) {
       var ours = copy behind.ours
       make_change(edit ours)
@@ -33,18 +34,18 @@ pub helper keeper(on.outside_change) {
       @slot.change(make_change)
     }
 
-    @backlog = if @slot.has_failed { Backlog { ours: @slot.value, stored } } else { none }
+    @backlog = if @slot.has_failed { Backlog { ours: @slot.value, stored, text } } else { none }
   }
 
   // This saves nothing, since the tab that has just saved may be about to again.
   fn update_backlog() {
     behind = @backlog else return
     text = Storage.get(:local, progress_key) else return
+    if behind.text == text { return }
     stored = json.try_decode<Progress>(text) else return
-    if stored == behind.stored { return }
     var ours = behind.ours
-    ours.take_on(behind.stored, stored)
-    @backlog = Backlog { ours, stored }
+    if stored != behind.stored { ours.take_on(behind.stored, stored) }
+    @backlog = Backlog { ours, stored, text }
     on.outside_change()
   }
 }
