@@ -7,7 +7,8 @@ import ./game
 import ./play { Work }
 import ./units { milliteslas }
 
-// A yes is for one puzzle and one draft. If another tab changes the draft meanwhile, this asks again.
+// A yes is for one puzzle and one draft. If another tab changes the draft meanwhile, this asks
+// again.
 fn replace_draft() {
   name = game.board.name()
   var agreed: Work? = none
@@ -18,7 +19,10 @@ fn replace_draft() {
       continue
     }
 
-    if game.can_undo { toasts.show("This is now your draft. Undo brings back the one before.") }
+    if game.can_undo {
+      toasts.show("This is now your draft. Undo brings back the one before.")
+    }
+
     return
   }
 }

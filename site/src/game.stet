@@ -176,13 +176,16 @@ pub fn press(point: Point) {
   }
 }
 
-// A press takes what it's on. One that only comes near a tipped boat takes that last, since the boat
-// may lie over another's ring.
+// A press takes what it's on. One that only comes near a tipped boat takes that last, since the
+// boat may lie over another's ring.
 fn floater_at(point: Point) -> Point? {
   if picture.floater_over(@shown, point) is some(spot) { return spot }
   if carry.nearest(point, handles()) is some(spot) { return spot }
   tipped = @outcome.boats.filter(boat => @is_on and boat.is_tipped)
-  carry.nearest(point, tipped.map(boat => Handle { spot: boat.spot, seen_at: floaters.point_behind_tipped(boat) }))
+  carry.nearest(point, tipped.map(boat => Handle {
+    spot: boat.spot,
+    seen_at: floaters.point_behind_tipped(boat),
+  }))
 }
 
 // A lifted bead can be taken by its ring, or up where it's seen.

@@ -52,6 +52,8 @@ pub fn floater_over(shown: Scene, point: Point) -> Point? {
   })
 
   boats = shown.outcome.boats.map(boat => (boat, if boat.is_tipped { power } else { 0.0 }))
-  boat = boats.sorted_by(((_, heel)) => heel > 0.0).last_where(((boat, heel)) => floaters.boat_covers(boat, heel, point))
+  boat = boats
+    .sorted_by(((_, heel)) => heel > 0.0)
+    .last_where(((boat, heel)) => floaters.boat_covers(boat, heel, point))
   if bead is some(front) { front.spot } else { (try boat).0.spot }
 }
