@@ -136,11 +136,11 @@ the Workshop or a shared puzzle. A site is a place where a spike can stand, and 
 | A best wire that's offered wins its puzzle at just the best length, which is checked each time that it's read. Laying it gives that very wire, with the current off. | progress.stet, play.stet |
 | A puzzle has a star exactly when its best length is within the star's. | progress.stet |
 | Loading a level, or catching up with another tab, gives back the very wire that was saved for it. | progress.stet, wire.stet, play.stet |
-| When a tab that couldn't save takes on another's save, a wire or draft that the other changed stays, and otherwise its own does. No best that either has set is lost, made worse or parted from its wire, and no shared puzzle is lost, unless one of them removed that puzzle. Telling whether a wire or draft has changed is only tested. | progress.stet |
+| When a tab that couldn't save takes on another's save, a wire or draft that the other changed stays, and otherwise its own does. No best that either has set since is lost, made worse or parted from its wire, and no shared puzzle is lost. That leaves out a puzzle that one of them removed, except that the other's removal stays. Telling whether a wire or draft has changed is only tested. | progress.stet |
 | A made puzzle passes its check exactly when its title, beads, boats, threshold and spool keep the Workshop's limits. One that breaks a limit is never played. One that passes is judged just as it was made, by the same rules as the ten puzzles. | design.stet, board.stet, play.stet |
 | A refused edit leaves the draft, the wire, the switch and Undo as they were. An edit that changes the draft switches the current off, and leaves the wire where it lies. | bench.stet |
 | A puzzle that's copied to the Workshop arrives with the same beads, boats, threshold, spool and wire, with the current off. | play.stet |
-| A copy is refused, and changes nothing, exactly when it would replace a draft or wire other than the one that's agreed to, unless that's a new draft with no wire. That the page asks, and takes only a yes as agreeing, is only tested. | play.stet |
+| A copy is refused, and changes nothing, exactly when it would change a saved draft or its wire, unless just those were agreed to, or the draft is new and has no wire. That the page asks, that it takes only a yes as agreeing, and that it doesn't ask before any draft is saved, is only tested. | play.stet |
 | There's something to share exactly when the Workshop's wire is on and wins. What's shared is that very draft, and its star is for that wire's length, rounded up to a centimeter. | play.stet |
 | The hint that's shared is the maker's wire, or a coarse one that follows it from end to end within 1 mm, which is checked at each Share. Either way, it's the same puzzle. That a coarse hint keeps a tiny coil, or a strand that doubles back on itself, is only tested. | coarse.stet, challenge.stet, play.stet |
 | Whoever wrote a link, its hint joins the terminals, fits the spool and wins with the star. That's checked each time that a link is read. Nothing checks that a player could see or trace all of that hint. | challenge.stet, play.stet |
@@ -200,9 +200,10 @@ and animations. What the page says when a browser refuses to copy a link was onl
 The files in the table, apart from app.stet, are the rules, along with dish, grip, carry, link, nudge
 and route. They have no vars or views. A board is whatever is in the dish: a level, the draft, or a
 challenge, which is a link's puzzle. coarse.stet thins a wire for a link, and nudge.stet wins back
-what that loses. game.stet has the state, and keeper.stet saves it. editor.stet, sharing.stet and collection.stet draw the
-Workshop's controls, the link and the list. fields.stet hears the presses that leave a field. stage.stet runs the canvas, paint/ draws on it, and
-gloss.stet renders the spikes that it stamps. layout.stet keeps the tags off the beads.
+what that loses. game.stet has the state, and keeper.stet saves it. editor.stet, sharing.stet and
+collection.stet draw the Workshop's controls, the link and the list. fields.stet hears the presses
+that leave a field. stage.stet runs the canvas, paint/ draws on it, and gloss.stet renders the spikes
+that it stamps. layout.stet keeps the tags off the beads.
 
 The page uses Stet's look, icons, dialog, toasts, tooltips, shortcuts and undo. It leaves out tabs
 for the row of levels and the Workshop's tools, since tabs take the arrow keys, which lay wire here.
