@@ -1,7 +1,8 @@
 import test_tabs { css, wait }
-import ./helpers {
-  canvas, color_at, drag_through, open_game, pixel_of, brightness_across, square_coil, status,
-  wire_used, code_of, pond_sketch,
+import ./testing/fixtures { pond_sketch, square_coil }
+import ./testing/links { code_of }
+import ./testing/page {
+  brightness_across, canvas, color_at, drag_through, open_game, pixel_of, status, wire_used,
 }
 
 with test_tabs

@@ -1,9 +1,10 @@
 // Beads and boats are placed, moved and removed in the Workshop.
 import test_tabs { BrowserTab, css, open_tab, wait }
 import ./dish { Point }
-import ./helpers {
-  canvas, color_at, drag_through, is_gold, move_to, open_draft, open_game, pixel_of, pond, refusal,
-  saved_progress, set_field, square_coil, status, wire_used,
+import ./testing/fixtures { pond, square_coil }
+import ./testing/page {
+  canvas, color_at, drag_through, is_gold, move_to, open_draft, open_game, pixel_of, refusal,
+  saved_progress, status, wire_used,
 }
 
 with test_tabs

@@ -1,4 +1,4 @@
-import ./helpers { pond, square_coil, wire_of }
+import ./testing/fixtures { pond, square_coil, wire_of }
 
 fn Bench.stroke(edit self, points: [Point]) {
   @press(points[0])

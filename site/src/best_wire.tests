@@ -4,11 +4,9 @@ import random
 import test_tabs { BrowserTab, open_tab }
 import ./dish { Point }
 import ./progress { Progress }
+import ./testing/fixtures { small_coil, square_coil }
+import ./testing/page { drag_through, move_to, open_game, open_text, open_wired, status, wire_used }
 import ./wire { Wire }
-import ./helpers {
-  drag_through, move_to, open_game, open_text, open_wired, small_coil, square_coil, status,
-  wire_used,
-}
 
 with test_tabs
 

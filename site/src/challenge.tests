@@ -1,8 +1,6 @@
 import ./design { Sketch }
-import ./helpers {
-  challenge_of, code_of, pond, pond_sketch, round_coil, small_coil, square_coil, unsound_codes,
-  wire_of,
-}
+import ./testing/fixtures { pond, pond_sketch, round_coil, small_coil, square_coil, wire_of }
+import ./testing/links { challenge_of, code_of, unsound_codes }
 
 test "a link gives back its puzzle and its wire, with a star for the next whole centimeter" {
   made = Challenge.of(pond(), wire_of(square_coil, pond())) else panic("the wire wins")

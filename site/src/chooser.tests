@@ -1,6 +1,7 @@
 import test_tabs { css, open_blank_tab, open_tab }
-import ./helpers { drag_through, open_game, open_saved, square_coil, status, wire_used }
 import ./progress { Progress }
+import ./testing/fixtures { square_coil }
+import ./testing/page { drag_through, open_game, open_saved, status, wire_used }
 
 with test_tabs
 

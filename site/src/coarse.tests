@@ -1,5 +1,7 @@
-import ./helpers { dragged, half_turns, pond, round_coil, square_coil, stay_together, wire_of }
 import ./levels { Level }
+import ./testing/fixtures { pond, round_coil, square_coil, wire_of }
+import ./testing/hands { dragged }
+import ./testing/slow_models { half_turns, stay_together }
 
 fn coarse(wire: Wire) -> Wire {
   laid(corners_of(wire, most_stray) else panic("it has corners"), wire) else panic("it fits")

@@ -1,13 +1,14 @@
 import json
 import test_tabs { BrowserTab, css }
 import ./design { Sketch }
-import ./helpers {
-  challenge_of, code_of, drag_through, heading, move_to, open_game, open_link, open_saved,
-  open_text, pond, pond_sketch, round_coil, saved_progress, short_code_of, small_coil, square_coil,
-  wire_of, wire_used,
-}
 import ./levels { Level }
 import ./progress { Progress }
+import ./testing/fixtures { pond, pond_sketch, round_coil, small_coil, square_coil, wire_of }
+import ./testing/links { challenge_of, code_of, short_code_of }
+import ./testing/page {
+  drag_through, heading, move_to, open_game, open_link, open_saved, open_text, saved_progress,
+  wire_used,
+}
 
 with test_tabs
 

@@ -2,11 +2,9 @@
 import json
 import test_tabs { BrowserTab, css, open_tab, wait }
 import ./design { Design }
-import ./helpers {
-  saved_progress, set_field, heading, open_game, open_saved, pond, small_coil, square_coil, wire_of,
-  wire_used,
-}
 import ./progress { Progress }
+import ./testing/fixtures { pond, small_coil, square_coil, wire_of }
+import ./testing/page { heading, open_game, open_saved, saved_progress, set_field, wire_used }
 
 with test_tabs
 

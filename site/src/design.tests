@@ -1,4 +1,4 @@
-import ./helpers { pond, pond_sketch }
+import ./testing/fixtures { pond, pond_sketch }
 
 test "a bead or a boat may stand right at a limit, and not past it" {
   kind = each(Floater.bead, Floater.boat)

@@ -1,9 +1,10 @@
 // However a field is left, its edit is made or refused before anything else happens.
 import test_tabs { BrowserTab, wait }
 import ./design { Sketch }
-import ./helpers {
-  canvas, code_of, design_of, heading, move_to, open_draft, pixel_of, pond, pond_sketch, refusal,
-  saved_progress, square_coil, touch_through, wire_used,
+import ./testing/fixtures { design_of, pond, pond_sketch, square_coil }
+import ./testing/links { code_of }
+import ./testing/page {
+  canvas, heading, move_to, open_draft, pixel_of, refusal, saved_progress, touch_through, wire_used,
 }
 
 with test_tabs

@@ -3,11 +3,12 @@ import json
 import random
 import test_tabs { BrowserTab, css, open_tab }
 import ./board { Board }
-import ./helpers {
-  challenge_of, code_of, drag_through, heading, open_draft, open_wired, pond, pond_sketch,
-  saved_progress, set_field, square_coil, status, wire_of, wire_used,
-}
 import ./levels { Level }
+import ./testing/fixtures { pond, pond_sketch, square_coil, wire_of }
+import ./testing/links { challenge_of, code_of }
+import ./testing/page {
+  drag_through, heading, open_draft, open_wired, saved_progress, set_field, status, wire_used,
+}
 import ./wire { Wire }
 
 with test_tabs

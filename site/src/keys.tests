@@ -2,8 +2,8 @@ import json
 import random
 import test_tabs { wait }
 import ./dish { Point }
-import ./helpers { color_at, move_to, open_game, open_wired, status, wire_used }
 import ./progress { Progress }
+import ./testing/page { color_at, move_to, open_game, open_wired, status, wire_used }
 
 with test_tabs
 

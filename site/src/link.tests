@@ -1,4 +1,4 @@
-import ./helpers { pond, pond_sketch, square_coil, wire_of }
+import ./testing/fixtures { pond, pond_sketch, square_coil, wire_of }
 
 fn pond_contents() -> Contents {
   Contents { sketch: pond_sketch, points: wire_of(square_coil, pond()).points() }

@@ -2,9 +2,12 @@ import random
 import ./challenge { Challenge }
 import ./design { Sketch }
 import ./dish { centimeter }
-import ./helpers { challenge_of, design_of, dragged, pond_sketch, round_coil, stay_together }
 import ./levels { Level }
 import ./route { Leg }
+import ./testing/fixtures { design_of, pond_sketch, round_coil }
+import ./testing/hands { dragged }
+import ./testing/links { challenge_of }
+import ./testing/slow_models { stay_together }
 
 // Shares it, and checks all that a friend gets. Gives the link's size as a percentage of the exact
 // link's.

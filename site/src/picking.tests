@@ -2,10 +2,8 @@
 import test_tabs { BrowserTab, css, wait }
 import ./design { Sketch }
 import ./dish { Point }
-import ./helpers {
-  color_at, design_of, drag_through, move_to, open_draft, pond_sketch, saved_progress, square_coil,
-  touch_through,
-}
+import ./testing/fixtures { design_of, pond_sketch, square_coil }
+import ./testing/page { color_at, drag_through, move_to, open_draft, saved_progress, touch_through }
 
 with test_tabs
 

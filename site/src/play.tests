@@ -1,7 +1,8 @@
 import ./challenge { Challenge }
 import ./dish { Point, first_terminal, second_terminal }
-import ./helpers { stay_together, steps_along, steps_into_corners }
 import ./levels { Level, puzzles }
+import ./testing/hands { steps_along, steps_into_corners }
+import ./testing/slow_models { stay_together }
 
 fn with_wire(level: Level, points: List<Point>) -> Progress {
   var kept = Progress()

@@ -1,5 +1,6 @@
 import ./dish
-import ./helpers { challenge_of, pond, pond_sketch, small_coil, square_coil }
+import ./testing/fixtures { pond, pond_sketch, small_coil, square_coil }
+import ./testing/links { challenge_of }
 
 // A wire that's this long from terminal to terminal.
 fn hairpin(length: Int) -> Wire {

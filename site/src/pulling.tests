@@ -1,7 +1,8 @@
 // A win that's shown in the middle of a pull counts, however the pull ends.
 import test_tabs { BrowserTab, css }
-import ./helpers { move_to, open_wired, saved_progress, square_coil, status, wire_used }
 import ./keys
+import ./testing/fixtures { square_coil }
+import ./testing/page { move_to, open_wired, saved_progress, status, wire_used }
 
 with test_tabs
 

@@ -1,8 +1,8 @@
 // The readings here were worked out apart from the page, by integrating along each wire.
 import test_tabs { BrowserTab, css, wait }
-import ./helpers {
-  color_at, is_gold, drag_through, open_game, canvas, pixel_of, move_to, square_coil, status,
-  open_wired, lopsided, two_peaks_beads, two_peaks_boats,
+import ./testing/fixtures { lopsided, square_coil, two_peaks_beads, two_peaks_boats }
+import ./testing/page {
+  canvas, color_at, drag_through, is_gold, move_to, open_game, open_wired, pixel_of, status,
 }
 
 with test_tabs

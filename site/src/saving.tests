@@ -1,8 +1,9 @@
 // A wire that the player has made mustn't be lost.
 import random
 import test_tabs { BrowserTab, css, open_tab }
-import ./helpers { drag_through, move_to, open_game, open_text, open_wired, square_coil, wire_used }
 import ./levels { Level }
+import ./testing/fixtures { square_coil }
+import ./testing/page { drag_through, move_to, open_game, open_text, open_wired, wire_used }
 
 with test_tabs
 

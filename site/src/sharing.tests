@@ -1,12 +1,13 @@
 import test_tabs { css, open_blank_tab, wait }
-import ./challenge { Challenge }
 import ./design { Sketch }
 import ./dish { Point }
-import ./helpers {
-  code_of, color_at, drag_through, half_turns, heading, open_draft, open_game, set_field, share,
-  open_link, pond, pond_sketch, round_coil, saved_progress, short_code_of, small_coil, square_coil,
-  status, stay_together, unsound_codes, wire_of, wire_used,
+import ./testing/fixtures { pond, pond_sketch, round_coil, small_coil, square_coil, wire_of }
+import ./testing/links { code_of, short_code_of, unsound_codes }
+import ./testing/page {
+  color_at, drag_through, heading, open_draft, open_game, open_link, saved_progress, set_field,
+  share, status, wire_used,
 }
+import ./testing/slow_models { half_turns, stay_together }
 
 with test_tabs
 

@@ -4,14 +4,15 @@ import ./challenge { Challenge }
 import ./design { Sketch }
 import ./dish { Point }
 import ./gloss
-import ./helpers {
-  canvas, design_of, heading, open_draft, open_saved, open_solved, open_wired, pixel_of,
-  pond_sketch, set_field, share, square_coil, touch_through, wire_of,
-}
 import ./levels { Level, puzzles }
 import ./motion
 import ./progress { Progress }
 import ./puzzle { Bead }
+import ./testing/fixtures { design_of, pond_sketch, square_coil, wire_of }
+import ./testing/page {
+  canvas, heading, open_draft, open_saved, open_solved, open_wired, pixel_of, set_field, share,
+  touch_through,
+}
 
 with test_tabs
 

@@ -1,9 +1,10 @@
 import test_tabs { css, open_tab }
 import ./levels { Level }
 import ./progress { Progress }
-import ./helpers {
-  drag_through, heading, open_draft, open_game, open_saved, pond, refusal, saved_progress,
-  set_field, square_coil, status, wire_of, wire_used,
+import ./testing/fixtures { pond, square_coil, wire_of }
+import ./testing/page {
+  drag_through, heading, open_draft, open_game, open_saved, refusal, saved_progress, set_field,
+  status, wire_used,
 }
 
 with test_tabs

@@ -1,10 +1,9 @@
 // These read the canvas's own pixels. Where the spikes belong was worked out apart from the page,
 // by integrating along each wire.
 import test_tabs { BrowserTab, TestColor, wait }
-import /site/src/helpers {
-  color_at, is_gold, lopsided, open_game, open_solved, open_wired, two_peaks_beads, two_peaks_boats,
-}
 import /site/src/levels { Level }
+import /site/src/testing/fixtures { lopsided, two_peaks_beads, two_peaks_boats }
+import /site/src/testing/page { color_at, is_gold, open_game, open_solved, open_wired }
 
 with test_tabs
 

@@ -1,0 +1,58 @@
+// The wires and puzzles that many tests use. Places are in the dish's units.
+import /site/src/design { Design, Sketch }
+import /site/src/dish { Point }
+import /site/src/wire { Wire }
+
+// A square coil around the first puzzle's bead, from terminal to terminal, which is 33.6 cm.
+pub const square_coil: List<(Int, Int)> = [
+  (-160, 980), (-100, 900), (-100, -180), (100, -180), (100, 20), (-100, 20), (-100, -180),
+  (100, -180), (100, 900), (160, 980),
+]
+
+// A tighter one, which is 31.5 cm and earns the star.
+pub const small_coil: List<(Int, Int)> = [
+  (-160, 980), (-80, 900), (-80, -160), (80, -160), (80, 0), (-80, 0), (-80, -160), (80, -160),
+  (80, 900), (160, 980),
+]
+
+// A dragged one, of two and a half turns and 157 pieces, which is 40.3 cm.
+pub fn round_coil() -> List<(Int, Int)> {
+  turns = List.filled_by(76, i => {
+    angle = F64(12 * i).to_radians()
+    point = Point.nearest(-120.0 * angle.cos(), -80.0 - 120.0 * angle.sin())
+    (Int(point.x), Int(point.y))
+  })
+
+  there = List.filled_by(40, i => (-120, 920 - 25 * i))
+  back = List.filled_by(40, i => (120, -55 + 25 * i))
+  var places: List<(Int, Int)> = [(-160, 980)]
+  places + there + turns + back + [(160, 980)]
+}
+
+// In Two Peaks, this lifts only the left bead and tips only the left boat, so a mix-up shows.
+pub const lopsided: List<(Int, Int)> = [
+  (-700, 500), (-570, -250), (-370, -250), (-370, -50), (-570, -50), (-570, -250), (-370, -250),
+  (-300, 500), (160, 980),
+]
+
+pub const two_peaks_beads: List<(Int, Int)> = [(-470, -150), (470, -150)]
+pub const two_peaks_boats: List<(Int, Int)> = [(-700, 500), (0, -230), (700, 500)]
+
+// A draft that all three coils win.
+pub const pond_sketch = Sketch {
+  title: "Pond",
+  beads: [Point(0, -80)],
+  boats: [Point(600, -340), Point(-600, -340)],
+  threshold: 150,
+  spool_cm: 50,
+}
+
+pub fn design_of(sketch: Sketch) -> Design {
+  sketch.checked() catch _ { panic("it keeps the limits") }
+}
+
+pub fn pond() -> Design { design_of(pond_sketch) }
+
+pub fn wire_of(places: [(Int, Int)], design: Design) -> Wire {
+  Wire.through(places.map(((x, y)) => Point(x, y)), design.allowance()) else panic("it fits")
+}

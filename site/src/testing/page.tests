@@ -1,0 +1,120 @@
+// Steps that open the page, work it and read it back. Places are in the dish's units.
+import json
+import test_tabs { BrowserTab, TestColor, css, open_blank_tab }
+import ./fixtures { wire_of }
+import /site/src/design { Design }
+import /site/src/dish { Point }
+import /site/src/levels { Level }
+import /site/src/progress { Progress }
+
+pub const canvas = css("canvas")
+
+pub fn open_game(browser: Str = "tab") -> BrowserTab {
+  open_saved(Progress(level: :first_loop), browser: browser)
+}
+
+pub fn open_saved(kept: Progress, browser: Str = "tab") -> BrowserTab {
+  open_text(json.encode(kept), browser: browser)
+}
+
+pub fn open_text(saved: Str, browser: Str = "tab") -> BrowserTab {
+  tab = open_blank_tab(browser: browser)
+  tab.store(:local, "progress", saved)
+  tab.visit("/")
+  tab.set_frame_rate(5)
+  tab
+}
+
+pub fn open_wired(level: Level, places: [(Int, Int)]) -> BrowserTab {
+  var kept = Progress(level: level)
+  kept.wires[level.name] = places.map(((x, y)) => Point(x, y))
+  open_saved(kept)
+}
+
+pub fn open_solved(level: Level) -> BrowserTab {
+  open_wired(level, level.solution().points().map(point => (point.x, point.y)))
+}
+
+pub fn open_draft(design: Design, places: [(Int, Int)], browser: Str = "tab") -> BrowserTab {
+  var kept = Progress()
+  kept.record(:workshop(design), wire_of(places, design), false)
+  open_saved(kept, browser: browser)
+}
+
+pub fn open_link(code: Str, browser: Str = "tab") -> BrowserTab {
+  tab = open_blank_tab(browser: browser)
+  tab.visit("/#{code}")
+  tab.set_frame_rate(5)
+  tab
+}
+
+// The camera's numbers are written out again here, so that a slip in either shows.
+pub fn pixel_of(tab: BrowserTab, x: Int, y: Int) -> (F64, F64) {
+  scale = tab.bounding_box(canvas).width / 2200.0
+  ((F64(x) + 1100.0) * scale, (F64(y) * 0.72 + 980.0) * scale)
+}
+
+pub fn move_to(tab: BrowserTab, x: Int, y: Int) {
+  (across, down) = pixel_of(tab, x, y)
+  tab.point_at(canvas, across, down)
+}
+
+pub fn drag_through(tab: BrowserTab, places: [(Int, Int)]) {
+  for i, (x, y) in places {
+    move_to(tab, x, y)
+    if i == 0 { tab.pointer_down() }
+  }
+
+  tab.pointer_up()
+}
+
+pub fn touch_through(tab: BrowserTab, places: [(Int, Int)]) {
+  for i, place in places {
+    (x, y) = pixel_of(tab, place.0, place.1)
+    if i == 0 { tab.finger_down(canvas, x, y) } else { tab.finger_move(canvas, x, y) }
+  }
+
+  tab.finger_up()
+}
+
+pub fn set_field(tab: BrowserTab, label: Str, text: Str) {
+  tab.type(label, text)
+  tab.press("enter")
+}
+
+// Presses Share, and gives the code of the link that's shown.
+pub fn share(tab: BrowserTab) -> Text {
+  tab.click("Share")
+  code = tab.value("Link").cut('#').1 else panic("a link has a fragment")
+  tab.click("Done")
+  code
+}
+
+pub fn heading(tab: BrowserTab) -> Text { tab.texts(css("main h2")).join("") }
+
+pub fn status(tab: BrowserTab) -> Text { tab.texts(css(".coach [role=status]")).join("") }
+
+pub fn refusal(tab: BrowserTab) -> Text { tab.texts(css(".refusal")).join("") }
+
+pub fn wire_used(tab: BrowserTab) -> Text { tab.texts(css(".spool b")).join("") }
+
+pub fn saved_progress(tab: BrowserTab) -> Progress {
+  json.decode<Progress>(tab.stored(:local, "progress") else panic("something is saved"))
+}
+
+pub fn color_at(tab: BrowserTab, x: Int, y: Int) -> TestColor {
+  (across, down) = pixel_of(tab, x, y)
+  tab.color_at(canvas, across, down)
+}
+
+pub fn is_gold(tab: BrowserTab, x: Int, y: Int) -> Bool {
+  color = color_at(tab, x, y)
+  color.r > 180 and color.r > color.b + 80 and color.g > 120
+}
+
+// How bright the picture is along a line across the dish, from x = -300 to 300.
+pub fn brightness_across(tab: BrowserTab, y: Int) -> List<Int> {
+  var found = List<Int>()
+  for x in -300..=300 by 30 { found.push(color_at(tab, x, y).g) }
+  found
+}
