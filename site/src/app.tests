@@ -1,6 +1,6 @@
 import test_tabs { css, wait }
-import ./testing/fixtures { pond_sketch, square_coil }
-import ./testing/links { code_of }
+import ./testing/fixtures { square_coil }
+import ./testing/links { pond_code }
 import ./testing/page {
   brightness_across, canvas, color_at, drag_through, open_game, pixel_of, status, wire_used,
 }
@@ -119,7 +119,7 @@ test "nothing breaks under random use" {
   set_time_limit(120s)
   tab = open_game()
   if each(false, true) {
-    tab.visit("/#{code_of(pond_sketch, square_coil)}")
+    tab.visit("/#{pond_code()}")
     tab.click("Copy to Workshop")
   }
 

@@ -1,10 +1,10 @@
 // Beads and boats are placed, moved and removed in the Workshop.
-import test_tabs { BrowserTab, css, open_tab, wait }
+import test_tabs { BrowserTab, css, wait }
 import ./dish { Point }
 import ./testing/fixtures { pond, square_coil }
 import ./testing/page {
-  canvas, color_at, drag_through, is_gold, move_to, open_draft, open_game, pixel_of, refusal,
-  saved_progress, status, wire_used,
+  canvas, color_at, drag_through, is_gold, move_to, open_draft, open_game, open_second_tab,
+  pixel_of, refusal, saved_progress, status, wire_used,
 }
 
 with test_tabs
@@ -143,8 +143,7 @@ test "a drag that's interrupted, or left for another level, is put down and save
 test "a drag keeps hold of its own boat while another tab removes the one before it" {
   set_time_limit(120s)
   first = open_draft(pond(), square_coil)
-  second = open_tab("/")
-  second.set_frame_rate(5)
+  second = open_second_tab()
   first.click("Boats")
   move_to(first, -600, -340)
   first.pointer_down()

@@ -1,11 +1,11 @@
 // The wire that set a best length is kept, and can be laid again.
-import json
 import random
-import test_tabs { BrowserTab, open_tab }
-import ./dish { Point }
-import ./progress { Progress }
-import ./testing/fixtures { small_coil, square_coil }
-import ./testing/page { drag_through, move_to, open_game, open_text, open_wired, status, wire_used }
+import test_tabs { BrowserTab }
+import ./testing/fixtures { sized_coil, small_coil, square_coil }
+import ./testing/page {
+  drag_through, move_to, open_game, open_second_tab, open_text, open_wired, saved_points, status,
+  wire_used,
+}
 import ./wire { Wire }
 
 with test_tabs
@@ -21,8 +21,7 @@ fn win_and_clear(tab: BrowserTab, places: [(Int, Int)]) {
 test "the best wire outlasts Clear and a reload, and only a shorter win replaces it" {
   set_time_limit(120s)
   tab = open_game()
-  other = open_tab("/")
-  other.set_frame_rate(5)
+  other = open_second_tab()
   expect not tab.is_visible("Best wire")
   win_and_clear(tab, square_coil)
   tab.reload()
@@ -92,24 +91,9 @@ test "a tab that slept through a shorter win neither replaces it nor lays an old
   expect wire_used(sleeper) == "31.5 of 50 cm" and sleeper.is_visible("Best: 31.5 cm")
 }
 
-fn saved_points(tab: BrowserTab) -> List<Point> {
-  saved = tab.stored(:local, "progress") else panic("the wire is saved")
-  json.decode<Progress>(saved).wire_for(:built_in(:first_loop)).points()
-}
-
-// Wires that have the same `half` are just as long as each other, wherever their extra corner is.
-fn coil(half: Int, corner: Int) -> List<(Int, Int)> {
-  (top, bottom) = (-80 - half, -80 + half)
-  [
-    (-half, 900), (-half, corner), (-half, top), (half, top), (half, bottom), (-half, bottom),
-    (-half, top), (half, top), (half, 900), (160, 980),
-  ]
-}
-
 test "whatever two tabs win or lose, the best wire is the first of the shortest wins" {
   set_time_limit(240s)
-  tabs = [open_game(), open_tab("/")]
-  tabs[1].set_frame_rate(5)
+  tabs = [open_game(), open_second_tab()]
   var dice = random.new(1), wins = List<Wire>()
 
   // A coil of 30 is the shortest, but is too small to lift the bead.
@@ -117,11 +101,11 @@ test "whatever two tabs win or lose, the best wire is the first of the shortest 
   dice.shuffle(edit halves)
   for round, half in [110] + halves {
     (actor, checker) = (tabs[dice.below(2)], tabs[dice.below(2)])
-    drag_through(actor, coil(half, 50 * round))
+    drag_through(actor, sized_coil(half, corner: 50 * round))
     actor.press("s")
     expect status(actor).starts_with("Solved!") == (half > 30)
     if half > 30 {
-      wins.push(Wire.through(saved_points(actor), 5000) else panic("it fits"))
+      wins.push(Wire.through(saved_points(actor, :first_loop), 5000) else panic("it fits"))
     }
 
     actor.click("Clear")
@@ -129,7 +113,7 @@ test "whatever two tabs win or lose, the best wire is the first of the shortest 
 
     checker.press("b")
     best = wins.sorted_by(wire => wire.length)[0]
-    expect saved_points(checker) == best.points()
+    expect saved_points(checker, :first_loop) == best.points()
     expect checker.is_visible("Best: {wire_used(checker).replace(" of 50", "")}")
     checker.click("Clear")
   }

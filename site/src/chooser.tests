@@ -1,7 +1,7 @@
 import test_tabs { css, open_blank_tab, open_tab }
 import ./progress { Progress }
 import ./testing/fixtures { square_coil }
-import ./testing/page { drag_through, open_game, open_saved, status, wire_used }
+import ./testing/page { drag_through, open_game, open_saved, open_second_tab, status, wire_used }
 
 with test_tabs
 
@@ -54,7 +54,7 @@ test "the gauges show the weakest bead and the roughest boat" {
 test "two tabs don't erase each other's work" {
   set_time_limit(120s)
   first = open_game()
-  second = open_tab("/")
+  second = open_second_tab()
   second.click("2. Two Peaks, not solved")
   drag_through(first, square_coil)
   first.click("Switch on")

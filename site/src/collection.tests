@@ -4,15 +4,13 @@ import ./design { Sketch }
 import ./levels { Level }
 import ./progress { Progress }
 import ./testing/fixtures { pond, pond_sketch, round_coil, small_coil, square_coil, wire_of }
-import ./testing/links { challenge_of, code_of, short_code_of }
+import ./testing/links { challenge_of, code_of, pond_code, short_code_of }
 import ./testing/page {
   drag_through, heading, move_to, open_game, open_link, open_saved, open_text, saved_progress,
   wire_used,
 }
 
 with test_tabs
-
-fn pond_code() -> Text { code_of(pond_sketch, square_coil) }
 
 fn listed(tab: BrowserTab) -> List<Text> {
   tab.click("Shared puzzles")

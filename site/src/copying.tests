@@ -1,10 +1,12 @@
 // "Copy to Workshop" asks before it replaces the player's work.
 import json
-import test_tabs { BrowserTab, css, open_tab, wait }
+import test_tabs { BrowserTab, css, wait }
 import ./design { Design }
 import ./progress { Progress }
 import ./testing/fixtures { pond, small_coil, square_coil, wire_of }
-import ./testing/page { heading, open_game, open_saved, saved_progress, set_field, wire_used }
+import ./testing/page {
+  heading, open_game, open_saved, open_second_tab, saved_progress, set_field, wire_used,
+}
 
 with test_tabs
 
@@ -71,8 +73,7 @@ test "a wire alone is work, and so is a draft that another tab saved while this 
 
 test "a yes doesn't cover what another tab has done to the draft since the question" {
   set_time_limit(120s)
-  (first, second) = (open_beside_pond(), open_tab("/"))
-  second.set_frame_rate(5)
+  (first, second) = (open_beside_pond(), open_second_tab())
   first.click("Copy to Workshop")
   second.click("The Workshop")
   set_field(second, "Title", "Lake")

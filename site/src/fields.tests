@@ -2,9 +2,9 @@
 import test_tabs { BrowserTab, wait }
 import ./design { Sketch }
 import ./testing/fixtures { design_of, pond, pond_sketch, square_coil }
-import ./testing/links { code_of }
+import ./testing/links { pond_code }
 import ./testing/page {
-  canvas, heading, move_to, open_draft, pixel_of, refusal, saved_progress, touch_through, wire_used,
+  drag_through, heading, hold_through, let_go, open_draft, refusal, saved_progress, wire_used,
 }
 
 with test_tabs
@@ -21,7 +21,7 @@ test "a finger's drag lays its wire from the spool that has just been typed" {
   tab.resize(390, 800)
   tab.tap("Spool (cm)")
   tab.type("Spool (cm)", "100")
-  touch_through(tab, square_coil)
+  drag_through(tab, square_coil, by_finger: true)
   expect wire_used(tab) == "33.6 of 100 cm"
   tab.tap("Undo")
   expect wire_used(tab) == "0.0 of 100 cm"
@@ -75,34 +75,23 @@ test "a button is pressed even if the edit before it moves it" {
 
 type Exit = enter | tab | button | tool | level | link | other_field | pull | carry | misplace
 
-// Calls `midway` while a drag is still in the hand.
-fn drag(tab: BrowserTab, from: (Int, Int), to: (Int, Int), by_finger: Bool, midway: fn()) {
-  if by_finger {
-    ((x, y), (to_x, to_y)) = (pixel_of(tab, from.0, from.1), pixel_of(tab, to.0, to.1))
-    tab.finger_down(canvas, x, y)
-    tab.finger_move(canvas, to_x, to_y)
-    midway()
-    tab.finger_up()
-  } else {
-    move_to(tab, from.0, from.1)
-    tab.pointer_down()
-    move_to(tab, to.0, to.1)
-    midway()
-    tab.pointer_up()
-  }
-}
-
+// If the way out is a drag, this calls `midway` while it's still in the hand.
 fn take_exit(tab: BrowserTab, exit: Exit, by_finger: Bool, midway: fn()) {
   match exit {
     :enter | :tab => tab.press(exit.name)
     :button => press(tab, "Reel in", by_finger)
     :tool => press(tab, "Beads", by_finger)
     :level => press(tab, "1. First Loop, not solved", by_finger)
-    :link => tab.visit("/#{code_of(pond_sketch, square_coil)}")
+    :link => tab.visit("/#{pond_code()}")
     :other_field => press(tab, "Title", by_finger)
-    :pull => drag(tab, (100, 500), (200, 500), by_finger, midway)
-    :carry => drag(tab, (600, -340), (600, 0), by_finger, midway)
-    :misplace => drag(tab, (600, -340), (100, -80), by_finger, midway)
+    :pull => hold_through(tab, [(100, 500), (200, 500)], by_finger: by_finger)
+    :carry => hold_through(tab, [(600, -340), (600, 0)], by_finger: by_finger)
+    :misplace => hold_through(tab, [(600, -340), (100, -80)], by_finger: by_finger)
+  }
+
+  if exit is :pull | :carry | :misplace {
+    midway()
+    let_go(tab, by_finger: by_finger)
   }
 }
 
@@ -143,7 +132,7 @@ test "however a field is left, its refusal's reason stays until the next change 
     expect tab.is_visible("Beads and boats stand at least 1.4 cm apart.") == (exit == :misplace)
 
     match (i + if by_finger { 1 } else { 0 }) % 3 {
-      0 => drag(tab, (100, 500), (200, 500), by_finger, () => {})
+      0 => drag_through(tab, [(100, 500), (200, 500)], by_finger: by_finger)
       1 => press(tab, "Reverse", by_finger)
       else => tab.press_in("Reverse", "r")
     }

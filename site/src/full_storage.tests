@@ -1,13 +1,14 @@
 // What a tab couldn't save is saved once there's room, beside whatever other tabs have saved.
 import json
 import random
-import test_tabs { BrowserTab, css, open_tab }
+import test_tabs { BrowserTab, css }
 import ./board { Board }
 import ./levels { Level }
-import ./testing/fixtures { pond, pond_sketch, square_coil, wire_of }
-import ./testing/links { challenge_of, code_of }
+import ./testing/fixtures { pond, pond_sketch, sized_coil, square_coil, wire_of }
+import ./testing/links { challenge_of, pond_code }
 import ./testing/page {
-  drag_through, heading, open_draft, open_wired, saved_progress, set_field, status, wire_used,
+  drag_through, heading, open_draft, open_second_tab, open_wired, saved_progress, set_field, status,
+  wire_used,
 }
 import ./wire { Wire }
 
@@ -17,8 +18,7 @@ const failure = "Your changes couldn't be saved on this device."
 
 test "a tab whose save failed saves again, though another tab has saved since" {
   set_time_limit(120s)
-  (first, second) = (open_wired(:first_loop, square_coil), open_tab("/"))
-  second.set_frame_rate(5)
+  (first, second) = (open_wired(:first_loop, square_coil), open_second_tab())
   first.set_storage_full(true)
   first.click("Switch on")
   expect first.is_visible(failure)
@@ -28,7 +28,7 @@ test "a tab whose save failed saves again, though another tab has saved since" {
   laid = wire_used(second)
   second.close()
 
-  first.visit("/#{code_of(pond_sketch, square_coil)}")
+  first.visit("/#{pond_code()}")
   drag_through(first, square_coil)
   first.click("Switch on")
   first.reload()
@@ -44,8 +44,7 @@ test "a tab whose save failed saves again, though another tab has saved since" {
 
 test "where both tabs changed the draft, the saved one stays, and Undo brings back the other" {
   set_time_limit(120s)
-  (first, second) = (open_draft(pond(), square_coil), open_tab("/"))
-  second.set_frame_rate(5)
+  (first, second) = (open_draft(pond(), square_coil), open_second_tab())
   first.set_storage_full(true)
   set_field(first, "Title", "Lake")
   first.set_storage_full(false)
@@ -74,15 +73,6 @@ test "a tab whose save failed keeps its win, whatever is saved while it sleeps" 
   expect saved_progress(tab).bests.has("narrows") == (text == json.encode(theirs))
 }
 
-// Each of these from 70 to 110 wins both Pond and First Loop, and a larger one is longer.
-fn coil(half: Int) -> List<(Int, Int)> {
-  (top, bottom) = (-80 - half, -80 + half)
-  [
-    (-half, 900), (-half, top), (half, top), (half, bottom), (-half, bottom), (-half, top),
-    (half, top), (half, 900), (160, 980),
-  ]
-}
-
 fn go_to(tab: BrowserTab, board: Board) {
   match board {
     :built_in(level) => tab.click(css("nav button", text: "{Int(level)}"))
@@ -92,7 +82,7 @@ fn go_to(tab: BrowserTab, board: Board) {
 }
 
 // A slow model of a save, or of what one tab has yet to save. Its keys are boards' names.
-data Work { wires: Map<Text, Wire> = Map(), wins: List<(Text, Wire)> = [] }
+data Model { wires: Map<Text, Wire> = Map(), wins: List<(Text, Wire)> = [] }
 
 test "whenever the storage fills, a change with room saves its tab's work, and keeps the other's" {
   set_time_limit(240s)
@@ -101,9 +91,9 @@ test "whenever the storage fills, a change with room saves its tab's work, and k
     :workshop(pond()),
     :shared(challenge_of(pond_sketch, square_coil)),
   ]
-  tabs = [open_draft(pond(), []), open_tab("/")]
+  tabs = [open_draft(pond(), []), open_second_tab()]
   for tab in tabs { tab.set_frame_rate(1) }
-  var saved = Work {}, unsaved = [Work {}, Work {}], dice = random.new(1)
+  var saved = Model {}, unsaved = [Model {}, Model {}], dice = random.new(1)
   var halves = List.filled_by(16, i => 76 + 2 * i)
   dice.shuffle(edit halves)
   for round, half in halves {
@@ -117,16 +107,16 @@ test "whenever the storage fills, a change with room saves its tab's work, and k
       tab.press("r")
     } else {
       if tab.is_enabled("Clear") { tab.click("Clear") }
-      drag_through(tab, coil(half))
+      drag_through(tab, sized_coil(half))
       tab.press("s")
       expect status(tab).starts_with("Solved!")
-      wire = wire_of(coil(half), pond())
+      wire = wire_of(sized_coil(half), pond())
       unsaved[actor].wires[board.name()] = wire
       if board is not :workshop(_) { unsaved[actor].wins.push((board.name(), wire)) }
     }
 
     if is_full { continue }
-    done = replace(edit unsaved[actor], Work {})
+    done = replace(edit unsaved[actor], Model {})
     saved.wins.extend(done.wins)
     for name, wire in done.wires { saved.wires[name] = wire }
     unsaved[1 - actor].wires.retain((name, _) => not done.wires.has(name))

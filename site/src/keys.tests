@@ -1,9 +1,7 @@
-import json
 import random
 import test_tabs { wait }
 import ./dish { Point }
-import ./progress { Progress }
-import ./testing/page { color_at, move_to, open_game, open_wired, status, wire_used }
+import ./testing/page { color_at, move_to, open_game, open_wired, saved_points, status, wire_used }
 
 with test_tabs
 
@@ -59,8 +57,7 @@ test "the keys can lay a wire through any points, to the millimeter" {
     points.push(tip)
   }
 
-  saved = tab.stored(:local, "progress") else panic("the wire is saved")
-  expect json.decode<Progress>(saved).wire_for(:built_in(:first_loop)).points() == points
+  expect saved_points(tab, :first_loop) == points
 }
 
 test "connecting by a key ends a drag that's under way" {

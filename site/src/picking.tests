@@ -3,7 +3,7 @@ import test_tabs { BrowserTab, css, wait }
 import ./design { Sketch }
 import ./dish { Point }
 import ./testing/fixtures { design_of, pond_sketch, square_coil }
-import ./testing/page { color_at, drag_through, move_to, open_draft, saved_progress, touch_through }
+import ./testing/page { color_at, drag_through, move_to, open_draft, saved_progress }
 
 with test_tabs
 
@@ -28,8 +28,7 @@ test "a tipped boat is dragged from where it's drawn, or from its ring" {
   tab = open_tipped(pond_sketch.beads, [Point(100, 400)])
   expect is_paper(tab, 130, 270)
   y = each(270, 400)
-  places = [(130, y), (600, y)]
-  if each(false, true) { touch_through(tab, places) } else { drag_through(tab, places) }
+  drag_through(tab, [(130, y), (600, y)], by_finger: each(false, true))
   expect boats(tab) == [Point(570, 400)] and tab.is_visible("Switch on")
   tab.click("Undo")
   expect boats(tab) == [Point(100, 400)] and tab.is_disabled("Undo")

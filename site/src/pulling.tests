@@ -2,7 +2,7 @@
 import test_tabs { BrowserTab, css }
 import ./keys
 import ./testing/fixtures { square_coil }
-import ./testing/page { move_to, open_wired, saved_progress, status, wire_used }
+import ./testing/page { let_go, move_to, open_wired, saved_progress, status, wire_used }
 
 with test_tabs
 

@@ -1,16 +1,18 @@
 // A wire that the player has made mustn't be lost.
 import random
-import test_tabs { BrowserTab, css, open_tab }
+import test_tabs { BrowserTab, css }
 import ./levels { Level }
 import ./testing/fixtures { square_coil }
-import ./testing/page { drag_through, move_to, open_game, open_text, open_wired, wire_used }
+import ./testing/page {
+  drag_through, heading, move_to, open_game, open_second_tab, open_text, open_wired, wire_used,
+}
 
 with test_tabs
 
 test "a tab that was left open doesn't erase the wire that another has laid since" {
   set_time_limit(120s)
   first = open_game()
-  second = open_tab("/")
+  second = open_second_tab()
   drag_through(first, square_coil)
   second.click("Reverse")
   first.reload()
@@ -20,7 +22,7 @@ test "a tab that was left open doesn't erase the wire that another has laid sinc
 test "another tab's change switches off, and can be undone" {
   set_time_limit(120s)
   first = open_wired(:first_loop, square_coil)
-  second = open_tab("/")
+  second = open_second_tab()
   first.click("Switch on")
   drag_through(second, [(100, 500), (300, 500)])
   expect wire_used(first) != "33.6 of 50 cm" and first.is_visible("Switch on")
@@ -66,7 +68,7 @@ test "a save that was left on an unknown level opens the open dish, and keeps th
   tab = open_text(
     `{"level":"gone","wires":{"first_loop":[{"x":-160,"y":0}]},"bests":{"first_loop":3180}}`
   )
-  expect title(tab) == "The Open Dish" and not tab.is_visible(unread_notice)
+  expect heading(tab) == "The Open Dish" and not tab.is_visible(unread_notice)
   tab.click("1. First Loop, solved with a star")
   expect wire_used(tab) == "9.8 of 50 cm"
 }
@@ -75,11 +77,11 @@ const unread_notice = "Your saved progress couldn't be read, so the game has sta
 
 test "a save that can't be read is set aside, and the player is told" {
   tab = open_text(`{"level":`)
-  expect title(tab) == "The Open Dish" and tab.is_visible(unread_notice)
+  expect heading(tab) == "The Open Dish" and tab.is_visible(unread_notice)
   tab.click("1. First Loop, not solved")
   expect tab.is_visible(unread_notice) and tab.stored(:local, "progress.unread") == `{"level":`
   tab.reload()
-  expect title(tab) == "First Loop" and not tab.is_visible(unread_notice)
+  expect heading(tab) == "First Loop" and not tab.is_visible(unread_notice)
 }
 
 test "a save that's spoiled while the page is open is set aside, and nothing is lost" {
@@ -95,8 +97,6 @@ test "a save that's spoiled while the page is open is set aside, and nothing is 
 
 type Step = lay | connect | reel_in | undo | redo | reverse | change_level | reload
 
-fn title(tab: BrowserTab) -> Text { tab.texts(css("h2")).join("") }
-
 fn take_step(tab: BrowserTab, step: Step, x: Int) {
   match step {
     :lay => drag_through(tab, [(x, 600)])
@@ -106,7 +106,7 @@ fn take_step(tab: BrowserTab, step: Step, x: Int) {
     :redo => tab.press("ctrl+shift+z")
     :reverse => tab.press("r")
     :change_level => {
-      tab.click(css("nav button", text: if title(tab) == "First Loop" { "2" } else { "1" }))
+      tab.click(css("nav button", text: if heading(tab) == "First Loop" { "2" } else { "1" }))
     }
     :reload => tab.reload()
   }
@@ -114,7 +114,7 @@ fn take_step(tab: BrowserTab, step: Step, x: Int) {
 
 test "each level has one wire, whatever two tabs do in whatever order" {
   set_time_limit(240s)
-  tabs = [open_game(), open_tab("/")]
+  tabs = [open_game(), open_second_tab()]
   var latest = Map<Text, Text>(), dice = random.new(1)
   latest["First Loop"] = "0.0 of 50 cm"
   latest["Two Peaks"] = "0.0 of 68 cm"
@@ -124,8 +124,11 @@ test "each level has one wire, whatever two tabs do in whatever order" {
   for step in steps {
     actor = tabs[dice.below(2)]
     take_step(actor, step, dice.below(800) - 400)
-    if step is not (:reverse | :change_level | :reload) { latest[title(actor)] = wire_used(actor) }
-    for tab in tabs { expect latest.get(title(tab)) == wire_used(tab) }
+    if step is not (:reverse | :change_level | :reload) {
+      latest[heading(actor)] = wire_used(actor)
+    }
+
+    for tab in tabs { expect latest.get(heading(tab)) == wire_used(tab) }
   }
 }
 

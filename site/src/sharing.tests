@@ -2,7 +2,7 @@ import test_tabs { css, open_blank_tab, wait }
 import ./design { Sketch }
 import ./dish { Point }
 import ./testing/fixtures { pond, pond_sketch, round_coil, small_coil, square_coil, wire_of }
-import ./testing/links { code_of, short_code_of, unsound_codes }
+import ./testing/links { code_of, pond_code, short_code_of, unsound_codes }
 import ./testing/page {
   color_at, drag_through, heading, open_draft, open_game, open_link, saved_progress, set_field,
   share, status, wire_used,
@@ -13,8 +13,6 @@ with test_tabs
 
 const refused =
   "That link couldn't be opened. It's cut short or damaged, or its puzzle breaks the rules."
-
-fn pond_code() -> Text { code_of(pond_sketch, square_coil) }
 
 fn short_pond_code() -> Text { short_code_of(pond_sketch, square_coil) }
 

@@ -10,8 +10,8 @@ import ./progress { Progress }
 import ./puzzle { Bead }
 import ./testing/fixtures { design_of, pond_sketch, square_coil, wire_of }
 import ./testing/page {
-  canvas, heading, open_draft, open_saved, open_solved, open_wired, pixel_of, set_field, share,
-  touch_through,
+  canvas, drag_through, heading, open_draft, open_saved, open_solved, open_wired, pixel_of,
+  set_field, share,
 }
 
 with test_tabs
@@ -153,12 +153,12 @@ test "on a phone, a puzzle is made by touch and opened, with nothing sideways an
   set_field(tab, "Spool (cm)", "{sketch.spool_cm}")
   for (tool, spots) in [("Beads", sketch.beads), ("Boats", sketch.boats)] {
     tab.tap(tool)
-    for spot in spots { touch_through(tab, [(spot.x, spot.y)]) }
+    for spot in spots { drag_through(tab, [(spot.x, spot.y)], by_finger: true) }
   }
 
   expect_fit(tab)
   tab.tap("Wire")
-  touch_through(tab, places)
+  drag_through(tab, places, by_finger: true)
   tab.tap("Switch on")
   tab.tap("Share")
   expect_fit(tab)
@@ -176,7 +176,7 @@ test "on a phone, a puzzle is made by touch and opened, with nothing sideways an
     tab.resize(width, 800)
     wait(400ms)
     expect_clear(tab, beads, false)
-    touch_through(tab, places)
+    drag_through(tab, places, by_finger: true)
     tab.tap("Switch on")
     wait(400ms)
     expect_clear(tab, beads, true)

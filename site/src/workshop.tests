@@ -1,10 +1,10 @@
-import test_tabs { css, open_tab }
+import test_tabs { css }
 import ./levels { Level }
 import ./progress { Progress }
 import ./testing/fixtures { pond, square_coil, wire_of }
 import ./testing/page {
-  drag_through, heading, open_draft, open_game, open_saved, refusal, saved_progress, set_field,
-  status, wire_used,
+  drag_through, heading, open_draft, open_game, open_saved, open_second_tab, refusal,
+  saved_progress, set_field, status, wire_used,
 }
 
 with test_tabs
@@ -92,8 +92,7 @@ test "keys that are pressed in a field are no shortcuts" {
 test "two tabs share the draft, and either can undo the other's edit" {
   set_time_limit(120s)
   first = open_draft(pond(), square_coil)
-  second = open_tab("/")
-  second.set_frame_rate(5)
+  second = open_second_tab()
   first.click("Switch on")
   set_field(second, "Spool (cm)", "40")
   set_field(second, "Title", "Lake")

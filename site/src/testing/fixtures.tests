@@ -29,6 +29,18 @@ pub fn round_coil() -> List<(Int, Int)> {
   places + there + turns + back + [(160, 980)]
 }
 
+// A square coil of any size. Each from 70 to 110 wins both Pond and First Loop, and a larger one is
+// longer. An extra `corner` on the first lead makes another wire of just the same length.
+pub fn sized_coil(half: Int, corner: Int? = none) -> List<(Int, Int)> {
+  (top, bottom) = (-80 - half, -80 + half)
+  var places: List<(Int, Int)> = [(-half, 900)]
+  if corner is some(y) { places.push((-half, y)) }
+  places + [
+    (-half, top), (half, top), (half, bottom), (-half, bottom), (-half, top), (half, top),
+    (half, 900), (160, 980),
+  ]
+}
+
 // In Two Peaks, this lifts only the left bead and tips only the left boat, so a mix-up shows.
 pub const lopsided: List<(Int, Int)> = [
   (-700, 500), (-570, -250), (-370, -250), (-370, -50), (-570, -50), (-570, -250), (-370, -250),

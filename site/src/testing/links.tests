@@ -10,6 +10,8 @@ pub fn code_of(sketch: Sketch, places: [(Int, Int)]) -> Text {
   link.write(Contents { sketch, points: places[1..].map(((x, y)) => Point(x, y)) })
 }
 
+pub fn pond_code() -> Text { code_of(pond_sketch, square_coil) }
+
 pub fn challenge_of(sketch: Sketch, places: [(Int, Int)]) -> Challenge {
   Challenge.from_code(code_of(sketch, places)) else panic("the wire wins")
 }

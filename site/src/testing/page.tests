@@ -1,6 +1,6 @@
 // Steps that open the page, work it and read it back. Places are in the dish's units.
 import json
-import test_tabs { BrowserTab, TestColor, css, open_blank_tab }
+import test_tabs { BrowserTab, TestColor, css, open_blank_tab, open_tab }
 import ./fixtures { wire_of }
 import /site/src/design { Design }
 import /site/src/dish { Point }
@@ -8,6 +8,9 @@ import /site/src/levels { Level }
 import /site/src/progress { Progress }
 
 pub const canvas = css("canvas")
+
+// Every frame of a wait has to be painted, so the tests ask for few.
+const slow_frame_rate = 5
 
 pub fn open_game(browser: Str = "tab") -> BrowserTab {
   open_saved(Progress(level: :first_loop), browser: browser)
@@ -21,7 +24,7 @@ pub fn open_text(saved: Str, browser: Str = "tab") -> BrowserTab {
   tab = open_blank_tab(browser: browser)
   tab.store(:local, "progress", saved)
   tab.visit("/")
-  tab.set_frame_rate(5)
+  tab.set_frame_rate(slow_frame_rate)
   tab
 }
 
@@ -44,7 +47,14 @@ pub fn open_draft(design: Design, places: [(Int, Int)], browser: Str = "tab") ->
 pub fn open_link(code: Str, browser: Str = "tab") -> BrowserTab {
   tab = open_blank_tab(browser: browser)
   tab.visit("/#{code}")
-  tab.set_frame_rate(5)
+  tab.set_frame_rate(slow_frame_rate)
+  tab
+}
+
+// Opens the page again in the same browser, where it shares the first tab's storage.
+pub fn open_second_tab() -> BrowserTab {
+  tab = open_tab("/")
+  tab.set_frame_rate(slow_frame_rate)
   tab
 }
 
@@ -59,22 +69,26 @@ pub fn move_to(tab: BrowserTab, x: Int, y: Int) {
   tab.point_at(canvas, across, down)
 }
 
-pub fn drag_through(tab: BrowserTab, places: [(Int, Int)]) {
-  for i, (x, y) in places {
-    move_to(tab, x, y)
-    if i == 0 { tab.pointer_down() }
-  }
-
-  tab.pointer_up()
-}
-
-pub fn touch_through(tab: BrowserTab, places: [(Int, Int)]) {
+// Presses at the first place and moves through the rest, without letting go.
+pub fn hold_through(tab: BrowserTab, places: [(Int, Int)], by_finger: Bool = false) {
   for i, place in places {
     (x, y) = pixel_of(tab, place.0, place.1)
-    if i == 0 { tab.finger_down(canvas, x, y) } else { tab.finger_move(canvas, x, y) }
+    if by_finger {
+      if i == 0 { tab.finger_down(canvas, x, y) } else { tab.finger_move(canvas, x, y) }
+    } else {
+      tab.point_at(canvas, x, y)
+      if i == 0 { tab.pointer_down() }
+    }
   }
+}
 
-  tab.finger_up()
+pub fn let_go(tab: BrowserTab, by_finger: Bool = false) {
+  if by_finger { tab.finger_up() } else { tab.pointer_up() }
+}
+
+pub fn drag_through(tab: BrowserTab, places: [(Int, Int)], by_finger: Bool = false) {
+  hold_through(tab, places, by_finger: by_finger)
+  let_go(tab, by_finger: by_finger)
 }
 
 pub fn set_field(tab: BrowserTab, label: Str, text: Str) {
@@ -100,6 +114,10 @@ pub fn wire_used(tab: BrowserTab) -> Text { tab.texts(css(".spool b")).join("") 
 
 pub fn saved_progress(tab: BrowserTab) -> Progress {
   json.decode<Progress>(tab.stored(:local, "progress") else panic("something is saved"))
+}
+
+pub fn saved_points(tab: BrowserTab, level: Level) -> List<Point> {
+  saved_progress(tab).wire_for(:built_in(level)).points()
 }
 
 pub fn color_at(tab: BrowserTab, x: Int, y: Int) -> TestColor {
