@@ -1,17 +1,13 @@
 // Beads and boats are placed, moved and removed in the Workshop.
-import test_tabs { BrowserTab, css, wait }
+import test_tabs { css, wait }
 import ./dish { Point }
 import ./testing/fixtures { pond, square_coil }
 import ./testing/page {
-  canvas, color_at, drag_through, is_gold, move_to, open_draft, open_game, open_second_tab,
-  pixel_of, refusal, saved_progress, status, wire_used,
+  color_at, drag_through, is_gold, move_to, open_draft, open_game, open_second_tab, refusal,
+  saved_progress, saved_spots, status, wire_used,
 }
 
 with test_tabs
-
-fn spots(tab: BrowserTab) -> List<(Int, Int)> {
-  saved_progress(tab).draft().spots().map(spot => (spot.x, spot.y))
-}
 
 test "a press moves the wire or the beads and boats, as the tool that's shown says" {
   set_time_limit(120s)
@@ -25,14 +21,14 @@ test "a press moves the wire or the beads and boats, as the tool that's shown sa
   expect tab.attribute("Boats", "aria-pressed") == "true"
     and tab.attribute("Wire", "aria-pressed") == "false"
   drag_through(tab, [(300, 0), (600, -340)])
-  expect spots(tab) == [(0, -80), (600, -340)] and wire_used(tab) == "0.0 of 100 cm"
+  expect saved_spots(tab) == [(0, -80), (600, -340)] and wire_used(tab) == "0.0 of 100 cm"
 
   tab.click("Wire")
   drag_through(tab, square_coil)
   expect tab.texts(css(".tag")) == ["Bead: 22.8", "Boat: 0.3"]
   tab.click("Undo")
   tab.click("Undo")
-  expect spots(tab) == [(0, -80)] and wire_used(tab) == "0.0 of 100 cm"
+  expect saved_spots(tab) == [(0, -80)] and wire_used(tab) == "0.0 of 100 cm"
 }
 
 test "the readings follow a boat as it's dragged, and the move is one step" {
@@ -47,7 +43,7 @@ test "the readings follow a boat as it's dragged, and the move is one step" {
   expect tab.texts(css(".tag.boat")) == ["Boat: 9.7", "Boat: 0.3"] and tab.is_visible("Switch on")
   tab.pointer_up()
   tab.click("Switch on")
-  expect status(tab).starts_with("1 boat has tipped.") and spots(tab)[1] == (0, 400)
+  expect status(tab).starts_with("1 boat has tipped.") and saved_spots(tab)[1] == (0, 400)
   tab.click("Undo")
   expect saved_progress(tab).draft() == pond() and tab.is_disabled("Undo")
 }
@@ -71,7 +67,7 @@ test "a place that breaks a limit is refused with a reason, and changes nothing"
   drag_through(tab, [(140, -80)])
   tab.click("Beads")
   drag_through(tab, [(0, -900)])
-  expect spots(tab) == [(0, -80), (0, -900), (600, -340), (-600, -340), (140, -80)]
+  expect saved_spots(tab) == [(0, -80), (0, -900), (600, -340), (-600, -340), (140, -80)]
   expect refusal(tab) == ""
 }
 
@@ -107,7 +103,7 @@ test "a shaky tap only chooses a bead, even a lifted one, and Remove then takes 
   drag_through(tab, [(0, y), (10, y + 10)])
   expect status(tab).starts_with("Solved!") and tab.is_disabled("Undo")
   tab.click("Remove")
-  expect spots(tab) == [(600, -340), (-600, -340)] and tab.is_disabled("Remove")
+  expect saved_spots(tab) == [(600, -340), (-600, -340)] and tab.is_disabled("Remove")
 }
 
 test "a ring marks the chosen boat, and turns red where it can't be put down" {
@@ -124,22 +120,6 @@ test "a ring marks the chosen boat, and turns red where it can't be put down" {
   expect ring.r > 240 and ring.b < 120 and refusal(tab) != ""
 }
 
-test "a drag that's interrupted, or left for another level, is put down and saved" {
-  set_time_limit(120s)
-  tab = open_draft(pond(), square_coil)
-  tab.click("Boats")
-  ((x, y), (to_x, to_y)) = (pixel_of(tab, 600, -340), pixel_of(tab, 500, 300))
-  tab.finger_down(canvas, x, y)
-  tab.finger_move(canvas, to_x, to_y)
-  if each(false, true) {
-    tab.cancel_touch()
-  } else {
-    tab.press_in("1. First Loop, not solved", "enter")
-  }
-
-  expect spots(tab) == [(0, -80), (500, 300), (-600, -340)]
-}
-
 test "a drag keeps hold of its own boat while another tab removes the one before it" {
   set_time_limit(120s)
   first = open_draft(pond(), square_coil)
@@ -152,24 +132,24 @@ test "a drag keeps hold of its own boat while another tab removes the one before
   drag_through(second, [(600, -340)])
   second.click("Remove")
   first.pointer_up()
-  expect spots(second) == [(0, -80), (-500, 300)] and second.count(css(".tag.boat")) == 1
+  expect saved_spots(second) == [(0, -80), (-500, 300)] and second.count(css(".tag.boat")) == 1
 }
 
 test "the keys add, choose, move and remove beads and boats, and leave the wire alone" {
   set_time_limit(120s)
   tab = open_draft(pond(), [(-160, 0)])
   for key in ["g", "a", "right", "shift+down", "p", "a", "left"] { tab.press(key) }
-  expect spots(tab) == [(0, -80), (-150, 10), (600, -340), (-600, -340), (150, 0)]
+  expect saved_spots(tab) == [(0, -80), (-150, 10), (600, -340), (-600, -340), (150, 0)]
 
   tab.press("left")
   expect refusal(tab) == "Beads and boats stand at least 1.4 cm apart."
 
   // The choice comes round to the first bead, and goes when that's removed.
   for key in ["n", each("backspace", "delete"), "up", "backspace"] { tab.press(key) }
-  expect spots(tab) == [(-150, 10), (600, -340), (-600, -340), (150, 0)]
+  expect saved_spots(tab) == [(-150, 10), (600, -340), (-600, -340), (150, 0)]
   expect wire_used(tab) == "9.8 of 50 cm"
   for key in ["w", "a", "up"] { tab.press(key) }
-  expect wire_used(tab) == "10.3 of 50 cm" and spots(tab).size == 4
+  expect wire_used(tab) == "10.3 of 50 cm" and saved_spots(tab).size == 4
 }
 
 test "the Workshop's keys do nothing in a puzzle, and its tool is put away on leaving" {

@@ -3,8 +3,7 @@ import random
 import test_tabs { BrowserTab }
 import ./testing/fixtures { sized_coil, small_coil, square_coil }
 import ./testing/page {
-  drag_through, move_to, open_game, open_second_tab, open_text, open_wired, saved_points, status,
-  wire_used,
+  drag_through, open_game, open_second_tab, open_text, open_wired, saved_points, status, wire_used,
 }
 import ./wire { Wire }
 
@@ -62,19 +61,6 @@ test "the best wire is laid with the current off, even over a live wire" {
   if each(false, true) { drag_through(tab, [(100, 500), (300, 500)]) }
   tab.click("Best wire")
   expect wire_used(tab) == "33.6 of 50 cm" and tab.is_visible("Switch on")
-}
-
-test "a shorter win that's still in the hand becomes the best wire, and isn't laid over" {
-  set_time_limit(120s)
-  tab = open_wired(:first_loop, square_coil)
-  tab.click("Switch on")
-  move_to(tab, 100, 20)
-  tab.pointer_down()
-  move_to(tab, 80, 0)
-  pulled = wire_used(tab)
-  tab.press("b")
-  tab.pointer_up()
-  expect pulled < "33.6 of 50 cm" and wire_used(tab) == pulled and tab.is_visible("Switch on")
 }
 
 test "a tab that slept through a shorter win neither replaces it nor lays an older wire" {

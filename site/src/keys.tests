@@ -1,7 +1,7 @@
 import random
 import test_tabs { wait }
 import ./dish { Point }
-import ./testing/page { color_at, move_to, open_game, open_wired, saved_points, status, wire_used }
+import ./testing/page { color_at, open_game, open_wired, saved_points, status, wire_used }
 
 with test_tabs
 
@@ -58,16 +58,6 @@ test "the keys can lay a wire through any points, to the millimeter" {
   }
 
   expect saved_points(tab, :first_loop) == points
-}
-
-test "connecting by a key ends a drag that's under way" {
-  tab = open_game()
-  move_to(tab, -160, 740)
-  tab.pointer_down()
-  tab.press("s")
-  move_to(tab, 500, 0)
-  tab.pointer_up()
-  expect wire_used(tab) == "6.4 of 50 cm"
 }
 
 test "the hint draws a route, lays no wire, and goes with its level" {

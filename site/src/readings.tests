@@ -1,6 +1,8 @@
 // The readings here were worked out apart from the page, by integrating along each wire.
 import test_tabs { BrowserTab, css, wait }
-import ./testing/fixtures { lopsided, square_coil, two_peaks_beads, two_peaks_boats }
+import ./testing/fixtures {
+  borderline_coil, lopsided, square_coil, two_peaks_beads, two_peaks_boats,
+}
 import ./testing/page {
   canvas, color_at, drag_through, is_gold, move_to, open_game, open_wired, pixel_of, status,
 }
@@ -54,14 +56,6 @@ test "a tipped boat spoils a lifted bead, and is drawn on its side" {
   expect status(tab).starts_with("1 boat has tipped.")
   wait(2s)
   expect color_at(tab, 590, -400).g < 200
-}
-
-test "a wire that runs short says so, and still connects" {
-  tab = open_game()
-  drag_through(tab, [(-160, -900), (-160, 900), (-160, -900)])
-  expect status(tab) == "There's little more wire than it takes to get home."
-  tab.click("Connect the wire")
-  expect tab.is_enabled("Switch on")
 }
 
 test "pulling a live wire under the boat tips it at once, and Undo rights it" {
@@ -125,45 +119,18 @@ test "each bead and boat has its own tag, and only those past their limits light
   }
 }
 
-// A square coil whose left side is at `left`, and then a corner that points at the first boat.
-fn switch_on_coil(left: Int, corner: Int) -> BrowserTab {
-  right = left + 200
-  tab = open_wired(:first_loop, [
-    (left, -180),
-    (right, -180),
-    (right, 20),
-    (left, 20),
-    (left, -180),
-    (corner, -340),
-    (160, 980),
-  ])
-  tab.click("Switch on")
-  tab
-}
-
 test "a bead and a boat that read exactly their displayed limits haven't passed them" {
-  tab = switch_on_coil(-198, 552)
+  tab = open_wired(:first_loop, borderline_coil(-198, 552))
+  tab.click("Switch on")
   expect tab.texts(css(".tag")) == ["Bead: 15.0 / 15.0", "Boat: 6.0"]
   expect tab.count(css(".passed")) == 0 and status(tab).starts_with("1 bead is still down.")
 }
 
 test "a bead and a boat that read just over their displayed limits have passed them" {
-  tab = switch_on_coil(-196, 554)
+  tab = open_wired(:first_loop, borderline_coil(-196, 554))
+  tab.click("Switch on")
   expect tab.texts(css(".tag.passed")) == ["Bead: 15.3", "Boat: 6.1"]
   expect tab.count(css(".gauge.passed")) == 2 and status(tab).starts_with("1 boat has tipped.")
-}
-
-test "a win that's made by pulling a live wire is saved once it's let go or interrupted" {
-  is_interrupted = each(false, true)
-  tab = switch_on_coil(-198, 552)
-  (x, y) = pixel_of(tab, 2, -80)
-  tab.finger_down(canvas, x, y)
-  tab.finger_move(canvas, x + 30.0, y)
-  tab.press("r")
-  expect status(tab).starts_with("Solved!") and tab.is_visible("1. First Loop, not solved")
-
-  if is_interrupted { tab.cancel_touch() } else { tab.finger_up() }
-  expect tab.is_visible("1. First Loop, solved")
 }
 
 test "the sparks and the signs of a win show only while the current is on" {

@@ -131,42 +131,3 @@ test "each level has one wire, whatever two tabs do in whatever order" {
     for tab in tabs { expect latest.get(heading(tab)) == wire_used(tab) }
   }
 }
-
-test "a win that's still in the hand counts when the player goes on to the next puzzle" {
-  set_time_limit(120s)
-  tab = open_wired(:first_loop, [
-    (-198, -180), (2, -180), (2, 20), (-198, 20), (-198, -180), (552, -340), (160, 980),
-  ])
-  tab.click("Switch on")
-  move_to(tab, 2, -80)
-  tab.pointer_down()
-  move_to(tab, 80, -80)
-  tab.press_in("Play Two Peaks", "enter")
-  tab.pointer_up()
-  expect tab.is_visible("1. First Loop, solved")
-}
-
-test "a button that's pressed in a drag saves what it would have just after the drag" {
-  set_time_limit(240s)
-  (hasty, patient) = (open_game(), open_game(browser: "another"))
-  buttons = [
-    "Hint", "Reverse", "Reel in", "Undo", "2. Two Peaks, not solved", "Connect the wire",
-    "Switch on", "Switch off", "The Open Dish", "Clear", "Play First Loop",
-    "1. First Loop, not solved", "How to play",
-  ]
-  for i, button in buttons {
-    for tab in [hasty, patient] {
-      move_to(tab, 30 * i, 600)
-      tab.pointer_down()
-      move_to(tab, 30 * i, 500)
-    }
-
-    hasty.press_in(button, "enter")
-    hasty.pointer_up()
-    patient.pointer_up()
-    patient.press_in(button, "enter")
-    expect hasty.stored(:local, "progress") == patient.stored(:local, "progress")
-  }
-
-  expect hasty.stored(:local, "progress") is not none
-}

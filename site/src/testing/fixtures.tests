@@ -41,6 +41,13 @@ pub fn sized_coil(half: Int, corner: Int? = none) -> List<(Int, Int)> {
   ]
 }
 
+// In First Loop, a square coil whose left side is at `left`, and then a corner that points at the
+// boat. At -198 and 552, the bead and the boat read exactly their limits.
+pub fn borderline_coil(left: Int, corner: Int) -> List<(Int, Int)> {
+  right = left + 200
+  [(left, -180), (right, -180), (right, 20), (left, 20), (left, -180), (corner, -340), (160, 980)]
+}
+
 // In Two Peaks, this lifts only the left bead and tips only the left boat, so a mix-up shows.
 pub const lopsided: List<(Int, Int)> = [
   (-700, 500), (-570, -250), (-370, -250), (-370, -50), (-570, -50), (-570, -250), (-370, -250),

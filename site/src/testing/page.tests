@@ -120,6 +120,11 @@ pub fn saved_points(tab: BrowserTab, level: Level) -> List<Point> {
   saved_progress(tab).wire_for(:built_in(level)).points()
 }
 
+// Where the saved draft's beads stand, and then its boats.
+pub fn saved_spots(tab: BrowserTab) -> List<(Int, Int)> {
+  saved_progress(tab).draft().spots().map(spot => (spot.x, spot.y))
+}
+
 pub fn color_at(tab: BrowserTab, x: Int, y: Int) -> TestColor {
   (across, down) = pixel_of(tab, x, y)
   tab.color_at(canvas, across, down)

@@ -1,8 +1,10 @@
 // A win that's shown in the middle of a pull counts, however the pull ends.
 import test_tabs { BrowserTab, css }
 import ./keys
-import ./testing/fixtures { square_coil }
-import ./testing/page { let_go, move_to, open_wired, saved_progress, status, wire_used }
+import ./testing/fixtures { borderline_coil, square_coil }
+import ./testing/page {
+  canvas, let_go, move_to, open_wired, pixel_of, saved_progress, status, wire_used,
+}
 
 with test_tabs
 
@@ -64,4 +66,43 @@ test "the switch ends a pull, and reversing the current or showing the hint does
   tab.press(key)
   move_to(tab, 100, -180)
   expect wire_used(tab) == if key == "s" { "33.1 of 50 cm" } else { "33.6 of 50 cm" }
+}
+
+test "a win that's made by pulling a live wire is saved once it's let go or interrupted" {
+  is_interrupted = each(false, true)
+  tab = open_wired(:first_loop, borderline_coil(-198, 552))
+  tab.click("Switch on")
+  (x, y) = pixel_of(tab, 2, -80)
+  tab.finger_down(canvas, x, y)
+  tab.finger_move(canvas, x + 30.0, y)
+  tab.press("r")
+  expect status(tab).starts_with("Solved!") and tab.is_visible("1. First Loop, not solved")
+
+  if is_interrupted { tab.cancel_touch() } else { tab.finger_up() }
+  expect tab.is_visible("1. First Loop, solved")
+}
+
+test "a win that's still in the hand counts when the player goes on to the next puzzle" {
+  set_time_limit(120s)
+  tab = open_wired(:first_loop, borderline_coil(-198, 552))
+  tab.click("Switch on")
+  move_to(tab, 2, -80)
+  tab.pointer_down()
+  move_to(tab, 80, -80)
+  tab.press_in("Play Two Peaks", "enter")
+  tab.pointer_up()
+  expect tab.is_visible("1. First Loop, solved")
+}
+
+test "a shorter win that's still in the hand becomes the best wire, and isn't laid over" {
+  set_time_limit(120s)
+  tab = open_wired(:first_loop, square_coil)
+  tab.click("Switch on")
+  move_to(tab, 100, 20)
+  tab.pointer_down()
+  move_to(tab, 80, 0)
+  pulled = wire_used(tab)
+  tab.press("b")
+  tab.pointer_up()
+  expect pulled < "33.6 of 50 cm" and wire_used(tab) == pulled and tab.is_visible("Switch on")
 }
