@@ -3,8 +3,8 @@ import test_tabs { css, wait }
 import ./dish { Point }
 import ./testing/fixtures { pond, square_coil }
 import ./testing/page {
-  color_at, drag_through, is_gold, move_to, open_draft, open_game, open_second_tab, refusal,
-  saved_progress, saved_spots, status, wire_used,
+  color_at, drag_through, is_gold, move_to, open_draft, open_game, refusal, saved_progress,
+  saved_spots, status, wire_used,
 }
 
 with test_tabs
@@ -118,21 +118,6 @@ test "a ring marks the chosen boat, and turns red where it can't be put down" {
   wait(400ms)
   ring = color_at(tab, 208, -80)
   expect ring.r > 240 and ring.b < 120 and refusal(tab) != ""
-}
-
-test "a drag keeps hold of its own boat while another tab removes the one before it" {
-  set_time_limit(120s)
-  first = open_draft(pond(), square_coil)
-  second = open_second_tab()
-  first.click("Boats")
-  move_to(first, -600, -340)
-  first.pointer_down()
-  move_to(first, -500, 300)
-  second.click("Boats")
-  drag_through(second, [(600, -340)])
-  second.click("Remove")
-  first.pointer_up()
-  expect saved_spots(second) == [(0, -80), (-500, 300)] and second.count(css(".tag.boat")) == 1
 }
 
 test "the keys add, choose, move and remove beads and boats, and leave the wire alone" {

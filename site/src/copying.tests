@@ -1,11 +1,15 @@
-// "Copy to Workshop" asks before it replaces the player's work.
+// What "Copy to Workshop" copies, and how it asks before it replaces the player's work.
 import json
 import test_tabs { BrowserTab, css, wait }
-import ./design { Design }
+import ./design { Design, Sketch }
+import ./levels { Level, puzzles }
+import ./play { Play }
 import ./progress { Progress }
-import ./testing/fixtures { pond, small_coil, square_coil, wire_of }
+import ./testing/fixtures { pond, pond_sketch, progress_with, small_coil, square_coil, wire_of }
+import ./testing/links { code_of }
 import ./testing/page {
-  heading, open_game, open_saved, open_second_tab, saved_progress, set_field, wire_used,
+  drag_through, heading, open_draft, open_game, open_saved, open_second_tab, saved_progress,
+  set_field, wire_used,
 }
 
 with test_tabs
@@ -18,6 +22,54 @@ fn open_beside_pond() -> BrowserTab {
   kept.record(:workshop(pond()), wire_of(square_coil, pond()), false)
   kept.record(:built_in(:first_loop), wire_of(small_coil, pond()), false)
   open_saved(kept)
+}
+
+test "Copy to Workshop replaces the draft as one step, and leaves the puzzle as it was" {
+  set_time_limit(120s)
+  var kept = Progress()
+  kept.record(:workshop(pond()), wire_of(square_coil, pond()), false)
+  kept.record(:built_in(:regatta), Level.regatta.solution(), false)
+  tab = open_saved(kept)
+  tab.click("Switch on")
+  before = saved_progress(tab)
+  length = wire_used(tab)
+  tab.click("Copy to Workshop")
+  tab.click("Replace it")
+  expect heading(tab) == "Regatta" and tab.attribute("The Workshop", "aria-current") == "true"
+  expect tab.count(css(".tag.bead")) == 4 and tab.count(css(".tag.boat")) == 6
+  expect tab.value("Threshold (mT)") == "18.0" and tab.value("Spool (cm)") == "120"
+  expect wire_used(tab) == length and tab.is_visible("Switch on")
+  expect saved_progress(tab).draft().title == "Regatta" and not tab.is_visible("Copy to Workshop")
+
+  tab.click("Undo")
+  expect heading(tab) == "Pond" and wire_used(tab) == "33.6 of 50 cm" and tab.is_disabled("Undo")
+  tab.click("10. Regatta, solved with a star")
+  expect saved_progress(tab) == before
+  tab.click("The Open Dish")
+  expect not tab.is_visible("Copy to Workshop")
+}
+
+test "each of the ten can be copied to the Workshop, where its solution still wins" {
+  level = puzzles[each(0..puzzles.size)]
+  kept = progress_with(level, level.solution().points())
+  var play = Play(kept, :built_in(level))
+  play.copy_to_workshop(kept)
+  expect play.board is :workshop(_) and play.board.title() == level.title and not play.is_won()
+  play.work(it => it.flip_switch())
+  expect play.is_won()
+}
+
+test "a link leaves the draft alone, until its puzzle is copied to the Workshop" {
+  set_time_limit(120s)
+  tab = open_draft(pond(), small_coil)
+  tab.visit("/#{code_of(Sketch { ..pond_sketch, title: "Lake", spool_cm: 40 }, square_coil)}")
+  drag_through(tab, [(-160, 0)])
+  expect heading(tab) == "Lake" and saved_progress(tab).draft() == pond()
+  tab.click("Copy to Workshop")
+  tab.click("Replace it")
+  expect tab.value("Title") == "Lake" and wire_used(tab) == "9.8 of 40 cm"
+  tab.click("Undo")
+  expect heading(tab) == "Pond" and wire_used(tab) == "31.5 of 50 cm"
 }
 
 test "a copy asks first and names the draft, and declining changes nothing" {

@@ -7,14 +7,28 @@ import ./levels { Level }
 import ./testing/fixtures { pond, pond_sketch, sized_coil, square_coil, wire_of }
 import ./testing/links { challenge_of, pond_code }
 import ./testing/page {
-  drag_through, heading, open_draft, open_second_tab, open_wired, saved_progress, set_field, status,
-  wire_used,
+  drag_through, heading, open_draft, open_game, open_second_tab, open_wired, saved_progress,
+  set_field, status, wire_used,
 }
 import ./wire { Wire }
 
 with test_tabs
 
 const failure = "Your changes couldn't be saved on this device."
+
+test "while storage is full, wires and wins last, and they're saved once there's room" {
+  set_time_limit(120s)
+  tab = open_game()
+  tab.set_storage_full(true)
+  drag_through(tab, square_coil)
+  tab.click("Switch on")
+  expect tab.is_visible(failure)
+  tab.click("Play Two Peaks")
+  tab.set_storage_full(false)
+  tab.click("1. First Loop, solved")
+  tab.reload()
+  expect wire_used(tab) == "33.6 of 50 cm" and tab.is_visible("Best: 33.6 cm")
+}
 
 test "a tab whose save failed saves again, though another tab has saved since" {
   set_time_limit(120s)

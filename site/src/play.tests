@@ -1,18 +1,13 @@
 import ./challenge { Challenge }
 import ./dish { Point, first_terminal, second_terminal }
 import ./levels { Level, puzzles }
+import ./testing/fixtures { progress_with }
 import ./testing/hands { steps_along, steps_into_corners }
 import ./testing/slow_models { stay_together }
 
-fn with_wire(level: Level, points: List<Point>) -> Progress {
-  var kept = Progress()
-  kept.wires[level.name] = points
-  kept
-}
-
 test "a winning wire counts once it's switched on, whichever way the current runs" {
   solution = Level.narrows.solution()
-  var kept = with_wire(:narrows, solution.points())
+  var kept = progress_with(:narrows, solution.points())
   var play = Play(kept, :built_in(:narrows))
   if each(false, true) { play.work(it => it.reverse_current()) }
   play.save_to(edit kept)
@@ -24,7 +19,7 @@ test "a winning wire counts once it's switched on, whichever way the current run
 }
 
 test "another level's solution doesn't count" {
-  var kept = with_wire(:two_peaks, Level.first_loop.solution().points())
+  var kept = progress_with(:two_peaks, Level.first_loop.solution().points())
   var play = Play(kept, :built_in(:two_peaks))
   play.work(it => it.flip_switch())
   play.save_to(edit kept)
@@ -42,16 +37,6 @@ test "a drag along the hint earns each puzzle's star" {
   play.work(it => it.flip_switch())
   play.save_to(edit kept)
   expect kept.standing(:built_in(level)) == :starred
-}
-
-test "each of the ten can be copied to the Workshop, where its solution still wins" {
-  level = puzzles[each(0..puzzles.size)]
-  kept = with_wire(level, level.solution().points())
-  var play = Play(kept, :built_in(level))
-  play.copy_to_workshop(kept)
-  expect play.board is :workshop(_) and play.board.title() == level.title and not play.is_won()
-  play.work(it => it.flip_switch())
-  expect play.is_won()
 }
 
 test "Regatta, dragged along its hint, makes a short link whose star is 99 cm" {

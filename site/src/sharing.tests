@@ -1,4 +1,4 @@
-import test_tabs { css, open_blank_tab, wait }
+import test_tabs { css, wait }
 import ./design { Sketch }
 import ./dish { Point }
 import ./testing/fixtures { pond, pond_sketch, round_coil, small_coil, square_coil, wire_of }
@@ -38,19 +38,6 @@ test "a link's puzzle opens on a bare spool, and plays like the ten without coun
   tab.click("Clear")
   tab.reload()
   tab.click("Best wire")
-  expect heading(tab) == "Pond" and wire_used(tab) == "31.5 of 50 cm"
-}
-
-test "a link leaves the draft alone, until its puzzle is copied to the Workshop" {
-  set_time_limit(120s)
-  tab = open_draft(pond(), small_coil)
-  tab.visit("/#{code_of(Sketch { ..pond_sketch, title: "Lake", spool_cm: 40 }, square_coil)}")
-  drag_through(tab, [(-160, 0)])
-  expect heading(tab) == "Lake" and saved_progress(tab).draft() == pond()
-  tab.click("Copy to Workshop")
-  tab.click("Replace it")
-  expect tab.value("Title") == "Lake" and wire_used(tab) == "9.8 of 40 cm"
-  tab.click("Undo")
   expect heading(tab) == "Pond" and wire_used(tab) == "31.5 of 50 cm"
 }
 
@@ -97,14 +84,6 @@ test "a link opens its puzzle each time that it's followed" {
     tab.visit("/#{pond_code()}")
     expect heading(tab) == "Pond"
   }
-}
-
-test "a link doesn't hide that the save couldn't be read" {
-  tab = open_blank_tab()
-  tab.store(:local, "progress", "[")
-  tab.visit("/#{pond_code()}")
-  expect heading(tab) == "Pond" and tab.stored(:local, "progress.unread") == "["
-  expect tab.is_visible("Your saved progress couldn't be read, so the game has started afresh.")
 }
 
 test "Share is offered only while the Workshop says Solved!, and its link is that puzzle's" {

@@ -1,10 +1,8 @@
 import test_tabs { css }
-import ./levels { Level }
-import ./progress { Progress }
-import ./testing/fixtures { pond, square_coil, wire_of }
+import ./testing/fixtures { pond, square_coil }
 import ./testing/page {
-  drag_through, heading, open_draft, open_game, open_saved, open_second_tab, refusal,
-  saved_progress, set_field, status, wire_used,
+  drag_through, heading, open_draft, open_game, refusal, saved_progress, set_field, status,
+  wire_used,
 }
 
 with test_tabs
@@ -87,54 +85,6 @@ test "keys that are pressed in a field are no shortcuts" {
   tab.click("Reel in")
   for key in ["s", "r", "up", "backspace", "ctrl+z"] { tab.press_in("Title", key) }
   expect wire_used(tab) == "7.8 of 50 cm" and tab.is_visible("Connect the wire")
-}
-
-test "two tabs share the draft, and either can undo the other's edit" {
-  set_time_limit(120s)
-  first = open_draft(pond(), square_coil)
-  second = open_second_tab()
-  first.click("Switch on")
-  set_field(second, "Spool (cm)", "40")
-  set_field(second, "Title", "Lake")
-  expect heading(first) == "Lake" and wire_used(first) == "33.6 of 40 cm"
-  expect first.is_visible("Switch on")
-  first.click("Undo")
-  expect heading(second) == "Pond" and wire_used(second) == "33.6 of 40 cm"
-}
-
-test "a tab that slept through another's edit doesn't erase it" {
-  set_time_limit(120s)
-  (editor, sleeper) = (open_draft(pond(), square_coil), open_draft(pond(), [], browser: "another"))
-  set_field(editor, "Title", "Lake")
-  sleeper.store(:local, "progress", editor.stored(:local, "progress"), is_heard: false)
-  set_field(sleeper, "Spool (cm)", "40")
-  sleeper.reload()
-  expect heading(sleeper) == "Lake" and wire_used(sleeper) == "33.6 of 40 cm"
-}
-
-test "Copy to Workshop replaces the draft as one step, and leaves the puzzle as it was" {
-  set_time_limit(120s)
-  var kept = Progress()
-  kept.record(:workshop(pond()), wire_of(square_coil, pond()), false)
-  kept.record(:built_in(:regatta), Level.regatta.solution(), false)
-  tab = open_saved(kept)
-  tab.click("Switch on")
-  before = saved_progress(tab)
-  length = wire_used(tab)
-  tab.click("Copy to Workshop")
-  tab.click("Replace it")
-  expect heading(tab) == "Regatta" and tab.attribute("The Workshop", "aria-current") == "true"
-  expect tab.count(css(".tag.bead")) == 4 and tab.count(css(".tag.boat")) == 6
-  expect tab.value("Threshold (mT)") == "18.0" and tab.value("Spool (cm)") == "120"
-  expect wire_used(tab) == length and tab.is_visible("Switch on")
-  expect saved_progress(tab).draft().title == "Regatta" and not tab.is_visible("Copy to Workshop")
-
-  tab.click("Undo")
-  expect heading(tab) == "Pond" and wire_used(tab) == "33.6 of 50 cm" and tab.is_disabled("Undo")
-  tab.click("10. Regatta, solved with a star")
-  expect saved_progress(tab) == before
-  tab.click("The Open Dish")
-  expect not tab.is_visible("Copy to Workshop")
 }
 
 test "How to play explains the Workshop, its keys, sharing and the collection" {

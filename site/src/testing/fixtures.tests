@@ -1,6 +1,8 @@
 // The wires and puzzles that many tests use. Places are in the dish's units.
 import /site/src/design { Design, Sketch }
 import /site/src/dish { Point }
+import /site/src/levels { Level }
+import /site/src/progress { Progress }
 import /site/src/wire { Wire }
 
 // A square coil around the first puzzle's bead, from terminal to terminal, which is 33.6 cm.
@@ -56,6 +58,12 @@ pub const lopsided: List<(Int, Int)> = [
 
 pub const two_peaks_beads: List<(Int, Int)> = [(-470, -150), (470, -150)]
 pub const two_peaks_boats: List<(Int, Int)> = [(-700, 500), (0, -230), (700, 500)]
+
+pub fn progress_with(level: Level, points: List<Point>) -> Progress {
+  var kept = Progress(level: level)
+  kept.wires[level.name] = points
+  kept
+}
 
 // A draft that all three coils win.
 pub const pond_sketch = Sketch {

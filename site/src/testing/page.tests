@@ -1,7 +1,7 @@
 // Steps that open the page, work it and read it back. Places are in the dish's units.
 import json
 import test_tabs { BrowserTab, TestColor, css, open_blank_tab, open_tab }
-import ./fixtures { wire_of }
+import ./fixtures { progress_with, wire_of }
 import /site/src/design { Design }
 import /site/src/dish { Point }
 import /site/src/levels { Level }
@@ -29,9 +29,7 @@ pub fn open_text(saved: Str, browser: Str = "tab") -> BrowserTab {
 }
 
 pub fn open_wired(level: Level, places: [(Int, Int)]) -> BrowserTab {
-  var kept = Progress(level: level)
-  kept.wires[level.name] = places.map(((x, y)) => Point(x, y))
-  open_saved(kept)
+  open_saved(progress_with(level, places.map(((x, y)) => Point(x, y))))
 }
 
 pub fn open_solved(level: Level) -> BrowserTab {
