@@ -9,7 +9,6 @@ import ./chooser { Chooser, Coach, Invitation }
 import ./collection { Collection }
 import ./controls { Spool, Switch, Tools }
 import ./editor { CopyToWorkshop, LeftBehind, Settings, Toolbox }
-import ./fields
 import ./game
 import ./help { Help }
 import ./keys
@@ -19,6 +18,7 @@ import ./readings { Gauges, Tags }
 import ./sharing { LinkDialog }
 import ./sparks { Sparks }
 import ./stage { Stage }
+import ./text_boxes
 
 // Summing the field at every site is the heavy work of a drag, so it runs as Wasm.
 const config = site.Config { wasm: ["site/src/liquid"] }
@@ -36,12 +36,12 @@ task tell_of_unread_save {
 task hear_links {
   restart on router.fragment()
 
-  await fields.leave()
+  await text_boxes.leave()
   sharing.follow_link()
 }
 
 view Page() {
-  <div class="page light" on.mount={fields.listen()} on.keydown={keys.press(event)}>
+  <div class="page light" on.mount={text_boxes.listen()} on.keydown={keys.press(event)}>
     <header>
       <h1>"Raise the Black Spikes"</h1>
       <Chooser/>

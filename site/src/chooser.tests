@@ -1,6 +1,7 @@
+// The row of levels, and the way on from one to the next.
 import test_tabs { css, open_tab }
 import ./progress { Progress }
-import ./testing/page { drag_through, open_saved, status, wire_used }
+import ./testing/page { open_saved, wire_used }
 
 with test_tabs
 
@@ -10,17 +11,6 @@ test "a first visit opens on a live dish, and leads to the first puzzle" {
   expect tab.count(css(".gauge")) == 0 and tab.count(css(".won")) == 0
   tab.click("Play First Loop")
   expect tab.texts(css("h2")) == ["First Loop"] and wire_used(tab) == "0.0 of 50 cm"
-}
-
-test "the gauges show the weakest bead and the roughest boat" {
-  tab = open_saved(Progress(level: :two_peaks))
-  drag_through(tab, [(-470, -150), (0, -230), (160, 980)])
-  tab.click("Switch on")
-  expect tab.texts(css(".tag"))
-    == ["Bead: 6.5 / 16.0", "Bead: 0.5 / 16.0", "Boat: 1.1", "Boat: 10.0", "Boat: 0.5"]
-  expect tab.texts(css(".gauge b")) == ["0.5 mT", "10.0 mT"]
-  expect tab.is_visible("lifts above 16.0 mT")
-  expect status(tab).starts_with("2 beads are still down, and 1 boat has tipped.")
 }
 
 test "the puzzles can be played through to the end" {

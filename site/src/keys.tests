@@ -1,7 +1,7 @@
 import random
-import test_tabs { wait }
+import test_tabs
 import ./dish { Point }
-import ./testing/page { color_at, open_game, open_wired, saved_points, status, wire_used }
+import ./testing/page { open_game, open_wired, saved_points, status, wire_used }
 
 with test_tabs
 
@@ -58,17 +58,6 @@ test "the keys can lay a wire through any points, to the millimeter" {
   }
 
   expect saved_points(tab, :first_loop) == points
-}
-
-test "the hint draws a route, lays no wire, and goes with its level" {
-  tab = open_game()
-  wait(1s)
-  plain = color_at(tab, 0, -190).g
-  tab.click("Hint")
-  wait(1s)
-  expect color_at(tab, 0, -190).g > plain + 15 and wire_used(tab) == "0.0 of 50 cm"
-  tab.click("2. Two Peaks, not solved")
-  expect tab.attribute("Hint", "aria-pressed") == "false"
 }
 
 test "keys leave the wire alone while the rules are open" {

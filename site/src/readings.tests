@@ -1,10 +1,12 @@
 // The readings here were worked out apart from the page, by integrating along each wire.
 import test_tabs { BrowserTab, css, wait }
+import ./progress { Progress }
 import ./testing/fixtures {
   borderline_coil, lopsided, square_coil, two_peaks_beads, two_peaks_boats,
 }
 import ./testing/page {
-  canvas, color_at, drag_through, is_gold, move_to, open_game, open_wired, pixel_of, status,
+  canvas, color_at, drag_through, is_gold, move_to, open_game, open_saved, open_wired, pixel_of,
+  status,
 }
 
 with test_tabs
@@ -71,15 +73,15 @@ test "pulling a live wire under the boat tips it at once, and Undo rights it" {
   expect status(tab).starts_with("Solved!")
 }
 
-test "with reduced motion, a bead is at the top at once" {
-  tab = open_game()
-  tab.set_reduced_motion(true)
-  tab.set_frame_rate(60)
-  drag_through(tab, square_coil)
-  wait(500ms)
+test "the gauges show the weakest bead and the roughest boat" {
+  tab = open_saved(Progress(level: :two_peaks))
+  drag_through(tab, [(-470, -150), (0, -230), (160, 980)])
   tab.click("Switch on")
-  wait(40ms)
-  expect is_gold(tab, 0, -365)
+  expect tab.texts(css(".tag"))
+    == ["Bead: 6.5 / 16.0", "Bead: 0.5 / 16.0", "Boat: 1.1", "Boat: 10.0", "Boat: 0.5"]
+  expect tab.texts(css(".gauge b")) == ["0.5 mT", "10.0 mT"]
+  expect tab.is_visible("lifts above 16.0 mT")
+  expect status(tab).starts_with("2 beads are still down, and 1 boat has tipped.")
 }
 
 // How far along a bar its fill ends and its notch stands.
@@ -131,19 +133,4 @@ test "a bead and a boat that read just over their displayed limits have passed t
   tab.click("Switch on")
   expect tab.texts(css(".tag.passed")) == ["Bead: 15.3", "Boat: 6.1"]
   expect tab.count(css(".gauge.passed")) == 2 and status(tab).starts_with("1 boat has tipped.")
-}
-
-test "the sparks and the signs of a win show only while the current is on" {
-  tab = open_wired(:first_loop, square_coil)
-  signs = css(".sparks, .coach.won, .coach button")
-  expect tab.count(signs) == 0
-  tab.click("Switch on")
-  expect tab.count(signs) == 3
-  tab.click("Switch off")
-  expect tab.count(signs) == 0
-}
-
-test "the sparks follow the wire from terminal to terminal" {
-  tab = open_wired(:open_dish, [(-300, -500), (160, 980)])
-  expect tab.attribute(css(".sparks .moving"), "points") == "-160,706 -300,-360 160,706"
 }

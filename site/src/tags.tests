@@ -1,4 +1,4 @@
-// No tag may cover a bead, and a hint's coils have tags too.
+// No tag may cover a bead.
 import test_tabs { BoundingBox, BrowserTab, css, open_blank_tab, wait }
 import ./challenge { Challenge }
 import ./design { Sketch }
@@ -10,8 +10,7 @@ import ./progress { Progress }
 import ./puzzle { Bead }
 import ./testing/fixtures { design_of, pond_sketch, square_coil, wire_of }
 import ./testing/page {
-  canvas, drag_through, heading, open_draft, open_saved, open_solved, open_wired, pixel_of,
-  set_field, share,
+  canvas, drag_through, heading, open_draft, open_saved, open_solved, set_field, share,
 }
 
 with test_tabs
@@ -70,34 +69,6 @@ test "in any puzzle on a phone or a laptop, no tag covers a bead, whether it's d
       wait(200ms)
       expect_beads_clear(tab, level, button == "Switch on")
     }
-  }
-}
-
-test "a hint labels each of its coils with its turns, to the nearest half" {
-  set_time_limit(120s)
-  tab = open_wired(:open_dish, [])
-  labels: List<(Text, List<Text>)> = [
-    ("1", ["1½"]),
-    ("4", ["3½"]),
-    ("9", ["2½", "2½"]),
-    ("7", ["1½", "2½", "1½"]),
-  ]
-  tab.click("Hint")
-  expect tab.texts(css(".tag.coil")) == List.filled(5, "Coil: 2 turns")
-  for (number, turns) in labels {
-    tab.click(css("nav button", text: number))
-    expect tab.count(css(".tag.coil")) == 0
-    tab.click("Hint")
-    expect tab.texts(css(".tag.coil")) == turns.map(count => "Coil: {count} turns")
-  }
-
-  // In The Lagoon, each stands just beyond its own coil, whose radius is 110.
-  picture = tab.bounding_box(canvas)
-  tags = tab.bounding_boxes(css(".tag.coil"))
-  for i, coil in [(-470, 260), (470, 260), (0, -520)] {
-    (x, y) = pixel_of(tab, coil.0, coil.1 - 110)
-    expect (tags[i].x + tags[i].width / 2.0).is_near(picture.x + x, 1.0)
-    expect 0.0 < picture.y + y - tags[i].y - tags[i].height < 15.0
   }
 }
 

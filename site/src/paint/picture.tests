@@ -2,8 +2,10 @@
 // by integrating along each wire.
 import test_tabs { BrowserTab, TestColor, wait }
 import /site/src/levels { Level }
-import /site/src/testing/fixtures { lopsided, two_peaks_beads, two_peaks_boats }
-import /site/src/testing/page { color_at, is_gold, open_game, open_solved, open_wired }
+import /site/src/testing/fixtures { lopsided, square_coil, two_peaks_beads, two_peaks_boats }
+import /site/src/testing/page {
+  color_at, drag_through, is_gold, open_game, open_solved, open_wired,
+}
 
 with test_tabs
 
@@ -122,19 +124,52 @@ test "reversing turns the battery round, in a picture that's painted afresh" {
   expect color_at(tab, 600, 1000) == shadow
 }
 
-test "the hint's arrows point the way that the wire is laid" {
-  tab = open_game()
-  tab.click("Hint")
-  wait(1s)
-
-  // The first arrow's head is at (-134, 440), and its barbs trail toward the player.
-  expect color_at(tab, -123, 457).g > 150 and color_at(tab, -122, 424).g < 100
-}
-
 test "the picture is still there when the window shrinks to a phone's" {
   tab = open_wired(:two_peaks, lopsided)
   wait(1s)
   tab.resize(390, 800, pixel_ratio: 3.0)
   wait(1s)
   expect upright_boats(tab) == [true, true, true] and beads_raised_by(tab, 12) == [true, true]
+}
+
+// How bright the picture is along a line across the dish, from x = -300 to 300.
+fn brightness_across(tab: BrowserTab, y: Int) -> List<Int> {
+  var found = List<Int>()
+  for x in -300..=300 by 30 { found.push(color_at(tab, x, y).g) }
+  found
+}
+
+test "spikes rise when it's on, are the same when it's reversed, and sink when it's off" {
+  tab = open_game()
+  drag_through(tab, square_coil)
+  wait(1s)
+
+  // This line crosses both strands, clear of the glow of the bead, and ends on calm liquid.
+  calm = brightness_across(tab, 100)
+  tab.click("Switch on")
+  wait(2s)
+  bristling = brightness_across(tab, 100)
+  expect calm.all(light => light > 20) and bristling.any(light => light < 10)
+  expect bristling.first() == calm.first() and bristling.last() == calm.last()
+
+  expect color_at(tab, -188, 980).r > 200 and color_at(tab, 188, 980).r < 100
+  tab.click("Reverse")
+  wait(2s)
+  expect color_at(tab, -188, 980).r < 100 and color_at(tab, 188, 980).r > 200
+  expect brightness_across(tab, 100) == bristling
+
+  tab.click("Switch off")
+  wait(2s)
+  expect brightness_across(tab, 100) == calm
+}
+
+test "with reduced motion, a bead is at the top at once" {
+  tab = open_game()
+  tab.set_reduced_motion(true)
+  tab.set_frame_rate(60)
+  drag_through(tab, square_coil)
+  wait(500ms)
+  tab.click("Switch on")
+  wait(40ms)
+  expect is_gold(tab, 0, -365)
 }

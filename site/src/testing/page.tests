@@ -132,10 +132,3 @@ pub fn is_gold(tab: BrowserTab, x: Int, y: Int) -> Bool {
   color = color_at(tab, x, y)
   color.r > 180 and color.r > color.b + 80 and color.g > 120
 }
-
-// How bright the picture is along a line across the dish, from x = -300 to 300.
-pub fn brightness_across(tab: BrowserTab, y: Int) -> List<Int> {
-  var found = List<Int>()
-  for x in -300..=300 by 30 { found.push(color_at(tab, x, y).g) }
-  found
-}

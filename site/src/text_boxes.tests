@@ -1,10 +1,11 @@
-// However a field is left, its edit is made or refused before anything else happens.
+// The Workshop's text boxes. However one is left, its edit is made or refused before anything else.
 import test_tabs { BrowserTab, wait }
 import ./design { Sketch }
 import ./testing/fixtures { design_of, pond, pond_sketch, square_coil }
 import ./testing/links { pond_code }
 import ./testing/page {
-  drag_through, heading, hold_through, let_go, open_draft, refusal, saved_progress, wire_used,
+  drag_through, heading, hold_through, let_go, open_draft, refusal, saved_progress, set_field,
+  status, wire_used,
 }
 
 with test_tabs
@@ -13,6 +14,46 @@ const too_short = "This wire needs a spool of 34 cm, counting its way home."
 
 fn press(tab: BrowserTab, button: Str, by_finger: Bool) {
   if by_finger { tab.tap(button) } else { tab.click(button) }
+}
+
+test "a field that breaks a limit is put back with a reason, and leaves nothing to undo" {
+  set_time_limit(120s)
+  tab = open_draft(pond(), square_coil)
+  tab.click("Switch on")
+  saved = tab.stored(:local, "progress")
+  attempts: List<(Text, List<Text>, Text)> = [
+    (
+      "Threshold (mT)",
+      ["5.9", "60.1", "15.05", "", "low"],
+      "The threshold is 6.0 to 60.0 mT, in tenths.",
+    ),
+    ("Title", ["", "  ", "W".repeat(41)], "A title has 1 to 40 characters."),
+    (
+      "Spool (cm)",
+      ["9", "201", "50.5", "9".repeat(30)],
+      "The spool is 10 to 200 whole centimeters.",
+    ),
+    ("Spool (cm)", ["33"], "This wire needs a spool of 34 cm, counting its way home."),
+  ]
+  for (field, entries, reason) in attempts {
+    before = tab.value(field)
+    for entry in entries {
+      set_field(tab, field, entry)
+      expect refusal(tab) == reason and tab.value(field) == before
+    }
+  }
+
+  expect tab.is_disabled("Undo") and status(tab).starts_with("Solved!")
+  expect tab.stored(:local, "progress") == saved
+  set_field(tab, "Spool (cm)", "34")
+  expect wire_used(tab) == "33.6 of 34 cm" and refusal(tab) == ""
+}
+
+test "keys that are pressed in a field are no shortcuts" {
+  tab = open_draft(pond(), [(-160, 0)])
+  tab.click("Reel in")
+  for key in ["s", "r", "up", "backspace", "ctrl+z"] { tab.press_in("Title", key) }
+  expect wire_used(tab) == "7.8 of 50 cm" and tab.is_visible("Connect the wire")
 }
 
 test "a finger's drag lays its wire from the spool that has just been typed" {
