@@ -6,8 +6,8 @@ import ./progress { Progress }
 import ./testing/fixtures { pond, pond_sketch, round_coil, small_coil, square_coil, wire_of }
 import ./testing/links { challenge_of, code_of, pond_code, short_code_of }
 import ./testing/page {
-  drag_through, heading, move_to, open_game, open_link, open_saved, open_text, saved_progress,
-  wire_used,
+  drag_through, heading, move_to, open_game, open_link, open_saved, open_text, remove_pond,
+  saved_progress, wire_used,
 }
 
 with test_tabs
@@ -23,13 +23,6 @@ fn pond_link(tab: BrowserTab) -> Text {
   tab.click("Shared puzzles")
   tab.click("Link to Pond")
   tab.value("Link").cut('#').1 else panic("a link has a fragment")
-}
-
-fn remove_pond(tab: BrowserTab) {
-  tab.click("Shared puzzles")
-  tab.click("Remove Pond")
-  tab.click("Remove it")
-  tab.click("Back to the dish")
 }
 
 test "the list starts empty, and says how to fill it" {

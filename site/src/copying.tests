@@ -5,11 +5,13 @@ import ./design { Design, Sketch }
 import ./levels { Level, puzzles }
 import ./play { Play }
 import ./progress { Progress }
-import ./testing/fixtures { pond, pond_sketch, progress_with, small_coil, square_coil, wire_of }
-import ./testing/links { code_of }
+import ./testing/fixtures {
+  design_of, pond, pond_sketch, progress_with, small_coil, square_coil, wire_of,
+}
+import ./testing/links { code_of, pond_code }
 import ./testing/page {
-  drag_through, heading, open_draft, open_game, open_saved, open_second_tab, saved_progress,
-  set_field, wire_used,
+  drag_through, heading, open_draft, open_game, open_saved, open_second_tab, remove_pond,
+  saved_progress, set_field, wire_used,
 }
 
 with test_tabs
@@ -134,4 +136,18 @@ test "a yes doesn't cover what another tab has done to the draft since the quest
   wait(1s)
   first.click("Replace it")
   expect heading(second) == "First Loop"
+}
+
+test "a yes copies nothing if another tab has removed the puzzle since the question" {
+  set_time_limit(120s)
+  lake = design_of(Sketch { ..pond_sketch, title: "Lake" })
+  (first, second) = (open_draft(lake, square_coil), open_second_tab())
+  first.visit("/#{pond_code()}")
+  first.click("Copy to Workshop")
+  expect question(first) == "Replace your draft, “Lake”?"
+  remove_pond(second)
+  first.click("Replace it")
+  expect heading(first) == "The Open Dish" and question(first) == ""
+  first.click("The Workshop")
+  expect heading(first) == "Lake" and wire_used(first) == "33.6 of 50 cm"
 }

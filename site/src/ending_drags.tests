@@ -1,7 +1,9 @@
 // What ends a drag, what doesn't, and what's kept of it. Drags that win are in win_in_hand.tests.
 import test_tabs
 import ./testing/fixtures { pond, square_coil }
-import ./testing/page { canvas, move_to, open_draft, open_game, pixel_of, saved_spots, wire_used }
+import ./testing/page {
+  canvas, hold_through, let_go, move_to, open_draft, open_game, pixel_of, saved_spots, wire_used,
+}
 
 with test_tabs
 
@@ -81,4 +83,41 @@ test "a drag that's interrupted, or left for another level, is put down and save
   }
 
   expect saved_spots(tab) == [(0, -80), (500, 300), (-600, -340)]
+}
+
+test "a key puts down the boat that's in the hand, as a step of its own, before it acts" {
+  set_time_limit(120s)
+  key = each("r", "ctrl+z", "up")
+  tab = open_draft(pond(), square_coil)
+  tab.click("Boats")
+  hold_through(tab, [(600, -340), (600, 0)])
+  tab.press(key)
+  move_to(tab, 600, 300)
+  let_go(tab)
+
+  // The boat's y now, and after each of the buttons.
+  (y, later): (Int, List<(Text, Int)>) = match key {
+    "r" => (0, [("Undo", -340)])
+    "ctrl+z" => (-340, [("Redo", 0)])
+    else => (-50, [("Undo", 0), ("Undo", -340)])
+  }
+
+  expect saved_spots(tab) == [(0, -80), (600, y), (-600, -340)]
+  for (button, then) in later {
+    tab.click(button)
+    expect saved_spots(tab) == [(0, -80), (600, then), (-600, -340)]
+  }
+}
+
+test "B with no best wire, and the open level's own button, leave the wire in the hand" {
+  set_time_limit(120s)
+  tab = open_game()
+  hold_through(tab, [(-160, 980), (-160, 0)])
+  tab.press("b")
+  tab.press_in("1. First Loop, not solved", "enter")
+  move_to(tab, 160, 0)
+  let_go(tab)
+  expect wire_used(tab) == "13.0 of 50 cm"
+  tab.click("Undo")
+  expect wire_used(tab) == "0.0 of 50 cm" and tab.is_disabled("Undo")
 }

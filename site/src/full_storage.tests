@@ -7,8 +7,8 @@ import ./levels { Level }
 import ./testing/fixtures { pond, pond_sketch, sized_coil, square_coil, wire_of }
 import ./testing/links { challenge_of, pond_code }
 import ./testing/page {
-  drag_through, heading, open_draft, open_game, open_second_tab, open_wired, saved_progress,
-  set_field, status, wire_used,
+  drag_through, heading, open_draft, open_game, open_link, open_second_tab, open_wired, remove_pond,
+  saved_progress, set_field, status, wire_used,
 }
 import ./wire { Wire }
 
@@ -85,6 +85,26 @@ test "a tab whose save failed keeps its win, whatever is saved while it sleeps" 
   tab.reload()
   expect tab.is_visible("Best: 33.6 cm")
   expect saved_progress(tab).bests.has("narrows") == (text == json.encode(theirs))
+}
+
+test "a removal that couldn't be saved is saved once there's room, and takes the puzzle's progress" {
+  set_time_limit(120s)
+  tab = open_link(pond_code())
+  drag_through(tab, square_coil)
+  tab.click("Switch on")
+  expect tab.is_visible("Best: 33.6 cm")
+  tab.set_storage_full(true)
+  remove_pond(tab)
+  expect heading(tab) == "The Open Dish" and tab.is_visible(failure)
+  expect saved_progress(tab).collection() == [challenge_of(pond_sketch, square_coil)]
+
+  tab.set_storage_full(false)
+  tab.click("1. First Loop, not solved")
+  tab.reload()
+  expect heading(tab) == "First Loop" and saved_progress(tab).shared.is_empty()
+  tab.visit("/#{pond_code()}")
+  expect heading(tab) == "Pond" and wire_used(tab) == "0.0 of 50 cm"
+  expect tab.texts(css(".spool small")) == ["★ for 34 cm or less"]
 }
 
 fn go_to(tab: BrowserTab, board: Board) {

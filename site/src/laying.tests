@@ -60,3 +60,18 @@ test "reeling in and clearing can be undone and redone" {
   tab.click("Redo")
   expect wire_used(tab) == "7.8 of 50 cm"
 }
+
+test "Undo goes back 200 steps, and no further" {
+  set_time_limit(240s)
+  tab = open_game()
+  tab.press("up")
+  for _ in 0..100 {
+    tab.press("shift+right")
+    tab.press("shift+left")
+  }
+
+  for _ in 0..199 { tab.press("ctrl+z") }
+  expect tab.is_enabled("Undo")
+  tab.press("ctrl+z")
+  expect tab.is_disabled("Undo") and wire_used(tab) == "0.5 of 50 cm"
+}

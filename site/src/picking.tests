@@ -1,8 +1,8 @@
-// A press on a boat as it's drawn picks it up, tipped or not.
+// A press on a bead or a boat as it's drawn picks it up, tipped or not.
 import test_tabs { BrowserTab, css, wait }
 import ./design { Sketch }
 import ./dish { Point }
-import ./testing/fixtures { design_of, pond_sketch, square_coil }
+import ./testing/fixtures { design_of, pond, pond_sketch, square_coil }
 import ./testing/page { color_at, drag_through, move_to, open_draft, saved_progress }
 
 with test_tabs
@@ -88,4 +88,20 @@ test "a press beside a tipped boat takes it, unless that's by another's ring or 
   expect not is_paper(tab, 215, 270) and picked_at(tab, 215, 270) == [1]
   drag_through(tab, [(-40, 240)])
   expect boats(tab).size == 3
+}
+
+test "while the current is off, a press where a boat would lie if it had tipped places another" {
+  set_time_limit(120s)
+  tab = open_draft(design_of(Sketch { ..pond_sketch, boats: [Point(100, 400)] }), square_coil)
+  tab.click("Boats")
+  drag_through(tab, [(130, 260)])
+  expect boats(tab) == [Point(100, 400), Point(130, 260)]
+}
+
+test "a press on a bead picks it up, even with Boats chosen" {
+  set_time_limit(120s)
+  tab = open_draft(pond(), square_coil)
+  tab.click("Boats")
+  drag_through(tab, [(0, -80), (0, -400)])
+  expect saved_progress(tab).draft().sketch() == Sketch { ..pond_sketch, beads: [Point(0, -400)] }
 }

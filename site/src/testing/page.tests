@@ -102,6 +102,13 @@ pub fn share(tab: BrowserTab) -> Text {
   code
 }
 
+pub fn remove_pond(tab: BrowserTab) {
+  tab.click("Shared puzzles")
+  tab.click("Remove Pond")
+  tab.click("Remove it")
+  tab.click("Back to the dish")
+}
+
 pub fn heading(tab: BrowserTab) -> Text { tab.texts(css("main h2")).join("") }
 
 pub fn status(tab: BrowserTab) -> Text { tab.texts(css(".coach [role=status]")).join("") }
