@@ -26,6 +26,9 @@ const config = site.Config { wasm: ["site/src/liquid"] }
 // No handler can record a win that hasn't been judged.
 claim never uses Progress.record except [Play.save_to]
 
+// Nor can one save a change in a way of its own.
+claim never uses Play.save_to except [game.act]
+
 // This only runs as the page opens. One that's already open keeps its progress, and saves it again.
 task tell_of_unread_save {
   if not game.is_save_unreadable { return }

@@ -57,7 +57,7 @@ test "each of the ten can be copied to the Workshop, where its solution still wi
   var play = Play(kept, :built_in(level))
   play.copy_to_workshop(kept)
   expect play.board is :workshop(_) and play.board.title() == level.title and not play.is_won()
-  play.work(it => it.flip_switch())
+  play.change_bench(it => it.flip_switch())
   expect play.is_won()
 }
 

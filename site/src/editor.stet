@@ -45,20 +45,20 @@ pub view CopyToWorkshop() {
 pub view Toolbox(draft: Design) {
   <div class="toolbox">
     <div class="segmented picker" role="group" aria-label="What a press moves">
-      <button aria-pressed={game.placing is none} on.click={game.choose_tool(none)}>
+      <button aria-pressed={game.placing is none} on.click={game.arrange(:tool(none))}>
         <Icon name={icons.spline}/>"Wire"
       </button>
       <button
         aria-label="Beads"
         aria-pressed={game.placing == :bead}
-        on.click={game.choose_tool(:bead)}
+        on.click={game.arrange(:tool(:bead))}
       >
         <Icon name={icons.circle_dot}/>"Beads"<small>"{draft.beads.size}/{most_beads}"</small>
       </button>
       <button
         aria-label="Boats"
         aria-pressed={game.placing == :boat}
-        on.click={game.choose_tool(:boat)}
+        on.click={game.arrange(:tool(:boat))}
       >
         <Icon name={icons.sailboat}/>"Boats"<small>"{draft.boats.size}/{most_boats}"</small>
       </button>
@@ -66,17 +66,17 @@ pub view Toolbox(draft: Design) {
     if game.placing is some(kind) {
       <p class="purpose">"Press to place a {kind.name}. Drag a bead or boat to move it."</p>
       <div class="actions">
-        <button class="ghost small" on.click={game.add_another()}>
+        <button class="ghost small" on.click={game.arrange(:add)}>
           <Icon name={icons.plus}/>"Add a {kind.name}"
         </button>
         <button
           class="ghost small"
           disabled={draft.spots().is_empty()}
-          on.click={game.choose_next()}
+          on.click={game.arrange(:choose_next)}
         >
           <Icon name={icons.crosshair}/>"Choose next"
         </button>
-        <button class="ghost small" disabled={game.chosen is none} on.click={game.remove_chosen()}>
+        <button class="ghost small" disabled={game.chosen is none} on.click={game.arrange(:remove)}>
           <Icon name={icons.trash_2}/>"Remove"
         </button>
       </div>

@@ -87,6 +87,17 @@ test "a tab whose save failed keeps its win, whatever is saved while it sleeps" 
   expect saved_progress(tab).bests.has("narrows") == (text == json.encode(theirs))
 }
 
+test "the best wire is laid, even by the first press whose save fails" {
+  set_time_limit(120s)
+  (first, second) = (open_wired(:first_loop, square_coil), open_second_tab())
+  first.click("Switch on")
+  first.click("Clear")
+  second.click("3. The Narrows, not solved")
+  first.set_storage_full(true)
+  first.click("Best wire")
+  expect first.is_visible(failure) and wire_used(first) == "33.6 of 50 cm"
+}
+
 test "a removal that couldn't be saved is saved once there's room, and takes the puzzle's progress" {
   set_time_limit(120s)
   tab = open_link(pond_code())

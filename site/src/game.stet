@@ -1,5 +1,5 @@
-// What the page knows, and all the ways that it changes.
-import ./bench { Bench }
+// What the page knows, and all the ways that it changes. To add a key or a button, write a function
+// here that passes its change to `act`, as `undo` does.
 import ./board { Board }
 import ./carry { Carry, Handle }
 import ./challenge { Challenge }
@@ -88,33 +88,33 @@ fn chosen_spot() -> Point? {
   }
 }
 
+// Every finished change is made here, and saved along with any win that it makes. Any drag is ended
+// first, so that its own win counts. A change that can't spoil a win may leave the wire in the
+// hand, by `keeps_wire`, and is then saved when that drag ends.
+fn act<E>(change: fn(edit Play) fails E, keeps_wire: Bool = false) {
+  // A tab that was frozen may not have heard of another's save. If that removed this puzzle, the
+  // change mustn't fall on the dish that takes its place.
+  name = @board.name()
+  get_ready(keeps_wire: keeps_wire)
+  if @board.name() != name { return }
+
+  var changed = @playing
+  change(edit changed)
+  @playing = changed
+  forget_refusals()
+  if not @is_held { @saved.change(it => changed.save_to(edit it)) }
+}
+
+// Ends any drag, and takes on whatever other tabs have saved.
+fn get_ready(keeps_wire: Bool = false) {
+  if not (keeps_wire and @playing.bench.is_held()) { end_drag() }
+  @saved.read_again()
+}
+
 fn catch_up() {
   name = @board.name()
   @playing.catch_up(@kept)
   if @board.name() != name { put_tools_away() }
-}
-
-pub fn open(name: Str) {
-  if name == @board.name() { return }
-  if @is_held { let_go() }
-  @saved.read_again()
-  next = @kept.board_named(name)
-  put_tools_away()
-  @playing = Play(@kept, next)
-  @saved.change(it => it.level = next.name())
-}
-
-pub fn to_share() -> Challenge? { @playing.to_share() }
-
-pub fn open_shared(sent: Challenge) {
-  if @is_held { let_go() }
-  @saved.change(it => it.collect(sent))
-  open(sent.name())
-}
-
-pub fn remove_shared(sent: Challenge) {
-  @saved.change(it => it.remove(sent))
-  catch_up()
 }
 
 fn put_tools_away() {
@@ -133,46 +133,11 @@ pub fn begin_press() {
   if not @is_held { @is_refused_in_this_press = false }
 }
 
-pub fn copy_to_workshop(agreed: Work?) {
-  if @is_held { let_go() }
-  @saved.read_again()
-  @playing.copy_to_workshop(@kept, agreed: agreed)
-  put_tools_away()
-  save()
-}
-
-// Any drag is let go first, so that it's saved with the win that it may have made.
-fn work(change: fn(edit Bench)) {
-  name = @board.name()
-  if @is_held { let_go() }
-  if @board.name() == name { work_and_save(change) }
-}
-
-// Every finished change goes through here, so that it's saved along with any win that it makes.
-fn work_and_save(change: fn(edit Bench)) {
-  // A tab that was frozen may not have heard of another's save. If that removed this puzzle, the
-  // change mustn't fall on the dish that takes its place.
-  name = @board.name()
-  @saved.read_again()
-  if @board.name() != name { return }
-
-  var changed = @playing
-  changed.work(change)
-  @playing = changed
-  forget_refusals()
-  if not @is_held { save() }
-}
-
-fn save() {
-  finished = @playing
-  @saved.change(it => finished.save_to(edit it))
-}
-
 pub fn press(point: Point) {
   if @placing is some(kind) {
     @carried = Carry(kind, point, floater_at(point))
   } else {
-    @playing.work(it => it.press(point))
+    @playing.change_bench(it => it.press(point))
   }
 }
 
@@ -197,32 +162,39 @@ fn handles() -> List<Handle> {
 }
 
 pub fn drag(point: Point) {
-  if edit @carried is some(carry) { carry.drag(point) } else { @playing.work(it => it.drag(point)) }
+  if edit @carried is some(carry) {
+    carry.drag(point)
+  } else {
+    @playing.change_bench(it => it.drag(point))
+  }
 }
 
-pub fn release(point: Point) {
-  if @carried is none { work_and_save(it => it.release(point)) } else { put_down() }
+// Makes a finished change of whatever is in the hand. A wire snaps to the terminal only if the
+// player has let go of it there, and not if its drag is cut short.
+pub fn end_drag(let_go_at: Point? = none) {
+  if not @is_held { return }
+  if @carried.take() is some(carry) { return amend(carry.change()) }
+  act(
+    play => play.change_bench(it => {
+      if let_go_at is some(point) { it.release(point) } else { it.let_go() }
+    }),
+    keeps_wire: true,
+  )
 }
 
-pub fn let_go() {
-  if @carried is none { work_and_save(it => it.let_go()) } else { put_down() }
-}
+pub fn undo() { act(play => play.change_bench(it => it.undo())) }
 
-pub fn undo() { work(it => it.undo()) }
+pub fn redo() { act(play => play.change_bench(it => it.redo())) }
 
-pub fn redo() { work(it => it.redo()) }
-
-// This can't spoil a win, so the wire stays in the hand.
 pub fn reverse_current() {
-  put_down()
-  work_and_save(it => it.reverse_current())
+  act(play => play.change_bench(it => it.reverse_current()), keeps_wire: true)
 }
 
-fn rewire(change: fn(edit Wire)) { work(it => it.rewire(change)) }
+fn rewire(change: fn(edit Wire)) { act(play => play.change_bench(it => it.rewire(change))) }
 
 pub fn connect_or_switch() {
   if @laid.is_connected() {
-    work(it => it.flip_switch())
+    act(play => play.change_bench(it => it.flip_switch()))
   } else if not @laid.pieces.is_empty() {
     rewire(it => it.connect())
   }
@@ -237,25 +209,21 @@ pub fn reel_in() { rewire(it => it.reel_in(reel_step)) }
 pub fn clear() { rewire(it => it = Wire(it.allowance)) }
 
 pub fn lay_best_wire() {
-  // A win that's still in the hand, or one that this tab slept through, may be the best by now.
-  let_go()
-  @playing.lay_best_wire(@kept)
-  save()
+  // The wire that's there is saved first, since it may be the best: its win may still be in the
+  // hand, or another tab's save may have overwritten it.
+  act(play => play.change_bench(it => it.let_go()), keeps_wire: true)
+  act(play => play.lay_best_wire(@kept))
 }
 
+pub fn toggle_hint() { @shows_hint = @draft is none and not @shows_hint }
+
+// The Workshop has no win to spoil, and an edit that's refused has to leave the wire as it was.
 pub fn amend(change: Edit) {
-  put_down()
-  try_edit(change)
-}
-
-fn put_down() {
-  carry = @carried.take() else return
-  try_edit(carry.change())
-}
-
-fn try_edit(change: Edit) {
   var refused: Fault? = none
-  work_and_save(it => it.amend(change) catch fault { refused = fault })
+  act(
+    play => play.change_bench(it => it.amend(change) catch fault { refused = fault }),
+    keeps_wire: true,
+  )
   @last_refusal = refused
   match change {
     :add(_, spot) => if refused is none { @last_chosen = spot }
@@ -271,33 +239,57 @@ pub fn answer_field(refused: Fault?) {
   @is_refused_in_this_press = refused is not none
 }
 
-pub fn choose_tool(kind: Floater?) {
-  if @is_held { let_go() }
-  @placing = kind
-  forget_refusals()
+// What the Workshop's toolbox and its keys can ask for.
+pub type Arranging = tool(Floater?) | add | choose_next | move(right: F64, down: F64) | remove
+
+pub fn arrange(step: Arranging) {
+  // What's chosen, and which spots are free, depend on where a drag ends.
+  end_drag()
+  match step {
+    :tool(kind) => {
+      @placing = kind
+      forget_refusals()
+    }
+    :add => amend(:add(@placing else return, (@draft else return).free_spot()))
+    :choose_next => {
+      spots = @draft?.spots() else return
+      at = if @chosen is some(spot) { spots.find(spot) } else { none }
+      @last_chosen = spots.get((at else -1) + 1) else spots.first()
+    }
+    :move(right, down) => {
+      spot = @chosen else return
+      amend(:move(spot, spot.moved(right, down)))
+    }
+    :remove => amend(:remove(@chosen else return))
+  }
 }
 
-pub fn add_another() {
-  put_down()
-  amend(:add(@placing else return, (@draft else return).free_spot()))
+// Whatever goes to another board calls `get_ready` itself, since it goes on even if another tab has
+// removed the one that it's leaving.
+pub fn open(name: Str) {
+  if name == @board.name() { return }
+  get_ready()
+  next = @kept.board_named(name)
+  put_tools_away()
+  @playing = Play(@kept, next)
+  @saved.change(it => it.level = next.name())
 }
 
-pub fn choose_next() {
-  put_down()
-  spots = @draft?.spots() else return
-  at = if @chosen is some(spot) { spots.find(spot) } else { none }
-  @last_chosen = spots.get((at else -1) + 1) else spots.first()
+pub fn open_shared(sent: Challenge) {
+  get_ready()
+  @saved.change(it => it.collect(sent))
+  open(sent.name())
 }
 
-pub fn move_chosen(right: F64, down: F64) {
-  put_down()
-  spot = @chosen else return
-  amend(:move(spot, spot.moved(right, down)))
+pub fn copy_to_workshop(agreed: Work?) {
+  get_ready()
+  act(play => play.copy_to_workshop(@kept, agreed: agreed))
+  put_tools_away()
 }
 
-pub fn remove_chosen() {
-  put_down()
-  amend(:remove(@chosen else return))
+pub fn remove_shared(sent: Challenge) {
+  @saved.change(it => it.remove(sent))
+  catch_up()
 }
 
-pub fn toggle_hint() { @shows_hint = @draft is none and not @shows_hint }
+pub fn to_share() -> Challenge? { @playing.to_share() }

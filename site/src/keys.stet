@@ -1,7 +1,6 @@
 // The keyboard, with which the whole game can be played.
 import widgets/shortcuts { Command }
-import ./design { Floater }
-import ./game
+import ./game { Arranging }
 
 const arrow_step = 50.0
 const swing_step = 10.0
@@ -16,11 +15,7 @@ pub type Action =
   | redo
   | hint
   | best_wire
-  | tool(Floater?)
-  | add
-  | choose_next
-  | move(right: F64, down: F64)
-  | remove
+  | arrange(Arranging)
 
 const arrows: List<Command<Action>> = [
   Command { id: :lay(0.0, -arrow_step), label: "Lay wire up", keys: "up" },
@@ -44,26 +39,28 @@ const others: List<Command<Action>> = [
 ]
 
 const tools: List<Command<Action>> = [
-  Command { id: :tool(none), label: "Work on the wire", keys: "w" },
-  Command { id: :tool(:bead), label: "Work on gold beads", keys: "g" },
-  Command { id: :tool(:boat), label: "Work on paper boats", keys: "p" },
+  Command { id: :arrange(:tool(none)), label: "Work on the wire", keys: "w" },
+  Command { id: :arrange(:tool(:bead)), label: "Work on gold beads", keys: "g" },
+  Command { id: :arrange(:tool(:boat)), label: "Work on paper boats", keys: "p" },
 ]
 
 const arranging: List<Command<Action>> = [
-  Command { id: :add, label: "Add a bead or boat", keys: "a" },
-  Command { id: :choose_next, label: "Choose the next one", keys: "n" },
-  Command { id: :remove, label: "Remove it", keys: "backspace" },
-  Command { id: :move(0.0, -arrow_step), label: "Move it up", keys: "up" },
-  Command { id: :move(0.0, arrow_step), label: "Move it down", keys: "down" },
-  Command { id: :move(-arrow_step, 0.0), label: "Move it left", keys: "left" },
-  Command { id: :move(arrow_step, 0.0), label: "Move it right", keys: "right" },
-  Command { id: :move(0.0, -swing_step), label: "Nudge it up", keys: "shift+up" },
-  Command { id: :move(0.0, swing_step), label: "Nudge it down", keys: "shift+down" },
-  Command { id: :move(-swing_step, 0.0), label: "Nudge it left", keys: "shift+left" },
-  Command { id: :move(swing_step, 0.0), label: "Nudge it right", keys: "shift+right" },
+  Command { id: :arrange(:add), label: "Add a bead or boat", keys: "a" },
+  Command { id: :arrange(:choose_next), label: "Choose the next one", keys: "n" },
+  Command { id: :arrange(:remove), label: "Remove it", keys: "backspace" },
+  Command { id: :arrange(:move(0.0, -arrow_step)), label: "Move it up", keys: "up" },
+  Command { id: :arrange(:move(0.0, arrow_step)), label: "Move it down", keys: "down" },
+  Command { id: :arrange(:move(-arrow_step, 0.0)), label: "Move it left", keys: "left" },
+  Command { id: :arrange(:move(arrow_step, 0.0)), label: "Move it right", keys: "right" },
+  Command { id: :arrange(:move(0.0, -swing_step)), label: "Nudge it up", keys: "shift+up" },
+  Command { id: :arrange(:move(0.0, swing_step)), label: "Nudge it down", keys: "shift+down" },
+  Command { id: :arrange(:move(-swing_step, 0.0)), label: "Nudge it left", keys: "shift+left" },
+  Command { id: :arrange(:move(swing_step, 0.0)), label: "Nudge it right", keys: "shift+right" },
 ]
 
-const delete: List<Command<Action>> = [Command { id: :remove, label: "Remove it", keys: "delete" }]
+const delete: List<Command<Action>> = [
+  Command { id: :arrange(:remove), label: "Remove it", keys: "delete" },
+]
 
 pub const commands = arrows + others
 pub const workshop_commands = tools + arranging
@@ -88,15 +85,11 @@ pub fn press(key: KeyEvent) {
     :reel_in => game.reel_in()
     :undo => game.undo()
     :redo => game.redo()
-    :switch | :reverse | :hint | :best_wire | :add if key.repeat => return
+    :switch | :reverse | :hint | :best_wire | :arrange(:add) if key.repeat => return
     :switch => game.connect_or_switch()
     :reverse => game.reverse_current()
     :hint => game.toggle_hint()
     :best_wire => if game.has_best_wire { game.lay_best_wire() }
-    :tool(kind) => game.choose_tool(kind)
-    :add => game.add_another()
-    :choose_next => game.choose_next()
-    :move(right, down) => game.move_chosen(right, down)
-    :remove => game.remove_chosen()
+    :arrange(step) => game.arrange(step)
   }
 }

@@ -28,7 +28,7 @@ pub fn Play.new(kept: Progress, board: Board) -> Play {
   Play { board, bench: fresh }
 }
 
-pub fn Play.work(edit self, change: fn(edit Bench)) {
+pub fn Play.change_bench(edit self, change: fn(edit Bench)) {
   claim @board == old @board or (@board is :workshop(_) and old @board is :workshop(_))
 
   change(edit @bench)

@@ -9,11 +9,11 @@ test "a winning wire counts once it's switched on, whichever way the current run
   solution = Level.narrows.solution()
   var kept = progress_with(:narrows, solution.points())
   var play = Play(kept, :built_in(:narrows))
-  if each(false, true) { play.work(it => it.reverse_current()) }
+  if each(false, true) { play.change_bench(it => it.reverse_current()) }
   play.save_to(edit kept)
   expect kept.bests.is_empty()
 
-  play.work(it => it.flip_switch())
+  play.change_bench(it => it.flip_switch())
   play.save_to(edit kept)
   expect kept.best(:built_in(:narrows)) == solution.length and kept.bests.size == 1
 }
@@ -21,7 +21,7 @@ test "a winning wire counts once it's switched on, whichever way the current run
 test "another level's solution doesn't count" {
   var kept = progress_with(:two_peaks, Level.first_loop.solution().points())
   var play = Play(kept, :built_in(:two_peaks))
-  play.work(it => it.flip_switch())
+  play.change_bench(it => it.flip_switch())
   play.save_to(edit kept)
   expect play.bench.is_on and kept.bests.is_empty()
 }
@@ -29,12 +29,12 @@ test "another level's solution doesn't count" {
 test "a drag along the hint earns each puzzle's star" {
   level = puzzles[each(0..puzzles.size)]
   var kept = Progress(), play = Play(kept, :built_in(level))
-  play.work(it => it.press(first_terminal))
+  play.change_bench(it => it.press(first_terminal))
   hint = level.solution()
   steps = if each(false, true) { steps_into_corners(hint) } else { steps_along(hint) }
-  for step in steps { play.work(it => it.drag(step)) }
-  play.work(it => it.release(second_terminal))
-  play.work(it => it.flip_switch())
+  for step in steps { play.change_bench(it => it.drag(step)) }
+  play.change_bench(it => it.release(second_terminal))
+  play.change_bench(it => it.flip_switch())
   play.save_to(edit kept)
   expect kept.standing(:built_in(level)) == :starred
 }
@@ -42,12 +42,15 @@ test "a drag along the hint earns each puzzle's star" {
 test "Regatta, dragged along its hint, makes a short link whose star is 99 cm" {
   kept = Progress()
   var play = Play(kept, :built_in(:regatta))
-  play.work(it => it.press(first_terminal))
-  for step in steps_into_corners(Level.regatta.solution()) { play.work(it => it.drag(step)) }
-  play.work(it => it.release(second_terminal))
+  play.change_bench(it => it.press(first_terminal))
+  for step in steps_into_corners(Level.regatta.solution()) {
+    play.change_bench(it => it.drag(step))
+  }
+
+  play.change_bench(it => it.release(second_terminal))
   play.copy_to_workshop(kept)
   expect play.to_share() is none
-  play.work(it => it.flip_switch())
+  play.change_bench(it => it.flip_switch())
 
   code = play.to_share()?.code() else panic("it's won")
   opened = Challenge.from_code(code) else panic("the link is sound")

@@ -26,8 +26,8 @@ pub view Stage() {
       game.press(point_of(event))
     }
     on.pointermove={if is_holding(event) { game.drag(point_of(event)) }}
-    on.pointerup={if is_holding(event) { game.release(point_of(event)) }}
-    on.pointercancel={if is_holding(event) { game.let_go() }}
+    on.pointerup={if is_holding(event) { game.end_drag(let_go_at: point_of(event)) }}
+    on.pointercancel={if is_holding(event) { game.end_drag() }}
   ></canvas>
 }
 
