@@ -15,6 +15,7 @@ import ./keys
 import ./play { Play }
 import ./progress { Progress }
 import ./readings { Gauges, Tags }
+import ./refusals
 import ./sharing { LinkDialog }
 import ./sparks { Sparks }
 import ./stage { Stage }
@@ -43,8 +44,13 @@ task hear_links {
   sharing.follow_link()
 }
 
+fn listen() {
+  refusals.listen()
+  text_boxes.listen()
+}
+
 view Page() {
-  <div class="page light" on.mount={text_boxes.listen()} on.keydown={keys.press(event)}>
+  <div class="page light" on.mount={listen()} on.keydown={keys.press(event)}>
     <header>
       <h1>"Raise the Black Spikes"</h1>
       <Chooser/>

@@ -35,7 +35,7 @@ pub view Switch() {
   live is_connected = game.laid.is_connected()
   var was_on_when_pressed = false
 
-  // A press that leaves a field switches off by its edit, and its click mustn't switch on again.
+  // A press that leaves a text box switches off by its edit, and its click mustn't switch on again.
   fn click(event: PointerEvent) {
     is_done = @was_on_when_pressed and event.click_count > 0 and not game.is_on
     @was_on_when_pressed = false

@@ -5,6 +5,7 @@ import widgets/toasts
 import ./design { Design, most_beads, most_boats }
 import ./game
 import ./play { Work }
+import ./refusals
 import ./units { milliteslas }
 
 // A yes is for one puzzle and one draft. If another tab changes the draft meanwhile, this asks
@@ -83,13 +84,13 @@ pub view Toolbox(draft: Design) {
     } else {
       <p class="purpose">"A press lays or pulls the wire."</p>
     }
-    if game.refusal is some(fault) {
+    if refusals.of_floater is some(fault) {
       <p class="refusal" role="alert">{fault.reason()}</p>
     }
   </div>
 }
 
-// The fields hold text, so that whatever is typed gets the same plain reason if it's refused.
+// The boxes hold text, so that whatever is typed gets the same plain reason if it's refused.
 pub view Settings(draft: Design) {
   <div class="settings">
     <label>
@@ -114,15 +115,15 @@ pub view Settings(draft: Design) {
         on.change={set_spool(value)}
       />
     </label>
-    if game.field_refusal is some(fault) {
+    if refusals.of_text_box is some(fault) {
       <p class="refusal" role="alert">{fault.reason()}</p>
     }
   </div>
 }
 
-// The press that left a field may have left the Workshop too.
+// The press that left a text box may have left the Workshop too.
 pub view LeftBehind() {
-  fault = game.field_refusal else return
+  fault = refusals.of_text_box else return
 
   <div class="left-behind" role="alert">
     <p>"Your last edit in the Workshop wasn't made."</p>
@@ -131,11 +132,11 @@ pub view LeftBehind() {
 }
 
 fn set_threshold(typed: Str) {
-  tenths = units.read_tenths(typed) else return game.answer_field(:threshold)
+  tenths = units.read_tenths(typed) else return refusals.answer_text_box(:threshold)
   game.amend(:threshold(tenths))
 }
 
 fn set_spool(typed: Str) {
-  cm = typed.trim().to_int() else return game.answer_field(:spool)
+  cm = typed.trim().to_int() else return refusals.answer_text_box(:spool)
   game.amend(:spool_cm(cm))
 }

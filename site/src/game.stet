@@ -11,6 +11,7 @@ import ./paint/floaters
 import ./paint/picture
 import ./play { Play, Work }
 import ./puzzle { Puzzle }
+import ./refusals
 import ./scene { Scene }
 import ./wire { Wire }
 
@@ -25,14 +26,8 @@ pub var shows_hint = false
 
 // What a press on free liquid places. While it's none, a press works the wire.
 pub var placing: Floater? = none
-var carried: Carry? = none
+pub var carried: Carry? = none
 var last_chosen: Point? = none
-
-// Why a bead or boat was refused, and why a field's edit was. Each goes at the next change, but a
-// field's outlasts the press that left the field.
-var last_refusal: Fault? = none
-pub var field_refusal: Fault? = none
-var is_refused_in_this_press = false
 
 pub live board = @playing.board
 pub live draft = @playing.bench.draft
@@ -48,8 +43,6 @@ pub live has_best_wire = @kept.best_wire(@board) is not none
 
 // The puzzle as it would be if what's in the hand were put down, unless that's no change.
 live preview = puzzle_in_hand()
-live misplacement = if @carried is some(carry) { @draft?.fault_of(carry.change()) } else { none }
-pub live refusal = if @carried is none { @last_refusal } else { @misplacement }
 pub live chosen = chosen_spot()
 
 live spikes = liquid.spikes(@laid.pieces, @current)
@@ -68,7 +61,7 @@ pub live shown = Scene {
   hint: @hint,
   is_arranging: @placing is not none,
   chosen: @chosen,
-  is_misplaced: @misplacement is not none,
+  is_misplaced: refusals.of_hand is not none,
 }
 
 fn puzzle_in_hand() -> Puzzle? {
@@ -101,7 +94,7 @@ fn act<E>(change: fn(edit Play) fails E, keeps_wire: Bool = false) {
   var changed = @playing
   change(edit changed)
   @playing = changed
-  forget_refusals()
+  refusals.forget()
   if not @is_held { @saved.change(it => changed.save_to(edit it)) }
 }
 
@@ -120,17 +113,7 @@ fn catch_up() {
 fn put_tools_away() {
   @shows_hint = false
   @placing = none
-  forget_refusals()
-}
-
-fn forget_refusals() {
-  @last_refusal = none
-  if not @is_refused_in_this_press { @field_refusal = none }
-}
-
-// A key or a second finger in the middle of a drag is part of that drag.
-pub fn begin_press() {
-  if not @is_held { @is_refused_in_this_press = false }
+  refusals.forget()
 }
 
 pub fn press(point: Point) {
@@ -224,19 +207,12 @@ pub fn amend(change: Edit) {
     play => play.change_bench(it => it.amend(change) catch fault { refused = fault }),
     keeps_wire: true,
   )
-  @last_refusal = refused
+  refusals.answer(change, refused)
   match change {
     :add(_, spot) => if refused is none { @last_chosen = spot }
     :move(from, to) => @last_chosen = if refused is none { to } else { from }
-    :remove(_) => {}
-    :title(_) | :threshold(_) | :spool_cm(_) => answer_field(refused)
+    :remove(_) | :title(_) | :threshold(_) | :spool_cm(_) => {}
   }
-}
-
-pub fn answer_field(refused: Fault?) {
-  @last_refusal = none
-  @field_refusal = refused
-  @is_refused_in_this_press = refused is not none
 }
 
 // What the Workshop's toolbox and its keys can ask for.
@@ -248,7 +224,7 @@ pub fn arrange(step: Arranging) {
   match step {
     :tool(kind) => {
       @placing = kind
-      forget_refusals()
+      refusals.forget()
     }
     :add => amend(:add(@placing else return, (@draft else return).free_spot()))
     :choose_next => {

@@ -1,5 +1,5 @@
 // The Workshop's text boxes. However one is left, its edit is made or refused before anything else.
-import test_tabs { BrowserTab, wait }
+import test_tabs { BrowserTab }
 import ./design { Sketch }
 import ./testing/fixtures { design_of, pond, pond_sketch, square_coil }
 import ./testing/links { pond_code }
@@ -10,9 +10,7 @@ import ./testing/page {
 
 with test_tabs
 
-const too_short = "This wire needs a spool of 34 cm, counting its way home."
-
-fn press(tab: BrowserTab, button: Str, by_finger: Bool) {
+pub fn press(tab: BrowserTab, button: Str, by_finger: Bool) {
   if by_finger { tab.tap(button) } else { tab.click(button) }
 }
 
@@ -70,27 +68,6 @@ test "a finger's drag lays its wire from the spool that has just been typed" {
   expect wire_used(tab) == "0.0 of 30 cm" and tab.value("Spool (cm)") == "30"
 }
 
-test "a refusal's reason outlasts the press on the switch that left its field" {
-  set_time_limit(120s)
-  by_finger = each(false, true)
-  tab = open_draft(pond(), square_coil)
-  attempts: List<(Text, Text, Text)> = [
-    ("Spool (cm)", "30", too_short),
-    ("Threshold (mT)", "22.75", "The threshold is 6.0 to 60.0 mT, in tenths."),
-    ("Title", "W".repeat(42), "A title has 1 to 40 characters."),
-  ]
-  for (field, entry, reason) in attempts {
-    before = tab.value(field)
-    tab.type(field, entry)
-    press(tab, "Switch on", by_finger)
-    wait(5s)
-    expect tab.is_visible("Switch off") and tab.value(field) == before and refusal(tab) == reason
-    press(tab, "Reel in", by_finger)
-    expect refusal(tab) == ""
-    tab.click("Undo")
-  }
-}
-
 test "a press on Switch off leaves the current off, though the edit before it has switched off" {
   set_time_limit(120s)
   tab = open_draft(pond(), square_coil)
@@ -114,10 +91,10 @@ test "a button is pressed even if the edit before it moves it" {
   expect heading(tab).starts_with("A title") and wire_used(tab) == "33.6 of 50 cm"
 }
 
-type Exit = enter | tab | button | tool | level | link | other_field | pull | carry | misplace
+pub type Exit = enter | tab | button | tool | level | link | other_field | pull | carry | misplace
 
 // If the way out is a drag, this calls `midway` while it's still in the hand.
-fn take_exit(tab: BrowserTab, exit: Exit, by_finger: Bool, midway: fn()) {
+pub fn take_exit(tab: BrowserTab, exit: Exit, by_finger: Bool, midway: fn()) {
   match exit {
     :enter | :tab => tab.press(exit.name)
     :button => press(tab, "Reel in", by_finger)
@@ -137,7 +114,7 @@ fn take_exit(tab: BrowserTab, exit: Exit, by_finger: Bool, midway: fn()) {
 }
 
 // Types a spool for Pond, with the tool that this way out needs.
-fn start_over(tab: BrowserTab, fresh: Text?, exit: Exit, spool: Str) {
+pub fn start_over(tab: BrowserTab, fresh: Text?, exit: Exit, spool: Str) {
   tab.store(:local, "progress", fresh, is_heard: false)
   tab.reload()
   if exit is :carry | :misplace { tab.press("p") }
@@ -157,27 +134,5 @@ test "however a field is left, its edit is made first" {
     kept = saved_progress(tab)
     expect (exit, kept.draft().sketch()) == (exit, Sketch { ..pond_sketch, spool_cm: 40 })
     expect kept.wire_for(:workshop(kept.draft())).length == 3360
-  }
-}
-
-test "however a field is left, its refusal's reason stays until the next change after that" {
-  set_time_limit(240s)
-  by_finger = each(false, true)
-  tab = open_draft(pond(), square_coil)
-  tab.set_frame_rate(1)
-  fresh = tab.stored(:local, "progress")
-  for i, exit in Exit.all {
-    start_over(tab, fresh, exit, "30")
-    take_exit(tab, exit, by_finger, () => { expect tab.is_visible(too_short) })
-    expect (exit, tab.is_visible(too_short)) == (exit, true)
-    expect tab.is_visible("Beads and boats stand at least 1.4 cm apart.") == (exit == :misplace)
-
-    match (i + if by_finger { 1 } else { 0 }) % 3 {
-      0 => drag_through(tab, [(100, 500), (200, 500)], by_finger: by_finger)
-      1 => press(tab, "Reverse", by_finger)
-      else => tab.press_in("Reverse", "r")
-    }
-
-    expect (exit, refusal(tab)) == (exit, "")
   }
 }
