@@ -1,13 +1,13 @@
 only what the rules lift or tip is moved
-  motion.stet: a bead that's down rises anyway
-    - if bead.is_lifted { power } else { 0.0 }
-    + if bead.strength > 0 { power } else { 0.0 }
-  motion.stet: a calm boat heels over
-    - if boat.is_tipped { power } else { 0.0 }
-    + if boat.strength > 0 { power } else { 0.0 }
-  motion.stet: a boat heels while the current is off
-    - if boat.is_tipped { power }
-    + if boat.is_tipped { 1.0 }
+  scene.stet: a bead that's down rises anyway
+    - if @is_on and bead.is_lifted
+    + if @is_on and bead.strength > 0
+  scene.stet: a calm boat heels over
+    - if @is_on and boat.is_tipped
+    + if @is_on and boat.strength > 0
+  scene.stet: a boat heels while the current is off
+    - if @is_on and boat.is_tipped
+    + if boat.is_tipped
 
 a stronger field makes a taller spike
   motion.stet: every spike is the same size
@@ -83,8 +83,8 @@ each bead and boat has its own tag
 
 no tag covers Regatta's lifted beads
   readings.stet: the tags avoid where the beads lie when they're down
-    - bead_box(bead, game.is_on)
-    + bead_box(bead, false)
+    - bead_box(bead, game.shown.lift_of(bead))
+    + bead_box(bead, 0.0)
   readings.stet: the tags are laid out at a laptop's size on a phone
     - tags.client_width > 0
     + tags.client_width > 500
@@ -102,7 +102,7 @@ just the bead that's lifted rises
   paint/picture.stet: the wrong bead is drawn lifted
     - outcome.beads[i], lift.value
     + outcome.beads[shown.outcome.beads.size - 1 - i], lift.value
-  paint/floaters.stet: a tipped boat rises, but stays upright
+  figures.stet: a tipped boat rises, but stays upright
     - { -1.9 * heel } else { 1.9 * heel }
     + { -0.1 * heel } else { 0.1 * heel }
 

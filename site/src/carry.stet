@@ -2,22 +2,10 @@
 import ./design { Edit, Floater }
 import ./dish { Point }
 
-// This is less than the gap that a puzzle keeps, so a press on any free spot places a new one.
-const grab_distance = 120
-
 // A hand has to move this far to carry anything off, so that a tap only chooses it.
 const tremor = 22
 
-// Something that can be picked up, and the point of the dish that it seems to be at.
-pub data Handle { spot: Point, seen_at: Point }
-
 pub type Carry { kind: Floater, from: Point?, pressed_at: Point, pub readonly spot: Point }
-
-// The spot of whatever is nearest the hand, if that's in reach.
-pub fn nearest(hand: Point, handles: [Handle]) -> Point? {
-  in_reach = handles.filter(handle => handle.seen_at.is_within(grab_distance, hand))
-  in_reach.min_by(handle => handle.seen_at.distance_to(hand))?.spot
-}
 
 // Picks up what stands at `from`, or else a new one of this kind.
 pub fn Carry.new(kind: Floater, hand: Point, from: Point?) -> Carry {

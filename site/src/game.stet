@@ -1,14 +1,13 @@
 // What the page knows, and all the ways that it changes. To add a key or a button, write a function
 // here that passes its change to `act`, as `undo` does.
 import ./board { Board }
-import ./carry { Carry, Handle }
+import ./carry { Carry }
 import ./challenge { Challenge }
 import ./design { Edit, Fault, Floater }
 import ./dish { Point }
 import ./keeper { keeper }
 import ./liquid
-import ./paint/floaters
-import ./paint/picture
+import ./picking
 import ./play { Play, Work }
 import ./puzzle { Puzzle }
 import ./refusals
@@ -118,30 +117,10 @@ fn put_tools_away() {
 
 pub fn press(point: Point) {
   if @placing is some(kind) {
-    @carried = Carry(kind, point, floater_at(point))
+    @carried = Carry(kind, point, picking.floater_at(@shown, point))
   } else {
     @playing.change_bench(it => it.press(point))
   }
-}
-
-// A press takes what it's on. One that only comes near a tipped boat takes that last, since the
-// boat may lie over another's ring.
-fn floater_at(point: Point) -> Point? {
-  if picture.floater_over(@shown, point) is some(spot) { return spot }
-  if carry.nearest(point, handles()) is some(spot) { return spot }
-  tipped = @outcome.boats.filter(boat => @is_on and boat.is_tipped)
-  carry.nearest(point, tipped.map(boat => Handle {
-    spot: boat.spot,
-    seen_at: floaters.point_behind_tipped(boat),
-  }))
-}
-
-// A lifted bead can be taken by its ring, or up where it's seen.
-fn handles() -> List<Handle> {
-  spots = @draft?.spots() else []
-  lifted = @outcome.beads.filter(bead => @is_on and bead.is_lifted)
-  spots.map(spot => Handle { spot, seen_at: spot })
-    + lifted.map(bead => Handle { spot: bead.spot, seen_at: floaters.point_behind_lifted(bead) })
 }
 
 pub fn drag(point: Point) {

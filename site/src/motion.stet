@@ -23,8 +23,8 @@ pub fn Motion.advance(edit self, goal: Scene, seconds: F64) -> Bool {
 
   power = if goal.is_on { 1.0 } else { 0.0 }
   sizes = goal.spikes.map(excess => power * size_of(excess))
-  lifts = goal.outcome.beads.map(bead => if bead.is_lifted { power } else { 0.0 })
-  heels = goal.outcome.boats.map(boat => if boat.is_tipped { power } else { 0.0 })
+  lifts = goal.outcome.beads.map(bead => goal.lift_of(bead))
+  heels = goal.outcome.boats.map(boat => goal.heel_of(boat))
   spikes_moved = chase_all(edit @spikes, sizes, seconds)
   beads_moved = chase_all(edit @beads, lifts, seconds)
   boats_moved = chase_all(edit @boats, heels, seconds)

@@ -2,10 +2,10 @@
 import browser
 import ./camera
 import ./dish { Point }
+import ./figures
 import ./game
 import ./layout { sign_above, tag_below }
 import ./liquid { calm_limit }
-import ./paint/floaters
 import ./puzzle { Bead }
 import ./units { milliteslas, turns }
 
@@ -57,10 +57,12 @@ live sign = sign_to_show()
 live sign_tags =
   [@sign].filter_map(it => it.map(((spot, text)) => sign_above(spot, sign_rise, text, @em)))
 
+live bead_boxes = game.outcome.beads.map(bead => figures.bead_box(bead, game.shown.lift_of(bead)))
+
 live places = layout.arrange(
   @coil_tags + @bead_tags + @boat_tags + @sign_tags,
-  game.outcome.beads.map(bead => floaters.bead_box(bead, game.is_on)),
-  game.outcome.boats.map(floaters.boat_box),
+  @bead_boxes,
+  game.outcome.boats.map(figures.boat_box),
 ).map(box => (box.x, box.y))
 
 // A tag by each bead, boat and coil of a hint. They're markup, so that they can be read at any

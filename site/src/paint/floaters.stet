@@ -4,32 +4,8 @@ import ./shapes { Pen, circle, fill, fill_blend, flat_circle, stroke }
 import /site/src/camera { project }
 import /site/src/design { furthest_out }
 import /site/src/dish { Point }
-import /site/src/gloss
-import /site/src/layout { Box }
-import /site/src/motion
+import /site/src/figures { bead_radius, folds, middle_of, pose_of, radius_at }
 import /site/src/puzzle { Bead, Boat, berth }
-import /site/src/liquid { calm_limit }
-
-const bead_radius = 36.0
-
-// How far an upright boat's middle is above its keel.
-const boat_middle = 37.0
-
-// A fold's outline, and the pixels that it touches, reach about this far beyond its edges.
-const fringe = 2.5
-
-// The faces of a folded boat from back to front, each with its shade of paper and its corners.
-const folds: List<(Text, List<(Int, Int)>)> = [
-  ("#8f887a", [(-84, -40), (84, -40), (0, -14)]),
-  ("#fffdf6", [(0, -88), (-46, -28), (0, -20)]),
-  ("#d9d3c4", [(0, -88), (46, -28), (0, -20)]),
-  ("#efe9da", [(-84, -40), (0, -24), (-48, 14)]),
-  ("#b9b2a1", [(84, -40), (0, -24), (48, 14)]),
-  ("#ddd6c5", [(-48, 14), (0, -24), (48, 14)]),
-  ("#3f9a98", [(-56, 2), (56, 2), (48, 14), (-48, 14)]),
-]
-
-fn spike_tops(strength: Int) -> F64 { gloss.summit_of(motion.size_of(strength - calm_limit)) }
 
 // The ring that marks a bead's spot.
 pub fn paint_mark(pen: Pen, bead: Bead) {
@@ -59,37 +35,6 @@ pub fn paint_choice(pen: Pen, spot: Point, is_misplaced: Bool) {
   stroke(pen, if is_misplaced { "#ff5a46" } else { "#fff" }, 9.0)
 }
 
-// `lift` runs from 0, in the pool, to 1, on top of the spikes.
-fn middle_of(bead: Bead, lift: F64) -> (F64, F64) {
-  project(bead.spot, altitude: 14.0 + lift * (spike_tops(bead.strength) + 14.0))
-}
-
-// The point of the dish that a lifted bead is in front of, as the player sees it.
-pub fn point_behind_lifted(bead: Bead) -> Point {
-  (x, y) = middle_of(bead, 1.0)
-  Point.nearest(x, y / camera.tilt)
-}
-
-// Where a bead comes to rest in the picture, with a little room around it.
-pub fn bead_box(bead: Bead, is_on: Bool) -> Box {
-  (x, y) = middle_of(bead, if is_on and bead.is_lifted { 1.0 } else { 0.0 })
-  Box { x, y, width: 2.0 * bead_radius + 24.0, height: 2.0 * bead_radius + 24.0 }
-}
-
-// Where an upright boat's folds are in the picture.
-pub fn boat_box(boat: Boat) -> Box {
-  (x, y) = project(boat.spot)
-  Box { x, y: y - boat_middle, width: 168.0, height: 102.0 }
-}
-
-fn radius_at(lift: F64) -> F64 { bead_radius + 6.0 * lift }
-
-// Whether the bead is in front of this point of the dish.
-pub fn bead_covers(bead: Bead, lift: F64, point: Point) -> Bool {
-  ((x, y), (middle_x, middle_y)) = (project(point), middle_of(bead, lift))
-  (x - middle_x).hypot(y - middle_y) <= radius_at(lift)
-}
-
 pub fn paint_bead(pen: Pen, bead: Bead, lift: F64) {
   (x, y) = middle_of(bead, lift)
   if lift > 0.0 {
@@ -109,38 +54,6 @@ pub fn paint_bead(pen: Pen, bead: Bead, lift: F64) {
   } else {
     fill_blend(pen, shine, ["#fff3d0", "#dd9f2e", "#a8640f", "#4d2a05"])
   }
-}
-
-// Where a boat's keel is in the picture, and how far it's turned about there. `heel` runs from 0,
-// upright, to 1, thrown on its side by the spikes.
-fn pose_of(boat: Boat, heel: F64) -> (F64, F64, F64) {
-  (x, y) = project(boat.spot, altitude: heel * (0.6 * spike_tops(boat.strength) + 60.0))
-  (x, y, if boat.spot.x < 0 { -1.9 * heel } else { 1.9 * heel })
-}
-
-// The point of the dish that the middle of a tipped boat is in front of.
-pub fn point_behind_tipped(boat: Boat) -> Point {
-  (x, y, angle) = pose_of(boat, 1.0)
-  Point.nearest(x + boat_middle * angle.sin(), (y - boat_middle * angle.cos()) / camera.tilt)
-}
-
-// Whether the boat's paper is in front of this point of the dish.
-pub fn boat_covers(boat: Boat, heel: F64, point: Point) -> Bool {
-  ((x, y), (keel_x, keel_y, angle)) = (project(point), pose_of(boat, heel))
-  across = (x - keel_x) * angle.cos() + (y - keel_y) * angle.sin()
-  down = (y - keel_y) * angle.cos() - (x - keel_x) * angle.sin()
-  folds.any(((_, corners)) => encloses(corners, across, down))
-}
-
-// A fold is convex, so a place inside it is on the same side of every edge.
-fn encloses(corners: [(Int, Int)], x: F64, y: F64) -> Bool {
-  sides = List.filled_by(corners.size, i => {
-    ((from_x, from_y), (to_x, to_y)) = (corners[i], corners[(i + 1) % corners.size])
-    (right, down) = (F64(to_x - from_x), F64(to_y - from_y))
-    (right * (y - F64(from_y)) - down * (x - F64(from_x))) / right.hypot(down)
-  })
-
-  sides.all(side => side >= -fringe) or sides.all(side => side <= fringe)
 }
 
 pub fn paint_boat(pen: Pen, boat: Boat, heel: F64) {

@@ -6,12 +6,12 @@ import ./shapes { Pen }
 import ./spikes { Stamps }
 import ./tabletop
 import /site/src/camera
-import /site/src/dish { Point }
 import /site/src/liquid { sites }
 import /site/src/motion { Motion }
 import /site/src/puzzle { Outcome }
 import /site/src/scene { Scene }
 
+// A press takes what it's on, so `drawn_on_top` in picking.stet has to follow this order.
 pub fn paint(pen: Pen, stamps: Stamps, shown: Scene, moving: Motion) {
   pen.clear_rect(camera.left, camera.top, camera.width, camera.height)
   tabletop.paint_dish(pen)
@@ -32,7 +32,7 @@ pub fn paint(pen: Pen, stamps: Stamps, shown: Scene, moving: Motion) {
 }
 
 // An upright boat is on the flat, so spikes may stand in front of it. A tipped one lies on top of
-// them.
+// them. `drawn_on_top` in picking.stet has to follow this order too.
 fn paint_surface(pen: Pen, stamps: Stamps, outcome: Outcome, moving: Motion) {
   for i, heel in moving.boats {
     if heel.value < 0.2 { floaters.paint_boat(pen, outcome.boats[i], heel.value) }
@@ -42,18 +42,4 @@ fn paint_surface(pen: Pen, stamps: Stamps, outcome: Outcome, moving: Motion) {
   for i, heel in moving.boats {
     if heel.value >= 0.2 { floaters.paint_boat(pen, outcome.boats[i], heel.value) }
   }
-}
-
-// The spot of the bead or boat that's painted last over this point, once the picture is at rest.
-pub fn floater_over(shown: Scene, point: Point) -> Point? {
-  power = if shown.is_on { 1.0 } else { 0.0 }
-  bead = shown.outcome.beads.last_where(bead => {
-    floaters.bead_covers(bead, if bead.is_lifted { power } else { 0.0 }, point)
-  })
-
-  boats = shown.outcome.boats.map(boat => (boat, if boat.is_tipped { power } else { 0.0 }))
-  boat = boats
-    .sorted_by(((_, heel)) => heel > 0.0)
-    .last_where(((boat, heel)) => floaters.boat_covers(boat, heel, point))
-  if bead is some(front) { front.spot } else { (try boat).0.spot }
 }
