@@ -75,7 +75,7 @@ view Page() {
         <Spool/>
         <Coach/>
         if game.board.is_open_dish() { <Invitation/> }
-        if game.board.as_draft() is not none { <CopyToWorkshop/> }
+        if game.board.copy_for_workshop() is not none { <CopyToWorkshop/> }
         if game.draft is some(draft) { <Settings draft={draft}/> } else { <LeftBehind/> }
       </div>
     </main>

@@ -23,7 +23,8 @@ pub fn Board.name(self) -> Text {
 
 pub fn Board.is_open_dish(self) -> Bool { self is :built_in(:open_dish) }
 
-pub fn Board.draft(self) -> Design? {
+// Only the Workshop has one.
+pub fn Board.draft_being_edited(self) -> Design? {
   :workshop(draft) = self else return none
   draft
 }
@@ -72,8 +73,8 @@ pub fn Board.star_cm(self) -> Int? {
   }
 }
 
-// The puzzle as a draft, if it's one that can be copied to the Workshop.
-pub fn Board.as_draft(self) -> Design? {
+// The draft that "Copy to Workshop" would make of this puzzle, if it can be copied.
+pub fn Board.copy_for_workshop(self) -> Design? {
   claim if result is some(draft) {
     draft.puzzle() == @puzzle() and draft.spool_cm == @spool_cm()
   }

@@ -13,7 +13,7 @@ pub type Play { pub readonly board: Board, pub readonly bench: Bench }
   // Whatever the player does, the wire comes from this board's spool.
   claim @bench.wire.allowance == @board.spool_cm() * centimeter
   // Only the Workshop can be edited, and it's judged as its edits have left it.
-  claim @bench.draft == @board.draft()
+  claim @bench.draft == @board.draft_being_edited()
 
 // The open dish has no verdict to spoil, so it starts out switched on.
 pub fn Play.new(kept: Progress, board: Board) -> Play {
@@ -23,7 +23,7 @@ pub fn Play.new(kept: Progress, board: Board) -> Play {
     if kept.has_saved(board, wire) { result.bench.wire == wire }
   }
 
-  var fresh = Bench(kept.wire_for(board), draft: board.draft())
+  var fresh = Bench(kept.wire_for(board), draft: board.draft_being_edited())
   if board.is_open_dish() { fresh.flip_switch() }
   Play { board, bench: fresh }
 }
@@ -57,7 +57,7 @@ pub fn Play.catch_up(edit self, kept: Progress) {
   }
 
   if @board is :workshop(_) { @board = :workshop(kept.draft()) }
-  @bench.adopt(kept.wire_for(@board), @board.draft())
+  @bench.adopt(kept.wire_for(@board), @board.draft_being_edited())
 }
 
 pub fn Play.lay_best_wire(edit self, kept: Progress) {
@@ -66,7 +66,7 @@ pub fn Play.lay_best_wire(edit self, kept: Progress) {
     if kept.has_best_wire(@board, wire) { @bench.wire == wire and not @bench.is_on }
   }
 
-  if kept.best_wire(@board) is some(best) { @bench.restore(best, @board.draft()) }
+  if kept.best_wire(@board) is some(best) { @bench.restore(best, @board.draft_being_edited()) }
 }
 
 pub data Work { draft: Design, wire: Wire }
@@ -78,7 +78,7 @@ fn Play.work_at_stake(self, kept: Progress) -> Work? {
       if kept.has_draft(draft) and kept.has_saved(:workshop(draft), wire) {
         is_untouched = draft == Design() and wire.pieces.is_empty()
         would_change =
-          @board.as_draft() is some(copied) and (copied != draft or @bench.wire != wire)
+          @board.copy_for_workshop() is some(copied) and (copied != draft or @bench.wire != wire)
         if would_change and not is_untouched {
           result == Work { draft, wire }
         } else {
@@ -88,7 +88,7 @@ fn Play.work_at_stake(self, kept: Progress) -> Work? {
     }
   }
 
-  copied = Work { draft: try @board.as_draft(), wire: @bench.wire }
+  copied = Work { draft: try @board.copy_for_workshop(), wire: @bench.wire }
   untouched = Work { draft: Design(), wire: Wire(Design().allowance()) }
   work = Work { draft: kept.draft(), wire: kept.wire_for(:workshop(kept.draft())) }
   if work == untouched or work == copied { none } else { work }
@@ -101,12 +101,12 @@ pub fn Play.copy_to_workshop(edit self, kept: Progress, agreed: Work? = none) {
   claim if fails { identical(self, old self) }
 
   claim @board.puzzle() == (old @board).puzzle() and @bench.wire == old @bench.wire
-  claim if succeeds and (old @board).as_draft() is some(draft) {
+  claim if succeeds and (old @board).copy_for_workshop() is some(draft) {
     @board == :workshop(draft) and not @bench.is_on
   }
 
   if @work_at_stake(kept) is some(work) and agreed != work { fail work }
-  draft = @board.as_draft() else return
+  draft = @board.copy_for_workshop() else return
   var workshop = Play(kept, :workshop(kept.draft())).bench
   workshop.restore(@bench.wire, draft)
   self = Play { board: :workshop(draft), bench: workshop }
