@@ -5,6 +5,7 @@ import ./dish { Point, second_terminal }
 import ./field { Current }
 import ./grip { Grip }
 import ./wire { Wire }
+import ./work { Work }
 
 // A hand that's this near the second terminal is on it, so a wire that's let go there is connected.
 pub const snap_distance = 90
@@ -19,9 +20,6 @@ const rim_margin = 120
 // One that has a grip is reshaping a finished wire, and any other is laying more.
 type Gesture { before: Wire, grip: Grip? = none }
 
-// A step keeps just the wire's points, so that only a draft can bring another spool with it.
-type Step { points: List<Point>, draft: Design? }
-
 pub type Bench {
   pub readonly wire: Wire,
   // Only the Workshop's bench has a draft.
@@ -31,7 +29,7 @@ pub type Bench {
   // The player has tried to start at the second terminal, and has laid nothing since.
   pub readonly has_false_start: Bool = false,
   gesture: Gesture? = none,
-  history: undo.History<Step>,
+  history: undo.History<Work>,
 }
   // A draft's wire comes from the draft's own spool, through any edit or undo.
   claim if @draft is some(draft) { @wire.allowance == draft.allowance() }
@@ -45,7 +43,7 @@ pub fn Bench.new(take wire: Wire, take draft: Design? = none) -> Bench {
   proved require if draft is some(design) { wire.allowance == design.allowance() }
   claim result.wire == wire and result.draft == draft and not result.is_on
 
-  Bench { wire, draft, history: undo.History<Step>.new(max_steps: 200) }
+  Bench { wire, draft, history: undo.History<Work>.new(max_steps: 200) }
 }
 
 // A bench never gains or loses a draft, and one that has none keeps its spool.
@@ -56,7 +54,7 @@ spec fn Bench.can_take(self, wire: Wire, draft: Design?) -> Bool {
   }
 }
 
-fn Bench.step_with(self, wire: Wire) -> Step { Step { points: wire.points(), draft: @draft } }
+fn Bench.work_with(self, wire: Wire) -> Work { Work { points: wire.points(), draft: @draft } }
 
 pub fn Bench.is_held(self) -> Bool { @gesture is not none }
 
@@ -122,7 +120,7 @@ pub fn Bench.let_go(edit self) {
   claim not @is_held() and @wire == old @wire and @is_on == old @is_on
 
   gesture = @gesture.take() else return
-  if gesture.before != @wire { @history.record(@step_with(gesture.before)) }
+  if gesture.before != @wire { @history.record(@work_with(gesture.before)) }
 }
 
 // Changes the wire as one step of history, which ends any gesture first.
@@ -132,7 +130,7 @@ pub fn Bench.rewire(edit self, change: fn(edit Wire)) {
   @let_go()
   var wire = @wire
   change(edit wire)
-  if wire != @wire { @history.record(@step_with(@wire)) }
+  if wire != @wire { @history.record(@work_with(@wire)) }
   @set_wire(wire)
 }
 
@@ -155,7 +153,7 @@ pub fn Bench.adopt(edit self, wire: Wire, draft: Design?) {
 
   if wire == @settled_wire() and draft == @draft { return }
   @let_go()
-  @history.record(@step_with(@wire))
+  @history.record(@work_with(@wire))
   @is_on = false
   @has_false_start = false
   (@wire, @draft) = (wire, draft)
@@ -198,7 +196,7 @@ pub fn Bench.undo(edit self) {
   claim (old self).can_take(@wire, @draft)
 
   @let_go()
-  var step = @step_with(@wire)
+  var step = @work_with(@wire)
   if @history.undo(edit step) { @go_to(step) }
 }
 
@@ -206,12 +204,12 @@ pub fn Bench.redo(edit self) {
   claim (old self).can_take(@wire, @draft)
 
   @let_go()
-  var step = @step_with(@wire)
+  var step = @work_with(@wire)
   if @history.redo(edit step) { @go_to(step) }
 }
 
 // Undoing an edit is an edit too, and switches off.
-fn Bench.go_to(edit self, step: Step) {
+fn Bench.go_to(edit self, step: Work) {
   proved require not @is_held()
 
   if @draft is some(now) and step.draft is some(then) and then != now {

@@ -4,9 +4,9 @@ import widgets/dialog
 import widgets/toasts
 import ./design { Design, most_beads, most_boats }
 import ./game
-import ./play { Work }
 import ./refusals
 import ./units { milliteslas }
+import ./work { Work }
 
 // A yes is for one puzzle and one draft. If another tab changes the draft meanwhile, this asks
 // again.
@@ -15,7 +15,7 @@ fn replace_draft() {
   var agreed: Work? = none
   loop {
     game.copy_to_workshop(agreed) catch work {
-      if not await ask_to_replace(work.draft) or game.board.name() != name { return }
+      if not await ask_to_replace(game.kept.draft()) or game.board.name() != name { return }
       agreed = work
       continue
     }

@@ -8,11 +8,12 @@ import ./dish { Point }
 import ./keeper { keeper }
 import ./liquid
 import ./picking
-import ./play { Play, Work }
+import ./play { Play }
 import ./puzzle { Puzzle }
 import ./refusals
 import ./scene { Scene }
 import ./wire { Wire }
+import ./work { Work }
 
 const reel_step = 2 * dish.centimeter
 

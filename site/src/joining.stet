@@ -72,6 +72,8 @@ fn Progress.take_on_board(edit self, name: Str, before: Progress, after: Progres
   claim every other: Text { other == name or @agrees_on(other, old self) }
 
   is_relisted = after.shared.get(name) != before.shared.get(name)
+
+  // Saving a wire or a draft as it starts out is no change to it.
   is_reworked = after.work_on(name) != before.work_on(name)
   has_new_best = after.bests.get(name) != before.bests.get(name)
     or after.best_wires.get(name) != before.best_wires.get(name)

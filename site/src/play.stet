@@ -1,6 +1,6 @@
 // A board, together with the bench that it's being played on.
 import ./bench { Bench }
-import ./board { Board }
+import ./board { Board, workshop_name }
 import ./challenge { Challenge }
 import ./coarse
 import ./design { Design }
@@ -8,6 +8,7 @@ import ./dish { centimeter, grains_at_least, grains_at_most, grains_per_unit }
 import ./progress { Progress }
 import ./puzzle
 import ./wire { Wire }
+import ./work { Work }
 
 pub type Play { pub readonly board: Board, pub readonly bench: Bench }
   // Whatever the player does, the wire comes from this board's spool.
@@ -69,8 +70,6 @@ pub fn Play.lay_best_wire(edit self, kept: Progress) {
   if kept.best_wire(@board) is some(best) { @bench.restore(best, @board.draft_being_edited()) }
 }
 
-pub data Work { draft: Design, wire: Wire }
-
 // What the player would lose if this puzzle were copied to the Workshop.
 fn Play.work_at_stake(self, kept: Progress) -> Work? {
   claim every draft: Design {
@@ -80,7 +79,7 @@ fn Play.work_at_stake(self, kept: Progress) -> Work? {
         would_change =
           @board.copy_for_workshop() is some(copied) and (copied != draft or @bench.wire != wire)
         if would_change and not is_untouched {
-          result == Work { draft, wire }
+          result == Work { points: wire.points(), draft }
         } else {
           result is none
         }
@@ -88,10 +87,11 @@ fn Play.work_at_stake(self, kept: Progress) -> Work? {
     }
   }
 
-  copied = Work { draft: try @board.copy_for_workshop(), wire: @bench.wire }
-  untouched = Work { draft: Design(), wire: Wire(Design().allowance()) }
-  work = Work { draft: kept.draft(), wire: kept.wire_for(:workshop(kept.draft())) }
-  if work == untouched or work == copied { none } else { work }
+  copied = Work { points: @bench.wire.points(), draft: try @board.copy_for_workshop() }
+
+  // A saved wire that can't be laid is nothing to lose.
+  saved = Work { points: kept.wire_for(:workshop(kept.draft())).points(), draft: kept.draft() }
+  if saved == Work.at_start(workshop_name) or saved == copied { none } else { saved }
 }
 
 // Goes to the Workshop, and replaces its draft with this puzzle and this wire, as one step. If that

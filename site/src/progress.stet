@@ -6,6 +6,7 @@ import ./design { Design, Sketch }
 import ./dish { Point, centimeter }
 import ./levels { Level }
 import ./wire { Wire }
+import ./work { Work }
 
 part joining
 
@@ -120,6 +121,15 @@ pub fn Progress.next_unsolved(self, after: Level) -> Level? {
   unsolved.min_by(level => (Int(level) < Int(after), Int(level)))
 }
 
+// What's saved for the board of this name, or else what it starts out with.
+pub fn Progress.work_on(self, name: Str) -> Work {
+  start = Work.at_start(name)
+  Work {
+    points: @wires.get(name) else start.points,
+    draft: if start.draft is none { none } else { @draft() },
+  }
+}
+
 pub spec fn Progress.has_saved(self, board: Board, wire: Wire) -> Bool {
   @wires.get(board.name()) is some(points) and wire.is_laid_from(points, board.allowance())
 }
@@ -131,12 +141,7 @@ pub fn Progress.wire_for(self, board: Board) -> Wire {
     if @has_saved(board, wire) { result == wire }
   }
 
-  bare = Wire(board.allowance())
-  if @wires.get(board.name()) is some(points) {
-    return Wire.through(points, board.allowance()) else bare
-  }
-
-  if board.is_open_dish() { Level.open_dish.solution() } else { bare }
+  Wire.through(@work_on(board.name()).points, board.allowance()) else Wire(board.allowance())
 }
 
 // The wire wins this board's puzzle from its own spool, at just the best length that's shown.
@@ -220,14 +225,4 @@ pub fn Progress.record(edit self, board: Board, wire: Wire, is_won: Bool) {
     @bests[board.name()] = wire.length
     @best_wires[board.name()] = wire.points()
   }
-}
-
-const open_dish_points = Level.open_dish.solution().points()
-
-// A board's wire, along with its draft if it's the Workshop. Saving those as they start out is no
-// change to them.
-fn Progress.work_on(self, name: Str) -> (List<Point>, Design?) {
-  draft = if name == workshop_name { @draft() } else { none }
-  if @wires.get(name) is some(points) { return (points, draft) }
-  (if name == Level.open_dish.name { open_dish_points } else { [] }, draft)
 }
