@@ -1,20 +1,14 @@
 import random
 import test_tabs
 import ./dish { Point }
-import ./testing/page { open_game, open_wired, saved_points, status, wire_used }
+import ./testing/page { lay_loop_by_keys, open_game, open_wired, saved_points, status, wire_used }
 
 with test_tabs
 
 test "the first puzzle can be won with the keyboard alone" {
   set_time_limit(120s)
   tab = open_game()
-  runs: List<(Text, Int)> = [
-    ("right", 1), ("up", 23), ("right", 4), ("down", 4), ("left", 4), ("up", 4), ("right", 4),
-  ]
-  for (key, count) in runs {
-    for _ in 0..count { tab.press(key) }
-  }
-
+  lay_loop_by_keys(tab)
   expect wire_used(tab) == "22.0 of 50 cm"
   tab.press("s")
   tab.key_down("s")

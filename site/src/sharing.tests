@@ -4,8 +4,8 @@ import ./dish { Point }
 import ./testing/fixtures { pond, pond_sketch, round_coil, small_coil, square_coil, wire_of }
 import ./testing/links { code_of, pond_code, short_code_of, unsound_codes }
 import ./testing/page {
-  color_at, drag_through, heading, open_draft, open_game, open_link, saved_progress, set_field,
-  share, status, wire_used,
+  color_at, drag_through, heading, lay_loop_by_keys, open_draft, open_game, open_link,
+  saved_progress, set_field, share, status, wire_used,
 }
 import ./testing/slow_models { half_turns, stay_together }
 
@@ -140,13 +140,7 @@ test "a puzzle can be made, titled, won and shared by keys alone" {
     tab.press(key)
   }
 
-  runs: List<(Text, Int)> = [
-    ("right", 1), ("up", 23), ("right", 4), ("down", 4), ("left", 4), ("up", 4), ("right", 4),
-  ]
-  for (key, count) in runs {
-    for _ in 0..count { tab.press(key) }
-  }
-
+  lay_loop_by_keys(tab)
   for _ in 0..20 {
     if not tab.is_focused("Title") { tab.press("tab") }
   }

@@ -89,6 +89,16 @@ pub fn drag_through(tab: BrowserTab, places: [(Int, Int)], by_finger: Bool = fal
   let_go(tab, by_finger: by_finger)
 }
 
+// A loop around the first puzzle's bead, by the keys that README.md gives. It's left unconnected.
+pub fn lay_loop_by_keys(tab: BrowserTab) {
+  runs: List<(Text, Int)> = [
+    ("right", 1), ("up", 23), ("right", 4), ("down", 4), ("left", 4), ("up", 4), ("right", 4),
+  ]
+  for (key, count) in runs {
+    for _ in 0..count { tab.press(key) }
+  }
+}
+
 pub fn set_field(tab: BrowserTab, label: Str, text: Str) {
   tab.type(label, text)
   tab.press("enter")
