@@ -81,9 +81,9 @@ fn chosen_spot() -> Point? {
   }
 }
 
-// Every finished change is made here, and saved along with any win that it makes. Any drag is ended
-// first, so that its own win counts. A change that can't spoil a win may leave the wire in the
-// hand, by `keeps_wire`, and is then saved when that drag ends.
+// Every finished change to the wire, the switch or the draft is made here, and saved along with any
+// win that it makes. Any drag is ended first, so that its own win counts. A change that can't spoil
+// a win may leave the wire in the hand, by `keeps_wire`, and is then saved when that drag ends.
 fn act<E>(change: fn(edit Play) fails E, keeps_wire: Bool = false) {
   // A tab that was frozen may not have heard of another's save. If that removed this puzzle, the
   // change mustn't fall on the dish that takes its place.
